@@ -1,0 +1,21 @@
+# Notes
+
+## Open questions about the spec
+- **What if the two ranges start at different places within a block?** Their whole blocks can't be
+  traded, and the spec lets only partial blocks be copied. So the exchange is refused, unless
+  neither range covers a whole block.
+- **Can the ranges differ in size?** "Ragged ends" is taken to mean ranges and files that start or
+  end inside a block. Both ranges have one size and lie inside their files, so no file changes size.
+- **What counts as a change to the target?** Any write or exchange anywhere in it, even one that
+  leaves the same bytes, and removing it and creating it again. The scratch file isn't checked.
+
+## Rules that must always hold
+1. An exchange gives each range the other's bytes, and changes no other byte of any file.
+2. A reader sees all of an exchange or none of it, in both files, even after a crash.
+3. Once a call has returned, a crash doesn't undo it.
+4. Exchanging the same ranges twice restores both files exactly, holes included.
+5. A correction never lands on a target that has changed since it was prepared, and an exchange
+   that's refused changes nothing.
+6. Only partial blocks at the edges are copied.
+7. An exchange that has begun can always be finished, however small the journal or full the disk,
+   and no block is lost or given to two owners.
