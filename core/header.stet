@@ -1,0 +1,62 @@
+// The volume's header, which holds its layout and says where the journal's replay starts.
+//
+// There are two copies, and they're written in turn, so a torn write leaves the one before it.
+import ../device { BlockSize, Device }
+import ./error { VolumeError }
+import ./layout { FileCount, JournalBlocks, Layout, header_count }
+import ./page { Page, is_sealed }
+
+const magic = "rangeswap/01"
+
+// `first_sequence` is the number of the transaction that belongs at the start of the journal.
+pub data Header { home: Size, layout: Layout, first_sequence: Int }
+
+// Returns the header that follows this one, in the other copy's place.
+pub fn Header.next(self, first_sequence: Int) -> Header {
+  Header { ..self, home: (@home + 1) % header_count, first_sequence }
+}
+
+pub fn Header.save(self) {
+  var page = Page.blank(@home, @layout.block_size)
+  page.bytes[4..16].copy_from(magic)
+  page.put(16, @layout.block_size)
+  page.put(24, @layout.blocks)
+  page.put(32, @layout.journal_blocks)
+  page.put(40, @layout.max_files)
+  page.put(48, @first_sequence)
+  page.seal()
+  Device.write(page.home, page.bytes)
+  Device.flush()
+}
+
+// Reads the newest copy that's whole.
+pub fn Header.load() -> Header {
+  geometry = Device.geometry()
+  if geometry.blocks < header_count { fail VolumeError.not_formatted }
+
+  var headers = List<Header>(), has_magic = false
+  for home in 0..header_count {
+    var page = Page.blank(home, geometry.block_size)
+    Device.read(home, edit page.bytes)
+    if page.bytes[4..16] != magic.bytes { continue }
+    has_magic = true
+    if is_sealed(page.bytes, home) { headers.push(decode(page)) }
+  }
+
+  if not has_magic { fail VolumeError.not_formatted }
+  header = headers.max_by(each => each.first_sequence) else fail damaged()
+  layout = header.layout
+  fits = layout.block_size == geometry.block_size and layout.blocks <= geometry.blocks
+  if not (fits and layout.has_data_blocks()) { fail damaged() }
+  header
+}
+
+fn decode(page: Page) -> Header fails VolumeError {
+  block_size = BlockSize.of(page.get(16)) else fail damaged()
+  journal_blocks = JournalBlocks.of(page.get(32)) else fail damaged()
+  max_files = FileCount.of(page.get(40)) else fail damaged()
+  layout = Layout { block_size, blocks: page.get(24), journal_blocks, max_files }
+  Header { home: page.home, layout, first_sequence: page.get(48) }
+}
+
+fn damaged() -> VolumeError { :damaged("the header") }

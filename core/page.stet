@@ -1,0 +1,41 @@
+// Blocks of metadata, and their checksums.
+import crc
+import ../device { BlockSize, Device }
+import ./error { VolumeError }
+
+const checksum_size = 4
+
+// `home` is the block where the page belongs. Its first four bytes are for the checksum.
+pub data Page { home: Size, bytes: List<u8> }
+
+pub fn Page.blank(home: Size, block_size: BlockSize) -> Page {
+  Page { home, bytes: List.filled(block_size, u8(0)) }
+}
+
+// Reads a page, and fails if its checksum is wrong.
+pub fn Page.load(home: Size, block_size: BlockSize) -> Page {
+  var page = Page.blank(home, block_size)
+  Device.read(home, edit page.bytes)
+  if not is_sealed(page.bytes, home) { fail VolumeError.damaged("block {home}") }
+  page
+}
+
+pub fn Page.seal(edit self) { @bytes.store_le32(0, checksum(@bytes, @home)) }
+
+pub fn Page.put(edit self, at: Size, number: Int) { @bytes.store_le64(at, u64(number)) }
+
+// Returns the number that `put` stored, and fails if it's too large to be one of ours.
+pub fn Page.get(self, at: Size) -> Size fails VolumeError {
+  Size.of(@bytes.load_le64(at)) else fail :damaged("block {@home}")
+}
+
+pub fn stored_checksum(bytes: [u8]) -> u32 { bytes.load_le32(0) }
+
+pub fn is_sealed(bytes: [u8], home: Size) -> Bool {
+  stored_checksum(bytes) == checksum(bytes, home)
+}
+
+// It covers the home, so that a good page in the wrong place is noticed.
+fn checksum(bytes: [u8], home: Size) -> u32 {
+  crc.crc32c(crc.crc32c(0, u64(home).le_bytes()), bytes[checksum_size..])
+}
