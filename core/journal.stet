@@ -1,0 +1,170 @@
+// A redo log of whole pages. After a crash, each transaction has happened in full or not at all,
+// and those that have are the earliest ones.
+//
+// A transaction is a descriptor, followed by its pages. When the journal is full, a checkpoint
+// writes the newest copy of each page to its home, and the journal starts again from its front.
+import ../device { Device }
+import ./error { VolumeError }
+import ./header { Header }
+import ./layout { Layout, header_count, max_transaction_pages }
+import ./page { Page, is_sealed, stored_checksum }
+
+// A descriptor has its checksum, these three fields, and then each page's home and checksum.
+const count_at = 4
+const sequence_at = 8
+const flushed_before_at = 16
+const entries_at = 24
+const entry_size = 12
+
+pub type Journal {
+  header: Header,
+  // The number of the next transaction. No two transactions that survive have the same one.
+  pub readonly sequence: Int,
+  // Every transaction with a lower number is known to be safe from a power cut.
+  flushed_before: Int,
+  // The blocks logged since the last checkpoint, and which of them is each home's newest page.
+  logged: List<u8> = [],
+  newest: Map<Size, Size> = Map(),
+}
+
+// Replaces whatever was on the device with an empty journal and these first pages.
+pub fn Journal.format(layout: Layout, take pages: List<Page>) -> Journal {
+  // The old headers go first, so that a half-erased volume can't be mounted.
+  zeros = List.filled(layout.block_size, u8(0))
+  for block in 0..header_count { Device.write(block, zeros) }
+  Device.flush()
+  for block in header_count..layout.root_page() { Device.write(block, zeros) }
+  for edit page in pages {
+    page.seal()
+    Device.write(page.home, page.bytes)
+  }
+
+  Device.flush()
+  header = Header { home: 0, layout, first_sequence: 1 }
+  header.save()
+  Journal.after(header)
+}
+
+fn Journal.after(header: Header) -> Journal {
+  Journal { header, sequence: header.first_sequence, flushed_before: header.first_sequence }
+}
+
+// Replays the journal, so that every page is up to date at its home.
+pub fn Journal.recover() -> Journal {
+  header = Header.load()
+  size = header.layout.block_size
+  var blocks = List.filled(header.layout.journal_blocks * size, u8(0))
+  Device.read(header_count, edit blocks)
+
+  var journal = Journal.after(header)
+  while journal.next_transaction(blocks) is some(found) { journal.remember(found) }
+  if journal.has_lost_a_transaction(blocks) { fail VolumeError.damaged("the journal") }
+
+  // Transactions after a torn one may still be whole. Skipping their numbers keeps a later replay
+  // from taking them for new ones.
+  journal.sequence += header.layout.journal_blocks
+  journal.checkpoint()
+  journal
+}
+
+pub fn Journal.layout(self) -> Layout { @header.layout }
+
+// Logs the pages as one transaction. Until the next flush, a power cut may lose it.
+pub fn Journal.append(edit self, take pages: List<Page>) {
+  require pages.size <= max_transaction_pages
+
+  if @used_blocks() + 1 + pages.size > @header.layout.journal_blocks { @checkpoint() }
+  for edit page in pages { page.seal() }
+  descriptor = @describe(pages)
+  start = @logged.size
+  @remember(Transaction { descriptor, pages })
+  Device.write(descriptor.home, @logged[start..])
+}
+
+pub fn Journal.flush(edit self) {
+  Device.flush()
+  @flushed_before = @sequence
+}
+
+type Transaction { descriptor: Page, pages: List<Page> }
+
+fn Journal.used_blocks(self) -> Size { @logged.size / @header.layout.block_size }
+
+fn Journal.describe(self, pages: [Page]) -> Page {
+  var descriptor = Page.blank(header_count + @used_blocks(), @header.layout.block_size)
+  descriptor.bytes.store_le32(count_at, u32(pages.size))
+  descriptor.put(sequence_at, @sequence)
+  descriptor.put(flushed_before_at, @flushed_before)
+  for i, page in pages {
+    descriptor.put(entries_at + i * entry_size, page.home)
+    descriptor.bytes.store_le32(entries_at + i * entry_size + 8, stored_checksum(page.bytes))
+  }
+
+  descriptor.seal()
+  descriptor
+}
+
+fn Journal.remember(edit self, transaction: Transaction) {
+  @logged.extend(transaction.descriptor.bytes)
+  for page in transaction.pages {
+    @newest[page.home] = @used_blocks()
+    @logged.extend(page.bytes)
+  }
+
+  @sequence += 1
+}
+
+fn Journal.checkpoint(edit self) {
+  // A page mustn't reach its home before the whole of its transaction is safe.
+  @flush()
+  size = @header.layout.block_size
+  for home, at in @newest { Device.write(home, @logged[at * size..(at + 1) * size]) }
+  Device.flush()
+
+  header = @header.next(@sequence)
+  header.save()
+  @header = header
+  @logged.clear()
+  @newest.clear()
+}
+
+// Returns the transaction that comes next in the journal's blocks, if it's there and whole.
+fn Journal.next_transaction(self, blocks: [u8]) -> Transaction? fails VolumeError {
+  layout = @header.layout
+  start = @used_blocks()
+  descriptor = try @sealed_page(blocks, start, header_count + start)
+  if descriptor.get(sequence_at) != @sequence { return none }
+  count = Int(descriptor.bytes.load_le32(count_at))
+  if count > max_transaction_pages { fail :damaged("the journal") }
+
+  var pages = List<Page>()
+  for i in 0..count {
+    entry = entries_at + i * entry_size
+    home = descriptor.get(entry)
+    if not layout.root_page() <= home < layout.first_data_block() { fail :damaged("the journal") }
+    page = try @sealed_page(blocks, start + 1 + i, home)
+
+    // An older copy of the same page is sealed too, so it has to be the one that was described.
+    if stored_checksum(page.bytes) != descriptor.bytes.load_le32(entry + 8) { return none }
+    pages.push(page)
+  }
+
+  Transaction { descriptor, pages }
+}
+
+// A power cut can't take a transaction that had been flushed. So if a descriptor says that the one
+// where replay stopped had been, then the device has damaged it.
+fn Journal.has_lost_a_transaction(self, blocks: [u8]) -> Bool fails VolumeError {
+  for at in 0..@header.layout.journal_blocks {
+    descriptor = @sealed_page(blocks, at, header_count + at) else continue
+    if descriptor.get(flushed_before_at) > @sequence { return true }
+  }
+
+  false
+}
+
+fn Journal.sealed_page(self, blocks: [u8], at: Int, home: Size) -> Page? {
+  size = @header.layout.block_size
+  bytes = try blocks.slice(at * size, (at + 1) * size)
+  if is_sealed(bytes, home) { Page { home, bytes } } else { none }
+}

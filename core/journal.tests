@@ -1,0 +1,94 @@
+import ../device { DeviceError }
+import ../simulated { SimulatedDisk }
+
+const small = Layout { block_size: 256, blocks: 100, journal_blocks: 16, max_files: 3 }
+const page_count = 3
+
+with Device = SimulatedDisk.new(100, 256)
+
+// Each transaction writes one number all over each of three pages.
+fn pages_of(number: Int) -> List<Page> {
+  List.filled_by(page_count, i => {
+    Page { home: small.root_page() + i, bytes: List.filled(256, u8(number)) }
+  })
+}
+
+// Returns the number that the pages hold at their homes.
+fn saved_number() -> Int {
+  numbers = List.filled_by(page_count, i => Page.load(small.root_page() + i, 256).bytes[255])
+  expect numbers.all(number => number == numbers[0])
+  Int(numbers[0])
+}
+
+test "transactions go on when the journal is full" {
+  var journal = Journal.format(small, pages_of(0))
+  for number in 1..=50 { journal.append(pages_of(number)) }
+  journal.flush()
+  _ = Journal.recover()
+  expect saved_number() == 50
+}
+
+test "a power cut leaves whole transactions, and all that were flushed" {
+  calls = each(0..30)
+  seed = u64(each(0..8) * 100 + calls)
+  var journal = Journal.format(small, pages_of(0)), flushed = 0, begun = 0
+  Device.fail_after(calls)
+  {
+    for number in 1..=30 {
+      begun = number
+      journal.append(pages_of(number))
+      if number % 3 == 0 {
+        journal.flush()
+        flushed = number
+      }
+    }
+  } catch DeviceError(_) {}
+
+  Device.power_cycle(seed)
+  _ = Journal.recover()
+  expect flushed <= saved_number() <= begun
+}
+
+test "a transaction after a lost one doesn't come back later" {
+  var journal = Journal.format(small, pages_of(0))
+  journal.append(pages_of(1))
+  journal.append(pages_of(2))
+  Device.write(header_count, List.filled(256, u8(0)))
+
+  journal = Journal.recover()
+  expect saved_number() == 0
+  journal.append(pages_of(3))
+  _ = Journal.recover()
+  expect saved_number() == 3
+}
+
+test "an older copy of a page doesn't complete a transaction" {
+  var journal = Journal.format(small, pages_of(0))
+  for number in 1..=5 { journal.append(pages_of(number)) }
+
+  // The fifth starts the journal again. Its first page is lost, which leaves the first one's.
+  var stale = copy pages_of(1)[0]
+  stale.seal()
+  Device.write(header_count + 1, stale.bytes)
+  _ = Journal.recover()
+  expect saved_number() == 4
+}
+
+test "damage to a flushed transaction isn't taken for a crash" {
+  var journal = Journal.format(small, pages_of(0))
+  for number in 1..=2 {
+    journal.append(pages_of(number))
+    journal.flush()
+  }
+
+  Device.write(header_count + each(0..=page_count), List.filled(256, u8(7)))
+  expect Journal.recover() fails VolumeError.damaged("the journal")
+}
+
+test "formatting forgets the journal of an earlier volume" {
+  var journal = Journal.format(small, pages_of(0))
+  journal.append(pages_of(1))
+  journal = Journal.format(small, pages_of(9))
+  _ = Journal.recover()
+  expect saved_number() == 9
+}
