@@ -1,0 +1,74 @@
+// Extents, and how to cut and join them. Everything here is counted in blocks.
+
+pub type FileId = u32
+
+// Blocks start..start + count of the file are at block..block + count on the device. A part of a
+// file that has no extent is a hole, and reads as zeros.
+pub data Extent { file: FileId, start: Size, block: Size, count: Size }
+
+// Blocks start..end of a file.
+pub data Span { file: FileId, start: Size, end: Size }
+
+pub fn Extent.end(self) -> Int { @start + @count }
+
+// Returns the part of the extent that's inside the span.
+pub fn Extent.within(self, span: Span) -> Extent? {
+  if @file == span.file { @between(span.start, span.end) } else { none }
+}
+
+fn Extent.between(self, start: Size, end: Int) -> Extent? {
+  first = max(@start, start)
+  last = min(@end(), end)
+  if first >= last { return none }
+  Extent { file: @file, start: first, block: @block + (first - @start), count: last - first }
+}
+
+// Returns the same device blocks, as far into `to` as they are now into `from`.
+pub fn Extent.moved(self, from: Span, to: Span) -> Extent {
+  Extent { ..self, file: to.file, start: to.start + (@start - from.start) }
+}
+
+// Returns the extents with `inside` in place of whatever they had in the span. Those that cross its
+// ends are split, and neighbors that continue each other are joined. Both lists are in order of
+// file and start, and so is the result.
+pub fn spliced(extents: [Extent], span: Span, inside: [Extent]) -> List<Extent> {
+  var out = List<Extent>()
+  out.reserve(extents.size + inside.size + 1)
+  for extent in extents {
+    if extent.part_before(span) is some(part) { out.push(part) }
+  }
+
+  for extent in inside { push_joined(edit out, extent) }
+  for extent in extents {
+    if extent.part_after(span) is some(part) { push_joined(edit out, part) }
+  }
+
+  out
+}
+
+fn Extent.part_before(self, span: Span) -> Extent? {
+  if @file == span.file { @between(0, span.start) } else if @file < span.file { self } else { none }
+}
+
+fn Extent.part_after(self, span: Span) -> Extent? {
+  if @file == span.file {
+    @between(span.end, @end())
+  } else if @file > span.file {
+    self
+  } else {
+    none
+  }
+}
+
+// Adds an extent to the list, or lengthens the last one if it continues that.
+pub fn push_joined(edit extents: List<Extent>, extent: Extent) {
+  if extents.last() is some(last) and extent.continues(last) {
+    extents[extents.size - 1].count += extent.count
+  } else {
+    extents.push(extent)
+  }
+}
+
+fn Extent.continues(self, before: Extent) -> Bool {
+  @file == before.file and @start == before.end() and @block == before.block + before.count
+}
