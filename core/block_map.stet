@@ -1,0 +1,183 @@
+// The block maps of all the files: one list of extents, in order of file and start.
+//
+// The list is cut into leaves of one page each. Pages are in no order on the device, and the index
+// that orders them is only in memory. So a change rewrites a few leaves, and nothing above them.
+import sorted { SortedMap }
+import ./error { VolumeError }
+import ./extent { Extent, FileId, Span, spliced }
+import ./layout { Layout, extent_size, page_head_size }
+import ./page { Page }
+
+const count_at = 4
+
+type Position = (FileId, Size)
+
+pub type BlockMap {
+  layout: Layout,
+  // A leaf's place in this list is its page's place on the device. Vacant leaves are empty.
+  leaves: List<List<Extent>> = [],
+  vacant: List<Size> = [],
+  // Finds a leaf by the position of its first extent.
+  index: SortedMap<Position, Size> = SortedMap.new(),
+  changed: List<Size> = [],
+}
+
+pub fn BlockMap.new(layout: Layout) -> BlockMap { BlockMap { layout } }
+
+// How many of the device's leaf pages have ever been used.
+pub fn BlockMap.leaf_count(self) -> Size { @leaves.size }
+
+// Returns the parts of extents that are in the span, in order.
+pub fn BlockMap.extents(self, span: Span) -> List<Extent> { @first_extents(span, Int.max_value()) }
+
+// Returns how far a `replace` can reach from the start of the span, which may be all of it.
+pub fn BlockMap.reach(self, span: Span) -> Size {
+  most = @layout.max_leaf_extents()
+  excess = @first_extents(span, most + 1).get(most)
+  (excess?.start else span.end) - span.start
+}
+
+// Puts `inside` in place of the span's extents.
+//
+// Neither may be more than a full leaf's worth. With a neighbor on each side, the old ones are then
+// in at most four leaves, so this changes at most six pages. For a span of one or two blocks, it
+// changes at most three.
+pub fn BlockMap.replace(edit self, span: Span, inside: [Extent]) {
+  var leaves = @leaves_around(span).map((_, leaf) => leaf)
+  var extents = spliced(@joined(leaves), span, inside)
+
+  // What's left is too little for a leaf, so it shares with a neighbor.
+  if extents.size < @layout.min_leaf_extents() and not leaves.is_empty() {
+    if @index.iter().greater_than(@key(leaves[leaves.size - 1])).first() is some(next) {
+      extents.extend(@leaves[next.value])
+      leaves.push(next.value)
+    } else if @index.iter().less_than(@key(leaves[0])).descending().first() is some(previous) {
+      extents = @leaves[previous.value] + extents
+      leaves.push(previous.value)
+    }
+  }
+
+  for leaf in reverse leaves { @vacate(leaf) }
+  count = extents.size.ceil_div(@layout.max_leaf_extents())
+  for i in 0..count {
+    @add_leaf(extents[extents.size * i / count..extents.size * (i + 1) / count])
+  }
+}
+
+// Returns the pages that have changed since the last call.
+pub fn BlockMap.take_changes(edit self) -> List<Page> {
+  replace(edit @changed, []).map(leaf => @encode(leaf))
+}
+
+fn BlockMap.first_extents(self, span: Span, limit: Int) -> List<Extent> {
+  var found = List<Extent>()
+  for entry in @leaves_around(span) {
+    leaf = @leaves[entry.value]
+    first = leaf.partition_point(each => (each.file, each.end()) <= (span.file, span.start))
+    for extent in leaf[first..] {
+      if found.size == limit { return found }
+      found.push(extent.within(span) else return found)
+    }
+  }
+
+  found
+}
+
+// Returns the leaves that hold the span's extents, and any that touch its ends. There's always at
+// least one, unless the map is empty.
+fn BlockMap.leaves_around(self, span: Span) -> sorted.Iter<Position, Size> {
+  before = @index.iter().less_than((span.file, span.start)).descending().first()
+  first = before?.key else @index.first()?.key else return @index.iter()
+  @index.iter().at_least(first).at_most(max(first, (span.file, span.end)))
+}
+
+fn BlockMap.joined(self, leaves: [Size]) -> List<Extent> {
+  var extents = List<Extent>()
+  for leaf in leaves { extents.extend(@leaves[leaf]) }
+  extents
+}
+
+fn BlockMap.key(self, leaf: Size) -> Position { (@leaves[leaf][0].file, @leaves[leaf][0].start) }
+
+fn BlockMap.vacate(edit self, leaf: Size) {
+  _ = @index.remove(@key(leaf))
+  @leaves[leaf].clear()
+  @vacant.push(leaf)
+  _ = @changed.push_unique(leaf)
+}
+
+// The leaf that was vacated last is used first, since its page has to be written anyway.
+fn BlockMap.add_leaf(edit self, extents: [Extent]) {
+  leaf = @vacant.pop() else @new_leaf()
+  @leaves[leaf].extend(extents)
+  _ = @index.put(@key(leaf), leaf)
+  _ = @changed.push_unique(leaf)
+}
+
+fn BlockMap.new_leaf(edit self) -> Size {
+  if @leaves.size == @layout.leaf_pages() { panic("the layout has a page for every leaf") }
+  @leaves.push([])
+  @leaves.size - 1
+}
+
+fn BlockMap.encode(self, leaf: Size) -> Page {
+  var page = Page.blank(@layout.first_leaf_page() + leaf, @layout.block_size)
+  page.bytes.store_le32(count_at, u32(@leaves[leaf].size))
+  for i, extent in @leaves[leaf] {
+    at = page_head_size + i * extent_size
+    page.bytes.store_le32(at, extent.file)
+    page.put(at + 4, extent.start)
+    page.put(at + 12, extent.block)
+    page.put(at + 20, extent.count)
+  }
+
+  page
+}
+
+// Reads the first `leaf_count` leaves from the device.
+pub fn BlockMap.load(layout: Layout, leaf_count: Size) -> BlockMap {
+  if leaf_count > layout.leaf_pages() { fail damaged() }
+  var map = BlockMap { layout }
+  for leaf in 0..leaf_count {
+    map.leaves.push(decode(layout, Page.load(layout.first_leaf_page() + leaf, layout.block_size)))
+    if map.leaves[leaf].is_empty() {
+      map.vacant.push(leaf)
+    } else if map.index.put(map.key(leaf), leaf) is not none {
+      fail damaged()
+    }
+  }
+
+  if not map.is_well_formed() { fail damaged() }
+  map
+}
+
+fn decode(layout: Layout, page: Page) -> List<Extent> fails VolumeError {
+  count = Int(page.bytes.load_le32(count_at))
+  if count > layout.max_leaf_extents() { fail damaged() }
+  List.filled_by(count, i => {
+    at = page_head_size + i * extent_size
+    Extent {
+      file: page.bytes.load_le32(at),
+      start: page.get(at + 4),
+      block: page.get(at + 12),
+      count: page.get(at + 20),
+    }
+  })
+}
+
+// Whether the extents are in order with no overlap, and the leaves are full enough.
+fn BlockMap.is_well_formed(self) -> Bool {
+  var end: (FileId, Int) = (0, 0)
+  for entry in @index.iter() {
+    leaf = @leaves[entry.value]
+    if leaf.size < @layout.min_leaf_extents() and @index.size > 1 { return false }
+    for extent in leaf {
+      if extent.count == 0 or (extent.file, Int(extent.start)) < end { return false }
+      end = (extent.file, extent.end())
+    }
+  }
+
+  true
+}
+
+fn damaged() -> VolumeError { :damaged("the block map") }
