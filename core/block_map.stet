@@ -30,6 +30,8 @@ pub fn BlockMap.leaf_count(self) -> Size { @leaves.size }
 // Returns the parts of extents that are in the span, in order.
 pub fn BlockMap.extents(self, span: Span) -> List<Extent> { @first_extents(span, Int.max_value()) }
 
+pub fn BlockMap.all_extents(self) -> List<Extent> { @joined(@index.values()) }
+
 // Returns how far a `replace` can reach from the start of the span, which may be all of it.
 pub fn BlockMap.reach(self, span: Span) -> Size {
   most = @layout.max_leaf_extents()

@@ -1,5 +1,12 @@
 // Why a volume refused a call. A device's own failures are passed on as DeviceErrors.
-pub type VolumeError = too_small | not_formatted | damaged(Text)
+pub type VolumeError =
+  | too_small
+  | not_formatted
+  | damaged(Text)
+  | needs_mount
+  | file_id_too_large
+  | file_exists
+  | no_such_file
 
 pub VolumeError is Shown {
   fn text(self) -> Text {
@@ -7,6 +14,10 @@ pub VolumeError is Shown {
       :too_small => "the device is too small for this journal_blocks and max_files"
       :not_formatted => "the device doesn't hold a volume"
       :damaged(part) => "the volume is damaged, in {part}"
+      :needs_mount => "the device failed during a change, so the volume has to be mounted again"
+      :file_id_too_large => "a file's id has to be less than the volume's max_files"
+      :file_exists => "the file already exists"
+      :no_such_file => "there's no such file"
     }
   }
 }
