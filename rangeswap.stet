@@ -14,6 +14,7 @@ import ./device { Device, DeviceError }
 
 // Files have numbers and no names. The caller chooses one that's less than `max_files`.
 pub type FileId = extent.FileId
+pub type Extent = extent.Extent
 pub type FileCount = layout.FileCount
 pub type JournalBlocks = layout.JournalBlocks
 pub type VolumeError = error.VolumeError
@@ -57,6 +58,38 @@ pub fn Volume.create(edit self, file: FileId, size: Size = 0) fails DeviceError 
   if file >= @store.layout.max_files { fail VolumeError.file_id_too_large }
   if @store.inodes.get(file) is not none { fail VolumeError.file_exists }
   @change((edit store) => store.create(file, size))
+}
+
+// Writes the bytes at that offset, and makes the file longer if it has to. Blocks that are left
+// with only zeros become holes.
+//
+// A long write takes many transactions, so a failure or a crash may leave just the first part of
+// it. To change a range all at once, write to a scratch file and exchange it.
+pub fn Volume.write(edit self, file: FileId, at: Size, bytes: [u8]) fails DeviceError | VolumeError
+    uses Device {
+  size = @size(file)
+  if Size.of(at + bytes.size) is none { fail VolumeError.out_of_range }
+
+  var done = 0
+  while done < bytes.size {
+    piece = bytes[done..].first_items(@store.max_patch_size(at + done))
+    patch = @store.patch(file, at + done, piece)
+    if not @store.has_room_for([patch]) { fail VolumeError.no_space }
+    done += piece.size
+    @change((edit store) => store.write(patch, max(size, at + done)))
+  }
+}
+
+// Returns `size` bytes from that offset, or fewer if the file ends first.
+pub fn Volume.read(self, file: FileId, at: Size, size: Size) -> List<u8>
+    fails DeviceError | VolumeError uses Device {
+  left = max(@size(file) - at, 0)
+  @store.read(file, at, min(size, left))
+}
+
+// Returns the file's block map, in order. The gaps between extents are holes.
+pub fn Volume.extents(self, file: FileId) -> List<Extent> fails VolumeError {
+  @store.extents(@store.span_of(file, 0, @size(file)))
 }
 
 pub fn Volume.files(self) -> List<FileId> fails VolumeError {

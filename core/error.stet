@@ -7,6 +7,8 @@ pub type VolumeError =
   | file_id_too_large
   | file_exists
   | no_such_file
+  | out_of_range
+  | no_space
 
 pub VolumeError is Shown {
   fn text(self) -> Text {
@@ -18,6 +20,8 @@ pub VolumeError is Shown {
       :file_id_too_large => "a file's id has to be less than the volume's max_files"
       :file_exists => "the file already exists"
       :no_such_file => "there's no such file"
+      :out_of_range => "the range goes past the end of the file"
+      :no_space => "the volume has too few free blocks"
     }
   }
 }

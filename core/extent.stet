@@ -12,7 +12,7 @@ pub data Span { file: FileId, start: Size, end: Size }
 pub fn Extent.end(self) -> Int { @start + @count }
 
 // Returns the part of the extent that's inside the span.
-pub fn Extent.within(self, span: Span) -> Extent? {
+internal fn Extent.within(self, span: Span) -> Extent? {
   if @file == span.file { @between(span.start, span.end) } else { none }
 }
 
@@ -24,7 +24,7 @@ fn Extent.between(self, start: Size, end: Int) -> Extent? {
 }
 
 // Returns the same device blocks, as far into `to` as they are now into `from`.
-pub fn Extent.moved(self, from: Span, to: Span) -> Extent {
+internal fn Extent.moved(self, from: Span, to: Span) -> Extent {
   Extent { ..self, file: to.file, start: to.start + (@start - from.start) }
 }
 

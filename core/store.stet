@@ -2,12 +2,14 @@
 //
 // Callers check their arguments first. If the device fails partway through a change, memory is
 // ahead of the device, and the store mustn't be used again.
+import ../device { Device }
 import ./block_map { BlockMap }
 import ./extent { Extent, FileId, Span }
-import ./free_space { FreeSpace }
+import ./free_space { FreeSpace, Run }
 import ./inodes { Inode, Inodes }
 import ./journal { Journal }
 import ./layout { Layout }
+import ./patch { Patch }
 import ./root { Root }
 
 pub type Store {
@@ -40,6 +42,111 @@ pub fn Store.mount() -> Store {
 pub fn Store.create(edit self, file: FileId, size: Size) {
   @mark_changed(file, size)
   @commit()
+}
+
+// Returns the file's blocks that have any of these bytes.
+pub fn Store.span_of(self, file: FileId, at: Size, size: Size) -> Span {
+  start = at / @layout.block_size
+  Span {
+    file,
+    start,
+    end: if size == 0 { start } else { (at + size).ceil_div(@layout.block_size) },
+  }
+}
+
+pub fn Store.extents(self, span: Span) -> List<Extent> { @map.extents(span) }
+
+pub fn Store.read(self, file: FileId, at: Size, size: Size) -> List<u8> {
+  if size == 0 { return [] }
+  span = @span_of(file, at, size)
+  var bytes = List.filled((span.end - span.start) * @layout.block_size, u8(0))
+  @read_over_zeros(span, edit bytes)
+  skipped = at % @layout.block_size
+  bytes.truncate(skipped + size)
+  bytes.remove_range(0, skipped)
+  bytes
+}
+
+// Holes are skipped, so `into` has to start as zeros.
+fn Store.read_over_zeros(self, span: Span, edit into: [u8]) {
+  for extent in @extents(span) {
+    offset = (extent.start - span.start) * @layout.block_size
+    Device.read(extent.block, edit into[offset..offset + extent.count * @layout.block_size])
+  }
+}
+
+// Returns how many bytes one patch can have, if it starts at this offset. Its blocks can't have
+// more extents than one change to the map can take.
+pub fn Store.max_patch_size(self, at: Size) -> Size {
+  @layout.max_leaf_extents() * @layout.block_size - at % @layout.block_size
+}
+
+// Returns the file's blocks as they would be with `bytes` at that offset. It reads only the blocks
+// that are covered in part.
+pub fn Store.patch(self, file: FileId, at: Size, bytes: [u8]) -> Patch {
+  require 0 < bytes.size <= @max_patch_size(at)
+
+  size = @layout.block_size
+  span = @span_of(file, at, bytes.size)
+  var blocks = List.filled((span.end - span.start) * size, u8(0))
+  for block in span.start..span.end {
+    if block * size >= at and (block + 1) * size <= at + bytes.size { continue }
+    offset = (block - span.start) * size
+    @read_over_zeros(
+      Span { file, start: block, end: block + 1 },
+      edit blocks[offset..offset + size],
+    )
+  }
+
+  blocks[at % size..at % size + bytes.size].copy_from(bytes)
+  Patch { span, bytes: blocks }
+}
+
+// The blocks that patches replace don't count, since a crash may still need them.
+pub fn Store.has_room_for(self, patches: [Patch]) -> Bool {
+  patches.sum(patch => patch.blocks_needed()) <= @free.blocks
+}
+
+// Applies the patch and sets the file's size, in one transaction.
+pub fn Store.write(edit self, patch: Patch, file_size: Size) {
+  @apply([patch])
+  @mark_changed(patch.span.file, file_size)
+  @commit()
+}
+
+// Saves the patches in free blocks, and points the map at those. The caller has to commit before
+// anything else is allocated, or a crash could bring back blocks that have been overwritten.
+fn Store.apply(edit self, patches: [Patch]) {
+  var saved = List<List<Extent>>()
+  for patch in patches { saved.push(@save(patch)) }
+
+  // The data has to be safe before a transaction refers to it.
+  if saved.any(extents => not extents.is_empty()) { Device.flush() }
+  for i, patch in patches { @replace_and_release(patch.span, saved[i]) }
+}
+
+fn Store.save(edit self, patch: Patch) -> List<Extent> {
+  var extents = List<Extent>()
+  for span in patch.stored_spans() {
+    var start = span.start
+    while start < span.end {
+      run = @free.allocate(span.end - start)
+      offset = (start - patch.span.start) * @layout.block_size
+      Device.write(run.block, patch.bytes[offset..offset + run.count * @layout.block_size])
+      extents.push(Extent { file: span.file, start, block: run.block, count: run.count })
+      start += run.count
+    }
+  }
+
+  extents
+}
+
+fn Store.replace_and_release(edit self, span: Span, inside: [Extent]) {
+  for extent in @map.extents(span) {
+    @free.release(Run { block: extent.block, count: extent.count })
+  }
+
+  @map.replace(span, inside)
 }
 
 // Gives the file a new version, as part of the next transaction.

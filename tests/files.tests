@@ -40,3 +40,69 @@ test "after the device fails in a change, the volume has to be mounted again" {
   expect volume.create(2) fails VolumeError.needs_mount
   expect Volume.mount().files().is_empty()
 }
+
+// Returns bytes that are never zero, and that don't repeat from one block to the next.
+fn pattern(size: Size) -> List<u8> { List.filled_by(size, i => u8(1 + i % 251)) }
+
+test "a write changes its own bytes, wherever it starts and ends" {
+  at = each(0, 1, 255, 256, 700, 3000)
+  size = each(1, 255, 256, 257, 5000)
+  var volume = Volume.format(small), expected = List.filled(1000, u8(0xff))
+  volume.create(1)
+  volume.write(1, 0, expected)
+
+  volume.write(1, at, pattern(size))
+  expected.grow_to(at + size, 0)
+  expected[at..at + size].copy_from(pattern(size))
+  Device.power_cycle(1)
+  volume = Volume.mount()
+  expect volume.read(1, 0, 99_999) == expected
+  expect volume.read(1, at, size) == pattern(size)
+}
+
+test "a read stops at the end of the file" {
+  var volume = Volume.format(small)
+  volume.create(1, 300)
+  expect volume.read(1, 298, 10) == [0, 0]
+  expect volume.read(1, each(300, 301, 1 << 56), 1 << 56).is_empty()
+}
+
+test "zeros take no blocks" {
+  var volume = Volume.format(small)
+  free = volume.free_blocks()
+  volume.create(1)
+  volume.write(1, 0, pattern(3 * 256))
+  volume.write(1, 200, List.filled(400, u8(0)))
+  expect volume.extents(1).map(extent => (extent.start, extent.count)) == [(0, 1), (2, 1)]
+  expect volume.free_blocks() == free - 2
+}
+
+test "a file can be as long as the largest size, and no longer" {
+  var volume = Volume.format(small)
+  volume.create(1)
+  volume.write(1, (1 << 56) - 3, "end")
+  expect volume.write(1, (1 << 56) - 3, "ends") fails VolumeError.out_of_range
+  expect Volume.mount().read(1, (1 << 56) - 4, 9) == [0, 'e', 'n', 'd']
+}
+
+test "a write that fills the volume keeps its first part, and leaves the volume usable" {
+  var volume = Volume.format(small)
+  bytes = pattern(400 * 256)
+  volume.create(1)
+  expect volume.write(1, 0, bytes) fails VolumeError.no_space
+  expect volume.size(1) > 0 and volume.read(1, 0, bytes.size) == bytes[..volume.size(1)]
+}
+
+test "a power cut leaves the first part of a write" {
+  calls = each(0..20)
+  var volume = Volume.format(small), before = List.filled(9000, u8(0xff))
+  volume.create(1)
+  volume.write(1, 0, before)
+
+  Device.fail_after(calls)
+  volume.write(1, 0, pattern(9000)) catch DeviceError(_) {}
+  Device.power_cycle(u64(each(0..4) * 100 + calls))
+  bytes = Volume.mount().read(1, 0, 9000)
+  done = bytes.find_or_end(0xff)
+  expect bytes == pattern(done) + before[done..]
+}

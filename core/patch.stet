@@ -1,0 +1,24 @@
+// New contents for some whole blocks of a file.
+import ./extent { Span }
+
+pub data Patch { span: Span, bytes: List<u8> }
+
+// Returns the runs of blocks that have to be stored. A block of zeros is always left as a hole, so
+// a file's holes follow from its bytes, and restoring the bytes restores the holes.
+pub fn Patch.stored_spans(self) -> List<Span> {
+  block_size = @bytes.size / (@span.end - @span.start)
+  var spans = List<Span>()
+  for at in @span.start..@span.end {
+    offset = (at - @span.start) * block_size
+    if @bytes[offset..offset + block_size].all(byte => byte == 0) { continue }
+    if spans.last() is some(last) and last.end == at {
+      spans[spans.size - 1].end += 1
+    } else {
+      spans.push(Span { file: @span.file, start: at, end: at + 1 })
+    }
+  }
+
+  spans
+}
+
+pub fn Patch.blocks_needed(self) -> Int { @stored_spans().sum(span => span.end - span.start) }
