@@ -60,6 +60,11 @@ pub fn Volume.create(edit self, file: FileId, size: Size = 0) fails DeviceError 
   @change((edit store) => store.create(file, size))
 }
 
+pub fn Volume.remove(edit self, file: FileId) fails DeviceError | VolumeError uses Device {
+  _ = @inode(file)
+  @change((edit store) => store.remove(file))
+}
+
 // Writes the bytes at that offset, and makes the file longer if it has to. Blocks that are left
 // with only zeros become holes.
 //

@@ -4,6 +4,7 @@
 // ahead of the device, and the store mustn't be used again.
 import ../device { Device }
 import ./block_map { BlockMap }
+import ./error { VolumeError }
 import ./extent { Extent, FileId, Span }
 import ./free_space { FreeSpace, Run }
 import ./inodes { Inode, Inodes }
@@ -35,13 +36,47 @@ pub fn Store.mount() -> Store {
   root = Root.load(layout)
   inodes = Inodes.load(layout)
   map = BlockMap.load(layout, root.leaf_count)
-  free = FreeSpace.around(map.all_extents(), layout.first_data_block(), layout.blocks)
-  Store { layout, inodes, free, map, journal, logged_root: root }
+  extents = map.all_extents()
+  orphans = find_orphans(extents, inodes, layout)
+  free = FreeSpace.around(extents, layout.first_data_block(), layout.blocks)
+  var store = Store { layout, inodes, free, map, journal, logged_root: root }
+  for file in orphans { store.release_blocks(file) }
+  store
+}
+
+// Returns the files that have extents and no inode, as they do when a crash interrupts a removal.
+fn find_orphans(extents: [Extent], inodes: Inodes, layout: Layout) -> Set<FileId> {
+  var orphans = Set<FileId>()
+  for extent in extents {
+    if inodes.get(extent.file) is none { orphans.add(extent.file) }
+    size = inodes.get(extent.file)?.size else Size.largest()
+    if extent.end() > size.ceil_div(layout.block_size) { fail VolumeError.damaged("the block map") }
+  }
+
+  orphans
 }
 
 pub fn Store.create(edit self, file: FileId, size: Size) {
   @mark_changed(file, size)
   @commit()
+}
+
+// The file is gone with the first transaction, however many it takes to release its blocks.
+pub fn Store.remove(edit self, file: FileId) {
+  @inodes.set(file, none)
+  @release_blocks(file)
+}
+
+fn Store.release_blocks(edit self, file: FileId) {
+  var rest = @span_of(file, 0, Size.largest())
+  while rest.start < rest.end {
+    span = Span { ..rest, end: rest.start + @map.reach(rest) }
+    @replace_and_release(span, [])
+    @log()
+    rest.start = span.end
+  }
+
+  @journal.flush()
 }
 
 // Returns the file's blocks that have any of these bytes.

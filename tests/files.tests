@@ -106,3 +106,29 @@ test "a power cut leaves the first part of a write" {
   done = bytes.find_or_end(0xff)
   expect bytes == pattern(done) + before[done..]
 }
+
+test "a power cut leaves a removed file whole, or gone with all its blocks free" {
+  calls = each(0..30)
+  var volume = Volume.format(small)
+  free = volume.free_blocks()
+  volume.create(1)
+  for i in 0..60 { volume.write(1, i * 512, "x") }
+  bytes = volume.read(1, 0, 99_999)
+
+  Device.fail_after(calls)
+  is_done = {
+    volume.remove(1)
+    true
+  } catch DeviceError(_) {
+    false
+  }
+
+  Device.power_cycle(u64(calls))
+  volume = Volume.mount()
+  if volume.files() == [1] {
+    expect not is_done and volume.read(1, 0, 99_999) == bytes
+  } else {
+    volume.create(1, bytes.size)
+    expect volume.free_blocks() == free and volume.extents(1).is_empty()
+  }
+}
