@@ -5,11 +5,14 @@
 
 pub module
 
+import ./core/cut { Cut, cut }
 import ./core/error
-import ./core/extent
+import ./core/extent { Span }
 import ./core/inodes { Inode }
 import ./core/layout { Layout }
+import ./core/patch { Patch }
 import ./core/store { Store }
+import ./core/trade { Trade }
 import ./device { Device, DeviceError }
 
 // Files have numbers and no names. The caller chooses one that's less than `max_files`.
@@ -26,6 +29,10 @@ pub data Options { journal_blocks: JournalBlocks = 64, max_files: FileCount = 10
 // Stands for one state of one file. Every change gives the file a stamp that it has never had, so a
 // stamp can be saved and used after a restart. It means nothing to any other volume.
 pub data Stamp { file: FileId, version: Int }
+
+// Two ranges of `size` bytes. The target is named by the stamp that it had when the correction was
+// prepared, and the source is the scratch file that holds the correction.
+pub data Exchange { target: Stamp, target_at: Size, source: FileId, source_at: Size, size: Size }
 
 // It's unique because a copy would go on using blocks that the original had given away.
 pub unique type Volume { store: Store, needs_mount: Bool = false }
@@ -92,6 +99,28 @@ pub fn Volume.read(self, file: FileId, at: Size, size: Size) -> List<u8>
   @store.read(file, at, min(size, left))
 }
 
+// Gives each range the other's bytes, all at once, and returns the target's new stamp. The same
+// exchange with that stamp undoes it.
+//
+// A VolumeError means that it was refused, and nothing has changed. After a DeviceError, it has
+// either happened or not. Mount the volume and try it again, and if it had happened, it's refused
+// as :changed.
+pub fn Volume.exchange(edit self, request: Exchange) -> Stamp fails DeviceError | VolumeError
+    uses Device {
+  plan = @check(request)
+  if request.size == 0 { return request.target }
+
+  edges = @edge_patches(request, plan)
+  if not @store.has_room_for(edges) { fail VolumeError.no_space }
+  trade = @whole_blocks(request, plan)
+  @change((edit store) => {
+    store.begin_exchange([request.target.file, request.source], edges, trade)
+    store.finish_exchange()
+  })
+
+  @stamp(request.target.file)
+}
+
 // Returns the file's block map, in order. The gaps between extents are holes.
 pub fn Volume.extents(self, file: FileId) -> List<Extent> fails VolumeError {
   @store.extents(@store.span_of(file, 0, @size(file)))
@@ -111,6 +140,42 @@ pub fn Volume.stamp(self, file: FileId) -> Stamp fails VolumeError {
 pub fn Volume.free_blocks(self) -> Size fails VolumeError {
   @check_mounted()
   @store.free.blocks
+}
+
+// Returns how to cut the ranges, or fails with the reason that they can't be exchanged.
+fn Volume.check(self, request: Exchange) -> Cut fails VolumeError {
+  target = @inode(request.target.file)
+  if target.version != request.target.version { fail :changed }
+  source = @inode(request.source)
+  if request.source == request.target.file { fail :same_file }
+  if request.target_at + request.size > target.size { fail :out_of_range }
+  if request.source_at + request.size > source.size { fail :out_of_range }
+
+  cut(request.target_at, request.source_at, request.size, @store.layout.block_size)
+    else fail :misaligned
+}
+
+// Returns each file's partial blocks, with the other file's bytes copied in.
+fn Volume.edge_patches(self, request: Exchange, plan: Cut) -> List<Patch> {
+  var patches = List<Patch>()
+  for (offset, size) in [(0, plan.head), (request.size - plan.tail, plan.tail)] {
+    if size == 0 { continue }
+    (target, target_at) = (request.target.file, request.target_at + offset)
+    (source, source_at) = (request.source, request.source_at + offset)
+    patches.push(@store.patch(target, target_at, @store.read(source, source_at, size)))
+    patches.push(@store.patch(source, source_at, @store.read(target, target_at, size)))
+  }
+
+  patches
+}
+
+fn Volume.whole_blocks(self, request: Exchange, plan: Cut) -> Trade? {
+  if plan.blocks == 0 { return none }
+  size = plan.blocks * @store.layout.block_size
+  Trade {
+    first: @store.span_of(request.target.file, request.target_at + plan.head, size),
+    second: @store.span_of(request.source, request.source_at + plan.head, size),
+  }
 }
 
 fn Volume.check_mounted(self) fails VolumeError {

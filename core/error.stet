@@ -9,6 +9,9 @@ pub type VolumeError =
   | no_such_file
   | out_of_range
   | no_space
+  | changed
+  | same_file
+  | misaligned
 
 pub VolumeError is Shown {
   fn text(self) -> Text {
@@ -22,6 +25,10 @@ pub VolumeError is Shown {
       :no_such_file => "there's no such file"
       :out_of_range => "the range goes past the end of the file"
       :no_space => "the volume has too few free blocks"
+      :changed => "the file has changed since its stamp was taken"
+      :same_file => "an exchange needs two different files"
+      :misaligned =>
+        "the ranges start at different places in a block, so their blocks can't be traded"
     }
   }
 }

@@ -12,11 +12,13 @@ import ./journal { Journal }
 import ./layout { Layout }
 import ./patch { Patch }
 import ./root { Root }
+import ./trade { Trade }
 
 pub type Store {
   pub readonly layout: Layout,
   pub readonly inodes: Inodes,
   pub readonly free: FreeSpace,
+  pub readonly trade: Trade? = none,
   map: BlockMap,
   journal: Journal,
   logged_root: Root,
@@ -39,9 +41,20 @@ pub fn Store.mount() -> Store {
   extents = map.all_extents()
   orphans = find_orphans(extents, inodes, layout)
   free = FreeSpace.around(extents, layout.first_data_block(), layout.blocks)
-  var store = Store { layout, inodes, free, map, journal, logged_root: root }
+  if root.trade is some(trade)
+      and not (is_inside_file(trade.first, inodes, layout)
+        and is_inside_file(trade.second, inodes, layout)) {
+    fail VolumeError.damaged("the root page")
+  }
+
+  var store = Store { layout, inodes, free, trade: root.trade, map, journal, logged_root: root }
+  store.finish_exchange()
   for file in orphans { store.release_blocks(file) }
   store
+}
+
+fn is_inside_file(span: Span, inodes: Inodes, layout: Layout) -> Bool {
+  inodes.get(span.file) is some(inode) and span.end <= inode.size / layout.block_size
 }
 
 // Returns the files that have extents and no inode, as they do when a crash interrupts a removal.
@@ -149,6 +162,31 @@ pub fn Store.write(edit self, patch: Patch, file_size: Size) {
   @commit()
 }
 
+// Commits an exchange, with one transaction that has its edges, both files' new versions, and the
+// trade that's still to be done. Until that's saved, nothing has happened, and after it, the rest
+// needs no free block.
+//
+// There are at most four edges, of three pages each. With two inodes and the root, that's fifteen.
+pub fn Store.begin_exchange(edit self, files: [FileId; 2], edges: [Patch], trade: Trade?) {
+  require @trade is none, edges.size <= 4
+
+  @apply(edges)
+  for file in files {
+    @mark_changed(file, @inodes.get(file)?.size else panic("the caller has found both files"))
+  }
+
+  @trade = trade
+  @commit()
+}
+
+// These transactions aren't flushed. If a power cut loses some, the mount does them again.
+pub fn Store.finish_exchange(edit self) {
+  while @trade is some(trade) {
+    @trade = trade.advance(edit @map)
+    @log()
+  }
+}
+
 // Saves the patches in free blocks, and points the map at those. The caller has to commit before
 // anything else is allocated, or a crash could bring back blocks that have been overwritten.
 fn Store.apply(edit self, patches: [Patch]) {
@@ -192,7 +230,7 @@ fn Store.mark_changed(edit self, file: FileId, size: Size) {
 // Logs every change since the last call as one transaction, which a power cut may still lose.
 fn Store.log(edit self) {
   var pages = @map.take_changes() + @inodes.take_changes()
-  root = Root { leaf_count: @map.leaf_count() }
+  root = Root { leaf_count: @map.leaf_count(), trade: @trade }
   if root != @logged_root { pages.push(root.encode(@layout)) }
   @logged_root = root
   @journal.append(pages)

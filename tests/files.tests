@@ -2,8 +2,7 @@
 import rangeswap { Options, Volume, VolumeError }
 import ../device { Device, DeviceError }
 import ../simulated { SimulatedDisk }
-
-const small = Options { journal_blocks: 16, max_files: 40 }
+import ./helpers { pattern, small }
 
 with Device = SimulatedDisk.new(400, 256)
 
@@ -40,9 +39,6 @@ test "after the device fails in a change, the volume has to be mounted again" {
   expect volume.create(2) fails VolumeError.needs_mount
   expect Volume.mount().files().is_empty()
 }
-
-// Returns bytes that are never zero, and that don't repeat from one block to the next.
-fn pattern(size: Size) -> List<u8> { List.filled_by(size, i => u8(1 + i % 251)) }
 
 test "a write changes its own bytes, wherever it starts and ends" {
   at = each(0, 1, 255, 256, 700, 3000)

@@ -1,0 +1,31 @@
+// The whole blocks that an exchange has yet to trade.
+//
+// The root page holds this from an exchange's first transaction to its last. Each one trades the
+// front of both spans and saves what's left, so after a crash no block is missed or traded twice.
+import ./block_map { BlockMap }
+import ./extent { Span }
+
+pub data Trade { first: Span, second: Span }
+  where first.file != second.file, first.end - first.start == second.end - second.start > 0
+
+// Trades as many extents as one transaction can hold, and returns what's left. Where the stretch
+// ends inside an extent of either file, that extent is split. A hole is traded by having no extent,
+// so it costs nothing, however long it is.
+//
+// It changes at most twelve pages of the map, six for each file.
+pub fn Trade.advance(self, edit map: BlockMap) -> Trade? {
+  count = min(map.reach(@first), map.reach(@second))
+  first = Span { ..@first, end: @first.start + count }
+  second = Span { ..@second, end: @second.start + count }
+
+  into_first = map.extents(second).map(extent => extent.moved(second, first))
+  into_second = map.extents(first).map(extent => extent.moved(first, second))
+  map.replace(first, into_first)
+  map.replace(second, into_second)
+
+  if first.end == @first.end { return none }
+  Trade {
+    first: Span { ..@first, start: first.end },
+    second: Span { ..@second, start: second.end },
+  }
+}

@@ -1,0 +1,61 @@
+// A pair of files for the tests to exchange.
+import rangeswap { Exchange, FileId, Options, Volume }
+
+pub const block = 256
+pub const program: FileId = 1
+pub const scratch: FileId = 20
+
+// This is the smallest journal there is. With these blocks, a transaction trades eight extents of
+// each file, and the two files' inodes are on different pages.
+pub const small = Options { journal_blocks: 16, max_files: 40 }
+
+// Returns bytes that are never zero, and that don't repeat from one block to the next.
+pub fn pattern(size: Size, salt: Size = 0) -> List<u8> {
+  List.filled_by(size, i => u8(1 + (i + salt) % 251))
+}
+
+// Returns a volume whose two files have about `blocks` blocks each, and end inside a block. Their
+// extents and holes are short, and don't line up.
+pub fn fragmented(blocks: Size) -> Volume {
+  var volume = Volume.format(small)
+  volume.create(program, blocks * block + 77)
+  volume.create(scratch, blocks * block + 200)
+  for at in 0..blocks - 1 by 3 { volume.write(program, at * block, pattern(2 * block, at)) }
+  for at in 0..blocks by 2 { volume.write(scratch, at * block, pattern(block, 100 + at)) }
+  volume
+}
+
+// Returns an exchange with the program as it is now.
+pub fn correction(volume: Volume, target_at: Size, source_at: Size, size: Size) -> Exchange {
+  Exchange { target: volume.stamp(program), target_at, source: scratch, source_at, size }
+}
+
+pub data Contents { program: List<u8>, scratch: List<u8> }
+
+pub fn contents(volume: Volume) -> Contents {
+  Contents {
+    program: volume.read(program, 0, volume.size(program)),
+    scratch: volume.read(scratch, 0, volume.size(scratch)),
+  }
+}
+
+// The plain version of an exchange, which copies every byte.
+pub fn Contents.exchanged(self, request: Exchange) -> Contents {
+  var after = copy self
+  for i in 0..request.size {
+    after.program[request.target_at + i] = @scratch[request.source_at + i]
+    after.scratch[request.source_at + i] = @program[request.target_at + i]
+  }
+
+  after
+}
+
+// Returns the device block behind each of the file's blocks, with none for a hole.
+pub fn device_blocks(volume: Volume, file: FileId) -> List<Int?> {
+  var blocks = List<Int?>.filled(volume.size(file).ceil_div(block), none)
+  for extent in volume.extents(file) {
+    for i in 0..extent.count { blocks[extent.start + i] = extent.block + i }
+  }
+
+  blocks
+}
