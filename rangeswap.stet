@@ -99,6 +99,15 @@ pub fn Volume.read(self, file: FileId, at: Size, size: Size) -> List<u8>
   @store.read(file, at, min(size, left))
 }
 
+// Reads like `read`, but fails with :changed if the file no longer has this stamp. A reader that
+// takes a file in several calls uses this, so that it never gets pieces from both sides of an
+// exchange.
+pub fn Volume.read_unchanged(self, stamp: Stamp, at: Size, size: Size) -> List<u8>
+    fails DeviceError | VolumeError uses Device {
+  if @stamp(stamp.file) != stamp { fail VolumeError.changed }
+  @read(stamp.file, at, size)
+}
+
 // Gives each range the other's bytes, all at once, and returns the target's new stamp. The same
 // exchange with that stamp undoes it.
 //
@@ -107,18 +116,31 @@ pub fn Volume.read(self, file: FileId, at: Size, size: Size) -> List<u8>
 // as :changed.
 pub fn Volume.exchange(edit self, request: Exchange) -> Stamp fails DeviceError | VolumeError
     uses Device {
+  stamp = @begin_exchange(request)
+  @change((edit store) => store.finish_exchange())
+  stamp
+}
+
+// Does what `exchange` does, as far as anyone can see, but returns after the first transaction.
+// Call `advance` to do the rest a little at a time, with reads in between. Otherwise it's done by
+// the next write, removal, exchange or mount.
+pub fn Volume.begin_exchange(edit self, request: Exchange) -> Stamp fails DeviceError | VolumeError
+    uses Device {
   plan = @check(request)
   if request.size == 0 { return request.target }
 
   edges = @edge_patches(request, plan)
   if not @store.has_room_for(edges) { fail VolumeError.no_space }
   trade = @whole_blocks(request, plan)
-  @change((edit store) => {
-    store.begin_exchange([request.target.file, request.source], edges, trade)
-    store.finish_exchange()
-  })
-
+  @change((edit store) => store.begin_exchange([request.target.file, request.source], edges, trade))
   @stamp(request.target.file)
+}
+
+// Does one more transaction of the exchange that has begun. Returns true if there's more to do.
+pub fn Volume.advance(edit self) -> Bool fails DeviceError | VolumeError uses Device {
+  @check_mounted()
+  @change((edit store) => store.advance_exchange())
+  @store.trade is not none
 }
 
 // Returns the file's block map, in order. The gaps between extents are holes.

@@ -76,6 +76,7 @@ pub fn Store.create(edit self, file: FileId, size: Size) {
 
 // The file is gone with the first transaction, however many it takes to release its blocks.
 pub fn Store.remove(edit self, file: FileId) {
+  @finish_exchange()
   @inodes.set(file, none)
   @release_blocks(file)
 }
@@ -102,7 +103,10 @@ pub fn Store.span_of(self, file: FileId, at: Size, size: Size) -> Span {
   }
 }
 
-pub fn Store.extents(self, span: Span) -> List<Extent> { @map.extents(span) }
+// Returns the span's extents as readers see them.
+pub fn Store.extents(self, span: Span) -> List<Extent> {
+  if @trade is some(trade) { trade.extents_when_done(@map, span) } else { @map.extents(span) }
+}
 
 pub fn Store.read(self, file: FileId, at: Size, size: Size) -> List<u8> {
   if size == 0 { return [] }
@@ -157,6 +161,7 @@ pub fn Store.has_room_for(self, patches: [Patch]) -> Bool {
 
 // Applies the patch and sets the file's size, in one transaction.
 pub fn Store.write(edit self, patch: Patch, file_size: Size) {
+  @finish_exchange()
   @apply([patch])
   @mark_changed(patch.span.file, file_size)
   @commit()
@@ -168,8 +173,9 @@ pub fn Store.write(edit self, patch: Patch, file_size: Size) {
 //
 // There are at most four edges, of three pages each. With two inodes and the root, that's fifteen.
 pub fn Store.begin_exchange(edit self, files: [FileId; 2], edges: [Patch], trade: Trade?) {
-  require @trade is none, edges.size <= 4
+  require edges.size <= 4
 
+  @finish_exchange()
   @apply(edges)
   for file in files {
     @mark_changed(file, @inodes.get(file)?.size else panic("the caller has found both files"))
@@ -179,12 +185,17 @@ pub fn Store.begin_exchange(edit self, files: [FileId; 2], edges: [Patch], trade
   @commit()
 }
 
-// These transactions aren't flushed. If a power cut loses some, the mount does them again.
+// Does one transaction of the trade, if there is one. It isn't flushed, since if a power cut loses
+// it, the mount does it again.
+pub fn Store.advance_exchange(edit self) {
+  trade = @trade else return
+  @trade = trade.advance(edit @map)
+  @log()
+}
+
+// Any other change to the map has to call this first, since it goes by what readers see.
 pub fn Store.finish_exchange(edit self) {
-  while @trade is some(trade) {
-    @trade = trade.advance(edit @map)
-    @log()
-  }
+  while @trade is not none { @advance_exchange() }
 }
 
 // Saves the patches in free blocks, and points the map at those. The caller has to commit before

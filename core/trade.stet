@@ -3,7 +3,7 @@
 // The root page holds this from an exchange's first transaction to its last. Each one trades the
 // front of both spans and saves what's left, so after a crash no block is missed or traded twice.
 import ./block_map { BlockMap }
-import ./extent { Span }
+import ./extent { Extent, Span, spliced }
 
 pub data Trade { first: Span, second: Span }
   where first.file != second.file, first.end - first.start == second.end - second.start > 0
@@ -28,4 +28,16 @@ pub fn Trade.advance(self, edit map: BlockMap) -> Trade? {
     first: Span { ..@first, start: first.end },
     second: Span { ..@second, start: second.end },
   }
+}
+
+// Returns the extents that the span will have when the trade is done. Readers go by these, so to
+// them the exchange is whole from its first transaction.
+pub fn Trade.extents_when_done(self, map: BlockMap, span: Span) -> List<Extent> {
+  (own, other) = if span.file == @first.file { (@first, @second) } else { (@second, @first) }
+  here = Span { ..own, start: max(span.start, own.start), end: min(span.end, own.end) }
+  if span.file != own.file or here.start >= here.end { return map.extents(span) }
+
+  shift = other.start - own.start
+  there = Span { ..other, start: here.start + shift, end: here.end + shift }
+  spliced(map.extents(span), here, map.extents(there).map(extent => extent.moved(there, here)))
 }
