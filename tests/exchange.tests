@@ -157,3 +157,32 @@ test "a full volume can trade whole blocks, but has no room to copy edges" {
   _ = volume.exchange(request)
   expect contents(volume) == before.exchanged(request)
 }
+
+test "there's room to undo an exchange that has filled the volume" {
+  var volume = fragmented(40)
+  volume.create(0)
+  volume.write(0, 0, pattern((volume.free_blocks() - 4) * block))
+  before = contents(volume)
+
+  // Both of the scratch file's edges are holes, so this keeps two of the four free blocks.
+  request = correction(volume, 3 * block + 9, block + 9, 30 * block)
+  stamp = volume.exchange(request)
+  expect volume.free_blocks() == 2
+  _ = volume.exchange(Exchange { ..request, target: stamp })
+  expect contents(volume) == before
+}
+
+test "a full volume in which every block is an extent has room for the map" {
+  var volume = Volume.format(small)
+  blocks = volume.free_blocks() / 2
+  for file in [program, scratch] { volume.create(file) }
+  for at in 0..blocks {
+    for file in [program, scratch] { volume.write(file, at * block, pattern(block, at + file)) }
+  }
+
+  expect volume.extents(program).size == blocks and volume.free_blocks() <= 1
+  before = contents(volume)
+  request = correction(volume, block, 0, (blocks - 1) * block)
+  _ = volume.exchange(request)
+  expect contents(Volume.mount()) == before.exchanged(request)
+}

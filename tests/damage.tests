@@ -1,0 +1,60 @@
+// Mounts volumes whose metadata has been damaged.
+import random
+import rangeswap { Volume, VolumeError }
+import ../core/header { Header }
+import ../core/journal { Journal }
+import ../core/page { Page }
+import ../device { Device }
+import ../simulated { SimulatedDisk }
+import ./helpers { block, contents, correction, fragmented }
+
+with Device = SimulatedDisk.new(400, block)
+
+fn raw_page(home: Size) -> Page {
+  var page = Page.blank(home, block)
+  Device.read(home, edit page.bytes)
+  page
+}
+
+test "a flipped bit in any block of metadata is reported, or does no harm" {
+  before = contents(fragmented(20))
+  _ = Volume.mount()
+  layout = Header.load().layout
+  home = each(0..layout.first_leaf_page() + 6)
+  var page = raw_page(home)
+  page.bytes[each(0, 9, 20, 255)] ^= 1
+  Device.write(home, page.bytes)
+
+  volume = Volume.mount() catch :damaged(_) {
+    expect home >= layout.root_page()
+    return
+  }
+
+  expect contents(volume) == before
+}
+
+test "nonsense with a good checksum never makes a mount or a read panic" (seed: u64) {
+  var rng = random.new(seed), prepared = SimulatedDisk.new(400, block)
+  layout = with Device = edit prepared {
+    var volume = fragmented(30)
+    _ = volume.begin_exchange(correction(volume, 1, 1, 28 * block))
+
+    // This leaves every page at its home, with the trade still to do.
+    Journal.recover().layout()
+  }
+
+  for _ in 0..50 {
+    var disk = copy prepared
+    with Device = edit disk {
+      home = if rng.below(8) == 0 { rng.below(2) } else { layout.root_page() + rng.below(10) }
+      var page = raw_page(home)
+      number = [0, 1, 20, rng.below(400), 1 << 32, 1 << 56, Int.max_value()][rng.below(7)]
+      page.put(4 * (1 + rng.below(15)), number)
+      page.seal()
+      Device.write(home, page.bytes)
+
+      volume = Volume.mount() catch VolumeError(_) { continue }
+      for file in volume.files() { _ = volume.read(file, 0, 40 * block) }
+    }
+  }
+}
