@@ -159,6 +159,8 @@ pub fn Volume.stamp(self, file: FileId) -> Stamp fails VolumeError {
   Stamp { file, version: @inode(file).version }
 }
 
+pub fn Volume.block_size(self) -> Size { @store.layout.block_size }
+
 pub fn Volume.free_blocks(self) -> Size fails VolumeError {
   @check_mounted()
   @store.free.blocks
