@@ -7,6 +7,16 @@ pub data Cut { head: Size, blocks: Size, tail: Size }
 
 // Cuts two ranges of `size` bytes. It returns none if a whole block would have to be copied.
 pub fn cut(first_at: Size, second_at: Size, size: Size, block_size: BlockSize) -> Cut? {
+  spec needs_trade =
+    has_whole_block(first_at, size, block_size) or has_whole_block(second_at, size, block_size)
+
+  claim (result is none) == (needs_trade and first_at % block_size != second_at % block_size)
+  claim if result is some(plan) {
+    plan.head + plan.blocks * block_size + plan.tail == size
+      and suits(plan, first_at, size, block_size)
+      and suits(plan, second_at, size, block_size)
+  }
+
   first_head = bytes_to_boundary(first_at, block_size)
   second_head = bytes_to_boundary(second_at, block_size)
 
@@ -23,4 +33,16 @@ pub fn cut(first_at: Size, second_at: Size, size: Size, block_size: BlockSize) -
 
 fn bytes_to_boundary(at: Size, block_size: BlockSize) -> Size {
   if at % block_size == 0 { 0 } else { block_size - at % block_size }
+}
+
+// Whether a block that starts at or after `at` ends within `size` bytes of it.
+spec fn has_whole_block(at: Int, size: Int, block_size: BlockSize) -> Bool {
+  at.ceil_div(block_size) * block_size + block_size <= at + size
+}
+
+// What's traded starts on a block's boundary, and what's copied is only parts of blocks.
+spec fn suits(plan: Cut, at: Int, size: Int, block_size: BlockSize) -> Bool {
+  (plan.blocks == 0 or (at + plan.head) % block_size == 0)
+    and not has_whole_block(at, plan.head, block_size)
+    and not has_whole_block(at + size - plan.tail, plan.tail, block_size)
 }

@@ -13,6 +13,8 @@ pub fn Extent.end(self) -> Int { @start + @count }
 
 // Returns the part of the extent that's inside the span.
 internal fn Extent.within(self, span: Span) -> Extent? {
+  claim every link: Link { is_in(link, result) == (@has(link) and span.has(link)) }
+
   if @file == span.file { @between(span.start, span.end) } else { none }
 }
 
@@ -25,6 +27,14 @@ fn Extent.between(self, start: Size, end: Int) -> Extent? {
 
 // Returns the same device blocks, as far into `to` as they are now into `from`.
 internal fn Extent.moved(self, from: Span, to: Span) -> Extent {
+  claim every link: Link {
+    if @has(link) {
+      result.has(Link { ..link, file: to.file, at: link.at - from.start + to.start })
+    }
+  }
+
+  claim result.count == @count
+
   Extent { ..self, file: to.file, start: to.start + (@start - from.start) }
 }
 
@@ -32,14 +42,36 @@ internal fn Extent.moved(self, from: Span, to: Span) -> Extent {
 // ends are split, and neighbors that continue each other are joined. Both lists are in order of
 // file and start, and so is the result.
 pub fn spliced(extents: [Extent], span: Span, inside: [Extent]) -> List<Extent> {
+  claim every link: Link {
+    maps(result, link) == (maps(inside, link) or (maps(extents, link) and not span.has(link)))
+  }
+
   var out = List<Extent>()
   out.reserve(extents.size + inside.size + 1)
-  for extent in extents {
+  for done, extent in extents {
+    invariant every link: Link {
+      maps(out, link) == (maps(extents[..done], link) and span.is_after(link))
+    }
+
     if extent.part_before(span) is some(part) { out.push(part) }
   }
 
-  for extent in inside { push_joined(edit out, extent) }
-  for extent in extents {
+  spec front = out
+  for done, extent in inside {
+    invariant every link: Link {
+      maps(out, link) == (maps(front, link) or maps(inside[..done], link))
+    }
+
+    push_joined(edit out, extent)
+  }
+
+  spec front_and_inside = out
+  for done, extent in extents {
+    invariant every link: Link {
+      maps(out, link)
+        == (maps(front_and_inside, link) or (maps(extents[..done], link) and span.is_before(link)))
+    }
+
     if extent.part_after(span) is some(part) { push_joined(edit out, part) }
   }
 
@@ -62,6 +94,10 @@ fn Extent.part_after(self, span: Span) -> Extent? {
 
 // Adds an extent to the list, or lengthens the last one if it continues that.
 pub fn push_joined(edit extents: List<Extent>, extent: Extent) {
+  claim every link: Link {
+    maps(extents, link) == (maps(old extents, link) or extent.has(link))
+  }
+
   if extents.last() is some(last) and extent.continues(last) {
     extents[extents.size - 1].count += extent.count
   } else {
@@ -71,4 +107,29 @@ pub fn push_joined(edit extents: List<Extent>, extent: Extent) {
 
 fn Extent.continues(self, before: Extent) -> Bool {
   @file == before.file and @start == before.end() and @block == before.block + before.count
+}
+
+// The claims above speak of links. Each says that block `at` of a file is that block of the device.
+spec data Link { file: FileId, at: Int, block: Int }
+
+spec fn Extent.has(self, link: Link) -> Bool {
+  link.file == @file
+    and @start <= link.at < @start + @count
+    and link.block - @block == link.at - @start
+}
+
+spec fn Span.has(self, link: Link) -> Bool { link.file == @file and @start <= link.at < @end }
+
+spec fn Span.is_after(self, link: Link) -> Bool {
+  link.file < @file or (link.file == @file and link.at < @start)
+}
+
+spec fn Span.is_before(self, link: Link) -> Bool {
+  link.file > @file or (link.file == @file and link.at >= @end)
+}
+
+spec fn is_in(link: Link, part: Extent?) -> Bool { part is some(extent) and extent.has(link) }
+
+spec fn maps(extents: [Extent], link: Link) -> Bool {
+  any extent in extents { extent.has(link) }
 }

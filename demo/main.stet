@@ -1,6 +1,6 @@
 // A captioning unit corrects a program file. The power fails partway through, and the correction
 // still appears whole.
-import rangeswap { Exchange, FileId, Volume }
+import rangeswap { Exchange, FileId, Volume, VolumeError }
 import ../device { Device }
 import ../simulated { SimulatedDisk }
 
@@ -57,7 +57,7 @@ fn main() {
     show(volume, "Restarted")
 
     // Trying again is safe, since the stamp is out of date if the exchange has happened.
-    _ = volume.exchange(request) catch :changed { Console.print("Tried again: refused") }
+    _ = volume.exchange(request) catch VolumeError.changed { Console.print("Tried again: refused") }
 
     _ = volume.exchange(Exchange { ..request, target: volume.stamp(program) })
     show(volume, "Undone")
