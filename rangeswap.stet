@@ -104,6 +104,8 @@ pub fn Volume.read(self, file: FileId, at: Size, size: Size) -> List<u8>
 // exchange.
 pub fn Volume.read_unchanged(self, stamp: Stamp, at: Size, size: Size) -> List<u8>
     fails DeviceError | VolumeError uses Device {
+  claim if succeeds { @is_current(stamp) }
+
   if @stamp(stamp.file) != stamp { fail VolumeError.changed }
   @read(stamp.file, at, size)
 }
@@ -116,6 +118,10 @@ pub fn Volume.read_unchanged(self, stamp: Stamp, at: Size, size: Size) -> List<u
 // as :changed.
 pub fn Volume.exchange(edit self, request: Exchange) -> Stamp fails DeviceError | VolumeError
     uses Device {
+  claim if not (old self).is_current(request.target) { fails VolumeError }
+  claim if fails VolumeError.changed { not (old self).is_current(request.target) }
+  claim if fails VolumeError { Device.write never called and identical(self, old self) }
+
   stamp = @begin_exchange(request)
   @change((edit store) => store.finish_exchange())
   stamp
@@ -126,18 +132,25 @@ pub fn Volume.exchange(edit self, request: Exchange) -> Stamp fails DeviceError 
 // the next write, removal, exchange or mount.
 pub fn Volume.begin_exchange(edit self, request: Exchange) -> Stamp fails DeviceError | VolumeError
     uses Device {
+  claim if not (old self).is_current(request.target) { fails VolumeError }
+  claim if fails VolumeError.changed { not (old self).is_current(request.target) }
+  claim if fails VolumeError { Device.write never called and identical(self, old self) }
+
   plan = @check(request)
   if request.size == 0 { return request.target }
 
   edges = @edge_patches(request, plan)
   if not @store.has_room_for(edges) { fail VolumeError.no_space }
   trade = @whole_blocks(request, plan)
-  @change((edit store) => store.begin_exchange([request.target.file, request.source], edges, trade))
-  @stamp(request.target.file)
+  files = [request.target.file, request.source]
+  version = @change((edit store) => store.begin_exchange(files, edges, trade))
+  Stamp { ..request.target, version }
 }
 
 // Does one more transaction of the exchange that has begun. Returns true if there's more to do.
 pub fn Volume.advance(edit self) -> Bool fails DeviceError | VolumeError uses Device {
+  claim Device.read never called
+
   @check_mounted()
   @change((edit store) => store.advance_exchange())
   @store.trade is not none
@@ -213,8 +226,13 @@ fn Volume.inode(self, file: FileId) -> Inode fails VolumeError {
 
 // If the device fails during a change, only a mount can tell how much of it was saved. Until then,
 // the volume refuses every call, so that nobody reads what may not be there.
-fn Volume.change<E>(edit self, action: fn(edit Store) fails E) fails E {
+fn Volume.change<T: Owned, E>(edit self, action: fn(edit Store) -> T fails E) -> T fails E {
   @needs_mount = true
-  action(edit @store)
+  answer = action(edit @store)
   @needs_mount = false
+  answer
+}
+
+spec fn Volume.is_current(self, stamp: Stamp) -> Bool {
+  @store.inodes.get(stamp.file) is some(inode) and inode.version == stamp.version
 }

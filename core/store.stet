@@ -169,10 +169,10 @@ pub fn Store.write(edit self, patch: Patch, file_size: Size) {
 
 // Commits an exchange, with one transaction that has its edges, both files' new versions, and the
 // trade that's still to be done. Until that's saved, nothing has happened, and after it, the rest
-// needs no free block.
+// needs no free block. It returns the files' new version.
 //
 // There are at most four edges, of three pages each. With two inodes and the root, that's fifteen.
-pub fn Store.begin_exchange(edit self, files: [FileId; 2], edges: [Patch], trade: Trade?) {
+pub fn Store.begin_exchange(edit self, files: [FileId; 2], edges: [Patch], trade: Trade?) -> Int {
   require edges.size <= 4
 
   @finish_exchange()
@@ -181,8 +181,10 @@ pub fn Store.begin_exchange(edit self, files: [FileId; 2], edges: [Patch], trade
     @mark_changed(file, @inodes.get(file)?.size else panic("the caller has found both files"))
   }
 
+  version = @journal.sequence
   @trade = trade
   @commit()
+  version
 }
 
 // Does one transaction of the trade, if there is one. It isn't flushed, since if a power cut loses
@@ -248,6 +250,10 @@ fn Store.log(edit self) {
 }
 
 fn Store.commit(edit self) {
+  claim if succeeds {
+    after Device.write(_, _) returned _ { Device.flush returned _ }
+  }
+
   @log()
   @journal.flush()
 }
