@@ -23,7 +23,7 @@ pub VolumeError is Shown {
       :file_id_too_large => "a file's id has to be less than the volume's max_files"
       :file_exists => "the file already exists"
       :no_such_file => "there's no such file"
-      :out_of_range => "the range goes past the end of the file"
+      :out_of_range => "the range goes past the end of the file, or past the largest size"
       :no_space => "the volume has too few free blocks"
       :changed => "the file has changed since its stamp was taken"
       :same_file => "an exchange needs two different files"

@@ -41,11 +41,7 @@ pub fn Store.mount() -> Store {
   extents = map.all_extents()
   orphans = find_orphans(extents, inodes, layout)
   free = FreeSpace.around(extents, layout.first_data_block(), layout.blocks)
-  if root.trade is some(trade)
-      and not (is_inside_file(trade.first, inodes, layout)
-        and is_inside_file(trade.second, inodes, layout)) {
-    fail VolumeError.damaged("the root page")
-  }
+  if root.trade is some(trade) { check_trade(trade, inodes, layout) }
 
   var store = Store { layout, inodes, free, trade: root.trade, map, journal, logged_root: root }
   store.finish_exchange()
@@ -53,11 +49,16 @@ pub fn Store.mount() -> Store {
   store
 }
 
-fn is_inside_file(span: Span, inodes: Inodes, layout: Layout) -> Bool {
-  inodes.get(span.file) is some(inode) and span.end <= inode.size / layout.block_size
+// Fails unless both spans are whole blocks of files that exist.
+fn check_trade(trade: Trade, inodes: Inodes, layout: Layout) fails VolumeError {
+  for span in [trade.first, trade.second] {
+    inode = inodes.get(span.file) else fail :damaged("the root page")
+    if span.end > inode.size / layout.block_size { fail :damaged("the root page") }
+  }
 }
 
 // Returns the files that have extents and no inode, as they do when a crash interrupts a removal.
+// It fails if an extent is past the end of its file.
 fn find_orphans(extents: [Extent], inodes: Inodes, layout: Layout) -> Set<FileId> {
   var orphans = Set<FileId>()
   for extent in extents {
@@ -195,7 +196,8 @@ pub fn Store.advance_exchange(edit self) {
   @log()
 }
 
-// Any other change to the map has to call this first, since it goes by what readers see.
+// Any other change to the map has to call this first, since until then the map isn't what readers
+// see.
 pub fn Store.finish_exchange(edit self) {
   while @trade is not none { @advance_exchange() }
 }
