@@ -39,9 +39,12 @@ pub fn SimulatedDisk.reconnect(edit self) { @calls_left = none }
 // torn.
 pub fn SimulatedDisk.power_cycle(edit self, seed: u64) {
   var rng = random.new(seed)
+
+  // Some cuts harm every write and some very few, so that a long write can outlast an earlier one.
+  odds = 2 << rng.below(4)
   while @unflushed.pop() is some(before) {
     edit bytes = @contents.get(before.block) else panic("a block that was written has contents")
-    match rng.below(4) {
+    match rng.below(odds) {
       0 => bytes.copy_from(before.bytes)
       1 => tear(edit bytes, before.bytes, edit rng)
       else => {}

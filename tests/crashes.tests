@@ -51,7 +51,8 @@ fn Scene.stop_after(self, calls: Size) -> (SimulatedDisk, Bool) {
 // Mounts the disk, expects all of the exchange or none, and returns which.
 fn Scene.has_happened(self, edit disk: SimulatedDisk) -> Bool {
   with Device = edit disk {
-    volume = Volume.mount()
+    var volume = Volume.mount()
+    expect not volume.advance()
     happened = volume.stamp(program) != @request.target
     expect contents(volume) == if happened { @after } else { @before }
     expect data_blocks(volume) == @blocks
@@ -59,15 +60,17 @@ fn Scene.has_happened(self, edit disk: SimulatedDisk) -> Bool {
   }
 }
 
-test "after a power cut at any point, the exchange is whole or absent, and a retry does it once" {
+test "after a power cut at any point, the exchange is whole or absent, and a retry does it once" (
+  seed: u64,
+) {
   set_time_limit(120s)
   scene = new_scene()
   var outcomes = Set<Bool>()
   for calls in 0..1000 {
     (stopped, is_done) = scene.stop_after(calls)
-    for seed in 0..6 {
+    for attempt in 0..6 {
       var disk = copy stopped
-      disk.power_cycle(u64(calls * 10 + seed))
+      disk.power_cycle(seed +% u64(calls * 10 + attempt))
       happened = scene.has_happened(edit disk)
       expect happened or not is_done
       outcomes.add(happened)

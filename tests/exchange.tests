@@ -1,6 +1,6 @@
 // What an exchange does, and when it's refused.
 import rangeswap { Exchange, Volume, VolumeError }
-import ../device { Device }
+import ../device { Device, DeviceError }
 import ../simulated { SimulatedDisk }
 import ./helpers {
   block, contents, correction, device_blocks, fragmented, pattern, program, scratch, small,
@@ -185,4 +185,24 @@ test "a full volume in which every block is an extent has room for the map" {
   request = correction(volume, block, 0, (blocks - 1) * block)
   _ = volume.exchange(request)
   expect contents(Volume.mount()) == before.exchanged(request)
+}
+
+type Unreadable {}
+
+Unreadable is Device {
+  forward geometry, write, flush
+
+  fn read(self, _block: Size, edit _into: [u8]) fails DeviceError {
+    fail DeviceError { reason: "bad sector" }
+  }
+}
+
+test "an exchange that can't read its edges changes nothing" {
+  var volume = fragmented(10)
+  before = contents(volume)
+  with Device = Unreadable {} {
+    expect volume.exchange(correction(volume, 1, 1, 5 * block)) fails DeviceError { .. }
+  }
+
+  expect contents(volume) == before
 }

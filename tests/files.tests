@@ -128,3 +128,11 @@ test "a power cut leaves a removed file whole, or gone with all its blocks free"
     expect volume.free_blocks() == free and volume.extents(1).is_empty()
   }
 }
+
+test "a removal that has returned outlasts a power cut" (seed: u64) {
+  var volume = Volume.format(small)
+  volume.create(1)
+  volume.remove(1)
+  Device.power_cycle(seed)
+  expect Volume.mount().files().is_empty()
+}
