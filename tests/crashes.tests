@@ -140,7 +140,7 @@ test "an exchange that has begun is finished, wherever the power fails in the mo
   panic("the mount never finished")
 }
 
-test "a power cut in a format leaves the old volume, no volume or an empty one" {
+test "a power cut in a format leaves the old volume, no volume or an empty one" (seed: u64) {
   scene = new_scene()
   for calls in 0..40 {
     var disk = copy scene.disk
@@ -149,7 +149,7 @@ test "a power cut in a format leaves the old volume, no volume or an empty one" 
       _ = Volume.format(helpers.small) catch DeviceError(_) {}
     }
 
-    disk.power_cycle(u64(calls))
+    disk.power_cycle(seed +% u64(calls))
     with Device = edit disk {
       volume = Volume.mount() catch VolumeError(_) { continue }
       expect volume.files().is_empty() or contents(volume) == scene.before
