@@ -19,3 +19,15 @@
 6. Only partial blocks at the edges are copied.
 7. An exchange that has begun can always be finished, however small the journal or full the disk,
    and no block is lost or given to two owners.
+
+## Other rules
+- A block of zeros is always a hole, so writing zeros frees blocks.
+- An exchange changes the source's stamp too. One of no bytes is checked as usual, and changes nothing.
+- A stamp means nothing on another volume, or after the device is formatted again.
+- An exchange that's undone puts whole blocks back where they were on the device, but an edge's bytes
+  may be in a different block. If nothing else has been written, there's room to undo it.
+- A write goes to free blocks before it releases the old ones, so even overwriting needs room. If it
+  fails or is cut off, its first part may have been written. A write of no bytes does nothing.
+- A read stops at the end of the file. A file can have up to 2^56 bytes.
+- A removal is all or nothing.
+- A mount writes to the device.
