@@ -19,7 +19,7 @@ test "a header that's cut off leaves the old one or the new one" (seed: u64) {
   third = second.next(3)
   first.save()
   second.save()
-  Device.fail_after(1)
+  Device.fail_after(each(0, 1), ~seed)
   expect third.save() fails _
   Device.power_cycle(seed)
   expect [second, third].has(Header.load())

@@ -32,7 +32,7 @@ test "a power cut leaves whole transactions, and all that were flushed" {
   calls = each(0..30)
   seed = u64(each(0..8) * 100 + calls)
   var journal = Journal.format(small, pages_of(0)), flushed = 0, begun = 0
-  Device.fail_after(calls)
+  Device.fail_after(calls, ~seed)
   {
     for number in 1..=30 {
       begun = number

@@ -31,10 +31,10 @@ fn data_blocks(volume: Volume) -> Int {
 }
 
 // Returns the disk as it is when the program stops, and whether the exchange had returned.
-fn Scene.stop_after(self, calls: Size) -> (SimulatedDisk, Bool) {
+fn Scene.stop_after(self, calls: Size, seed: u64) -> (SimulatedDisk, Bool) {
   var disk = @disk
   var volume = with Device = edit disk { Volume.mount() }
-  disk.fail_after(calls)
+  disk.fail_after(calls, seed)
   is_done = with Device = edit disk {
     {
       _ = volume.exchange(@request)
@@ -67,7 +67,7 @@ test "after a power cut at any point, the exchange is whole or absent, and a ret
   scene = new_scene()
   var outcomes = Set<Bool>()
   for calls in 0..1000 {
-    (stopped, is_done) = scene.stop_after(calls)
+    (stopped, is_done) = scene.stop_after(calls, ~seed +% u64(calls))
     for attempt in 0..6 {
       var disk = copy stopped
       disk.power_cycle(seed +% u64(calls * 10 + attempt))
@@ -103,7 +103,7 @@ test "what a reader has seen after a crash isn't undone by a power cut" {
   scene = new_scene()
   for calls in 0..30 {
     for seed in 0..4 {
-      var disk = scene.stop_after(calls).0
+      var disk = scene.stop_after(calls, ~u64(calls * 10 + seed)).0
       happened = scene.has_happened(edit disk)
       disk.power_cycle(u64(calls * 10 + seed))
       expect scene.has_happened(edit disk) == happened
@@ -122,7 +122,7 @@ test "an exchange that has begun is finished, wherever the power fails in the mo
 
   for calls in 0..1000 {
     var disk = copy begun
-    disk.fail_after(calls)
+    disk.fail_after(calls, ~u64(calls))
     is_done = with Device = edit disk {
       {
         _ = Volume.mount()
@@ -144,7 +144,7 @@ test "a power cut in a format leaves the old volume, no volume or an empty one" 
   scene = new_scene()
   for calls in 0..40 {
     var disk = copy scene.disk
-    disk.fail_after(calls)
+    disk.fail_after(calls, ~seed +% u64(calls))
     with Device = edit disk {
       _ = Volume.format(helpers.small) catch DeviceError(_) {}
     }

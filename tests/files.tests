@@ -1,5 +1,5 @@
 // Creating, reading, writing and removing files.
-import rangeswap { Options, Volume, VolumeError }
+import rangeswap { FileId, Options, Volume, VolumeError }
 import ../device { Device, DeviceError }
 import ../simulated { SimulatedDisk }
 import ./helpers { pattern, small }
@@ -31,13 +31,19 @@ test "a device with no room for data isn't formatted" {
 }
 
 test "after the device fails in a change, the volume has to be mounted again" {
-  var volume = Volume.format(small)
-  Device.fail_after(0)
-  expect volume.create(1) fails DeviceError { .. }
-  Device.reconnect()
-  expect volume.size(1) fails VolumeError.needs_mount
-  expect volume.create(2) fails VolumeError.needs_mount
-  expect Volume.mount().files().is_empty()
+  var outcomes = Set<List<FileId>>()
+  for seed in 0..20 {
+    var volume = Volume.format(small)
+    Device.fail_after(0, u64(seed))
+    expect volume.create(1) fails DeviceError { .. }
+    Device.reconnect()
+    expect volume.size(1) fails VolumeError.needs_mount
+    expect volume.create(2) fails VolumeError.needs_mount
+    outcomes.add(Volume.mount().files())
+  }
+
+  // The write that failed may have saved the whole transaction.
+  expect outcomes.size == 2 and outcomes.has([]) and outcomes.has([1])
 }
 
 test "a write changes its own bytes, wherever it starts and ends" {
@@ -91,13 +97,14 @@ test "a write that fills the volume keeps its first part, and leaves the volume 
 
 test "a power cut leaves the first part of a write" {
   calls = each(0..20)
+  seed = u64(each(0..4) * 100 + calls)
   var volume = Volume.format(small), before = List.filled(9000, u8(0xff))
   volume.create(1)
   volume.write(1, 0, before)
 
-  Device.fail_after(calls)
+  Device.fail_after(calls, ~seed)
   volume.write(1, 0, pattern(9000)) catch DeviceError(_) {}
-  Device.power_cycle(u64(each(0..4) * 100 + calls))
+  Device.power_cycle(seed)
   bytes = Volume.mount().read(1, 0, 9000)
   done = bytes.find_or_end(0xff)
   expect bytes == pattern(done) + before[done..]
@@ -111,7 +118,7 @@ test "a power cut leaves a removed file whole, or gone with all its blocks free"
   for i in 0..60 { volume.write(1, i * 512, "x") }
   bytes = volume.read(1, 0, 99_999)
 
-  Device.fail_after(calls)
+  Device.fail_after(calls, ~u64(calls))
   is_done = {
     volume.remove(1)
     true

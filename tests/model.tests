@@ -123,7 +123,7 @@ test "a volume agrees with plain lists of bytes" (seed: u64) {
       else => {
         request = random_request(model[target], file_ids[source], edit rng)
         is_power_cut = rng.below(2) == 0
-        if is_power_cut { Device.fail_after(rng.below(12)) }
+        if is_power_cut { Device.fail_after(rng.below(12), u64(rng.below(1000))) }
         outcome = try_exchange(edit volume, request, rng.below(8))
         if is_power_cut {
           Device.power_cycle(u64(rng.below(1000)))
