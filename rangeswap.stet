@@ -5,7 +5,7 @@
 
 pub module
 
-import ./core/cut { Cut, cut }
+import ./core/cut { Cut, cut, has_whole_block }
 import ./core/error
 import ./core/extent { Span }
 import ./core/inodes { Inode }
@@ -120,6 +120,13 @@ pub fn Volume.exchange(edit self, request: Exchange) -> Stamp fails DeviceError 
     uses Device {
   claim if not (old self).is_current(request.target) { fails VolumeError }
   claim if fails VolumeError.changed { not (old self).is_current(request.target) }
+  claim if not (old self).allows(request) { fails VolumeError }
+  claim if (old self).allows(request) {
+    succeeds or fails DeviceError or fails VolumeError.no_space
+  }
+
+  claim if fails VolumeError.no_space { not (old self).has_room_for_any_edges(request) }
+
   claim if fails VolumeError { Device.write never called and identical(self, old self) }
 
   stamp = @begin_exchange(request)
@@ -134,6 +141,13 @@ pub fn Volume.begin_exchange(edit self, request: Exchange) -> Stamp fails Device
     uses Device {
   claim if not (old self).is_current(request.target) { fails VolumeError }
   claim if fails VolumeError.changed { not (old self).is_current(request.target) }
+  claim if not (old self).allows(request) { fails VolumeError }
+  claim if (old self).allows(request) {
+    succeeds or fails DeviceError or fails VolumeError.no_space
+  }
+
+  claim if fails VolumeError.no_space { not (old self).has_room_for_any_edges(request) }
+
   claim if fails VolumeError { Device.write never called and identical(self, old self) }
 
   plan = @check(request)
@@ -194,6 +208,16 @@ fn Volume.check(self, request: Exchange) -> Cut fails VolumeError {
 
 // Returns each file's partial blocks, with the other file's bytes copied in.
 fn Volume.edge_patches(self, request: Exchange, plan: Cut) -> List<Patch> {
+  proved require plan.fits(
+    request.target_at, request.source_at, request.size, @store.layout.block_size,
+  )
+  claim if succeeds { result.sum(patch => patch.span.end - patch.span.start) <= 4 }
+  claim if succeeds {
+    result.size <= 4 and every patch in result { 0 < patch.span.end - patch.span.start <= 2 }
+  }
+
+  claim if succeeds and plan.head == 0 and plan.tail == 0 { result.is_empty() }
+
   var patches = List<Patch>()
   for (offset, size) in [(0, plan.head), (request.size - plan.tail, plan.tail)] {
     if size == 0 { continue }
@@ -235,4 +259,31 @@ fn Volume.change<T: Owned, E>(edit self, action: fn(edit Store) -> T fails E) ->
 
 spec fn Volume.is_current(self, stamp: Stamp) -> Bool {
   @store.inodes.get(stamp.file) is some(inode) and inode.version == stamp.version
+}
+
+// The request names two files, has the target's stamp, and stays inside both. Its ranges start at
+// the same place in a block, or else neither covers a whole block.
+spec fn Volume.allows(self, request: Exchange) -> Bool {
+  block_size = @store.layout.block_size
+  not @needs_mount
+    and @is_current(request.target)
+    and request.source != request.target.file
+    and @has_range(request.target.file, request.target_at, request.size)
+    and @has_range(request.source, request.source_at, request.size)
+    and (request.target_at % block_size == request.source_at % block_size
+      or not (has_whole_block(request.target_at, request.size, block_size)
+        or has_whole_block(request.source_at, request.size, block_size)))
+}
+
+spec fn Volume.has_range(self, file: FileId, at: Int, size: Int) -> Bool {
+  @store.inodes.get(file) is some(inode) and at + size <= inode.size
+}
+
+// Four free blocks are always enough, and ranges of whole blocks need none.
+spec fn Volume.has_room_for_any_edges(self, request: Exchange) -> Bool {
+  block_size = @store.layout.block_size
+  @store.free.blocks >= 4
+    or (request.target_at % block_size == 0
+      and request.source_at % block_size == 0
+      and request.size % block_size == 0)
 }

@@ -11,11 +11,7 @@ pub fn cut(first_at: Size, second_at: Size, size: Size, block_size: BlockSize) -
     has_whole_block(first_at, size, block_size) or has_whole_block(second_at, size, block_size)
 
   claim (result is none) == (needs_trade and first_at % block_size != second_at % block_size)
-  claim if result is some(plan) {
-    plan.head + plan.blocks * block_size + plan.tail == size
-      and suits(plan, first_at, size, block_size)
-      and suits(plan, second_at, size, block_size)
-  }
+  claim if result is some(plan) { plan.fits(first_at, second_at, size, block_size) }
 
   first_head = bytes_to_boundary(first_at, block_size)
   second_head = bytes_to_boundary(second_at, block_size)
@@ -36,13 +32,37 @@ fn bytes_to_boundary(at: Size, block_size: BlockSize) -> Size {
 }
 
 // Whether a block that starts at or after `at` ends within `size` bytes of it.
-spec fn has_whole_block(at: Int, size: Int, block_size: BlockSize) -> Bool {
+pub spec fn has_whole_block(at: Int, size: Int, block_size: BlockSize) -> Bool {
   at.ceil_div(block_size) * block_size + block_size <= at + size
 }
 
-// What's traded starts on a block's boundary, and what's copied is only parts of blocks.
+// The plan covers exactly the ranges' bytes, and has a tail only if it trades a block.
+pub spec fn Cut.fits(
+  self,
+  first_at: Int,
+  second_at: Int,
+  size: Int,
+  block_size: BlockSize,
+) -> Bool {
+  @head + @blocks * block_size + @tail == size
+    and (@blocks > 0 or @tail == 0)
+    and suits(self, first_at, size, block_size)
+    and suits(self, second_at, size, block_size)
+}
+
+// How many blocks have any of these bytes.
+pub spec fn blocks_touched(at: Int, size: Int, block_size: BlockSize) -> Int {
+  claim if at >= 0 and size > 0 { result > 0 }
+
+  if size == 0 { 0 } else { (at + size).ceil_div(block_size) - at / block_size }
+}
+
+// What's traded starts on a block's boundary, and what's copied is only parts of two blocks.
 spec fn suits(plan: Cut, at: Int, size: Int, block_size: BlockSize) -> Bool {
   (plan.blocks == 0 or (at + plan.head) % block_size == 0)
     and not has_whole_block(at, plan.head, block_size)
     and not has_whole_block(at + size - plan.tail, plan.tail, block_size)
+    and blocks_touched(at, plan.head, block_size)
+        + blocks_touched(at + size - plan.tail, plan.tail, block_size)
+      <= 2
 }

@@ -6,9 +6,13 @@ pub data Patch { span: Span, bytes: List<u8> }
 // Returns the runs of blocks that have to be stored. A block of zeros is always left as a hole, so
 // a file's holes follow from its bytes, and restoring the bytes restores the holes.
 pub fn Patch.stored_spans(self) -> List<Span> {
+  claim result.sum(span => span.end - span.start) <= max(@span.end - @span.start, 0)
+
   block_size = @bytes.size / (@span.end - @span.start)
   var spans = List<Span>()
   for at in @span.start..@span.end {
+    invariant spans.sum(span => span.end - span.start) <= at - @span.start
+
     offset = (at - @span.start) * block_size
     if @bytes[offset..offset + block_size].all(byte => byte == 0) { continue }
     if spans.last() is some(last) and last.end == at {
@@ -21,4 +25,8 @@ pub fn Patch.stored_spans(self) -> List<Span> {
   spans
 }
 
-pub fn Patch.blocks_needed(self) -> Int { @stored_spans().sum(span => span.end - span.start) }
+pub fn Patch.blocks_needed(self) -> Int {
+  claim result <= max(@span.end - @span.start, 0)
+
+  @stored_spans().sum(span => span.end - span.start)
+}

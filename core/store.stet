@@ -4,6 +4,7 @@
 // ahead of the device, and the store mustn't be used again.
 import ../device { Device }
 import ./block_map { BlockMap }
+import ./cut { blocks_touched }
 import ./error { VolumeError }
 import ./extent { Extent, FileId, Span }
 import ./free_space { FreeSpace, Run }
@@ -96,6 +97,8 @@ fn Store.release_blocks(edit self, file: FileId) {
 
 // Returns the file's blocks that have any of these bytes.
 pub fn Store.span_of(self, file: FileId, at: Size, size: Size) -> Span {
+  claim result.end - result.start == blocks_touched(at, size, @layout.block_size)
+
   start = at / @layout.block_size
   Span {
     file,
@@ -110,6 +113,8 @@ pub fn Store.extents(self, span: Span) -> List<Extent> {
 }
 
 pub fn Store.read(self, file: FileId, at: Size, size: Size) -> List<u8> {
+  claim if succeeds { result.size == size }
+
   if size == 0 { return [] }
   span = @span_of(file, at, size)
   var bytes = List.filled((span.end - span.start) * @layout.block_size, u8(0))
@@ -138,6 +143,7 @@ pub fn Store.max_patch_size(self, at: Size) -> Size {
 // that are covered in part.
 pub fn Store.patch(self, file: FileId, at: Size, bytes: [u8]) -> Patch {
   require 0 < bytes.size <= @max_patch_size(at)
+  claim if succeeds { result.span == @span_of(file, at, bytes.size) }
 
   size = @layout.block_size
   span = @span_of(file, at, bytes.size)
