@@ -36,6 +36,15 @@ pub data Exchange { target: Stamp, target_at: Size, source: FileId, source_at: S
 
 // It's unique because a copy would go on using blocks that the original had given away.
 pub unique type Volume { store: Store, needs_mount: Bool = false }
+  claim @needs_mount or @store.is_sound()
+  // A stamp that has stopped being its file's is spent, and it stays spent.
+  claim every pub method {
+    every stamp: Stamp {
+      if not @needs_mount and ((old self).is_current(stamp) or (old self).is_spent(stamp)) {
+        @is_spent(stamp) or ((old self).is_current(stamp) and @is_current(stamp))
+      }
+    }
+  }
 
 // Erases the device, and returns an empty volume that fills it.
 pub fn Volume.format(options: Options = Options {}) -> Volume fails DeviceError | VolumeError
@@ -79,11 +88,20 @@ pub fn Volume.remove(edit self, file: FileId) fails DeviceError | VolumeError us
 // it. To change a range all at once, write to a scratch file and exchange it.
 pub fn Volume.write(edit self, file: FileId, at: Size, bytes: [u8]) fails DeviceError | VolumeError
     uses Device {
+  claim if succeeds and not bytes.is_empty() { @has_restamped(file, old self) }
+
   size = @size(file)
   if Size.of(at + bytes.size) is none { fail VolumeError.out_of_range }
 
   var done = 0
   while done < bytes.size {
+    invariant not @needs_mount and @store.is_sound()
+    invariant if done == 0 {
+      identical(self, old self)
+    } else {
+      @store.has_changed_only([file], old @store)
+    }
+
     piece = bytes[done..].first_items(@store.max_patch_size(at + done))
     patch = @store.patch(file, at + done, piece)
     if not @store.has_room_for([patch]) { fail VolumeError.no_space }
@@ -128,6 +146,10 @@ pub fn Volume.exchange(edit self, request: Exchange) -> Stamp fails DeviceError 
   claim if fails VolumeError.no_space { not (old self).has_room_for_any_edges(request) }
 
   claim if fails VolumeError { Device.write never called and identical(self, old self) }
+  claim if succeeds { @is_current(result) and result.file == request.target.file }
+  claim if succeeds and request.size > 0 {
+    @has_restamped(request.target.file, old self) and @has_restamped(request.source, old self)
+  }
 
   stamp = @begin_exchange(request)
   @change((edit store) => store.finish_exchange())
@@ -149,6 +171,10 @@ pub fn Volume.begin_exchange(edit self, request: Exchange) -> Stamp fails Device
   claim if fails VolumeError.no_space { not (old self).has_room_for_any_edges(request) }
 
   claim if fails VolumeError { Device.write never called and identical(self, old self) }
+  claim if succeeds { @is_current(result) and result.file == request.target.file }
+  claim if succeeds and request.size > 0 {
+    @has_restamped(request.target.file, old self) and @has_restamped(request.source, old self)
+  }
 
   plan = @check(request)
   if request.size == 0 { return request.target }
@@ -273,6 +299,20 @@ spec fn Volume.allows(self, request: Exchange) -> Bool {
     and (request.target_at % block_size == request.source_at % block_size
       or not (has_whole_block(request.target_at, request.size, block_size)
         or has_whole_block(request.source_at, request.size, block_size)))
+}
+
+// The stamp isn't its file's, and is too old for any later change to give it out.
+spec fn Volume.is_spent(self, stamp: Stamp) -> Bool {
+  stamp.version < @store.next_version() and not @is_current(stamp)
+}
+
+// Every stamp that the file had, up to that earlier time, is spent.
+spec fn Volume.has_restamped(self, file: FileId, before: Volume) -> Bool {
+  every stamp: Stamp {
+    if stamp.file == file and (before.is_current(stamp) or before.is_spent(stamp)) {
+      @is_spent(stamp)
+    }
+  }
 }
 
 spec fn Volume.has_range(self, file: FileId, at: Int, size: Int) -> Bool {

@@ -39,6 +39,11 @@ pub fn Inodes.set(edit self, file: FileId, inode: Inode?) {
   _ = @changed_pages.push_unique(file / @layout.inodes_per_page())
 }
 
+// Whether every file was last changed before the transaction with this number.
+pub fn Inodes.are_older_than(self, sequence: Int) -> Bool {
+  @table.all(slot => slot is not some(inode) or inode.version < sequence)
+}
+
 pub fn Inodes.files(self) -> List<FileId> {
   var files = List<FileId>()
   for file, inode in @table {

@@ -25,7 +25,27 @@ pub type Store {
   logged_root: Root,
 }
 
+// This holds between changes, unless the device has failed in one.
+pub spec fn Store.is_sound(self) -> Bool { @inodes.are_older_than(@next_version()) }
+
+// The version that the next change will give its files.
+pub spec fn Store.next_version(self) -> Int { @journal.sequence }
+
+// Since that earlier time, each of these files has been removed or given a new version, and no
+// other file has changed.
+pub spec fn Store.has_changed_only(self, files: [FileId], before: Store) -> Bool {
+  @layout == before.layout and @next_version() >= before.next_version() and every file: FileId {
+    if files.has(file) {
+      @inodes.get(file) is not some(inode) or inode.version >= before.next_version()
+    } else {
+      @inodes.get(file) == before.inodes.get(file)
+    }
+  }
+}
+
 pub fn Store.format(layout: Layout) -> Store {
+  claim if succeeds { result.is_sound() }
+
   var inodes = Inodes.new(layout), pages = inodes.take_changes()
   pages.push(Root {}.encode(layout))
   journal = Journal.format(layout, pages)
@@ -34,11 +54,14 @@ pub fn Store.format(layout: Layout) -> Store {
 }
 
 pub fn Store.mount() -> Store {
+  claim if succeeds { result.is_sound() }
+
   journal = Journal.recover()
   layout = journal.layout()
   root = Root.load(layout)
   inodes = Inodes.load(layout)
   map = BlockMap.load(layout, root.leaf_count)
+  if not inodes.are_older_than(journal.sequence) { fail VolumeError.damaged("the inodes") }
   extents = map.all_extents()
   orphans = find_orphans(extents, inodes, layout)
   free = FreeSpace.around(extents, layout.first_data_block(), layout.blocks)
@@ -72,18 +95,27 @@ fn find_orphans(extents: [Extent], inodes: Inodes, layout: Layout) -> Set<FileId
 }
 
 pub fn Store.create(edit self, file: FileId, size: Size) {
+  proved require @is_sound()
+  claim if succeeds { @is_sound() and @has_changed_only([file], old self) }
+
   @mark_changed(file, size)
   @commit()
 }
 
 // The file is gone with the first transaction, however many it takes to release its blocks.
 pub fn Store.remove(edit self, file: FileId) {
+  proved require @is_sound()
+  claim if succeeds { @is_sound() and @has_changed_only([file], old self) }
+
   @finish_exchange()
   @inodes.set(file, none)
   @release_blocks(file)
 }
 
 fn Store.release_blocks(edit self, file: FileId) {
+  proved require @is_sound()
+  claim if succeeds { @is_sound() and @has_changed_only([], old self) }
+
   var rest = @span_of(file, 0, Size.largest())
   while rest.start < rest.end {
     span = Span { ..rest, end: rest.start + @map.reach(rest) }
@@ -168,6 +200,11 @@ pub fn Store.has_room_for(self, patches: [Patch]) -> Bool {
 
 // Applies the patch and sets the file's size, in one transaction.
 pub fn Store.write(edit self, patch: Patch, file_size: Size) {
+  proved require @is_sound()
+  claim if succeeds {
+    @is_sound() and @has_changed_only([patch.span.file], old self)
+  }
+
   @finish_exchange()
   @apply([patch])
   @mark_changed(patch.span.file, file_size)
@@ -181,6 +218,11 @@ pub fn Store.write(edit self, patch: Patch, file_size: Size) {
 // There are at most four edges, of three pages each. With two inodes and the root, that's fifteen.
 pub fn Store.begin_exchange(edit self, files: [FileId; 2], edges: [Patch], trade: Trade?) -> Int {
   require edges.size <= 4
+  proved require @is_sound()
+  claim if succeeds { @is_sound() and @has_changed_only(files, old self) }
+  claim if succeeds {
+    @inodes.get(files[0]) is some(inode) and inode.version == result
+  }
 
   @finish_exchange()
   @apply(edges)
@@ -197,6 +239,9 @@ pub fn Store.begin_exchange(edit self, files: [FileId; 2], edges: [Patch], trade
 // Does one transaction of the trade, if there is one. It isn't flushed, since if a power cut loses
 // it, the mount does it again.
 pub fn Store.advance_exchange(edit self) {
+  proved require @is_sound()
+  claim if succeeds { @is_sound() and @has_changed_only([], old self) }
+
   trade = @trade else return
   @trade = trade.advance(edit @map)
   @log()
@@ -205,6 +250,9 @@ pub fn Store.advance_exchange(edit self) {
 // Any other change to the map has to call this first, since until then the map isn't what readers
 // see.
 pub fn Store.finish_exchange(edit self) {
+  proved require @is_sound()
+  claim if succeeds { @is_sound() and @has_changed_only([], old self) }
+
   while @trade is not none { @advance_exchange() }
 }
 
@@ -250,6 +298,9 @@ fn Store.mark_changed(edit self, file: FileId, size: Size) {
 
 // Logs every change since the last call as one transaction, which a power cut may still lose.
 fn Store.log(edit self) {
+  claim if succeeds { @next_version() == (old self).next_version() + 1 }
+  claim every file: FileId { @inodes.get(file) == (old @inodes).get(file) }
+
   var pages = @map.take_changes() + @inodes.take_changes()
   root = Root { leaf_count: @map.leaf_count(), trade: @trade }
   if root != @logged_root { pages.push(root.encode(@layout)) }

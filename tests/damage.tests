@@ -3,10 +3,11 @@ import random
 import rangeswap { Volume, VolumeError }
 import ../core/header { Header }
 import ../core/journal { Journal }
+import ../core/layout { inode_size, page_head_size }
 import ../core/page { Page }
 import ../device { Device }
 import ../simulated { SimulatedDisk }
-import ./helpers { block, contents, correction, fragmented }
+import ./helpers { block, contents, correction, fragmented, program }
 
 with Device = SimulatedDisk.new(400, block)
 
@@ -31,6 +32,19 @@ test "a flipped bit in any block of metadata is reported, or does no harm" {
   }
 
   expect contents(volume) == before
+}
+
+test "a version that no transaction has had is damage, since a change could give it out again" {
+  _ = fragmented(3)
+  journal = Journal.recover()
+  layout = journal.layout()
+  var page = raw_page(layout.first_inode_page())
+
+  // This is the next transaction's number, since a mount skips one for each block of the journal.
+  page.put(page_head_size + program * inode_size + 8, journal.sequence + layout.journal_blocks)
+  page.seal()
+  Device.write(page.home, page.bytes)
+  expect Volume.mount() fails VolumeError.damaged("the inodes")
 }
 
 test "nonsense with a good checksum never makes a mount or a read panic" (seed: u64) {
