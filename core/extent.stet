@@ -1,4 +1,5 @@
 // Extents, and how to cut and join them. Everything here is counted in blocks.
+part proofs/extent
 
 pub type FileId = u32
 
@@ -28,9 +29,7 @@ fn Extent.between(self, start: Size, end: Int) -> Extent? {
 // Returns the same device blocks, as far into `to` as they are now into `from`.
 internal fn Extent.moved(self, from: Span, to: Span) -> Extent {
   claim every link: Link {
-    if @has(link) {
-      result.has(Link { ..link, file: to.file, at: link.at - from.start + to.start })
-    }
+    if @has(link) { result.has(link.moved(from, to)) }
   }
 
   claim result.count == @count
@@ -46,12 +45,23 @@ pub fn spliced(extents: [Extent], span: Span, inside: [Extent]) -> List<Extent> 
     maps(result, link) == (maps(inside, link) or (maps(extents, link) and not span.has(link)))
   }
 
+  spec is_tidy = is_ordered(extents) and span.can_hold(inside)
+  claim if is_tidy { is_ordered(result) }
+
+  // At most one extent is cut in two, and no other file gains any.
+  claim if is_tidy { result.size <= extents.size + inside.size + 1 }
+  claim every other: Span {
+    if is_tidy and other.file != span.file { count_in(result, other) <= count_in(extents, other) }
+  }
+
   var out = List<Extent>()
   out.reserve(extents.size + inside.size + 1)
   for done, extent in extents {
     invariant every link: Link {
       maps(out, link) == (maps(extents[..done], link) and span.is_after(link))
     }
+
+    invariant if is_tidy { is_front(out, extents, done, span) }
 
     if extent.part_before(span) is some(part) { out.push(part) }
   }
@@ -62,6 +72,8 @@ pub fn spliced(extents: [Extent], span: Span, inside: [Extent]) -> List<Extent> 
       maps(out, link) == (maps(front, link) or maps(inside[..done], link))
     }
 
+    invariant if is_tidy { has_middle(out, front, inside, done, span) }
+
     push_joined(edit out, extent)
   }
 
@@ -70,6 +82,11 @@ pub fn spliced(extents: [Extent], span: Span, inside: [Extent]) -> List<Extent> 
     invariant every link: Link {
       maps(out, link)
         == (maps(front_and_inside, link) or (maps(extents[..done], link) and span.is_before(link)))
+    }
+
+    invariant if is_tidy { has_back(out, front, extents, done, span) }
+    invariant if is_tidy {
+      out.size <= front_and_inside.size + max(done + 1 - front.size, 0)
     }
 
     if extent.part_after(span) is some(part) { push_joined(edit out, part) }
@@ -98,6 +115,17 @@ pub fn push_joined(edit extents: List<Extent>, extent: Extent) {
     maps(extents, link) == (maps(old extents, link) or extent.has(link))
   }
 
+  claim if is_ordered(old extents) and all_end_by(old extents, extent.file, extent.start) {
+    extent.count == 0
+      or (is_ordered(extents) and all_end_by(extents, extent.file, extent.start + extent.count))
+  }
+
+  claim extents.size <= (old extents).size + 1
+  claim every span: Span {
+    count_in(extents, span)
+      <= count_in(old extents, span) + if extent.overlaps(span) { 1 } else { 0 }
+  }
+
   if extents.last() is some(last) and extent.continues(last) {
     extents[extents.size - 1].count += extent.count
   } else {
@@ -109,16 +137,34 @@ fn Extent.continues(self, before: Extent) -> Bool {
   @file == before.file and @start == before.end() and @block == before.block + before.count
 }
 
-// The claims above speak of links. Each says that block `at` of a file is that block of the device.
-spec data Link { file: FileId, at: Int, block: Int }
+// Claims speak of links. Each says that block `at` of a file is that block of the device.
+pub spec data Link { file: FileId, at: Int, block: Int }
 
-spec fn Extent.has(self, link: Link) -> Bool {
+// The same device block, as far into `to` as it is now into `from`.
+pub spec fn Link.moved(self, from: Span, to: Span) -> Link {
+  Link { file: to.file, at: @at - from.start + to.start, block: @block }
+}
+
+internal spec fn Extent.has(self, link: Link) -> Bool {
   link.file == @file
     and @start <= link.at < @start + @count
     and link.block - @block == link.at - @start
 }
 
-spec fn Span.has(self, link: Link) -> Bool { link.file == @file and @start <= link.at < @end }
+// The extent is all before block `at` of that file, with files in the order of their numbers.
+internal spec fn Extent.ends_by(self, file: FileId, at: Int) -> Bool {
+  @file < file or (@file == file and @start + @count <= at)
+}
+
+internal spec fn Extent.starts_from(self, file: FileId, at: Int) -> Bool {
+  @file > file or (@file == file and @start >= at)
+}
+
+internal spec fn Extent.overlaps(self, span: Span) -> Bool {
+  @file == span.file and max(@start, span.start) < min(@start + @count, span.end)
+}
+
+pub spec fn Span.has(self, link: Link) -> Bool { link.file == @file and @start <= link.at < @end }
 
 spec fn Span.is_after(self, link: Link) -> Bool {
   link.file < @file or (link.file == @file and link.at < @start)
@@ -128,8 +174,34 @@ spec fn Span.is_before(self, link: Link) -> Bool {
   link.file > @file or (link.file == @file and link.at >= @end)
 }
 
+// The extents could be all that the span has.
+pub spec fn Span.can_hold(self, extents: [Extent]) -> Bool {
+  @start <= @end and is_ordered(extents) and every extent in extents {
+    extent.starts_from(@file, @start) and extent.ends_by(@file, @end)
+  }
+}
+
 spec fn is_in(link: Link, part: Extent?) -> Bool { part is some(extent) and extent.has(link) }
 
-spec fn maps(extents: [Extent], link: Link) -> Bool {
+pub spec fn maps(extents: [Extent], link: Link) -> Bool {
   any extent in extents { extent.has(link) }
+}
+
+// The extents are in order of file and start, and none is empty or overlaps another.
+pub spec fn is_ordered(extents: [Extent]) -> Bool {
+  (every extent in extents { extent.count > 0 }) and every j in 0..extents.size {
+    every i in 0..j { extents[i].ends_by(extents[j].file, extents[j].start) }
+  }
+}
+
+pub spec fn count_in(extents: [Extent], span: Span) -> Int {
+  extents.count(extent => extent.overlaps(span))
+}
+
+pub spec fn all_end_by(extents: [Extent], file: FileId, at: Int) -> Bool {
+  every extent in extents { extent.ends_by(file, at) }
+}
+
+pub spec fn all_start_from(extents: [Extent], file: FileId, at: Int) -> Bool {
+  every extent in extents { extent.starts_from(file, at) }
 }
