@@ -2,9 +2,14 @@
 //
 // The list is cut into leaves of one page each. Pages are in no order on the device, and the index
 // that orders them is only in memory. So a change rewrites a few leaves, and nothing above them.
+part proofs/leaves
+
 import sorted { SortedMap }
 import ./error { VolumeError }
-import ./extent { Extent, FileId, Span, spliced }
+import ./extent {
+  Extent, FileId, Link, Span, all_end_by, all_start_from, count_in, is_ordered, maps,
+  narrower_has_fewer, spliced,
+}
 import ./layout { Layout, extent_size, page_head_size }
 import ./page { Page }
 
@@ -13,7 +18,7 @@ const count_at = 4
 type Position = (FileId, Size)
 
 pub type BlockMap {
-  layout: Layout,
+  pub readonly layout: Layout,
   // A leaf's place in this list is its page's place on the device. Vacant leaves are empty.
   leaves: List<List<Extent>> = [],
   vacant: List<Size> = [],
@@ -22,18 +27,63 @@ pub type BlockMap {
   changed: List<Size> = [],
 }
 
+// The leaves that are in use, in the index's order.
+spec fn BlockMap.used(self) -> [List<Extent>] {
+  @index.entries().map(entry => if entry.value < @leaves.size { @leaves[entry.value] } else { [] })
+}
+
+// Every file's extents.
+pub spec fn BlockMap.all(self) -> [Extent] { flat(@used()) }
+
+pub spec fn BlockMap.is_valid(self) -> Bool {
+  @is_indexed() and is_ordered(@all()) and are_full_enough(@used(), @layout)
+}
+
+// Each leaf is either vacant, or in the index under its first extent.
+spec fn BlockMap.is_indexed(self) -> Bool {
+  @index.is_valid()
+    and (every entry in @index.entries() {
+      entry.value < @leaves.size
+        and @leaves[entry.value].size > 0
+        and entry.key == (@leaves[entry.value][0].file, @leaves[entry.value][0].start)
+    })
+    and (every leaf in @vacant { leaf < @leaves.size and @leaves[leaf].size == 0 })
+    and @vacant.all_distinct(leaf => leaf)
+    and @index.size + @vacant.size == @leaves.size
+}
+
+spec fn are_full_enough(leaves: [List<Extent>], layout: Layout) -> Bool {
+  every leaf in leaves {
+    0 < leaf.size <= layout.max_leaf_extents()
+      and (leaves.size == 1 or leaf.size >= layout.min_leaf_extents())
+  }
+}
+
 pub fn BlockMap.new(layout: Layout) -> BlockMap { BlockMap { layout } }
 
 // How many of the device's leaf pages have ever been used.
 pub fn BlockMap.leaf_count(self) -> Size { @leaves.size }
 
 // Returns the parts of extents that are in the span, in order.
-pub fn BlockMap.extents(self, span: Span) -> List<Extent> { @first_extents(span, Int.max_value()) }
+pub fn BlockMap.extents(self, span: Span) -> List<Extent> {
+  claim if @is_valid() and span.start <= span.end {
+    span.is_filled_by(result, @all())
+      and span.can_hold(result)
+      and result.size == count_in(@all(), span)
+  }
+
+  @first_extents(span, Int.max_value())
+}
 
 pub fn BlockMap.all_extents(self) -> List<Extent> { @joined(@index.values()) }
 
 // Returns how far a `replace` can reach from the start of the span, which may be all of it.
 pub fn BlockMap.reach(self, span: Span) -> Size {
+  claim if @is_valid() and span.start < span.end {
+    0 < result <= span.end - span.start
+      and count_in(@all(), Span { ..span, end: span.start + result }) <= @layout.max_leaf_extents()
+  }
+
   most = @layout.max_leaf_extents()
   excess = @first_extents(span, most + 1).get(most)
   (excess?.start else span.end) - span.start
@@ -72,14 +122,80 @@ pub fn BlockMap.take_changes(edit self) -> List<Page> {
 }
 
 fn BlockMap.first_extents(self, span: Span, limit: Int) -> List<Extent> {
+  spec all = @all()
+  spec is_valid = @is_valid() and span.start <= span.end and limit >= 0
+  claim if is_valid {
+    span.can_hold(result) and result.size == min(limit, count_in(all, span))
+  }
+
+  claim if is_valid and result.size < limit { span.is_filled_by(result, all) }
+  claim if is_valid and result.last() is some(last) {
+    count_in(all, Span { ..span, end: last.start }) < result.size
+  }
+
+  spec used = @used()
+  spec first_leaf = @first_around(span)
+  spec end_leaf = @end_around(span)
   var found = List<Extent>()
-  for entry in @leaves_around(span) {
+  around = @leaves_around(span)
+  proof if is_valid {
+    other_leaves_miss(used, first_leaf, end_leaf, span)
+    flat_in_three(used, first_leaf, end_leaf)
+    found_nothing(all, span)
+    skip_misses([], all, 0, flat(used[..first_leaf]).size, span)
+  }
+
+  for done, entry in around {
+    invariant if is_valid {
+      found.size <= limit
+        and first_leaf + done <= end_leaf
+        and _rest.is_valid()
+        and _rest.remaining() == @index.entries()[first_leaf + done..end_leaf]
+    }
+
+    invariant if is_valid {
+      has_found(found, all, flat(used[..first_leaf + done]).size, span)
+    }
+
     leaf = @leaves[entry.value]
     first = leaf.partition_point(each => (each.file, each.end()) <= (span.file, span.start))
-    for extent in leaf[first..] {
-      if found.size == limit { return found }
-      found.push(extent.within(span) else return found)
+    spec offset = if is_valid { flat(used[..first_leaf + done]).size } else { 0 }
+    proof if is_valid {
+      prove leaf == used[first_leaf + done]
+      leaf_in_flat(used, first_leaf + done)
+      prove every i in offset..offset + leaf.size { all[i] == leaf[i - offset] }
+      skip_misses(found, all, offset, offset + first, span)
     }
+
+    for i, extent in leaf[first..] {
+      invariant if is_valid {
+        found.size <= limit and has_found(found, all, offset + first + i, span)
+      }
+
+      spec seen = offset + first + i
+      prove if is_valid {
+        extent == all[seen] and not extent.ends_by(span.file, span.start)
+      }
+
+      proof if is_valid { found_so_far(found, all, seen, span) }
+      if found.size == limit { return found }
+      part = extent.within(span) else {
+        proof if is_valid {
+          skip_misses(found, all, seen, all.size, span)
+          found_so_far(found, all, all.size, span)
+        }
+
+        return found
+      }
+
+      proof if is_valid { add_part(found, all, seen, span, part) }
+      found.push(part)
+    }
+  }
+
+  proof if is_valid {
+    skip_misses(found, all, flat(used[..end_leaf]).size, all.size, span)
+    found_so_far(found, all, all.size, span)
   }
 
   found
@@ -88,9 +204,26 @@ fn BlockMap.first_extents(self, span: Span, limit: Int) -> List<Extent> {
 // Returns the leaves that hold the span's extents, and any that touch its ends. There's always at
 // least one, unless the map is empty.
 fn BlockMap.leaves_around(self, span: Span) -> sorted.Iter<Position, Size> {
+  claim if @is_indexed() and span.start <= span.end {
+    are_around(@used(), @first_around(span), @end_around(span), span)
+      and result.is_valid()
+      and not result.is_reversed()
+      and result.entries() == @index.entries()[@first_around(span)..@end_around(span)]
+  }
+
+  proof if @is_indexed() and span.start <= span.end { keys_are_around(self, span) }
   before = @index.iter().less_than((span.file, span.start)).descending().first()
   first = before?.key else @index.first()?.key else return @index.iter()
+  proof if @is_indexed() and span.start <= span.end { range_is_around(self, span, first) }
   @index.iter().at_least(first).at_most(max(first, (span.file, span.end)))
+}
+
+spec fn BlockMap.first_around(self, span: Span) -> Int {
+  max(sorted.count_below(@index.entries(), (span.file, span.start)) - 1, 0)
+}
+
+spec fn BlockMap.end_around(self, span: Span) -> Int {
+  max(sorted.count_up_to(@index.entries(), (span.file, span.end)), min(@index.entries().size, 1))
 }
 
 fn BlockMap.joined(self, leaves: [Size]) -> List<Extent> {

@@ -15,6 +15,7 @@ pub fn Extent.end(self) -> Int { @start + @count }
 // Returns the part of the extent that's inside the span.
 internal fn Extent.within(self, span: Span) -> Extent? {
   claim every link: Link { is_in(link, result) == (@has(link) and span.has(link)) }
+  claim if result is some(part) { part.is_part_of(self, span) } else { not @overlaps(span) }
 
   if @file == span.file { @between(span.start, span.end) } else { none }
 }
@@ -164,6 +165,15 @@ internal spec fn Extent.overlaps(self, span: Span) -> Bool {
   @file == span.file and max(@start, span.start) < min(@start + @count, span.end)
 }
 
+// This is all that the whole extent has in the span.
+internal spec fn Extent.is_part_of(self, whole: Extent, span: Span) -> Bool {
+  whole.overlaps(span)
+    and @file == span.file
+    and @start == max(whole.start, span.start)
+    and @start + @count == min(whole.start + whole.count, span.end)
+    and @block - whole.block == @start - whole.start
+}
+
 pub spec fn Span.has(self, link: Link) -> Bool { link.file == @file and @start <= link.at < @end }
 
 spec fn Span.is_after(self, link: Link) -> Bool {
@@ -179,6 +189,11 @@ pub spec fn Span.can_hold(self, extents: [Extent]) -> Bool {
   @start <= @end and is_ordered(extents) and every extent in extents {
     extent.starts_from(@file, @start) and extent.ends_by(@file, @end)
   }
+}
+
+// The parts map the span as the extents do, and map nothing else.
+pub spec fn Span.is_filled_by(self, parts: [Extent], extents: [Extent]) -> Bool {
+  every link: Link { maps(parts, link) == (maps(extents, link) and @has(link)) }
 }
 
 spec fn is_in(link: Link, part: Extent?) -> Bool { part is some(extent) and extent.has(link) }

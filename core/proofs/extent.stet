@@ -47,3 +47,8 @@ spec fn has_back(out: [Extent], front: [Extent], extents: [Extent], done: Int, s
             + if other.file > span.file { count_in(extents[..done], other) } else { 0 }
     }
 }
+
+pub proof fn narrower_has_fewer(extents: [Extent], narrow: Span, wide: Span) {
+  require narrow.file == wide.file, wide.start <= narrow.start, narrow.end <= wide.end
+  claim count_in(extents, narrow) <= count_in(extents, wide)
+}
