@@ -95,7 +95,6 @@ pub fn Volume.write(edit self, file: FileId, at: Size, bytes: [u8]) fails Device
 
   var done = 0
   while done < bytes.size {
-    invariant not @needs_mount and @store.is_sound()
     invariant if done == 0 {
       identical(self, old self)
     } else {

@@ -2,12 +2,12 @@
 //
 // The list is cut into leaves of one page each. Pages are in no order on the device, and the index
 // that orders them is only in memory. So a change rewrites a few leaves, and nothing above them.
-part proofs/leaves
+part proofs/leaves, proofs/replace
 
 import sorted { SortedMap }
 import ./error { VolumeError }
 import ./extent {
-  Extent, FileId, Link, Span, all_end_by, all_start_from, count_in, is_ordered, maps,
+  Extent, FileId, Link, Span, all_end_by, all_start_from, count_in, is_ordered, is_splice, maps,
   narrower_has_fewer, spliced,
 }
 import ./layout { Layout, extent_size, page_head_size }
@@ -29,8 +29,10 @@ pub type BlockMap {
 
 // The leaves that are in use, in the index's order.
 spec fn BlockMap.used(self) -> [List<Extent>] {
-  @index.entries().map(entry => if entry.value < @leaves.size { @leaves[entry.value] } else { [] })
+  @index.entries().map(entry => @extents_of(entry.value))
 }
+
+spec fn BlockMap.extents_of(self, leaf: Size) -> List<Extent> { @leaves.get(leaf) else [] }
 
 // Every file's extents.
 pub spec fn BlockMap.all(self) -> [Extent] { flat(@used()) }
@@ -59,30 +61,36 @@ spec fn are_full_enough(leaves: [List<Extent>], layout: Layout) -> Bool {
   }
 }
 
-pub fn BlockMap.new(layout: Layout) -> BlockMap { BlockMap { layout } }
+pub fn BlockMap.new(layout: Layout) -> BlockMap {
+  claim result.is_valid() and result.all().size == 0
+
+  BlockMap { layout }
+}
 
 // How many of the device's leaf pages have ever been used.
 pub fn BlockMap.leaf_count(self) -> Size { @leaves.size }
 
 // Returns the parts of extents that are in the span, in order.
 pub fn BlockMap.extents(self, span: Span) -> List<Extent> {
-  claim if @is_valid() and span.start <= span.end {
-    span.is_filled_by(result, @all())
-      and span.can_hold(result)
-      and result.size == count_in(@all(), span)
-  }
+  proved require @is_valid(), span.start <= span.end
+  claim span.is_filled_by(result, @all())
+  claim span.can_hold(result) and result.size == count_in(@all(), span)
 
   @first_extents(span, Int.max_value())
 }
 
-pub fn BlockMap.all_extents(self) -> List<Extent> { @joined(@index.values()) }
+pub fn BlockMap.all_extents(self) -> List<Extent> {
+  proved require @is_valid()
+  claim result == @all()
+
+  @joined(@index.values())
+}
 
 // Returns how far a `replace` can reach from the start of the span, which may be all of it.
 pub fn BlockMap.reach(self, span: Span) -> Size {
-  claim if @is_valid() and span.start < span.end {
-    0 < result <= span.end - span.start
-      and count_in(@all(), Span { ..span, end: span.start + result }) <= @layout.max_leaf_extents()
-  }
+  proved require @is_valid(), span.start < span.end
+  claim 0 < result <= span.end - span.start
+  claim count_in(@all(), Span { ..span, end: span.start + result }) <= @layout.max_leaf_extents()
 
   most = @layout.max_leaf_extents()
   excess = @first_extents(span, most + 1).get(most)
@@ -95,25 +103,86 @@ pub fn BlockMap.reach(self, span: Span) -> Size {
 // in at most four leaves, so this changes at most six pages. For a span of one or two blocks, it
 // changes at most three.
 pub fn BlockMap.replace(edit self, span: Span, inside: [Extent]) {
+  proved require @is_valid(), span.can_hold(inside)
+  claim @is_valid() and is_splice(@all(), (old self).all(), span, inside)
+
+  spec used = @used()
+  spec var first = @first_around(span)
+  spec end = @end_around(span)
+  proof keys_are_around(self, span)
   var leaves = @leaves_around(span).map((_, leaf) => leaf)
+  prove @are_leaves_from(first, leaves) and leaves.size == end - first
   var extents = spliced(@joined(leaves), span, inside)
+  spec all = with_middle(used, first, end, extents)
+  prove is_splice(all, @all(), span, inside) by {
+    joined_is_flat(self, first, leaves)
+    flat_in_three(used, first, end)
+    other_leaves_miss(used, first, end, span)
+    order_in_three(flat(used[..first]), flat(used[first..end]), flat(used[end..]))
+    splice_in_middle(
+      flat(used[..first]),
+      flat(used[first..end]),
+      flat(used[end..]),
+      span,
+      inside,
+      extents,
+    )
+  }
 
   // What's left is too little for a leaf, so it shares with a neighbor.
   if extents.size < @layout.min_leaf_extents() and not leaves.is_empty() {
-    if @index.iter().greater_than(@key(leaves[leaves.size - 1])).first() is some(next) {
-      extents.extend(@leaves[next.value])
-      leaves.push(next.value)
-    } else if @index.iter().less_than(@key(leaves[0])).descending().first() is some(previous) {
-      extents = @leaves[previous.value] + extents
-      leaves.push(previous.value)
+    if @leaf_after(leaves[leaves.size - 1]) is some(next) {
+      extents.extend(@leaves[next])
+      leaves.push(next)
+    } else if @leaf_before(leaves[0]) is some(previous) {
+      extents = @leaves[previous] + extents
+      leaves.insert(0, previous)
+      spec first -= 1
     }
   }
 
-  for leaf in reverse leaves { @vacate(leaf) }
-  count = extents.size.ceil_div(@layout.max_leaf_extents())
-  for i in 0..count {
-    @add_leaf(extents[extents.size * i / count..extents.size * (i + 1) / count])
+  prove @are_leaves_from(first, leaves)
+  prove all == with_middle(used, first, first + leaves.size, extents)
+  @refill(leaves, extents, proof_only(first))
+}
+
+// Vacates some neighboring leaves, which start at `first` in the index, and shares the extents
+// evenly among as few new ones as possible.
+fn BlockMap.refill(edit self, leaves: [Size], extents: [Extent], first: ProofOnly<Int>) {
+  proved require @is_valid(), @are_leaves_from(first, leaves)
+  spec used = (old self).used()
+  spec end = first + leaves.size
+  proved require is_ordered(with_middle(@used(), first, first + leaves.size, extents))
+  proved require leaves.size == @used().size
+    or (leaves.size > 0 and extents.size >= @layout.min_leaf_extents())
+  claim @is_valid() and @all() == with_middle(used, first, end, extents)
+
+  for left, leaf in reverse leaves {
+    invariant @is_indexed() and @used() == used[..first + left] + used[end..]
+    invariant @are_leaves_from(first, leaves[..left])
+
+    @vacate(leaf, proof_only(first + left))
   }
+
+  count = extents.size.ceil_div(@layout.max_leaf_extents())
+  spec var added: [List<Extent>] = []
+  for i in 0..count {
+    invariant @is_indexed() and @used() == used[..first] + added + used[end..] and added.size == i
+    invariant flat(added).is_prefix_of(extents)
+    invariant flat(added).size == if i == 0 { 0 } else { extents.size * i / max(count, 1) }
+    invariant every leaf in added {
+      0 < leaf.size <= @layout.max_leaf_extents()
+        and (leaf.size >= @layout.min_leaf_extents() or (count == 1 and leaves.size == used.size))
+    }
+
+    proof share_is_even(extents.size, @layout.min_leaf_extents(), count, i)
+    share = extents[extents.size * i / count..extents.size * (i + 1) / count]
+    proof goes_between(used[..first] + added, used[end..], extents[extents.size * i / count..])
+    @add_leaf(share, proof_only(first + i))
+    spec added += [share]
+  }
+
+  prove flat(added) == extents
 }
 
 // Returns the pages that have changed since the last call.
@@ -123,13 +192,10 @@ pub fn BlockMap.take_changes(edit self) -> List<Page> {
 
 fn BlockMap.first_extents(self, span: Span, limit: Int) -> List<Extent> {
   spec all = @all()
-  spec is_valid = @is_valid() and span.start <= span.end and limit >= 0
-  claim if is_valid {
-    span.can_hold(result) and result.size == min(limit, count_in(all, span))
-  }
-
-  claim if is_valid and result.size < limit { span.is_filled_by(result, all) }
-  claim if is_valid and result.last() is some(last) {
+  proved require @is_valid(), span.start <= span.end, limit >= 0
+  claim span.can_hold(result) and result.size == min(limit, count_in(all, span))
+  claim if result.size < limit { span.is_filled_by(result, all) }
+  claim if result.last() is some(last) {
     count_in(all, Span { ..span, end: last.start }) < result.size
   }
 
@@ -138,29 +204,25 @@ fn BlockMap.first_extents(self, span: Span, limit: Int) -> List<Extent> {
   spec end_leaf = @end_around(span)
   var found = List<Extent>()
   around = @leaves_around(span)
-  proof if is_valid {
+  proof {
+    keys_are_around(self, span)
     other_leaves_miss(used, first_leaf, end_leaf, span)
     flat_in_three(used, first_leaf, end_leaf)
-    found_nothing(all, span)
     skip_misses([], all, 0, flat(used[..first_leaf]).size, span)
   }
 
   for done, entry in around {
-    invariant if is_valid {
-      found.size <= limit
-        and first_leaf + done <= end_leaf
-        and _rest.is_valid()
-        and _rest.remaining() == @index.entries()[first_leaf + done..end_leaf]
-    }
+    invariant found.size <= limit
+      and first_leaf + done <= end_leaf
+      and _rest.is_valid()
+      and _rest.remaining() == @index.entries()[first_leaf + done..end_leaf]
 
-    invariant if is_valid {
-      has_found(found, all, flat(used[..first_leaf + done]).size, span)
-    }
+    invariant has_found(found, all, flat(used[..first_leaf + done]).size, span)
 
     leaf = @leaves[entry.value]
     first = leaf.partition_point(each => (each.file, each.end()) <= (span.file, span.start))
-    spec offset = if is_valid { flat(used[..first_leaf + done]).size } else { 0 }
-    proof if is_valid {
+    spec offset = flat(used[..first_leaf + done]).size
+    proof {
       prove leaf == used[first_leaf + done]
       leaf_in_flat(used, first_leaf + done)
       prove every i in offset..offset + leaf.size { all[i] == leaf[i - offset] }
@@ -168,19 +230,15 @@ fn BlockMap.first_extents(self, span: Span, limit: Int) -> List<Extent> {
     }
 
     for i, extent in leaf[first..] {
-      invariant if is_valid {
-        found.size <= limit and has_found(found, all, offset + first + i, span)
-      }
+      invariant found.size <= limit and has_found(found, all, offset + first + i, span)
 
       spec seen = offset + first + i
-      prove if is_valid {
-        extent == all[seen] and not extent.ends_by(span.file, span.start)
-      }
+      prove extent == all[seen] and not extent.ends_by(span.file, span.start)
 
-      proof if is_valid { found_so_far(found, all, seen, span) }
+      proof found_so_far(found, all, seen, span)
       if found.size == limit { return found }
       part = extent.within(span) else {
-        proof if is_valid {
+        proof {
           skip_misses(found, all, seen, all.size, span)
           found_so_far(found, all, all.size, span)
         }
@@ -188,12 +246,12 @@ fn BlockMap.first_extents(self, span: Span, limit: Int) -> List<Extent> {
         return found
       }
 
-      proof if is_valid { add_part(found, all, seen, span, part) }
+      proof add_part(found, all, seen, span, part)
       found.push(part)
     }
   }
 
-  proof if is_valid {
+  proof {
     skip_misses(found, all, flat(used[..end_leaf]).size, all.size, span)
     found_so_far(found, all, all.size, span)
   }
@@ -204,17 +262,13 @@ fn BlockMap.first_extents(self, span: Span, limit: Int) -> List<Extent> {
 // Returns the leaves that hold the span's extents, and any that touch its ends. There's always at
 // least one, unless the map is empty.
 fn BlockMap.leaves_around(self, span: Span) -> sorted.Iter<Position, Size> {
-  claim if @is_indexed() and span.start <= span.end {
-    are_around(@used(), @first_around(span), @end_around(span), span)
-      and result.is_valid()
-      and not result.is_reversed()
-      and result.entries() == @index.entries()[@first_around(span)..@end_around(span)]
-  }
+  proved require @is_indexed(), span.start <= span.end
+  claim result.is_valid() and not result.is_reversed()
+  claim result.entries() == @index.entries()[@first_around(span)..@end_around(span)]
 
-  proof if @is_indexed() and span.start <= span.end { keys_are_around(self, span) }
   before = @index.iter().less_than((span.file, span.start)).descending().first()
   first = before?.key else @index.first()?.key else return @index.iter()
-  proof if @is_indexed() and span.start <= span.end { range_is_around(self, span, first) }
+  proof range_is_around(self, span, first)
   @index.iter().at_least(first).at_most(max(first, (span.file, span.end)))
 }
 
@@ -226,7 +280,29 @@ spec fn BlockMap.end_around(self, span: Span) -> Int {
   max(sorted.count_up_to(@index.entries(), (span.file, span.end)), min(@index.entries().size, 1))
 }
 
+fn BlockMap.leaf_after(self, leaf: Size) -> Size? {
+  proved require @is_indexed()
+  spec entries = @index.entries()
+  claim every i in 0..entries.size {
+    if entries[i].value == leaf { result == entries.get(i + 1)?.value }
+  }
+
+  @index.iter().greater_than(@key(leaf)).first()?.value
+}
+
+fn BlockMap.leaf_before(self, leaf: Size) -> Size? {
+  proved require @is_indexed()
+  spec entries = @index.entries()
+  claim every i in 0..entries.size {
+    if entries[i].value == leaf { result == entries.get(i - 1)?.value }
+  }
+
+  @index.iter().less_than(@key(leaf)).descending().first()?.value
+}
+
 fn BlockMap.joined(self, leaves: [Size]) -> List<Extent> {
+  claim result == flat(leaves.map(leaf => @extents_of(leaf)))
+
   var extents = List<Extent>()
   for leaf in leaves { extents.extend(@leaves[leaf]) }
   extents
@@ -234,7 +310,12 @@ fn BlockMap.joined(self, leaves: [Size]) -> List<Extent> {
 
 fn BlockMap.key(self, leaf: Size) -> Position { (@leaves[leaf][0].file, @leaves[leaf][0].start) }
 
-fn BlockMap.vacate(edit self, leaf: Size) {
+// `at` is the leaf's place in the index.
+fn BlockMap.vacate(edit self, leaf: Size, at: ProofOnly<Int>) {
+  proved require @is_indexed(), @are_leaves_from(at, [leaf])
+  claim @is_indexed() and @used() == (old self).used().without(at)
+  claim @index.entries() == (old @index).entries().without(at)
+
   _ = @index.remove(@key(leaf))
   @leaves[leaf].clear()
   @vacant.push(leaf)
@@ -242,7 +323,13 @@ fn BlockMap.vacate(edit self, leaf: Size) {
 }
 
 // The leaf that was vacated last is used first, since its page has to be written anyway.
-fn BlockMap.add_leaf(edit self, extents: [Extent]) {
+fn BlockMap.add_leaf(edit self, extents: [Extent], at: ProofOnly<Int>) {
+  proved require @is_indexed(), extents.size > 0, is_place_for(@used(), at, extents[0])
+  claim @is_indexed() and @used() == (old self).used()[..at] + [extents] + (old self).used()[at..]
+
+  proof counts_divide(@index.entries(), (extents[0].file, extents[0].start))
+  prove sorted.count_below(@index.entries(), (extents[0].file, extents[0].start)) == at
+  prove sorted.count_up_to(@index.entries(), (extents[0].file, extents[0].start)) == at
   leaf = @vacant.pop() else @new_leaf()
   @leaves[leaf].extend(extents)
   _ = @index.put(@key(leaf), leaf)
@@ -271,9 +358,14 @@ fn BlockMap.encode(self, leaf: Size) -> Page {
 
 // Reads the first `leaf_count` leaves from the device.
 pub fn BlockMap.load(layout: Layout, leaf_count: Size) -> BlockMap {
+  claim if succeeds { result.is_valid() and result.layout == layout }
+
   if leaf_count > layout.leaf_pages() { fail damaged() }
   var map = BlockMap { layout }
   for leaf in 0..leaf_count {
+    invariant map.is_indexed() and map.leaves.size == leaf
+    invariant every each in map.leaves { each.size <= layout.max_leaf_extents() }
+
     map.leaves.push(decode(layout, Page.load(layout.first_leaf_page() + leaf, layout.block_size)))
     if map.leaves[leaf].is_empty() {
       map.vacant.push(leaf)
@@ -287,6 +379,8 @@ pub fn BlockMap.load(layout: Layout, leaf_count: Size) -> BlockMap {
 }
 
 fn decode(layout: Layout, page: Page) -> List<Extent> fails VolumeError {
+  claim if succeeds { result.size <= layout.max_leaf_extents() }
+
   count = Int(page.bytes.load_le32(count_at))
   if count > layout.max_leaf_extents() { fail damaged() }
   List.filled_by(count, i => {
@@ -302,11 +396,28 @@ fn decode(layout: Layout, page: Page) -> List<Extent> fails VolumeError {
 
 // Whether the extents are in order with no overlap, and the leaves are full enough.
 fn BlockMap.is_well_formed(self) -> Bool {
+  proved require @is_indexed()
+  spec used = @used()
+  claim if result { is_ordered(@all()) }
+  claim if result and used.size > 1 {
+    every leaf in used { leaf.size >= @layout.min_leaf_extents() }
+  }
+
   var end: (FileId, Int) = (0, 0)
-  for entry in @index.iter() {
+  for done, entry in @index.iter() {
+    invariant done <= used.size
+      and _rest.is_valid()
+      and _rest.remaining() == @index.entries()[done..]
+    invariant is_ordered(flat(used[..done])) and all_end_by(flat(used[..done]), end.0, end.1)
+    invariant used.size <= 1
+      or every leaf in used[..done] { leaf.size >= @layout.min_leaf_extents() }
+
     leaf = @leaves[entry.value]
     if leaf.size < @layout.min_leaf_extents() and @index.size > 1 { return false }
-    for extent in leaf {
+    for i, extent in leaf {
+      invariant is_ordered(flat(used[..done]) + leaf[..i])
+        and all_end_by(flat(used[..done]) + leaf[..i], end.0, end.1)
+
       if extent.count == 0 or (extent.file, Int(extent.start)) < end { return false }
       end = (extent.file, extent.end())
     }

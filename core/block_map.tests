@@ -91,7 +91,7 @@ test "leaves that are emptied are used again" {
 test "extents that overlap are refused" {
   extent = Extent { file: 0, start: 0, block: 300, count: 2 }
   var map = BlockMap.new(small)
-  map.add_leaf([extent, Extent { ..extent, start: 1 }])
+  map.add_leaf([extent, Extent { ..extent, start: 1 }], proof_only(0))
   _ = save(edit map)
   expect BlockMap.load(small, 1) fails VolumeError.damaged("the block map")
 }

@@ -28,14 +28,18 @@ fn Extent.between(self, start: Size, end: Int) -> Extent? {
 }
 
 // Returns the same device blocks, as far into `to` as they are now into `from`.
-internal fn Extent.moved(self, from: Span, to: Span) -> Extent {
+pub fn moved(extents: [Extent], from: Span, to: Span) -> List<Extent> {
+  proved require from.can_hold(extents), from.end - from.start == to.end - to.start
+  claim to.can_hold(result) and result.size == extents.size
   claim every link: Link {
-    if @has(link) { result.has(link.moved(from, to)) }
+    maps(result, link) == (to.has(link) and maps(extents, link.moved(to, from)))
   }
 
-  claim result.count == @count
-
-  Extent { ..self, file: to.file, start: to.start + (@start - from.start) }
+  extents.map(extent => Extent {
+    ..extent,
+    file: to.file,
+    start: to.start + (extent.start - from.start),
+  })
 }
 
 // Returns the extents with `inside` in place of whatever they had in the span. Those that cross its
@@ -47,13 +51,7 @@ pub fn spliced(extents: [Extent], span: Span, inside: [Extent]) -> List<Extent> 
   }
 
   spec is_tidy = is_ordered(extents) and span.can_hold(inside)
-  claim if is_tidy { is_ordered(result) }
-
-  // At most one extent is cut in two, and no other file gains any.
-  claim if is_tidy { result.size <= extents.size + inside.size + 1 }
-  claim every other: Span {
-    if is_tidy and other.file != span.file { count_in(result, other) <= count_in(extents, other) }
-  }
+  claim if is_tidy { is_splice(result, extents, span, inside) }
 
   var out = List<Extent>()
   out.reserve(extents.size + inside.size + 1)
@@ -207,6 +205,19 @@ pub spec fn is_ordered(extents: [Extent]) -> Bool {
   (every extent in extents { extent.count > 0 }) and every j in 0..extents.size {
     every i in 0..j { extents[i].ends_by(extents[j].file, extents[j].start) }
   }
+}
+
+// `now` is `before` with `inside` in place of what it had in the span. At most one extent has been
+// cut in two, and no other file has gained any.
+pub spec fn is_splice(now: [Extent], before: [Extent], span: Span, inside: [Extent]) -> Bool {
+  is_ordered(now)
+    and (every link: Link {
+      maps(now, link) == (maps(inside, link) or (maps(before, link) and not span.has(link)))
+    })
+    and now.size <= before.size + inside.size + 1
+    and every other: Span {
+      other.file == span.file or count_in(now, other) <= count_in(before, other)
+    }
 }
 
 pub spec fn count_in(extents: [Extent], span: Span) -> Int {

@@ -7,8 +7,8 @@ expect run(10, 100, 5).within(span(0, 99)) == run(10, 100, 5)
 expect run(10, 100, 5).within(span(15, 20)) is none
 expect run(10, 100, 5).within(Span { file: 2, start: 0, end: 99 }) is none
 
-expect run(12, 100, 2).moved(span(10, 20), Span { file: 2, start: 0, end: 10 })
-  == Extent { file: 2, start: 2, block: 100, count: 2 }
+expect moved([run(12, 100, 2)], span(10, 20), Span { file: 2, start: 0, end: 10 })
+  == [Extent { file: 2, start: 2, block: 100, count: 2 }]
 
 test "a splice splits the extent that it lands in, and undoing it joins the parts" {
   whole = [run(0, 100, 10)]

@@ -12,6 +12,7 @@ pub type FreeSpace {
   starts: SortedMap<Size, Size> = SortedMap.new(),
   pub readonly blocks: Size = 0,
 }
+  claim @starts.is_valid() and every entry in @starts.entries() { entry.value < entry.key }
 
 // Returns what the extents leave of first..end. It fails if they overlap or lie outside that.
 pub fn FreeSpace.around(take used: List<Extent>, first: Size, end: Size) -> FreeSpace {
@@ -32,6 +33,9 @@ pub fn FreeSpace.around(take used: List<Extent>, first: Size, end: Size) -> Free
 
 // Takes up to `most` blocks from the lowest free run.
 pub fn FreeSpace.allocate(edit self, most: Size) -> Run {
+  require most > 0
+  claim 0 < result.count <= most
+
   lowest = @starts.pop_first() else panic("the caller has checked that there's room")
   count = min(most, lowest.key - lowest.value)
   if lowest.value + count < lowest.key { _ = @starts.put(lowest.key, lowest.value + count) }

@@ -1,17 +1,19 @@
 // New contents for some whole blocks of a file.
 import ./extent { Span }
 
-pub data Patch { span: Span, bytes: List<u8> }
+pub data Patch { span: Span, bytes: List<u8> } where span.start < span.end
 
 // Returns the runs of blocks that have to be stored. A block of zeros is always left as a hole, so
 // a file's holes follow from its bytes, and restoring the bytes restores the holes.
 pub fn Patch.stored_spans(self) -> List<Span> {
-  claim result.sum(span => span.end - span.start) <= max(@span.end - @span.start, 0)
+  claim result.sum(span => span.end - span.start) <= @span.end - @span.start
+  claim are_parts_of(result, @span)
 
   block_size = @bytes.size / (@span.end - @span.start)
   var spans = List<Span>()
   for at in @span.start..@span.end {
     invariant spans.sum(span => span.end - span.start) <= at - @span.start
+    invariant are_parts_of(spans, Span { ..@span, end: at })
 
     offset = (at - @span.start) * block_size
     if @bytes[offset..offset + block_size].all(byte => byte == 0) { continue }
@@ -26,7 +28,17 @@ pub fn Patch.stored_spans(self) -> List<Span> {
 }
 
 pub fn Patch.blocks_needed(self) -> Int {
-  claim result <= max(@span.end - @span.start, 0)
+  claim result <= @span.end - @span.start
 
   @stored_spans().sum(span => span.end - span.start)
+}
+
+// The parts are inside the whole, and in order.
+pub spec fn are_parts_of(parts: [Span], whole: Span) -> Bool {
+  (every part in parts {
+    part.file == whole.file and whole.start <= part.start < part.end <= whole.end
+  })
+    and every j in 0..parts.size {
+      every i in 0..j { parts[i].end <= parts[j].start }
+    }
 }

@@ -6,7 +6,7 @@ import ../device { Device }
 import ./block_map { BlockMap }
 import ./cut { blocks_touched }
 import ./error { VolumeError }
-import ./extent { Extent, FileId, Span }
+import ./extent { Extent, FileId, Span, all_end_by }
 import ./free_space { FreeSpace, Run }
 import ./inodes { Inode, Inodes }
 import ./journal { Journal }
@@ -24,6 +24,7 @@ pub type Store {
   journal: Journal,
   logged_root: Root,
 }
+  claim @map.is_valid()
 
 // This holds between changes, unless the device has failed in one.
 pub spec fn Store.is_sound(self) -> Bool { @inodes.are_older_than(@next_version()) }
@@ -141,6 +142,8 @@ pub fn Store.span_of(self, file: FileId, at: Size, size: Size) -> Span {
 
 // Returns the span's extents as readers see them.
 pub fn Store.extents(self, span: Span) -> List<Extent> {
+  proved require span.start <= span.end
+
   if @trade is some(trade) { trade.extents_when_done(@map, span) } else { @map.extents(span) }
 }
 
@@ -159,6 +162,8 @@ pub fn Store.read(self, file: FileId, at: Size, size: Size) -> List<u8> {
 
 // Holes are skipped, so `into` has to start as zeros.
 fn Store.read_over_zeros(self, span: Span, edit into: [u8]) {
+  proved require span.start <= span.end
+
   for extent in @extents(span) {
     offset = (extent.start - span.start) * @layout.block_size
     Device.read(extent.block, edit into[offset..offset + extent.count * @layout.block_size])
@@ -260,7 +265,11 @@ pub fn Store.finish_exchange(edit self) {
 // anything else is allocated, or a crash could bring back blocks that have been overwritten.
 fn Store.apply(edit self, patches: [Patch]) {
   var saved = List<List<Extent>>()
-  for patch in patches { saved.push(@save(patch)) }
+  for done, patch in patches {
+    invariant saved.size == done and every i in 0..done { patches[i].span.can_hold(saved[i]) }
+
+    saved.push(@save(patch))
+  }
 
   // The data has to be safe before a transaction refers to it.
   if saved.any(extents => not extents.is_empty()) { Device.flush() }
@@ -268,10 +277,17 @@ fn Store.apply(edit self, patches: [Patch]) {
 }
 
 fn Store.save(edit self, patch: Patch) -> List<Extent> {
+  claim if succeeds { patch.span.can_hold(result) }
+
   var extents = List<Extent>()
-  for span in patch.stored_spans() {
+  spans = patch.stored_spans()
+  for done, span in spans {
+    invariant done == spans.size or all_end_by(extents, patch.span.file, spans[done].start)
+
     var start = span.start
     while start < span.end {
+      invariant patch.span.can_hold(extents) and all_end_by(extents, span.file, start)
+
       run = @free.allocate(span.end - start)
       offset = (start - patch.span.start) * @layout.block_size
       Device.write(run.block, patch.bytes[offset..offset + run.count * @layout.block_size])
@@ -284,6 +300,8 @@ fn Store.save(edit self, patch: Patch) -> List<Extent> {
 }
 
 fn Store.replace_and_release(edit self, span: Span, inside: [Extent]) {
+  proved require span.can_hold(inside)
+
   for extent in @map.extents(span) {
     @free.release(Run { block: extent.block, count: extent.count })
   }

@@ -3,7 +3,7 @@
 // The root page holds this from an exchange's first transaction to its last. Each one trades the
 // front of both spans and saves what's left, so after a crash no block is missed or traded twice.
 import ./block_map { BlockMap }
-import ./extent { Extent, Span, spliced }
+import ./extent { Extent, Span, moved, spliced }
 
 pub data Trade { first: Span, second: Span }
   where first.file != second.file, first.end - first.start == second.end - second.start > 0
@@ -14,12 +14,15 @@ pub data Trade { first: Span, second: Span }
 //
 // It changes at most twelve pages of the map, six for each file.
 pub fn Trade.advance(self, edit map: BlockMap) -> Trade? {
+  proved require map.is_valid()
+  claim map.is_valid()
+
   count = min(map.reach(@first), map.reach(@second))
   first = Span { ..@first, end: @first.start + count }
   second = Span { ..@second, end: @second.start + count }
 
-  into_first = map.extents(second).map(extent => extent.moved(second, first))
-  into_second = map.extents(first).map(extent => extent.moved(first, second))
+  into_first = moved(map.extents(second), second, first)
+  into_second = moved(map.extents(first), first, second)
   map.replace(first, into_first)
   map.replace(second, into_second)
 
@@ -33,11 +36,13 @@ pub fn Trade.advance(self, edit map: BlockMap) -> Trade? {
 // Returns the extents that the span will have when the trade is done. Readers go by these, so to
 // them the exchange is whole from its first transaction.
 pub fn Trade.extents_when_done(self, map: BlockMap, span: Span) -> List<Extent> {
+  proved require map.is_valid(), span.start <= span.end
+
   (own, other) = if span.file == @first.file { (@first, @second) } else { (@second, @first) }
   here = Span { ..own, start: max(span.start, own.start), end: min(span.end, own.end) }
   if span.file != own.file or here.start >= here.end { return map.extents(span) }
 
   shift = other.start - own.start
   there = Span { ..other, start: here.start + shift, end: here.end + shift }
-  spliced(map.extents(span), here, map.extents(there).map(extent => extent.moved(there, here)))
+  spliced(map.extents(span), here, moved(map.extents(there), there, here))
 }

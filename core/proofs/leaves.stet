@@ -66,11 +66,6 @@ spec fn has_found(found: [Extent], all: [Extent], seen: Int, span: Span) -> Bool
       or count_in(all, Span { ..span, end: last.start }) < found.size)
 }
 
-proof fn found_nothing(all: [Extent], span: Span) {
-  require span.start <= span.end
-  claim has_found([], all, 0, span)
-}
-
 proof fn skip_misses(found: [Extent], all: [Extent], seen: Int, next: Int, span: Span) {
   require has_found(found, all, seen, span), 0 <= seen <= next <= all.size
   require every i in seen..next { not all[i].overlaps(span) }
