@@ -144,6 +144,19 @@ pub spec fn Link.moved(self, from: Span, to: Span) -> Link {
   Link { file: to.file, at: @at - from.start + to.start, block: @block }
 }
 
+// Where the device block goes when the first `count` blocks of these spans change places.
+pub spec fn Link.swapped(self, first: Span, second: Span, count: Int) -> Link {
+  if @file == first.file and first.start <= @at < first.start + count {
+    return @moved(first, second)
+  }
+
+  if @file == second.file and second.start <= @at < second.start + count {
+    return @moved(second, first)
+  }
+
+  self
+}
+
 internal spec fn Extent.has(self, link: Link) -> Bool {
   link.file == @file
     and @start <= link.at < @start + @count

@@ -3,7 +3,7 @@
 // The root page holds this from an exchange's first transaction to its last. Each one trades the
 // front of both spans and saves what's left, so after a crash no block is missed or traded twice.
 import ./block_map { BlockMap }
-import ./extent { Extent, Span, moved, spliced }
+import ./extent { Extent, Link, Span, is_ordered, maps, moved, spliced }
 
 pub data Trade { first: Span, second: Span }
   where first.file != second.file, first.end - first.start == second.end - second.start > 0
@@ -15,7 +15,23 @@ pub data Trade { first: Span, second: Span }
 // It changes at most twelve pages of the map, six for each file.
 pub fn Trade.advance(self, edit map: BlockMap) -> Trade? {
   proved require map.is_valid()
-  claim map.is_valid()
+  spec before = (old map).all()
+  spec traded = @blocks() - (result?.blocks() else 0)
+  claim map.is_valid() and map.layout == old map.layout
+
+  // It trades at least one block from the front of the spans, and what's left is the rest of them.
+  claim 0 < traded <= @blocks()
+  claim if result is some(rest) {
+    rest.first.end == @first.end and rest.second.end == @second.end
+  }
+
+  // Those blocks change places, and every other block of every file stays where it was.
+  claim every link: Link {
+    maps(map.all(), link) == maps(before, link.swapped(@first, @second, traded))
+  }
+
+  // Readers can't tell that it has happened.
+  claim every link: Link { shows(map.all(), result, link) == shows(before, self, link) }
 
   count = min(map.reach(@first), map.reach(@second))
   first = Span { ..@first, end: @first.start + count }
@@ -37,6 +53,10 @@ pub fn Trade.advance(self, edit map: BlockMap) -> Trade? {
 // them the exchange is whole from its first transaction.
 pub fn Trade.extents_when_done(self, map: BlockMap, span: Span) -> List<Extent> {
   proved require map.is_valid(), span.start <= span.end
+  claim is_ordered(result)
+  claim every link: Link {
+    maps(result, link) == (span.has(link) and shows(map.all(), self, link))
+  }
 
   (own, other) = if span.file == @first.file { (@first, @second) } else { (@second, @first) }
   here = Span { ..own, start: max(span.start, own.start), end: min(span.end, own.end) }
@@ -45,4 +65,14 @@ pub fn Trade.extents_when_done(self, map: BlockMap, span: Span) -> List<Extent> 
   shift = other.start - own.start
   there = Span { ..other, start: here.start + shift, end: here.end + shift }
   spliced(map.extents(span), here, moved(map.extents(there), there, here))
+}
+
+pub spec fn Trade.blocks(self) -> Int { @first.end - @first.start }
+
+// Whether readers see this link, when the map has these extents and this trade is still to do.
+pub spec fn shows(extents: [Extent], trade: Trade?, link: Link) -> Bool {
+  maps(
+    extents,
+    if trade is some(left) { link.swapped(left.first, left.second, left.blocks()) } else { link },
+  )
 }
