@@ -236,9 +236,9 @@ fn Volume.edge_patches(self, request: Exchange, plan: Cut) -> List<Patch> {
   proved require plan.fits(
     request.target_at, request.source_at, request.size, @store.layout.block_size,
   )
-  claim if succeeds { result.sum(patch => patch.span.end - patch.span.start) <= 4 }
+  claim if succeeds { result.sum(patch => patch.blocks()) <= 4 }
   claim if succeeds {
-    result.size <= 4 and every patch in result { 0 < patch.span.end - patch.span.start <= 2 }
+    result.size <= 4 and every patch in result { patch.blocks() <= 2 }
   }
 
   claim if succeeds and plan.head == 0 and plan.tail == 0 { result.is_empty() }

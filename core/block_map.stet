@@ -2,13 +2,13 @@
 //
 // The list is cut into leaves of one page each. Pages are in no order on the device, and the index
 // that orders them is only in memory. So a change rewrites a few leaves, and nothing above them.
-part proofs/leaves, proofs/replace
+part proofs/counts, proofs/leaves, proofs/replace
 
 import sorted { SortedMap }
 import ./error { VolumeError }
 import ./extent {
-  Extent, FileId, Link, Span, all_end_by, all_start_from, count_in, is_ordered, is_splice, maps,
-  narrower_has_fewer, spliced,
+  Extent, FileId, Link, Span, all_end_by, all_start_from, count_in, count_is_at_most_blocks,
+  is_ordered, is_splice, maps, narrower_has_fewer, spliced,
 }
 import ./layout { Layout, extent_size, page_head_size }
 import ./page { Page }
@@ -62,7 +62,7 @@ spec fn are_full_enough(leaves: [List<Extent>], layout: Layout) -> Bool {
 }
 
 pub fn BlockMap.new(layout: Layout) -> BlockMap {
-  claim result.is_valid() and result.all().size == 0
+  claim result.is_valid() and result.all().size == 0 and result.changed_pages() == 0
 
   BlockMap { layout }
 }
@@ -98,18 +98,27 @@ pub fn BlockMap.reach(self, span: Span) -> Size {
 }
 
 // Puts `inside` in place of the span's extents.
-//
-// Neither may be more than a full leaf's worth. With a neighbor on each side, the old ones are then
-// in at most four leaves, so this changes at most six pages. For a span of one or two blocks, it
-// changes at most three.
 pub fn BlockMap.replace(edit self, span: Span, inside: [Extent]) {
   proved require @is_valid(), span.can_hold(inside)
   claim @is_valid() and is_splice(@all(), (old self).all(), span, inside)
+
+  // If neither the old extents nor the new are more than a leaf's worth, it changes few pages.
+  spec pages = (old self).changed_pages()
+  spec most = (old @layout).max_leaf_extents()
+  claim if count_in((old self).all(), span) <= most and inside.size <= most {
+    @changed_pages() <= pages + 6
+  }
+
+  claim if span.end - span.start <= most { @changed_pages() <= pages + 6 }
+  claim if span.end - span.start <= 2 { @changed_pages() <= pages + 3 }
 
   spec used = @used()
   spec var first = @first_around(span)
   spec end = @end_around(span)
   proof keys_are_around(self, span)
+  proof few_leaves_around(used, first, end, span, @layout)
+  proof count_is_at_most_blocks(@all(), span)
+  proof count_is_at_most_blocks(inside, span)
   var leaves = @leaves_around(span).map((_, leaf) => leaf)
   prove @are_leaves_from(first, leaves) and leaves.size == end - first
   var extents = spliced(@joined(leaves), span, inside)
@@ -143,6 +152,12 @@ pub fn BlockMap.replace(edit self, span: Span, inside: [Extent]) {
 
   prove @are_leaves_from(first, leaves)
   prove all == with_middle(used, first, first + leaves.size, extents)
+  prove if count_in(@all(), span) <= most and inside.size <= most {
+    leaves.size <= 6 and extents.size <= 6 * most
+  }
+
+  prove if span.end - span.start <= 2 { leaves.size <= 3 and extents.size <= 3 * most }
+  proof few_new_leaves(extents.size, most)
   @refill(leaves, extents, proof_only(first))
 }
 
@@ -156,10 +171,13 @@ fn BlockMap.refill(edit self, leaves: [Size], extents: [Extent], first: ProofOnl
   proved require leaves.size == @used().size
     or (leaves.size > 0 and extents.size >= @layout.min_leaf_extents())
   claim @is_valid() and @all() == with_middle(used, first, end, extents)
+  claim @changed.size
+    <= (old @changed).size + max(leaves.size, extents.size.ceil_div(@layout.max_leaf_extents()))
 
   for left, leaf in reverse leaves {
     invariant @is_indexed() and @used() == used[..first + left] + used[end..]
     invariant @are_leaves_from(first, leaves[..left])
+    invariant @has_fresh_vacancies(leaves.size - left)
 
     @vacate(leaf, proof_only(first + left))
   }
@@ -168,6 +186,8 @@ fn BlockMap.refill(edit self, leaves: [Size], extents: [Extent], first: ProofOnl
   spec var added: [List<Extent>] = []
   for i in 0..count {
     invariant @is_indexed() and @used() == used[..first] + added + used[end..] and added.size == i
+    invariant @changed.size <= (old @changed).size + max(leaves.size, i)
+    invariant @has_fresh_vacancies(leaves.size - i)
     invariant flat(added).is_prefix_of(extents)
     invariant flat(added).size == if i == 0 { 0 } else { extents.size * i / max(count, 1) }
     invariant every leaf in added {
@@ -185,8 +205,12 @@ fn BlockMap.refill(edit self, leaves: [Size], extents: [Extent], first: ProofOnl
   prove flat(added) == extents
 }
 
+pub spec fn BlockMap.changed_pages(self) -> Int { @changed.size }
+
 // Returns the pages that have changed since the last call.
 pub fn BlockMap.take_changes(edit self) -> List<Page> {
+  claim result.size == (old self).changed_pages() and @changed_pages() == 0
+
   replace(edit @changed, []).map(leaf => @encode(leaf))
 }
 
@@ -315,6 +339,8 @@ fn BlockMap.vacate(edit self, leaf: Size, at: ProofOnly<Int>) {
   proved require @is_indexed(), @are_leaves_from(at, [leaf])
   claim @is_indexed() and @used() == (old self).used().without(at)
   claim @index.entries() == (old @index).entries().without(at)
+  claim @vacant == old @vacant + [leaf]
+  claim @changed == if (old @changed).has(leaf) { old @changed } else { old @changed + [leaf] }
 
   _ = @index.remove(@key(leaf))
   @leaves[leaf].clear()
@@ -326,6 +352,11 @@ fn BlockMap.vacate(edit self, leaf: Size, at: ProofOnly<Int>) {
 fn BlockMap.add_leaf(edit self, extents: [Extent], at: ProofOnly<Int>) {
   proved require @is_indexed(), extents.size > 0, is_place_for(@used(), at, extents[0])
   claim @is_indexed() and @used() == (old self).used()[..at] + [extents] + (old self).used()[at..]
+  claim @vacant == (old @vacant)[..max((old @vacant).size - 1, 0)]
+  claim @changed.size <= (old @changed).size + 1
+  claim if (old @vacant).last() is some(last) and (old @changed).has(last) {
+    @changed == old @changed
+  }
 
   proof counts_divide(@index.entries(), (extents[0].file, extents[0].start))
   prove sorted.count_below(@index.entries(), (extents[0].file, extents[0].start)) == at
@@ -358,7 +389,9 @@ fn BlockMap.encode(self, leaf: Size) -> Page {
 
 // Reads the first `leaf_count` leaves from the device.
 pub fn BlockMap.load(layout: Layout, leaf_count: Size) -> BlockMap {
-  claim if succeeds { result.is_valid() and result.layout == layout }
+  claim if succeeds {
+    result.is_valid() and result.layout == layout and result.changed_pages() == 0
+  }
 
   if leaf_count > layout.leaf_pages() { fail damaged() }
   var map = BlockMap { layout }

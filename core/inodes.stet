@@ -7,14 +7,14 @@ import ./page { Page }
 // it never comes back, even if the file is removed and created again.
 pub data Inode { size: Size, version: Int } where version > 0
 
-pub type Inodes { layout: Layout, table: List<Inode?>, changed_pages: List<Size> = [] }
+pub type Inodes { layout: Layout, table: List<Inode?>, changed: List<Size> = [] }
 
 // Returns a table with no files, all of whose pages have yet to be written.
 pub fn Inodes.new(layout: Layout) -> Inodes {
   Inodes {
     layout,
     table: List.filled(layout.max_files, none),
-    changed_pages: List.filled_by(layout.inode_pages(), number => number),
+    changed: List.filled_by(layout.inode_pages(), number => number),
   }
 }
 
@@ -36,7 +36,7 @@ pub fn Inodes.get(self, file: FileId) -> Inode? { try @table.get(file) }
 
 pub fn Inodes.set(edit self, file: FileId, inode: Inode?) {
   @table[file] = inode
-  _ = @changed_pages.push_unique(file / @layout.inodes_per_page())
+  _ = @changed.push_unique(file / @layout.inodes_per_page())
 }
 
 // Whether every file was last changed before the transaction with this number.
@@ -53,9 +53,13 @@ pub fn Inodes.files(self) -> List<FileId> {
   files
 }
 
+pub spec fn Inodes.changed_pages(self) -> Int { @changed.size }
+
 // Returns the pages that have changed since the last call.
 pub fn Inodes.take_changes(edit self) -> List<Page> {
-  replace(edit @changed_pages, []).map(number => @encode(number))
+  claim result.size == (old self).changed_pages() and @changed_pages() == 0
+
+  replace(edit @changed, []).map(number => @encode(number))
 }
 
 fn Inodes.encode(self, number: Size) -> Page {

@@ -72,6 +72,7 @@ pub fn Journal.layout(self) -> Layout { @header.layout }
 // Logs the pages as one transaction. Until the next flush, a power cut may lose it.
 pub fn Journal.append(edit self, take pages: List<Page>) {
   require pages.size <= max_transaction_pages
+  proved require pages.size <= max_transaction_pages
   claim if succeeds { @sequence == old @sequence + 1 }
 
   if @used_blocks() + 1 + pages.size > @header.layout.journal_blocks { @checkpoint() }

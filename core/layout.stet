@@ -7,8 +7,7 @@ import ../device { BlockSize }
 
 pub const header_count = 2
 
-// A transaction is a descriptor block and at most this many pages. Callers of Journal.append say
-// why theirs fit.
+// A transaction is a descriptor block and at most this many pages.
 pub const max_transaction_pages = 15
 
 // Each page starts with a checksum, and a count for those that need one.

@@ -3,10 +3,12 @@ import ./extent { Span }
 
 pub data Patch { span: Span, bytes: List<u8> } where span.start < span.end
 
+pub spec fn Patch.blocks(self) -> Int { @span.end - @span.start }
+
 // Returns the runs of blocks that have to be stored. A block of zeros is always left as a hole, so
 // a file's holes follow from its bytes, and restoring the bytes restores the holes.
 pub fn Patch.stored_spans(self) -> List<Span> {
-  claim result.sum(span => span.end - span.start) <= @span.end - @span.start
+  claim result.sum(span => span.end - span.start) <= @blocks()
   claim are_parts_of(result, @span)
 
   block_size = @bytes.size / (@span.end - @span.start)
@@ -28,7 +30,7 @@ pub fn Patch.stored_spans(self) -> List<Span> {
 }
 
 pub fn Patch.blocks_needed(self) -> Int {
-  claim result <= @span.end - @span.start
+  claim result <= @blocks()
 
   @stored_spans().sum(span => span.end - span.start)
 }

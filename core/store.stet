@@ -10,7 +10,7 @@ import ./extent { Extent, FileId, Span, all_end_by }
 import ./free_space { FreeSpace, Run }
 import ./inodes { Inode, Inodes }
 import ./journal { Journal }
-import ./layout { Layout }
+import ./layout { Layout, max_transaction_pages }
 import ./patch { Patch }
 import ./root { Root }
 import ./trade { Trade }
@@ -24,10 +24,15 @@ pub type Store {
   journal: Journal,
   logged_root: Root,
 }
-  claim @map.is_valid()
+  claim @map.is_valid() and @map.layout == @layout
 
 // This holds between changes, unless the device has failed in one.
-pub spec fn Store.is_sound(self) -> Bool { @inodes.are_older_than(@next_version()) }
+pub spec fn Store.is_sound(self) -> Bool {
+  @inodes.are_older_than(@next_version()) and @unlogged_pages() == 0
+}
+
+// The pages that the next transaction will have, apart from the root.
+spec fn Store.unlogged_pages(self) -> Int { @map.changed_pages() + @inodes.changed_pages() }
 
 // The version that the next change will give its files.
 pub spec fn Store.next_version(self) -> Int { @journal.sequence }
@@ -114,11 +119,13 @@ pub fn Store.remove(edit self, file: FileId) {
 }
 
 fn Store.release_blocks(edit self, file: FileId) {
-  proved require @is_sound()
+  proved require @inodes.are_older_than(@next_version()), @unlogged_pages() <= 1
   claim if succeeds { @is_sound() and @has_changed_only([], old self) }
 
   var rest = @span_of(file, 0, Size.largest())
   while rest.start < rest.end {
+    invariant @unlogged_pages() <= if rest.start == 0 { 1 } else { 0 }
+
     span = Span { ..rest, end: rest.start + @map.reach(rest) }
     @replace_and_release(span, [])
     @log()
@@ -181,6 +188,7 @@ pub fn Store.max_patch_size(self, at: Size) -> Size {
 pub fn Store.patch(self, file: FileId, at: Size, bytes: [u8]) -> Patch {
   require 0 < bytes.size <= @max_patch_size(at)
   claim if succeeds { result.span == @span_of(file, at, bytes.size) }
+  claim if succeeds { result.blocks() <= @layout.max_leaf_extents() }
 
   size = @layout.block_size
   span = @span_of(file, at, bytes.size)
@@ -205,6 +213,7 @@ pub fn Store.has_room_for(self, patches: [Patch]) -> Bool {
 
 // Applies the patch and sets the file's size, in one transaction.
 pub fn Store.write(edit self, patch: Patch, file_size: Size) {
+  proved require patch.blocks() <= @layout.max_leaf_extents()
   proved require @is_sound()
   claim if succeeds {
     @is_sound() and @has_changed_only([patch.span.file], old self)
@@ -222,7 +231,7 @@ pub fn Store.write(edit self, patch: Patch, file_size: Size) {
 //
 // There are at most four edges, of three pages each. With two inodes and the root, that's fifteen.
 pub fn Store.begin_exchange(edit self, files: [FileId; 2], edges: [Patch], trade: Trade?) -> Int {
-  require edges.size <= 4
+  proved require edges.size <= 4, every edge in edges { edge.blocks() <= 2 }
   proved require @is_sound()
   claim if succeeds { @is_sound() and @has_changed_only(files, old self) }
   claim if succeeds {
@@ -264,6 +273,10 @@ pub fn Store.finish_exchange(edit self) {
 // Saves the patches in free blocks, and points the map at those. The caller has to commit before
 // anything else is allocated, or a crash could bring back blocks that have been overwritten.
 fn Store.apply(edit self, patches: [Patch]) {
+  proved require every patch in patches { patch.blocks() <= @layout.max_leaf_extents() }
+  spec pages_each = if patches.all(patch => patch.blocks() <= 2) { 3 } else { 6 }
+  claim @unlogged_pages() <= (old self).unlogged_pages() + pages_each * patches.size
+
   var saved = List<List<Extent>>()
   for done, patch in patches {
     invariant saved.size == done and every i in 0..done { patches[i].span.can_hold(saved[i]) }
@@ -273,7 +286,11 @@ fn Store.apply(edit self, patches: [Patch]) {
 
   // The data has to be safe before a transaction refers to it.
   if saved.any(extents => not extents.is_empty()) { Device.flush() }
-  for i, patch in patches { @replace_and_release(patch.span, saved[i]) }
+  for i, patch in patches {
+    invariant @unlogged_pages() <= (old self).unlogged_pages() + pages_each * i
+
+    @replace_and_release(patch.span, saved[i])
+  }
 }
 
 fn Store.save(edit self, patch: Patch) -> List<Extent> {
@@ -316,6 +333,8 @@ fn Store.mark_changed(edit self, file: FileId, size: Size) {
 
 // Logs every change since the last call as one transaction, which a power cut may still lose.
 fn Store.log(edit self) {
+  proved require @unlogged_pages() < max_transaction_pages
+  claim @unlogged_pages() == 0
   claim if succeeds { @next_version() == (old self).next_version() + 1 }
   claim every file: FileId { @inodes.get(file) == (old @inodes).get(file) }
 
@@ -327,6 +346,7 @@ fn Store.log(edit self) {
 }
 
 fn Store.commit(edit self) {
+  proved require @unlogged_pages() < max_transaction_pages
   claim if succeeds {
     after Device.write(_, _) returned _ { Device.flush returned _ }
   }

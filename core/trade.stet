@@ -3,7 +3,7 @@
 // The root page holds this from an exchange's first transaction to its last. Each one trades the
 // front of both spans and saves what's left, so after a crash no block is missed or traded twice.
 import ./block_map { BlockMap }
-import ./extent { Extent, Link, Span, is_ordered, maps, moved, spliced }
+import ./extent { Extent, Link, Span, is_ordered, maps, moved, narrower_has_fewer, spliced }
 
 pub data Trade { first: Span, second: Span }
   where first.file != second.file, first.end - first.start == second.end - second.start > 0
@@ -11,13 +11,12 @@ pub data Trade { first: Span, second: Span }
 // Trades as many extents as one transaction can hold, and returns what's left. Where the stretch
 // ends inside an extent of either file, that extent is split. A hole is traded by having no extent,
 // so it costs nothing, however long it is.
-//
-// It changes at most twelve pages of the map, six for each file.
 pub fn Trade.advance(self, edit map: BlockMap) -> Trade? {
   proved require map.is_valid()
   spec before = (old map).all()
   spec traded = @blocks() - (result?.blocks() else 0)
   claim map.is_valid() and map.layout == old map.layout
+  claim map.changed_pages() <= (old map).changed_pages() + 12
 
   // It trades at least one block from the front of the spans, and what's left is the rest of them.
   claim 0 < traded <= @blocks()
@@ -33,9 +32,12 @@ pub fn Trade.advance(self, edit map: BlockMap) -> Trade? {
   // Readers can't tell that it has happened.
   claim every link: Link { shows(map.all(), result, link) == shows(before, self, link) }
 
-  count = min(map.reach(@first), map.reach(@second))
+  (first_reach, second_reach) = (map.reach(@first), map.reach(@second))
+  count = min(first_reach, second_reach)
   first = Span { ..@first, end: @first.start + count }
   second = Span { ..@second, end: @second.start + count }
+  proof narrower_has_fewer(before, first, Span { ..first, end: first.start + first_reach })
+  proof narrower_has_fewer(before, second, Span { ..second, end: second.start + second_reach })
 
   into_first = moved(map.extents(second), second, first)
   into_second = moved(map.extents(first), first, second)

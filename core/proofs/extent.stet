@@ -52,3 +52,16 @@ pub proof fn narrower_has_fewer(extents: [Extent], narrow: Span, wide: Span) {
   require narrow.file == wide.file, wide.start <= narrow.start, narrow.end <= wide.end
   claim count_in(extents, narrow) <= count_in(extents, wide)
 }
+
+// Each extent in a span takes at least one of its blocks.
+pub proof fn count_is_at_most_blocks(extents: [Extent], span: Span) {
+  require is_ordered(extents), span.start <= span.end
+  claim count_in(extents, span) <= span.end - span.start
+  claim if span.can_hold(extents) { extents.size <= span.end - span.start }
+  decreases extents.size
+
+  last = extents.last() else return
+  rest = extents[..extents.size - 1]
+  front = if last.overlaps(span) { Span { ..span, end: max(last.start, span.start) } } else { span }
+  count_is_at_most_blocks(rest, front)
+}
