@@ -48,4 +48,8 @@ pub fn Layout.first_leaf_page(self) -> Int { @first_inode_page() + @inode_pages(
 
 pub fn Layout.first_data_block(self) -> Int { @first_leaf_page() + @leaf_pages() }
 
+pub spec fn Layout.is_data_block(self, block: Int) -> Bool {
+  @first_data_block() <= block < @blocks
+}
+
 pub fn Layout.has_data_blocks(self) -> Bool { @first_data_block() < @blocks }

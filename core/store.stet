@@ -6,11 +6,15 @@ import ../device { Device }
 import ./block_map { BlockMap }
 import ./cut { blocks_touched }
 import ./error { VolumeError }
-import ./extent { Extent, FileId, Span, all_end_by }
+import ./extent { Extent, FileId, Span, all_end_by, is_splice }
 import ./free_space { FreeSpace, Run }
 import ./inodes { Inode, Inodes }
 import ./journal { Journal }
 import ./layout { Layout, max_transaction_pages }
+import ./ownership {
+  extents_are_apart, is_exclusive, new_blocks_stay_exclusive, parts_use_same_blocks,
+  splice_trades_blocks, uses_block,
+}
 import ./patch { Patch }
 import ./root { Root }
 import ./trade { Trade }
@@ -28,7 +32,17 @@ pub type Store {
 
 // This holds between changes, unless the device has failed in one.
 pub spec fn Store.is_sound(self) -> Bool {
-  @inodes.are_older_than(@next_version()) and @unlogged_pages() == 0
+  @inodes.are_older_than(@next_version()) and @unlogged_pages() == 0 and @has_every_block_once()
+}
+
+// Each data block is either free or at one place in one file, and no other block is either.
+pub spec fn Store.has_every_block_once(self) -> Bool {
+  is_exclusive(@map.all())
+    and every block: Int { @owners(block) == Int(@layout.is_data_block(block)) }
+}
+
+spec fn Store.owners(self, block: Int) -> Int {
+  Int(@free.has(block)) + Int(uses_block(@map.all(), block))
 }
 
 // The pages that the next transaction will have, apart from the root.
@@ -119,12 +133,15 @@ pub fn Store.remove(edit self, file: FileId) {
 }
 
 fn Store.release_blocks(edit self, file: FileId) {
-  proved require @inodes.are_older_than(@next_version()), @unlogged_pages() <= 1
+  proved require @inodes.are_older_than(@next_version()),
+    @unlogged_pages() <= 1,
+    @has_every_block_once()
   claim if succeeds { @is_sound() and @has_changed_only([], old self) }
 
   var rest = @span_of(file, 0, Size.largest())
   while rest.start < rest.end {
     invariant @unlogged_pages() <= if rest.start == 0 { 1 } else { 0 }
+    invariant @has_every_block_once()
 
     span = Span { ..rest, end: rest.start + @map.reach(rest) }
     @replace_and_release(span, [])
@@ -274,12 +291,15 @@ pub fn Store.finish_exchange(edit self) {
 // anything else is allocated, or a crash could bring back blocks that have been overwritten.
 fn Store.apply(edit self, patches: [Patch]) {
   proved require every patch in patches { patch.blocks() <= @layout.max_leaf_extents() }
+  proved require @has_every_block_once()
+  claim if succeeds { @has_every_block_once() }
   spec pages_each = if patches.all(patch => patch.blocks() <= 2) { 3 } else { 6 }
   claim @unlogged_pages() <= (old self).unlogged_pages() + pages_each * patches.size
 
   var saved = List<List<Extent>>()
   for done, patch in patches {
     invariant saved.size == done and every i in 0..done { patches[i].span.can_hold(saved[i]) }
+    invariant @is_holding(saved)
 
     saved.push(@save(patch))
   }
@@ -288,27 +308,51 @@ fn Store.apply(edit self, patches: [Patch]) {
   if saved.any(extents => not extents.is_empty()) { Device.flush() }
   for i, patch in patches {
     invariant @unlogged_pages() <= (old self).unlogged_pages() + pages_each * i
+    invariant @is_holding(saved[i..])
 
     @replace_and_release(patch.span, saved[i])
   }
 }
 
+// Each data block is free, in a file, or in one of these lists that aren't in the map yet.
+spec fn Store.is_holding(self, saved: [List<Extent>]) -> Bool {
+  is_exclusive(@map.all())
+    and (every extents in saved { is_exclusive(extents) })
+    and every block: Int {
+      @owners(block) + saved.count(extents => uses_block(extents, block))
+        == Int(@layout.is_data_block(block))
+    }
+}
+
+// These extents have just the blocks that have stopped being free, and have each of them once.
+spec fn Store.has_allocated(self, extents: [Extent], before: FreeSpace) -> Bool {
+  is_exclusive(extents) and every block: Int {
+    Int(@free.has(block)) + Int(uses_block(extents, block)) == Int(before.has(block))
+  }
+}
+
 fn Store.save(edit self, patch: Patch) -> List<Extent> {
-  claim if succeeds { patch.span.can_hold(result) }
+  claim if succeeds {
+    patch.span.can_hold(result) and @has_allocated(result, old @free)
+  }
 
   var extents = List<Extent>()
   spans = patch.stored_spans()
   for done, span in spans {
     invariant done == spans.size or all_end_by(extents, patch.span.file, spans[done].start)
+    invariant @has_allocated(extents, old @free)
 
     var start = span.start
     while start < span.end {
       invariant patch.span.can_hold(extents) and all_end_by(extents, span.file, start)
+      invariant @has_allocated(extents, old @free)
 
       run = @free.allocate(span.end - start)
       offset = (start - patch.span.start) * @layout.block_size
       Device.write(run.block, patch.bytes[offset..offset + run.count * @layout.block_size])
-      extents.push(Extent { file: span.file, start, block: run.block, count: run.count })
+      extent = Extent { file: span.file, start, block: run.block, count: run.count }
+      proof new_blocks_stay_exclusive(extents, extent)
+      extents.push(extent)
       start += run.count
     }
   }
@@ -317,13 +361,26 @@ fn Store.save(edit self, patch: Patch) -> List<Extent> {
 }
 
 fn Store.replace_and_release(edit self, span: Span, inside: [Extent]) {
-  proved require span.can_hold(inside)
+  proved require span.can_hold(inside), is_exclusive(inside), is_exclusive(@map.all())
+  proved require every block: Int { @owners(block) + Int(uses_block(inside, block)) <= 1 }
+  claim is_exclusive(@map.all()) and is_splice(@map.all(), (old @map).all(), span, inside)
+  claim every block: Int {
+    @owners(block) == (old self).owners(block) + Int(uses_block(inside, block))
+  }
 
-  for extent in @map.extents(span) {
+  removed = @map.extents(span)
+  proof parts_use_same_blocks(removed, @map.all(), span)
+  for done, extent in removed {
+    invariant every block: Int {
+      @free.has(block) == ((old @free).has(block) or uses_block(removed[..done], block))
+    }
+
+    proof extents_are_apart(removed, done)
     @free.release(Run { block: extent.block, count: extent.count })
   }
 
   @map.replace(span, inside)
+  proof splice_trades_blocks(@map.all(), (old @map).all(), span, inside, removed)
 }
 
 // Gives the file a new version, as part of the next transaction.
@@ -334,7 +391,7 @@ fn Store.mark_changed(edit self, file: FileId, size: Size) {
 // Logs every change since the last call as one transaction, which a power cut may still lose.
 fn Store.log(edit self) {
   proved require @unlogged_pages() < max_transaction_pages
-  claim @unlogged_pages() == 0
+  claim @unlogged_pages() == 0 and @map.all() == (old @map).all()
   claim if succeeds { @next_version() == (old self).next_version() + 1 }
   claim every file: FileId { @inodes.get(file) == (old @inodes).get(file) }
 

@@ -4,6 +4,7 @@
 // front of both spans and saves what's left, so after a crash no block is missed or traded twice.
 import ./block_map { BlockMap }
 import ./extent { Extent, Link, Span, is_ordered, maps, moved, narrower_has_fewer, spliced }
+import ./ownership { has_same_blocks, is_exclusive, swap_keeps_blocks }
 
 pub data Trade { first: Span, second: Span }
   where first.file != second.file, first.end - first.start == second.end - second.start > 0
@@ -27,6 +28,10 @@ pub fn Trade.advance(self, edit map: BlockMap) -> Trade? {
   // Those blocks change places, and every other block of every file stays where it was.
   claim every link: Link {
     maps(map.all(), link) == maps(before, link.swapped(@first, @second, traded))
+  }
+
+  claim if is_exclusive(before) { has_same_blocks(map.all(), before) } by {
+    swap_keeps_blocks(map.all(), before, @first, @second, traded)
   }
 
   // Readers can't tell that it has happened.
