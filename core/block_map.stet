@@ -62,7 +62,10 @@ spec fn are_full_enough(leaves: [List<Extent>], layout: Layout) -> Bool {
 }
 
 pub fn BlockMap.new(layout: Layout) -> BlockMap {
-  claim result.is_valid() and result.all().size == 0 and result.changed_pages() == 0
+  claim result.is_valid()
+    and result.has_page_for_each_leaf()
+    and result.all().size == 0
+    and result.changed_pages() == 0
 
   BlockMap { layout }
 }
@@ -111,6 +114,13 @@ pub fn BlockMap.replace(edit self, span: Span, inside: [Extent]) {
 
   claim if span.end - span.start <= most { @changed_pages() <= pages + 6 }
   claim if span.end - span.start <= 2 { @changed_pages() <= pages + 3 }
+
+  // The layout's pages are enough for an extent on every block, and a leaf's worth more.
+  claim if (old self).has_page_for_each_leaf() and @all().size <= @layout.blocks + most {
+    @has_page_for_each_leaf()
+  } by {
+    leaves_need_extents(self)
+  }
 
   spec used = @used()
   spec var first = @first_around(span)
@@ -173,6 +183,7 @@ fn BlockMap.refill(edit self, leaves: [Size], extents: [Extent], first: ProofOnl
   claim @is_valid() and @all() == with_middle(used, first, end, extents)
   claim @changed.size
     <= (old @changed).size + max(leaves.size, extents.size.ceil_div(@layout.max_leaf_extents()))
+  claim @leaves.size <= max((old @leaves).size, @index.size)
 
   for left, leaf in reverse leaves {
     invariant @is_indexed() and @used() == used[..first + left] + used[end..]
@@ -188,6 +199,7 @@ fn BlockMap.refill(edit self, leaves: [Size], extents: [Extent], first: ProofOnl
     invariant @is_indexed() and @used() == used[..first] + added + used[end..] and added.size == i
     invariant @changed.size <= (old @changed).size + max(leaves.size, i)
     invariant @has_fresh_vacancies(leaves.size - i)
+    invariant @leaves.size <= max((old @leaves).size, @index.size)
     invariant flat(added).is_prefix_of(extents)
     invariant flat(added).size == if i == 0 { 0 } else { extents.size * i / max(count, 1) }
     invariant every leaf in added {
@@ -205,10 +217,15 @@ fn BlockMap.refill(edit self, leaves: [Size], extents: [Extent], first: ProofOnl
   prove flat(added) == extents
 }
 
+pub fn BlockMap.has_page_for_each_leaf(self) -> Bool { @leaves.size <= @layout.leaf_pages() }
+
 pub spec fn BlockMap.changed_pages(self) -> Int { @changed.size }
 
 // Returns the pages that have changed since the last call.
 pub fn BlockMap.take_changes(edit self) -> List<Page> {
+  // One leaf too many would be written over a file's data.
+  require @has_page_for_each_leaf()
+  proved require @has_page_for_each_leaf()
   claim result.size == (old self).changed_pages() and @changed_pages() == 0
 
   replace(edit @changed, []).map(leaf => @encode(leaf))
@@ -339,7 +356,7 @@ fn BlockMap.vacate(edit self, leaf: Size, at: ProofOnly<Int>) {
   proved require @is_indexed(), @are_leaves_from(at, [leaf])
   claim @is_indexed() and @used() == (old self).used().without(at)
   claim @index.entries() == (old @index).entries().without(at)
-  claim @vacant == old @vacant + [leaf]
+  claim @leaves.size == (old @leaves).size and @vacant == old @vacant + [leaf]
   claim @changed == if (old @changed).has(leaf) { old @changed } else { old @changed + [leaf] }
 
   _ = @index.remove(@key(leaf))
@@ -353,6 +370,7 @@ fn BlockMap.add_leaf(edit self, extents: [Extent], at: ProofOnly<Int>) {
   proved require @is_indexed(), extents.size > 0, is_place_for(@used(), at, extents[0])
   claim @is_indexed() and @used() == (old self).used()[..at] + [extents] + (old self).used()[at..]
   claim @vacant == (old @vacant)[..max((old @vacant).size - 1, 0)]
+  claim @leaves.size == max((old @leaves).size, @index.size)
   claim @changed.size <= (old @changed).size + 1
   claim if (old @vacant).last() is some(last) and (old @changed).has(last) {
     @changed == old @changed
@@ -368,7 +386,6 @@ fn BlockMap.add_leaf(edit self, extents: [Extent], at: ProofOnly<Int>) {
 }
 
 fn BlockMap.new_leaf(edit self) -> Size {
-  if @leaves.size == @layout.leaf_pages() { panic("the layout has a page for every leaf") }
   @leaves.push([])
   @leaves.size - 1
 }
@@ -390,7 +407,10 @@ fn BlockMap.encode(self, leaf: Size) -> Page {
 // Reads the first `leaf_count` leaves from the device.
 pub fn BlockMap.load(layout: Layout, leaf_count: Size) -> BlockMap {
   claim if succeeds {
-    result.is_valid() and result.layout == layout and result.changed_pages() == 0
+    result.is_valid()
+      and result.layout == layout
+      and result.changed_pages() == 0
+      and result.has_page_for_each_leaf()
   }
 
   if leaf_count > layout.leaf_pages() { fail damaged() }

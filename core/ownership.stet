@@ -1,5 +1,6 @@
 // Terms and lemmas for the rule that each device block has one owner. None of this is compiled.
 import ./extent { Extent, Link, Span, is_ordered, is_splice, maps }
+import ./layout { Layout }
 
 // Some extent has this block of the device.
 pub spec fn uses_block(extents: [Extent], block: Int) -> Bool {
@@ -133,4 +134,24 @@ pub proof fn swap_keeps_blocks(
       maps(now, link_to(before, block).swapped(first, second, count))
     }
   }
+}
+
+// The extents use only data blocks, and none of them twice.
+pub spec fn fits_device(extents: [Extent], layout: Layout) -> Bool {
+  is_exclusive(extents) and every block: Int {
+    if uses_block(extents, block) { layout.is_data_block(block) }
+  }
+}
+
+// Each extent starts at a data block of its own.
+pub proof fn fewer_extents_than_blocks(extents: [Extent], layout: Layout) {
+  require is_ordered(extents), fits_device(extents, layout)
+  claim extents.size <= max(layout.blocks - 1, 0)
+
+  prove every extent in extents { uses_block(extents, extent.block) }
+  prove every i in 0..extents.size { not uses_block(extents[..i], extents[i].block) } by {
+    extents_are_apart(extents, i)
+  }
+
+  pigeonhole_in_range(extents, extent => extent.block, 1, max(layout.blocks, 1))
 }

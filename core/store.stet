@@ -12,8 +12,8 @@ import ./inodes { Inode, Inodes }
 import ./journal { Journal }
 import ./layout { Layout, max_transaction_pages }
 import ./ownership {
-  extents_are_apart, is_exclusive, new_blocks_stay_exclusive, parts_use_same_blocks,
-  splice_trades_blocks, uses_block,
+  extents_are_apart, fewer_extents_than_blocks, is_exclusive, new_blocks_stay_exclusive,
+  parts_use_same_blocks, splice_trades_blocks, uses_block,
 }
 import ./patch { Patch }
 import ./root { Root }
@@ -28,7 +28,7 @@ pub type Store {
   journal: Journal,
   logged_root: Root,
 }
-  claim @map.is_valid() and @map.layout == @layout
+  claim @map.is_valid() and @map.layout == @layout and @map.has_page_for_each_leaf()
 
 // This holds between changes, unless the device has failed in one.
 pub spec fn Store.is_sound(self) -> Bool {
@@ -362,7 +362,10 @@ fn Store.save(edit self, patch: Patch) -> List<Extent> {
 
 fn Store.replace_and_release(edit self, span: Span, inside: [Extent]) {
   proved require span.can_hold(inside), is_exclusive(inside), is_exclusive(@map.all())
-  proved require every block: Int { @owners(block) + Int(uses_block(inside, block)) <= 1 }
+  proved require every block: Int {
+    @owners(block) + Int(uses_block(inside, block)) <= Int(@layout.is_data_block(block))
+  }
+
   claim is_exclusive(@map.all()) and is_splice(@map.all(), (old @map).all(), span, inside)
   claim every block: Int {
     @owners(block) == (old self).owners(block) + Int(uses_block(inside, block))
@@ -381,6 +384,7 @@ fn Store.replace_and_release(edit self, span: Span, inside: [Extent]) {
 
   @map.replace(span, inside)
   proof splice_trades_blocks(@map.all(), (old @map).all(), span, inside, removed)
+  proof fewer_extents_than_blocks(@map.all(), @layout)
 }
 
 // Gives the file a new version, as part of the next transaction.

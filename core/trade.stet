@@ -4,7 +4,7 @@
 // front of both spans and saves what's left, so after a crash no block is missed or traded twice.
 import ./block_map { BlockMap }
 import ./extent { Extent, Link, Span, is_ordered, maps, moved, narrower_has_fewer, spliced }
-import ./ownership { has_same_blocks, is_exclusive, swap_keeps_blocks }
+import ./ownership { fewer_extents_than_blocks, fits_device, has_same_blocks, swap_keeps_blocks }
 
 pub data Trade { first: Span, second: Span }
   where first.file != second.file, first.end - first.start == second.end - second.start > 0
@@ -13,11 +13,13 @@ pub data Trade { first: Span, second: Span }
 // ends inside an extent of either file, that extent is split. A hole is traded by having no extent,
 // so it costs nothing, however long it is.
 pub fn Trade.advance(self, edit map: BlockMap) -> Trade? {
-  proved require map.is_valid()
+  proved require map.is_valid(), map.has_page_for_each_leaf(), fits_device(map.all(), map.layout)
   spec before = (old map).all()
   spec traded = @blocks() - (result?.blocks() else 0)
   claim map.is_valid() and map.layout == old map.layout
-  claim map.changed_pages() <= (old map).changed_pages() + 12
+
+  // It fits in one transaction, and in the pages that are set aside for the map.
+  claim map.has_page_for_each_leaf() and map.changed_pages() <= (old map).changed_pages() + 12
 
   // It trades at least one block from the front of the spans, and what's left is the rest of them.
   claim 0 < traded <= @blocks()
@@ -30,9 +32,7 @@ pub fn Trade.advance(self, edit map: BlockMap) -> Trade? {
     maps(map.all(), link) == maps(before, link.swapped(@first, @second, traded))
   }
 
-  claim if is_exclusive(before) { has_same_blocks(map.all(), before) } by {
-    swap_keeps_blocks(map.all(), before, @first, @second, traded)
-  }
+  claim has_same_blocks(map.all(), before)
 
   // Readers can't tell that it has happened.
   claim every link: Link { shows(map.all(), result, link) == shows(before, self, link) }
@@ -46,8 +46,14 @@ pub fn Trade.advance(self, edit map: BlockMap) -> Trade? {
 
   into_first = moved(map.extents(second), second, first)
   into_second = moved(map.extents(first), first, second)
+
+  // Between these two, the second span's extents are in both files.
+  proof fewer_extents_than_blocks(before, map.layout)
   map.replace(first, into_first)
+  prove map.has_page_for_each_leaf()
   map.replace(second, into_second)
+  proof swap_keeps_blocks(map.all(), before, @first, @second, count)
+  proof fewer_extents_than_blocks(map.all(), map.layout)
 
   if first.end == @first.end { return none }
   Trade {

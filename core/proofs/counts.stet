@@ -54,3 +54,13 @@ spec fn BlockMap.has_fresh_vacancies(self, count: Int) -> Bool {
   count <= @vacant.size
     and every i in @vacant.size - count..@vacant.size { @changed.has(@vacant[i]) }
 }
+
+// A map of several leaves has at least half a leaf's worth of extents for each.
+proof fn leaves_need_extents(map: BlockMap) {
+  require map.is_valid()
+  claim map.index.size <= 1 or map.index.size * map.layout.min_leaf_extents() <= map.all().size
+
+  if map.index.size > 1 {
+    flat_size_bounds(map.used(), map.layout.min_leaf_extents(), map.layout.max_leaf_extents())
+  }
+}
