@@ -5,15 +5,17 @@
 
 pub module
 
+part proofs/rangeswap
+
 import ./core/cut { Cut, cut, has_whole_block }
 import ./core/error
-import ./core/extent { Span }
+import ./core/extent { Link, Span }
 import ./core/inodes { Inode }
 import ./core/layout { Layout }
-import ./core/patch { Patch }
+import ./core/patch { Patch, is_patched }
 import ./core/store { Store }
-import ./core/trade { Trade }
-import ./device { Device, DeviceError }
+import ./core/trade { Trade, origin }
+import ./device { BlockSize, Device, DeviceError }
 
 // Files have numbers and no names. The caller chooses one that's less than `max_files`.
 pub type FileId = extent.FileId
@@ -37,6 +39,14 @@ pub data Exchange { target: Stamp, target_at: Size, source: FileId, source_at: S
 // It's unique because a copy would go on using blocks that the original had given away.
 pub unique type Volume { store: Store, needs_mount: Bool = false }
   claim @needs_mount or @store.is_sound()
+  // A file that keeps its stamp keeps its size and its blocks.
+  claim every pub method {
+    every stamp: Stamp {
+      if not @needs_mount and (old self).is_current(stamp) and @is_current(stamp) {
+        @has_left_alone(stamp.file, old self)
+      }
+    }
+  }
   // A stamp that has stopped being its file's is spent, and it stays spent.
   claim every pub method {
     every stamp: Stamp {
@@ -145,6 +155,7 @@ pub fn Volume.exchange(edit self, request: Exchange) -> Stamp fails DeviceError 
   claim if fails VolumeError.no_space { not (old self).has_room_for_any_edges(request) }
 
   claim if fails VolumeError { Device.write never called and identical(self, old self) }
+  claim if succeeds { @has_exchanged(request, old self) }
   claim if succeeds { @is_current(result) and result.file == request.target.file }
   claim if succeeds and request.size > 0 {
     @has_restamped(request.target.file, old self) and @has_restamped(request.source, old self)
@@ -170,6 +181,7 @@ pub fn Volume.begin_exchange(edit self, request: Exchange) -> Stamp fails Device
   claim if fails VolumeError.no_space { not (old self).has_room_for_any_edges(request) }
 
   claim if fails VolumeError { Device.write never called and identical(self, old self) }
+  claim if succeeds { @has_exchanged(request, old self) }
   claim if succeeds { @is_current(result) and result.file == request.target.file }
   claim if succeeds and request.size > 0 {
     @has_restamped(request.target.file, old self) and @has_restamped(request.source, old self)
@@ -181,6 +193,7 @@ pub fn Volume.begin_exchange(edit self, request: Exchange) -> Stamp fails Device
   edges = @edge_patches(request, plan)
   if not @store.has_room_for(edges) { fail VolumeError.no_space }
   trade = @whole_blocks(request, plan)
+  proof plan_moves_whole_blocks(request, plan, trade, @store.layout.block_size)
   files = [request.target.file, request.source]
   version = @change((edit store) => store.begin_exchange(files, edges, trade))
   Stamp { ..request.target, version }
@@ -189,6 +202,9 @@ pub fn Volume.begin_exchange(edit self, request: Exchange) -> Stamp fails Device
 // Does one more transaction of the exchange that has begun. Returns true if there's more to do.
 pub fn Volume.advance(edit self) -> Bool fails DeviceError | VolumeError uses Device {
   claim Device.read never called
+  claim every file: FileId {
+    if succeeds { @has_left_alone(file, old self) }
+  }
 
   @check_mounted()
   @change((edit store) => store.advance_exchange())
@@ -220,6 +236,9 @@ pub fn Volume.free_blocks(self) -> Size fails VolumeError {
 
 // Returns how to cut the ranges, or fails with the reason that they can't be exchanged.
 fn Volume.check(self, request: Exchange) -> Cut fails VolumeError {
+  claim succeeds == @allows(request)
+  claim if succeeds { request.is_cut_by(result, @store.layout.block_size) }
+
   target = @inode(request.target.file)
   if target.version != request.target.version { fail :changed }
   source = @inode(request.source)
@@ -233,16 +252,23 @@ fn Volume.check(self, request: Exchange) -> Cut fails VolumeError {
 
 // Returns each file's partial blocks, with the other file's bytes copied in.
 fn Volume.edge_patches(self, request: Exchange, plan: Cut) -> List<Patch> {
-  proved require plan.fits(
-    request.target_at, request.source_at, request.size, @store.layout.block_size,
-  )
+  proved require request.is_cut_by(plan, @store.layout.block_size)
   claim if succeeds { result.sum(patch => patch.blocks()) <= 4 }
   claim if succeeds {
-    result.size <= 4 and every patch in result { patch.blocks() <= 2 }
+    result.size <= 4 and every patch in result {
+      patch.blocks() <= 2
+        and (patch.span.file == request.target.file or patch.span.file == request.source)
+    }
+  }
+
+  claim every link: Link {
+    if succeeds and is_patched(result, link) { request.is_edge(link, @store.layout.block_size) }
   }
 
   claim if succeeds and plan.head == 0 and plan.tail == 0 { result.is_empty() }
 
+  proof edges_are_partial(request.target_at, request.size, plan, @store.layout.block_size)
+  proof edges_are_partial(request.source_at, request.size, plan, @store.layout.block_size)
   var patches = List<Patch>()
   for (offset, size) in [(0, plan.head), (request.size - plan.tail, plan.tail)] {
     if size == 0 { continue }
@@ -256,6 +282,9 @@ fn Volume.edge_patches(self, request: Exchange, plan: Cut) -> List<Patch> {
 }
 
 fn Volume.whole_blocks(self, request: Exchange, plan: Cut) -> Trade? {
+  proved require request.is_cut_by(plan, @store.layout.block_size)
+  claim is_trade_for(result, request, plan, @store.layout.block_size)
+
   if plan.blocks == 0 { return none }
   size = plan.blocks * @store.layout.block_size
   Trade {
@@ -282,22 +311,39 @@ fn Volume.change<T: Owned, E>(edit self, action: fn(edit Store) -> T fails E) ->
   answer
 }
 
+// Exchanging the same ranges twice puts every block and hole back, apart from the edges.
+pub proof fn twice_restores(request: Exchange, before: Volume, between: Volume, after: Volume) {
+  spec block_size = before.store.layout.block_size
+
+  require before.allows(request), between.has_exchanged(request, before)
+  require after.has_exchanged(request, between)
+
+  claim every link: Link {
+    request.is_edge(link, block_size) or after.store.shows(link) == before.store.shows(link)
+  } by {
+    whole_block_has_a_pair(request, link, block_size)
+  }
+}
+
 spec fn Volume.is_current(self, stamp: Stamp) -> Bool {
   @store.inodes.get(stamp.file) is some(inode) and inode.version == stamp.version
 }
 
-// The request names two files, has the target's stamp, and stays inside both. Its ranges start at
-// the same place in a block, or else neither covers a whole block.
+// The request names two files, has the target's stamp, and stays inside both.
 spec fn Volume.allows(self, request: Exchange) -> Bool {
-  block_size = @store.layout.block_size
   not @needs_mount
     and @is_current(request.target)
     and request.source != request.target.file
     and @has_range(request.target.file, request.target_at, request.size)
     and @has_range(request.source, request.source_at, request.size)
-    and (request.target_at % block_size == request.source_at % block_size
-      or not (has_whole_block(request.target_at, request.size, block_size)
-        or has_whole_block(request.source_at, request.size, block_size)))
+    and request.lines_up(@store.layout.block_size)
+}
+
+// The ranges start at the same place in a block, or else neither covers a whole block.
+spec fn Exchange.lines_up(self, block_size: BlockSize) -> Bool {
+  @target_at % block_size == @source_at % block_size
+    or not (has_whole_block(@target_at, @size, block_size)
+      or has_whole_block(@source_at, @size, block_size))
 }
 
 // The stamp isn't its file's, and is too old for any later change to give it out.
@@ -325,4 +371,62 @@ spec fn Volume.has_room_for_any_edges(self, request: Exchange) -> Bool {
     or (request.target_at % block_size == 0
       and request.source_at % block_size == 0
       and request.size % block_size == 0)
+}
+
+// The file has the inode that it had, and readers find the same blocks and holes in it.
+spec fn Volume.has_left_alone(self, file: FileId, before: Volume) -> Bool {
+  @store.inodes.get(file) == before.store.inodes.get(file) and every link: Link {
+    link.file != file or @store.shows(link) == before.store.shows(link)
+  }
+}
+
+// As readers see it, the ranges' whole blocks and holes have changed places, each block that has
+// none of their bytes is where it was, and every file has the size that it had.
+spec fn Volume.has_exchanged(self, request: Exchange, before: Volume) -> Bool {
+  block_size = before.store.layout.block_size
+  @store.layout == before.store.layout
+    and (every here: Link {
+      every there: Link {
+        if request.pairs(here, there, block_size) {
+          @store.shows(here) == before.store.shows(there)
+            and @store.shows(there) == before.store.shows(here)
+        }
+      }
+    })
+    and (every link: Link {
+      request.touches(link, block_size) or @store.shows(link) == before.store.shows(link)
+    })
+    and every file: FileId {
+      @store.inodes.get(file)?.size == before.store.inodes.get(file)?.size
+    }
+}
+
+// The links put one device block wholly inside the target's range, and as far into the source's.
+spec fn Exchange.pairs(self, here: Link, there: Link, block_size: Int) -> Bool {
+  offset = here.at * block_size - @target_at
+  here.file == @target.file
+    and there.file == @source
+    and here.block == there.block
+    and there.at * block_size - @source_at == offset
+    and 0 <= offset <= @size - block_size
+}
+
+// The link's block of its file has some byte of either range.
+spec fn Exchange.touches(self, link: Link, block_size: Int) -> Bool {
+  (link.file == @target.file and has_any_of(link.at, @target_at, @size, block_size))
+    or (link.file == @source and has_any_of(link.at, @source_at, @size, block_size))
+}
+
+spec fn has_any_of(index: Int, at: Int, size: Int, block_size: Int) -> Bool {
+  max(index * block_size, at) < min(index * block_size + block_size, at + size)
+}
+
+// The block with this index has some of the range's bytes, and some others.
+spec fn is_partial(index: Int, at: Int, size: Int, block_size: Int) -> Bool {
+  has_any_of(index, at, size, block_size) and not at <= index * block_size <= at + size - block_size
+}
+
+spec fn Exchange.is_edge(self, link: Link, block_size: Int) -> Bool {
+  (link.file == @target.file and is_partial(link.at, @target_at, @size, block_size))
+    or (link.file == @source and is_partial(link.at, @source_at, @size, block_size))
 }

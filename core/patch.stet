@@ -1,5 +1,5 @@
 // New contents for some whole blocks of a file.
-import ./extent { Span }
+import ./extent { Link, Span }
 
 pub data Patch { span: Span, bytes: List<u8> } where span.start < span.end
 
@@ -33,6 +33,10 @@ pub fn Patch.blocks_needed(self) -> Int {
   claim result <= @blocks()
 
   @stored_spans().sum(span => span.end - span.start)
+}
+
+pub spec fn is_patched(patches: [Patch], link: Link) -> Bool {
+  any patch in patches { patch.span.has(link) }
 }
 
 // The parts are inside the whole, and in order.

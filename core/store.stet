@@ -6,7 +6,7 @@ import ../device { Device }
 import ./block_map { BlockMap }
 import ./cut { blocks_touched }
 import ./error { VolumeError }
-import ./extent { Extent, FileId, Span, all_end_by, is_splice }
+import ./extent { Extent, FileId, Link, Span, all_end_by, is_splice, maps }
 import ./free_space { FreeSpace, Run }
 import ./inodes { Inode, Inodes }
 import ./journal { Journal }
@@ -15,9 +15,9 @@ import ./ownership {
   extents_are_apart, fewer_extents_than_blocks, is_exclusive, new_blocks_stay_exclusive,
   parts_use_same_blocks, splice_trades_blocks, uses_block,
 }
-import ./patch { Patch }
+import ./patch { Patch, is_patched }
 import ./root { Root }
-import ./trade { Trade }
+import ./trade { Trade, origin, shows }
 
 pub type Store {
   pub readonly layout: Layout,
@@ -48,19 +48,25 @@ spec fn Store.owners(self, block: Int) -> Int {
 // The pages that the next transaction will have, apart from the root.
 spec fn Store.unlogged_pages(self) -> Int { @map.changed_pages() + @inodes.changed_pages() }
 
+// Whether readers find that block of the file at that block of the device.
+pub spec fn Store.shows(self, link: Link) -> Bool { shows(@map.all(), @trade, link) }
+
 // The version that the next change will give its files.
 pub spec fn Store.next_version(self) -> Int { @journal.sequence }
 
 // Since that earlier time, each of these files has been removed or given a new version, and no
 // other file has changed.
 pub spec fn Store.has_changed_only(self, files: [FileId], before: Store) -> Bool {
-  @layout == before.layout and @next_version() >= before.next_version() and every file: FileId {
-    if files.has(file) {
-      @inodes.get(file) is not some(inode) or inode.version >= before.next_version()
-    } else {
-      @inodes.get(file) == before.inodes.get(file)
+  @layout == before.layout
+    and @next_version() >= before.next_version()
+    and (every link: Link { files.has(link.file) or @shows(link) == before.shows(link) })
+    and every file: FileId {
+      if files.has(file) {
+        @inodes.get(file) is not some(inode) or inode.version >= before.next_version()
+      } else {
+        @inodes.get(file) == before.inodes.get(file)
+      }
     }
-  }
 }
 
 pub fn Store.format(layout: Layout) -> Store {
@@ -136,12 +142,13 @@ fn Store.release_blocks(edit self, file: FileId) {
   proved require @inodes.are_older_than(@next_version()),
     @unlogged_pages() <= 1,
     @has_every_block_once()
-  claim if succeeds { @is_sound() and @has_changed_only([], old self) }
+  proved require @trade is none, @inodes.get(file) is none
+  claim if succeeds { @is_sound() and @has_changed_only([file], old self) }
 
   var rest = @span_of(file, 0, Size.largest())
   while rest.start < rest.end {
     invariant @unlogged_pages() <= if rest.start == 0 { 1 } else { 0 }
-    invariant @has_every_block_once()
+    invariant @has_every_block_once() and @has_changed_only([file], old self)
 
     span = Span { ..rest, end: rest.start + @map.reach(rest) }
     @replace_and_release(span, [])
@@ -167,6 +174,7 @@ pub fn Store.span_of(self, file: FileId, at: Size, size: Size) -> Span {
 // Returns the span's extents as readers see them.
 pub fn Store.extents(self, span: Span) -> List<Extent> {
   proved require span.start <= span.end
+  claim every link: Link { maps(result, link) == (span.has(link) and @shows(link)) }
 
   if @trade is some(trade) { trade.extents_when_done(@map, span) } else { @map.extents(span) }
 }
@@ -225,6 +233,8 @@ pub fn Store.patch(self, file: FileId, at: Size, bytes: [u8]) -> Patch {
 
 // The blocks that patches replace don't count, since a crash may still need them.
 pub fn Store.has_room_for(self, patches: [Patch]) -> Bool {
+  claim result or patches.sum(patch => patch.blocks()) > @free.blocks
+
   patches.sum(patch => patch.blocks_needed()) <= @free.blocks
 }
 
@@ -248,11 +258,24 @@ pub fn Store.write(edit self, patch: Patch, file_size: Size) {
 //
 // There are at most four edges, of three pages each. With two inodes and the root, that's fifteen.
 pub fn Store.begin_exchange(edit self, files: [FileId; 2], edges: [Patch], trade: Trade?) -> Int {
-  proved require edges.size <= 4, every edge in edges { edge.blocks() <= 2 }
+  proved require edges.size <= 4,
+    every edge in edges { edge.blocks() <= 2 and files.has(edge.span.file) }
+  proved require trade is not some(whole)
+    or (whole.first.file == files[0] and whole.second.file == files[1])
   proved require @is_sound()
   claim if succeeds { @is_sound() and @has_changed_only(files, old self) }
   claim if succeeds {
     @inodes.get(files[0]) is some(inode) and inode.version == result
+  }
+
+  claim every file: FileId {
+    if succeeds { @inodes.get(file)?.size == (old @inodes).get(file)?.size }
+  }
+
+  claim every link: Link {
+    if succeeds and not is_patched(edges, origin(trade, link)) {
+      @shows(link) == (old self).shows(origin(trade, link))
+    }
   }
 
   @finish_exchange()
@@ -282,6 +305,7 @@ pub fn Store.advance_exchange(edit self) {
 // see.
 pub fn Store.finish_exchange(edit self) {
   proved require @is_sound()
+  claim if succeeds { @trade is none }
   claim if succeeds { @is_sound() and @has_changed_only([], old self) }
 
   while @trade is not none { @advance_exchange() }
@@ -293,6 +317,10 @@ fn Store.apply(edit self, patches: [Patch]) {
   proved require every patch in patches { patch.blocks() <= @layout.max_leaf_extents() }
   proved require @has_every_block_once()
   claim if succeeds { @has_every_block_once() }
+  claim every link: Link {
+    is_patched(patches, link) or maps(@map.all(), link) == maps((old @map).all(), link)
+  }
+
   spec pages_each = if patches.all(patch => patch.blocks() <= 2) { 3 } else { 6 }
   claim @unlogged_pages() <= (old self).unlogged_pages() + pages_each * patches.size
 
@@ -309,6 +337,9 @@ fn Store.apply(edit self, patches: [Patch]) {
   for i, patch in patches {
     invariant @unlogged_pages() <= (old self).unlogged_pages() + pages_each * i
     invariant @is_holding(saved[i..])
+    invariant every link: Link {
+      is_patched(patches, link) or maps(@map.all(), link) == maps((old @map).all(), link)
+    }
 
     @replace_and_release(patch.span, saved[i])
   }

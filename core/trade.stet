@@ -84,8 +84,10 @@ pub spec fn Trade.blocks(self) -> Int { @first.end - @first.start }
 
 // Whether readers see this link, when the map has these extents and this trade is still to do.
 pub spec fn shows(extents: [Extent], trade: Trade?, link: Link) -> Bool {
-  maps(
-    extents,
-    if trade is some(left) { link.swapped(left.first, left.second, left.blocks()) } else { link },
-  )
+  maps(extents, origin(trade, link))
+}
+
+// Where a link that will be here when the trade is done is now.
+pub spec fn origin(trade: Trade?, link: Link) -> Link {
+  if trade is some(left) { link.swapped(left.first, left.second, left.blocks()) } else { link }
 }
