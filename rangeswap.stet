@@ -9,7 +9,7 @@ part proofs/rangeswap
 
 import ./core/cut { Cut, cut, has_whole_block }
 import ./core/error
-import ./core/extent { Link, Span }
+import ./core/extent { Link, Span, maps }
 import ./core/inodes { Inode }
 import ./core/layout { Layout }
 import ./core/patch { Patch, is_patched }
@@ -39,6 +39,7 @@ pub data Exchange { target: Stamp, target_at: Size, source: FileId, source_at: S
 // It's unique because a copy would go on using blocks that the original had given away.
 pub unique type Volume { store: Store, needs_mount: Bool = false }
   claim @needs_mount or @store.is_sound()
+  claim @needs_mount or @store.has_no_strays()
   // A file that keeps its stamp keeps its size and its blocks.
   claim every pub method {
     every stamp: Stamp {
@@ -110,6 +111,8 @@ pub fn Volume.write(edit self, file: FileId, at: Size, bytes: [u8]) fails Device
     } else {
       @store.has_changed_only([file], old @store)
     }
+
+    invariant @store.inodes.get(file) is some(inode) and inode.size <= max(size, at + done)
 
     piece = bytes[done..].first_items(@store.max_patch_size(at + done))
     patch = @store.patch(file, at + done, piece)
@@ -194,6 +197,7 @@ pub fn Volume.begin_exchange(edit self, request: Exchange) -> Stamp fails Device
   if not @store.has_room_for(edges) { fail VolumeError.no_space }
   trade = @whole_blocks(request, plan)
   proof plan_moves_whole_blocks(request, plan, trade, @store.layout.block_size)
+  proof ranges_are_in_files(self, request)
   files = [request.target.file, request.source]
   version = @change((edit store) => store.begin_exchange(files, edges, trade))
   Stamp { ..request.target, version }
@@ -213,6 +217,12 @@ pub fn Volume.advance(edit self) -> Bool fails DeviceError | VolumeError uses De
 
 // Returns the file's block map, in order. The gaps between extents are holes.
 pub fn Volume.extents(self, file: FileId) -> List<Extent> fails VolumeError {
+  claim every link: Link {
+    if succeeds {
+      maps(result, link) == (link.file == file and @store.shows(link))
+    }
+  }
+
   @store.extents(@store.span_of(file, 0, @size(file)))
 }
 

@@ -41,6 +41,19 @@ pub spec fn Store.has_every_block_once(self) -> Bool {
     and every block: Int { @owners(block) == Int(@layout.is_data_block(block)) }
 }
 
+// No block is kept by a file that's gone, or past the end of one.
+pub spec fn Store.has_no_strays(self) -> Bool {
+  every link: Link {
+    if @shows(link) { @is_in_a_file(link) }
+  }
+}
+
+pub spec fn Store.is_in_a_file(self, link: Link) -> Bool { is_in_a_file(link, @inodes, @layout) }
+
+spec fn is_in_a_file(link: Link, inodes: Inodes, layout: Layout) -> Bool {
+  inodes.get(link.file) is some(inode) and link.at < inode.size.ceil_div(layout.block_size)
+}
+
 spec fn Store.owners(self, block: Int) -> Int {
   Int(@free.has(block)) + Int(uses_block(@map.all(), block))
 }
@@ -70,7 +83,7 @@ pub spec fn Store.has_changed_only(self, files: [FileId], before: Store) -> Bool
 }
 
 pub fn Store.format(layout: Layout) -> Store {
-  claim if succeeds { result.is_sound() }
+  claim if succeeds { result.is_sound() and result.has_no_strays() }
 
   var inodes = Inodes.new(layout), pages = inodes.take_changes()
   pages.push(Root {}.encode(layout))
@@ -80,7 +93,7 @@ pub fn Store.format(layout: Layout) -> Store {
 }
 
 pub fn Store.mount() -> Store {
-  claim if succeeds { result.is_sound() }
+  claim if succeeds { result.is_sound() and result.has_no_strays() }
 
   journal = Journal.recover()
   layout = journal.layout()
@@ -95,12 +108,29 @@ pub fn Store.mount() -> Store {
 
   var store = Store { layout, inodes, free, trade: root.trade, map, journal, logged_root: root }
   store.finish_exchange()
-  for file in orphans { store.release_blocks(file) }
+  for file in orphans {
+    invariant store.is_sound() and store.trade is none and store.layout == layout
+    invariant every orphan in orphans { store.inodes.get(orphan) is none }
+    invariant every link: Link {
+      if store.shows(link) {
+        store.is_in_a_file(link) or (_rest.has(link.file) and link.at < most_blocks(layout))
+      }
+    }
+
+    store.release_blocks(file)
+  }
+
   store
 }
 
 // Fails unless both spans are whole blocks of files that exist.
 fn check_trade(trade: Trade, inodes: Inodes, layout: Layout) fails VolumeError {
+  claim every link: Link {
+    if succeeds and (trade.first.has(link) or trade.second.has(link)) {
+      is_in_a_file(link, inodes, layout)
+    }
+  }
+
   for span in [trade.first, trade.second] {
     inode = inodes.get(span.file) else fail :damaged("the root page")
     if span.end > inode.size / layout.block_size { fail :damaged("the root page") }
@@ -110,8 +140,12 @@ fn check_trade(trade: Trade, inodes: Inodes, layout: Layout) fails VolumeError {
 // Returns the files that have extents and no inode, as they do when a crash interrupts a removal.
 // It fails if an extent is past the end of its file.
 fn find_orphans(extents: [Extent], inodes: Inodes, layout: Layout) -> Set<FileId> {
+  claim if succeeds { are_orphans(result, extents, inodes, layout) }
+
   var orphans = Set<FileId>()
-  for extent in extents {
+  for done, extent in extents {
+    invariant are_orphans(orphans, extents[..done], inodes, layout)
+
     if inodes.get(extent.file) is none { orphans.add(extent.file) }
     size = inodes.get(extent.file)?.size else Size.largest()
     if extent.end() > size.ceil_div(layout.block_size) { fail VolumeError.damaged("the block map") }
@@ -120,8 +154,25 @@ fn find_orphans(extents: [Extent], inodes: Inodes, layout: Layout) -> Set<FileId
   orphans
 }
 
+spec fn are_orphans(
+  orphans: Set<FileId>,
+  extents: [Extent],
+  inodes: Inodes,
+  layout: Layout,
+) -> Bool {
+  (every file in orphans { inodes.get(file) is none }) and every link: Link {
+    if maps(extents, link) {
+      is_in_a_file(link, inodes, layout)
+        or (orphans.has(link.file) and link.at < most_blocks(layout))
+    }
+  }
+}
+
+spec fn most_blocks(layout: Layout) -> Int { Size.largest().ceil_div(layout.block_size) }
+
 pub fn Store.create(edit self, file: FileId, size: Size) {
-  proved require @is_sound()
+  proved require @is_sound(), @has_no_strays(), @inodes.get(file) is none
+  claim if succeeds { @has_no_strays() }
   claim if succeeds { @is_sound() and @has_changed_only([file], old self) }
 
   @mark_changed(file, size)
@@ -130,7 +181,8 @@ pub fn Store.create(edit self, file: FileId, size: Size) {
 
 // The file is gone with the first transaction, however many it takes to release its blocks.
 pub fn Store.remove(edit self, file: FileId) {
-  proved require @is_sound()
+  proved require @is_sound(), @has_no_strays()
+  claim if succeeds { @has_no_strays() }
   claim if succeeds { @is_sound() and @has_changed_only([file], old self) }
 
   @finish_exchange()
@@ -143,12 +195,26 @@ fn Store.release_blocks(edit self, file: FileId) {
     @unlogged_pages() <= 1,
     @has_every_block_once()
   proved require @trade is none, @inodes.get(file) is none
-  claim if succeeds { @is_sound() and @has_changed_only([file], old self) }
+  proved require every link: Link {
+    if link.file == file and @shows(link) { link.at < most_blocks(@layout) }
+  }
+
+  claim if succeeds {
+    @is_sound() and @has_changed_only([file], old self) and @inodes.get(file) is none
+  }
+
+  claim every link: Link {
+    if succeeds and link.file == file { not @shows(link) }
+  }
 
   var rest = @span_of(file, 0, Size.largest())
   while rest.start < rest.end {
     invariant @unlogged_pages() <= if rest.start == 0 { 1 } else { 0 }
     invariant @has_every_block_once() and @has_changed_only([file], old self)
+    invariant @inodes.get(file) is none
+    invariant every link: Link {
+      if link.file == file and @shows(link) { rest.has(link) }
+    }
 
     span = Span { ..rest, end: rest.start + @map.reach(rest) }
     @replace_and_release(span, [])
@@ -240,6 +306,12 @@ pub fn Store.has_room_for(self, patches: [Patch]) -> Bool {
 
 // Applies the patch and sets the file's size, in one transaction.
 pub fn Store.write(edit self, patch: Patch, file_size: Size) {
+  proved require @has_no_strays(), patch.span.end <= file_size.ceil_div(@layout.block_size)
+  proved require @inodes.get(patch.span.file) is some(inode) and inode.size <= file_size
+  claim if succeeds {
+    @has_no_strays() and @inodes.get(patch.span.file)?.size == file_size
+  }
+
   proved require patch.blocks() <= @layout.max_leaf_extents()
   proved require @is_sound()
   claim if succeeds {

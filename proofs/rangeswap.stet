@@ -97,3 +97,10 @@ proof fn whole_block_has_a_pair(request: Exchange, link: Link, block_size: Block
       block_size,
     )
 }
+
+proof fn ranges_are_in_files(volume: Volume, request: Exchange) {
+  require volume.allows(request)
+  claim every link: Link {
+    if request.touches(link, volume.store.layout.block_size) { volume.store.is_in_a_file(link) }
+  }
+}
