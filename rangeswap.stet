@@ -158,7 +158,8 @@ pub fn Volume.exchange(edit self, request: Exchange) -> Stamp fails DeviceError 
   claim if fails VolumeError.no_space { not (old self).has_room_for_any_edges(request) }
 
   claim if fails VolumeError { Device.write never called and identical(self, old self) }
-  claim if succeeds { @has_exchanged(request, old self) }
+  claim before Device.write(block, bytes) { (old @store).spares_files(block, bytes.size) }
+  claim if succeeds { not @needs_mount and @has_exchanged(request, old self) }
   claim if succeeds { @is_current(result) and result.file == request.target.file }
   claim if succeeds and request.size > 0 {
     @has_restamped(request.target.file, old self) and @has_restamped(request.source, old self)
@@ -184,7 +185,8 @@ pub fn Volume.begin_exchange(edit self, request: Exchange) -> Stamp fails Device
   claim if fails VolumeError.no_space { not (old self).has_room_for_any_edges(request) }
 
   claim if fails VolumeError { Device.write never called and identical(self, old self) }
-  claim if succeeds { @has_exchanged(request, old self) }
+  claim before Device.write(block, bytes) { (old @store).spares_files(block, bytes.size) }
+  claim if succeeds { not @needs_mount and @has_exchanged(request, old self) }
   claim if succeeds { @is_current(result) and result.file == request.target.file }
   claim if succeeds and request.size > 0 {
     @has_restamped(request.target.file, old self) and @has_restamped(request.source, old self)
@@ -206,6 +208,7 @@ pub fn Volume.begin_exchange(edit self, request: Exchange) -> Stamp fails Device
 // Does one more transaction of the exchange that has begun. Returns true if there's more to do.
 pub fn Volume.advance(edit self) -> Bool fails DeviceError | VolumeError uses Device {
   claim Device.read never called
+  claim before Device.write(block, bytes) { (old @store).spares_files(block, bytes.size) }
   claim every file: FileId {
     if succeeds { @has_left_alone(file, old self) }
   }

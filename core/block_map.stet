@@ -11,7 +11,7 @@ import ./extent {
   is_ordered, is_splice, maps, narrower_has_fewer, spliced,
 }
 import ./layout { Layout, extent_size, page_head_size }
-import ./page { Page }
+import ./page { Page, are_pages_of }
 
 const count_at = 4
 
@@ -50,6 +50,7 @@ spec fn BlockMap.is_indexed(self) -> Bool {
         and entry.key == (@leaves[entry.value][0].file, @leaves[entry.value][0].start)
     })
     and (every leaf in @vacant { leaf < @leaves.size and @leaves[leaf].size == 0 })
+    and (every leaf in @changed { leaf < @leaves.size })
     and @vacant.all_distinct(leaf => leaf)
     and @index.size + @vacant.size == @leaves.size
 }
@@ -226,6 +227,8 @@ pub fn BlockMap.take_changes(edit self) -> List<Page> {
   // One leaf too many would be written over a file's data.
   require @has_page_for_each_leaf()
   proved require @has_page_for_each_leaf()
+  proved require @is_valid()
+  claim are_pages_of(result, @layout)
   claim result.size == (old self).changed_pages() and @changed_pages() == 0
 
   replace(edit @changed, []).map(leaf => @encode(leaf))

@@ -9,7 +9,7 @@ import ./page { Page, is_sealed }
 const magic = "rangeswap/01"
 
 // `first_sequence` is the number of the transaction that belongs at the start of the journal.
-pub data Header { home: Size, layout: Layout, first_sequence: Int }
+pub data Header { home: Size, layout: Layout, first_sequence: Int } where home < header_count
 
 // Returns the header that follows this one, in the other copy's place.
 pub fn Header.next(self, first_sequence: Int) -> Header {

@@ -1,13 +1,15 @@
 // Which files exist, and each one's size and version. A file's id is its place in this table.
 import ./extent { FileId }
 import ./layout { Layout, inode_size, page_head_size }
-import ./page { Page }
+import ./page { Page, are_pages_of }
 
 // The size is in bytes. The version is the number of the transaction that last changed the file, so
 // it never comes back, even if the file is removed and created again.
 pub data Inode { size: Size, version: Int } where version > 0
 
-pub type Inodes { layout: Layout, table: List<Inode?>, changed: List<Size> = [] }
+pub type Inodes { pub readonly layout: Layout, table: List<Inode?>, changed: List<Size> = [] }
+  claim @table.size <= @layout.max_files
+    and every number in @changed { number < @layout.inode_pages() }
 
 // Returns a table with no files, all of whose pages have yet to be written.
 pub fn Inodes.new(layout: Layout) -> Inodes {
@@ -57,6 +59,7 @@ pub spec fn Inodes.changed_pages(self) -> Int { @changed.size }
 
 // Returns the pages that have changed since the last call.
 pub fn Inodes.take_changes(edit self) -> List<Page> {
+  claim are_pages_of(result, @layout)
   claim result.size == (old self).changed_pages() and @changed_pages() == 0
 
   replace(edit @changed, []).map(number => @encode(number))

@@ -7,7 +7,7 @@ import ../device { Device }
 import ./error { VolumeError }
 import ./header { Header }
 import ./layout { Layout, header_count, max_transaction_pages }
-import ./page { Page, is_sealed, stored_checksum }
+import ./page { Page, are_pages_of, is_sealed, stored_checksum }
 
 // A descriptor has its checksum, these three fields, and then each page's home and checksum.
 const count_at = 4
@@ -26,6 +26,7 @@ pub type Journal {
   logged: List<u8> = [],
   newest: Map<Size, Size> = Map(),
 }
+  claim every home, _ in @newest { home < @header.layout.first_data_block() }
 
 // Replaces whatever was on the device with an empty journal and these first pages.
 pub fn Journal.format(layout: Layout, take pages: List<Page>) -> Journal {
@@ -73,6 +74,9 @@ pub fn Journal.layout(self) -> Layout { @header.layout }
 pub fn Journal.append(edit self, take pages: List<Page>) {
   require pages.size <= max_transaction_pages
   proved require pages.size <= max_transaction_pages
+  proved require are_pages_of(pages, @layout())
+  claim before Device.write(block, bytes) { (old self).layout().is_metadata(block, bytes.size) }
+  claim @layout() == (old self).layout()
   claim if succeeds { @sequence == old @sequence + 1 }
 
   if @used_blocks() + 1 + pages.size > @header.layout.journal_blocks { @checkpoint() }
@@ -107,6 +111,12 @@ fn Journal.describe(self, pages: [Page]) -> Page {
 }
 
 fn Journal.remember(edit self, transaction: Transaction) {
+  proved require are_pages_of(transaction.pages, @layout())
+  claim @logged.size
+    == (old @logged).size
+      + transaction.descriptor.bytes.size
+      + transaction.pages.size * @layout().block_size
+
   @logged.extend(transaction.descriptor.bytes)
   for page in transaction.pages {
     @newest[page.home] = @used_blocks()
@@ -117,6 +127,8 @@ fn Journal.remember(edit self, transaction: Transaction) {
 }
 
 fn Journal.checkpoint(edit self) {
+  claim before Device.write(block, bytes) { (old self).layout().is_metadata(block, bytes.size) }
+
   // A page mustn't reach its home before the whole of its transaction is safe.
   @flush()
   size = @header.layout.block_size

@@ -2,11 +2,19 @@
 import crc
 import ../device { BlockSize, Device }
 import ./error { VolumeError }
+import ./layout { Layout }
 
 const checksum_size = 4
 
 // `home` is the block where the page belongs. Its first four bytes are for the checksum.
 pub data Page { home: Size, bytes: List<u8> }
+
+// Each page is one block, whose home comes before the data blocks.
+pub spec fn are_pages_of(pages: [Page], layout: Layout) -> Bool {
+  every page in pages {
+    page.home < layout.first_data_block() and page.bytes.size == layout.block_size
+  }
+}
 
 pub fn Page.blank(home: Size, block_size: BlockSize) -> Page {
   Page { home, bytes: List.filled(block_size, u8(0)) }

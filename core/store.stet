@@ -6,7 +6,7 @@ import ../device { Device }
 import ./block_map { BlockMap }
 import ./cut { blocks_touched }
 import ./error { VolumeError }
-import ./extent { Extent, FileId, Link, Span, all_end_by, is_splice, maps }
+import ./extent { Extent, FileId, Link, Span, all_end_by, count_in, is_splice, maps }
 import ./free_space { FreeSpace, Run }
 import ./inodes { Inode, Inodes }
 import ./journal { Journal }
@@ -28,7 +28,8 @@ pub type Store {
   journal: Journal,
   logged_root: Root,
 }
-  claim @map.is_valid() and @map.layout == @layout and @map.has_page_for_each_leaf()
+  claim @map.is_valid() and @map.has_page_for_each_leaf()
+  claim @map.layout == @layout and @inodes.layout == @layout and @journal.layout() == @layout
 
 // This holds between changes, unless the device has failed in one.
 pub spec fn Store.is_sound(self) -> Bool {
@@ -63,6 +64,17 @@ spec fn Store.unlogged_pages(self) -> Int { @map.changed_pages() + @inodes.chang
 
 // Whether readers find that block of the file at that block of the device.
 pub spec fn Store.shows(self, link: Link) -> Bool { shows(@map.all(), @trade, link) }
+
+// A write of this many bytes, from that block on, touches no block that's in a file.
+pub spec fn Store.spares_files(self, block: Int, bytes: Int) -> Bool {
+  every each in block..block + bytes.ceil_div(@layout.block_size) {
+    not uses_block(@map.all(), each)
+  }
+}
+
+spec fn Store.is_free(self, block: Int, bytes: Int) -> Bool {
+  every each in block..block + bytes.ceil_div(@layout.block_size) { @free.has(each) }
+}
 
 // The version that the next change will give its files.
 pub spec fn Store.next_version(self) -> Int { @journal.sequence }
@@ -314,6 +326,7 @@ pub fn Store.write(edit self, patch: Patch, file_size: Size) {
 
   proved require patch.blocks() <= @layout.max_leaf_extents()
   proved require @is_sound()
+  claim before Device.write(block, bytes) { (old self).spares_files(block, bytes.size) }
   claim if succeeds {
     @is_sound() and @has_changed_only([patch.span.file], old self)
   }
@@ -335,6 +348,7 @@ pub fn Store.begin_exchange(edit self, files: [FileId; 2], edges: [Patch], trade
   proved require trade is not some(whole)
     or (whole.first.file == files[0] and whole.second.file == files[1])
   proved require @is_sound()
+  claim before Device.write(block, bytes) { (old self).spares_files(block, bytes.size) }
   claim if succeeds { @is_sound() and @has_changed_only(files, old self) }
   claim if succeeds {
     @inodes.get(files[0]) is some(inode) and inode.version == result
@@ -366,6 +380,7 @@ pub fn Store.begin_exchange(edit self, files: [FileId; 2], edges: [Patch], trade
 // it, the mount does it again.
 pub fn Store.advance_exchange(edit self) {
   proved require @is_sound()
+  claim before Device.write(block, bytes) { (old @layout).is_metadata(block, bytes.size) }
   claim if succeeds { @is_sound() and @has_changed_only([], old self) }
 
   trade = @trade else return
@@ -377,6 +392,8 @@ pub fn Store.advance_exchange(edit self) {
 // see.
 pub fn Store.finish_exchange(edit self) {
   proved require @is_sound()
+  claim before Device.write(block, bytes) { (old @layout).is_metadata(block, bytes.size) }
+  claim identical(@free, old @free)
   claim if succeeds { @trade is none }
   claim if succeeds { @is_sound() and @has_changed_only([], old self) }
 
@@ -389,6 +406,7 @@ fn Store.apply(edit self, patches: [Patch]) {
   proved require every patch in patches { patch.blocks() <= @layout.max_leaf_extents() }
   proved require @has_every_block_once()
   claim if succeeds { @has_every_block_once() }
+  claim before Device.write(block, bytes) { (old self).is_free(block, bytes.size) }
   claim every link: Link {
     is_patched(patches, link) or maps(@map.all(), link) == maps((old @map).all(), link)
   }
@@ -400,6 +418,9 @@ fn Store.apply(edit self, patches: [Patch]) {
   for done, patch in patches {
     invariant saved.size == done and every i in 0..done { patches[i].span.can_hold(saved[i]) }
     invariant @is_holding(saved)
+    invariant every block: Int {
+      if @free.has(block) { (old @free).has(block) }
+    }
 
     saved.push(@save(patch))
   }
@@ -435,6 +456,8 @@ spec fn Store.has_allocated(self, extents: [Extent], before: FreeSpace) -> Bool 
 }
 
 fn Store.save(edit self, patch: Patch) -> List<Extent> {
+  claim before Device.write(block, bytes) { (old self).is_free(block, bytes.size) }
+
   claim if succeeds {
     patch.span.can_hold(result) and @has_allocated(result, old @free)
   }
@@ -469,6 +492,13 @@ fn Store.replace_and_release(edit self, span: Span, inside: [Extent]) {
     @owners(block) + Int(uses_block(inside, block)) <= Int(@layout.is_data_block(block))
   }
 
+  spec most = (old @layout).max_leaf_extents()
+  claim if span.end - span.start <= 2 { @unlogged_pages() <= (old self).unlogged_pages() + 3 }
+  claim if span.end - span.start <= most
+      or (count_in((old @map).all(), span) <= most and inside.size == 0) {
+    @unlogged_pages() <= (old self).unlogged_pages() + 6
+  }
+
   claim is_exclusive(@map.all()) and is_splice(@map.all(), (old @map).all(), span, inside)
   claim every block: Int {
     @owners(block) == (old self).owners(block) + Int(uses_block(inside, block))
@@ -497,6 +527,7 @@ fn Store.mark_changed(edit self, file: FileId, size: Size) {
 
 // Logs every change since the last call as one transaction, which a power cut may still lose.
 fn Store.log(edit self) {
+  claim before Device.write(block, bytes) { (old @layout).is_metadata(block, bytes.size) }
   proved require @unlogged_pages() < max_transaction_pages
   claim @unlogged_pages() == 0 and @map.all() == (old @map).all()
   claim if succeeds { @next_version() == (old self).next_version() + 1 }
@@ -511,6 +542,7 @@ fn Store.log(edit self) {
 
 fn Store.commit(edit self) {
   proved require @unlogged_pages() < max_transaction_pages
+  claim before Device.write(block, bytes) { (old @layout).is_metadata(block, bytes.size) }
   claim if succeeds {
     after Device.write(_, _) returned _ { Device.flush returned _ }
   }
