@@ -7,10 +7,12 @@ pub module
 
 part proofs/rangeswap
 
+import sorted
 import ./core/cut { Cut, cut, has_whole_block }
 import ./core/error
 import ./core/extent { Link, Span, maps }
 import ./core/inodes { Inode }
+import ./core/journal { out_of_numbers }
 import ./core/layout { Layout }
 import ./core/patch { Patch, is_patched }
 import ./core/store { Store }
@@ -207,6 +209,20 @@ pub fn Volume.begin_exchange(edit self, request: Exchange) -> Stamp fails Device
 
 // Does one more transaction of the exchange that has begun. Returns true if there's more to do.
 pub fn Volume.advance(edit self) -> Bool fails DeviceError | VolumeError uses Device {
+  // Only the device can stop it, however small the journal or full the disk. The exceptions take
+  // 2^63 transactions, and 2^48 leaves.
+  claim never panics except [out_of_numbers, sorted.SortedMap.count_one_more]
+  claim terminates
+  claim old @needs_mount or succeeds or fails DeviceError
+  claim if succeeds {
+    not @needs_mount and result == (@store.blocks_to_trade() > 0)
+  }
+
+  claim if succeeds {
+    @store.blocks_to_trade() <= max((old @store).blocks_to_trade() - 1, 0)
+  }
+
+  // It copies no data, and readers can't tell that it has happened.
   claim Device.read never called
   claim before Device.write(block, bytes) { (old @store).spares_files(block, bytes.size) }
   claim every file: FileId {

@@ -50,6 +50,7 @@ spec fn BlockMap.is_indexed(self) -> Bool {
         and entry.key == (@leaves[entry.value][0].file, @leaves[entry.value][0].start)
     })
     and (every leaf in @vacant { leaf < @leaves.size and @leaves[leaf].size == 0 })
+    and (every leaf in @leaves { leaf.size <= @layout.max_leaf_extents() })
     and (every leaf in @changed { leaf < @leaves.size })
     and @vacant.all_distinct(leaf => leaf)
     and @index.size + @vacant.size == @leaves.size
@@ -101,20 +102,16 @@ pub fn BlockMap.reach(self, span: Span) -> Size {
   (excess?.start else span.end) - span.start
 }
 
-// Puts `inside` in place of the span's extents.
+// Puts `inside` in place of the span's extents. Neither may be more than a full leaf's worth.
 pub fn BlockMap.replace(edit self, span: Span, inside: [Extent]) {
   proved require @is_valid(), span.can_hold(inside)
+  proved require span.end - span.start <= @layout.max_leaf_extents()
+    or max(count_in(@all(), span), inside.size) <= @layout.max_leaf_extents()
   claim @is_valid() and is_splice(@all(), (old self).all(), span, inside)
 
-  // If neither the old extents nor the new are more than a leaf's worth, it changes few pages.
   spec pages = (old self).changed_pages()
   spec most = (old @layout).max_leaf_extents()
-  claim if count_in((old self).all(), span) <= most and inside.size <= most {
-    @changed_pages() <= pages + 6
-  }
-
-  claim if span.end - span.start <= most { @changed_pages() <= pages + 6 }
-  claim if span.end - span.start <= 2 { @changed_pages() <= pages + 3 }
+  claim @changed_pages() <= pages + if span.end - span.start <= 2 { 3 } else { 6 }
 
   // The layout's pages are enough for an extent on every block, and a leaf's worth more.
   claim if (old self).has_page_for_each_leaf() and @all().size <= @layout.blocks + most {
@@ -163,9 +160,7 @@ pub fn BlockMap.replace(edit self, span: Span, inside: [Extent]) {
 
   prove @are_leaves_from(first, leaves)
   prove all == with_middle(used, first, first + leaves.size, extents)
-  prove if count_in(@all(), span) <= most and inside.size <= most {
-    leaves.size <= 6 and extents.size <= 6 * most
-  }
+  prove leaves.size <= 6 and extents.size <= 6 * most
 
   prove if span.end - span.start <= 2 { leaves.size <= 3 and extents.size <= 3 * most }
   proof few_new_leaves(extents.size, most)
@@ -176,6 +171,7 @@ pub fn BlockMap.replace(edit self, span: Span, inside: [Extent]) {
 // evenly among as few new ones as possible.
 fn BlockMap.refill(edit self, leaves: [Size], extents: [Extent], first: ProofOnly<Int>) {
   proved require @is_valid(), @are_leaves_from(first, leaves)
+  proved require extents.size <= 6 * @layout.max_leaf_extents()
   spec used = (old self).used()
   spec end = first + leaves.size
   proved require is_ordered(with_middle(@used(), first, first + leaves.size, extents))
@@ -226,8 +222,7 @@ pub spec fn BlockMap.changed_pages(self) -> Int { @changed.size }
 pub fn BlockMap.take_changes(edit self) -> List<Page> {
   // One leaf too many would be written over a file's data.
   require @has_page_for_each_leaf()
-  proved require @has_page_for_each_leaf()
-  proved require @is_valid()
+  proved require @has_page_for_each_leaf(), @is_valid(), @layout.has_data_blocks()
   claim are_pages_of(result, @layout)
   claim result.size == (old self).changed_pages() and @changed_pages() == 0
 
@@ -325,7 +320,7 @@ spec fn BlockMap.end_around(self, span: Span) -> Int {
 }
 
 fn BlockMap.leaf_after(self, leaf: Size) -> Size? {
-  proved require @is_indexed()
+  proved require @is_indexed(), @extents_of(leaf).size > 0
   spec entries = @index.entries()
   claim every i in 0..entries.size {
     if entries[i].value == leaf { result == entries.get(i + 1)?.value }
@@ -335,7 +330,7 @@ fn BlockMap.leaf_after(self, leaf: Size) -> Size? {
 }
 
 fn BlockMap.leaf_before(self, leaf: Size) -> Size? {
-  proved require @is_indexed()
+  proved require @is_indexed(), @extents_of(leaf).size > 0
   spec entries = @index.entries()
   claim every i in 0..entries.size {
     if entries[i].value == leaf { result == entries.get(i - 1)?.value }
@@ -345,6 +340,7 @@ fn BlockMap.leaf_before(self, leaf: Size) -> Size? {
 }
 
 fn BlockMap.joined(self, leaves: [Size]) -> List<Extent> {
+  proved require every leaf in leaves { leaf < @leaves.size }
   claim result == flat(leaves.map(leaf => @extents_of(leaf)))
 
   var extents = List<Extent>()
@@ -352,7 +348,11 @@ fn BlockMap.joined(self, leaves: [Size]) -> List<Extent> {
   extents
 }
 
-fn BlockMap.key(self, leaf: Size) -> Position { (@leaves[leaf][0].file, @leaves[leaf][0].start) }
+fn BlockMap.key(self, leaf: Size) -> Position {
+  proved require @extents_of(leaf).size > 0
+
+  (@leaves[leaf][0].file, @leaves[leaf][0].start)
+}
 
 // `at` is the leaf's place in the index.
 fn BlockMap.vacate(edit self, leaf: Size, at: ProofOnly<Int>) {
@@ -370,7 +370,9 @@ fn BlockMap.vacate(edit self, leaf: Size, at: ProofOnly<Int>) {
 
 // The leaf that was vacated last is used first, since its page has to be written anyway.
 fn BlockMap.add_leaf(edit self, extents: [Extent], at: ProofOnly<Int>) {
-  proved require @is_indexed(), extents.size > 0, is_place_for(@used(), at, extents[0])
+  proved require @is_indexed(),
+    0 < extents.size <= @layout.max_leaf_extents(),
+    is_place_for(@used(), at, extents[0])
   claim @is_indexed() and @used() == (old self).used()[..at] + [extents] + (old self).used()[at..]
   claim @vacant == (old @vacant)[..max((old @vacant).size - 1, 0)]
   claim @leaves.size == max((old @leaves).size, @index.size)
@@ -394,6 +396,9 @@ fn BlockMap.new_leaf(edit self) -> Size {
 }
 
 fn BlockMap.encode(self, leaf: Size) -> Page {
+  proved require leaf < @leaves.size, @leaves[leaf].size <= @layout.max_leaf_extents()
+  proved require @layout.has_data_blocks(), @has_page_for_each_leaf()
+
   var page = Page.blank(@layout.first_leaf_page() + leaf, @layout.block_size)
   page.bytes.store_le32(count_at, u32(@leaves[leaf].size))
   for i, extent in @leaves[leaf] {
@@ -420,7 +425,6 @@ pub fn BlockMap.load(layout: Layout, leaf_count: Size) -> BlockMap {
   var map = BlockMap { layout }
   for leaf in 0..leaf_count {
     invariant map.is_indexed() and map.leaves.size == leaf
-    invariant every each in map.leaves { each.size <= layout.max_leaf_extents() }
 
     map.leaves.push(decode(layout, Page.load(layout.first_leaf_page() + leaf, layout.block_size)))
     if map.leaves[leaf].is_empty() {
@@ -474,7 +478,7 @@ fn BlockMap.is_well_formed(self) -> Bool {
       invariant is_ordered(flat(used[..done]) + leaf[..i])
         and all_end_by(flat(used[..done]) + leaf[..i], end.0, end.1)
 
-      if extent.count == 0 or (extent.file, Int(extent.start)) < end { return false }
+      if not extent.is_sane() or (extent.file, Int(extent.start)) < end { return false }
       end = (extent.file, extent.end())
     }
   }

@@ -12,8 +12,12 @@ pub data Span { file: FileId, start: Size, end: Size }
 
 pub fn Extent.end(self) -> Int { @start + @count }
 
+// It has some blocks, and all of their numbers are ones that a device could have.
+internal fn Extent.is_sane(self) -> Bool { @count > 0 and @block + @count <= Size.largest() }
+
 // Returns the part of the extent that's inside the span.
 internal fn Extent.within(self, span: Span) -> Extent? {
+  proved require @is_sane()
   claim every link: Link { is_in(link, result) == (@has(link) and span.has(link)) }
   claim if result is some(part) { part.is_part_of(self, span) } else { not @overlaps(span) }
 
@@ -21,6 +25,8 @@ internal fn Extent.within(self, span: Span) -> Extent? {
 }
 
 fn Extent.between(self, start: Size, end: Int) -> Extent? {
+  proved require @is_sane()
+
   first = max(@start, start)
   last = min(@end(), end)
   if first >= last { return none }
@@ -46,12 +52,8 @@ pub fn moved(extents: [Extent], from: Span, to: Span) -> List<Extent> {
 // ends are split, and neighbors that continue each other are joined. Both lists are in order of
 // file and start, and so is the result.
 pub fn spliced(extents: [Extent], span: Span, inside: [Extent]) -> List<Extent> {
-  claim every link: Link {
-    maps(result, link) == (maps(inside, link) or (maps(extents, link) and not span.has(link)))
-  }
-
-  spec is_tidy = is_ordered(extents) and span.can_hold(inside)
-  claim if is_tidy { is_splice(result, extents, span, inside) }
+  proved require is_ordered(extents), span.can_hold(inside)
+  claim is_splice(result, extents, span, inside)
 
   var out = List<Extent>()
   out.reserve(extents.size + inside.size + 1)
@@ -60,7 +62,7 @@ pub fn spliced(extents: [Extent], span: Span, inside: [Extent]) -> List<Extent> 
       maps(out, link) == (maps(extents[..done], link) and span.is_after(link))
     }
 
-    invariant if is_tidy { is_front(out, extents, done, span) }
+    invariant is_front(out, extents, done, span)
 
     if extent.part_before(span) is some(part) { out.push(part) }
   }
@@ -71,7 +73,7 @@ pub fn spliced(extents: [Extent], span: Span, inside: [Extent]) -> List<Extent> 
       maps(out, link) == (maps(front, link) or maps(inside[..done], link))
     }
 
-    invariant if is_tidy { has_middle(out, front, inside, done, span) }
+    invariant has_middle(out, front, inside, done, span)
 
     push_joined(edit out, extent)
   }
@@ -83,10 +85,8 @@ pub fn spliced(extents: [Extent], span: Span, inside: [Extent]) -> List<Extent> 
         == (maps(front_and_inside, link) or (maps(extents[..done], link) and span.is_before(link)))
     }
 
-    invariant if is_tidy { has_back(out, front, extents, done, span) }
-    invariant if is_tidy {
-      out.size <= front_and_inside.size + max(done + 1 - front.size, 0)
-    }
+    invariant has_back(out, front, extents, done, span)
+    invariant out.size <= front_and_inside.size + max(done + 1 - front.size, 0)
 
     if extent.part_after(span) is some(part) { push_joined(edit out, part) }
   }
@@ -95,10 +95,14 @@ pub fn spliced(extents: [Extent], span: Span, inside: [Extent]) -> List<Extent> 
 }
 
 fn Extent.part_before(self, span: Span) -> Extent? {
+  proved require @is_sane()
+
   if @file == span.file { @between(0, span.start) } else if @file < span.file { self } else { none }
 }
 
 fn Extent.part_after(self, span: Span) -> Extent? {
+  proved require @is_sane()
+
   if @file == span.file {
     @between(span.end, @end())
   } else if @file > span.file {
@@ -110,13 +114,12 @@ fn Extent.part_after(self, span: Span) -> Extent? {
 
 // Adds an extent to the list, or lengthens the last one if it continues that.
 pub fn push_joined(edit extents: List<Extent>, extent: Extent) {
+  proved require is_ordered(extents),
+    extent.is_sane(),
+    all_end_by(extents, extent.file, extent.start)
+  claim is_ordered(extents) and all_end_by(extents, extent.file, extent.start + extent.count)
   claim every link: Link {
     maps(extents, link) == (maps(old extents, link) or extent.has(link))
-  }
-
-  claim if is_ordered(old extents) and all_end_by(old extents, extent.file, extent.start) {
-    extent.count == 0
-      or (is_ordered(extents) and all_end_by(extents, extent.file, extent.start + extent.count))
   }
 
   claim extents.size <= (old extents).size + 1
@@ -213,9 +216,9 @@ pub spec fn maps(extents: [Extent], link: Link) -> Bool {
   any extent in extents { extent.has(link) }
 }
 
-// The extents are in order of file and start, and none is empty or overlaps another.
+// The extents are in order of file and start, and none overlaps another.
 pub spec fn is_ordered(extents: [Extent]) -> Bool {
-  (every extent in extents { extent.count > 0 }) and every j in 0..extents.size {
+  (every extent in extents { extent.is_sane() }) and every j in 0..extents.size {
     every i in 0..j { extents[i].ends_by(extents[j].file, extents[j].start) }
   }
 }

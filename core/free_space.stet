@@ -61,7 +61,8 @@ pub fn FreeSpace.around(take used: List<Extent>, first: Size, end: Size) -> Free
 // Takes up to `most` blocks from the lowest free run.
 pub fn FreeSpace.allocate(edit self, most: Size) -> Run {
   require most > 0
-  claim 0 < result.count <= most and @blocks == old @blocks - result.count
+  claim 0 < result.count <= min(most, Size.largest() - result.block)
+    and @blocks == old @blocks - result.count
   claim every block: Int {
     Int(@has(block)) + Int(result.has(block)) == Int((old self).has(block))
   }

@@ -9,10 +9,13 @@ import ./page { Page, is_sealed }
 const magic = "rangeswap/01"
 
 // `first_sequence` is the number of the transaction that belongs at the start of the journal.
-pub data Header { home: Size, layout: Layout, first_sequence: Int } where home < header_count
+pub data Header { home: Size, layout: Layout, first_sequence: Int }
+  where home < header_count, first_sequence >= 0
 
 // Returns the header that follows this one, in the other copy's place.
 pub fn Header.next(self, first_sequence: Int) -> Header {
+  proved require first_sequence >= 0
+
   Header { ..self, home: (@home + 1) % header_count, first_sequence }
 }
 

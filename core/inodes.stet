@@ -8,7 +8,7 @@ import ./page { Page, are_pages_of }
 pub data Inode { size: Size, version: Int } where version > 0
 
 pub type Inodes { pub readonly layout: Layout, table: List<Inode?>, changed: List<Size> = [] }
-  claim @table.size <= @layout.max_files
+  claim @table.size == @layout.max_files
     and every number in @changed { number < @layout.inode_pages() }
 
 // Returns a table with no files, all of whose pages have yet to be written.
@@ -21,10 +21,16 @@ pub fn Inodes.new(layout: Layout) -> Inodes {
 }
 
 pub fn Inodes.load(layout: Layout) -> Inodes {
+  claim if succeeds { result.layout == layout and result.changed_pages() == 0 }
+
   var table = List<Inode?>()
   for number in 0..layout.inode_pages() {
+    invariant table.size == min(number * layout.inodes_per_page(), layout.max_files)
+
     page = Page.load(layout.first_inode_page() + number, layout.block_size)
     for i in 0..min(layout.inodes_per_page(), layout.max_files - table.size) {
+      invariant table.size == number * layout.inodes_per_page() + i
+
       at = page_head_size + i * inode_size
       version = page.get(at + 8)
       table.push(if version == 0 { none } else { Inode { size: page.get(at), version } })
@@ -59,6 +65,7 @@ pub spec fn Inodes.changed_pages(self) -> Int { @changed.size }
 
 // Returns the pages that have changed since the last call.
 pub fn Inodes.take_changes(edit self) -> List<Page> {
+  proved require @layout.has_data_blocks()
   claim are_pages_of(result, @layout)
   claim result.size == (old self).changed_pages() and @changed_pages() == 0
 
@@ -66,6 +73,8 @@ pub fn Inodes.take_changes(edit self) -> List<Page> {
 }
 
 fn Inodes.encode(self, number: Size) -> Page {
+  proved require number < @layout.inode_pages(), @layout.has_data_blocks()
+
   var page = Page.blank(@layout.first_inode_page() + number, @layout.block_size)
   per_page = @layout.inodes_per_page()
   for i, slot in @table[number * per_page..].first_items(per_page) {

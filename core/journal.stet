@@ -26,10 +26,16 @@ pub type Journal {
   logged: List<u8> = [],
   newest: Map<Size, Size> = Map(),
 }
-  claim every home, _ in @newest { home < @header.layout.first_data_block() }
+  claim @header.layout.has_data_blocks() and @sequence >= 0 and @flushed_before >= 0
+  claim every home, at in @newest {
+    home < @header.layout.first_data_block()
+      and (at + 1) * @header.layout.block_size <= @logged.size
+  }
 
 // Replaces whatever was on the device with an empty journal and these first pages.
 pub fn Journal.format(layout: Layout, take pages: List<Page>) -> Journal {
+  proved require layout.has_data_blocks(), are_pages_of(pages, layout)
+
   // The old headers go first, so that a half-erased volume can't be mounted.
   zeros = List.filled(layout.block_size, u8(0))
   for block in 0..header_count { Device.write(block, zeros) }
@@ -47,6 +53,8 @@ pub fn Journal.format(layout: Layout, take pages: List<Page>) -> Journal {
 }
 
 fn Journal.after(header: Header) -> Journal {
+  proved require header.layout.has_data_blocks()
+
   Journal { header, sequence: header.first_sequence, flushed_before: header.first_sequence }
 }
 
@@ -97,6 +105,8 @@ type Transaction { descriptor: Page, pages: List<Page> }
 fn Journal.used_blocks(self) -> Size { @logged.size / @header.layout.block_size }
 
 fn Journal.describe(self, pages: [Page]) -> Page {
+  proved require pages.size <= max_transaction_pages, are_pages_of(pages, @layout())
+
   var descriptor = Page.blank(header_count + @used_blocks(), @header.layout.block_size)
   descriptor.bytes.store_le32(count_at, u32(pages.size))
   descriptor.put(sequence_at, @sequence)
@@ -123,8 +133,11 @@ fn Journal.remember(edit self, transaction: Transaction) {
     @logged.extend(page.bytes)
   }
 
-  @sequence += 1
+  @sequence = @sequence.checked_add(1) else out_of_numbers()
 }
+
+// It would take 2^63 transactions to get here.
+pub fn out_of_numbers() -> never { panic("the journal has used every transaction number") }
 
 fn Journal.checkpoint(edit self) {
   claim before Device.write(block, bytes) { (old self).layout().is_metadata(block, bytes.size) }

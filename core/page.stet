@@ -28,22 +28,38 @@ pub fn Page.load(home: Size, block_size: BlockSize) -> Page {
   page
 }
 
-pub fn Page.seal(edit self) { @bytes.store_le32(0, checksum(@bytes, @home)) }
+pub fn Page.seal(edit self) {
+  proved require @bytes.size >= checksum_size
 
-pub fn Page.put(edit self, at: Size, number: Int) { @bytes.store_le64(at, u64(number)) }
+  @bytes.store_le32(0, checksum(@bytes, @home))
+}
+
+pub fn Page.put(edit self, at: Size, number: Int) {
+  proved require at + 8 <= @bytes.size, number >= 0
+
+  @bytes.store_le64(at, u64(number))
+}
 
 // Returns the number that `put` stored, and fails if it's too large to be one of ours.
 pub fn Page.get(self, at: Size) -> Size fails VolumeError {
   Size.of(@bytes.load_le64(at)) else fail :damaged("block {@home}")
 }
 
-pub fn stored_checksum(bytes: [u8]) -> u32 { bytes.load_le32(0) }
+pub fn stored_checksum(bytes: [u8]) -> u32 {
+  proved require bytes.size >= checksum_size
+
+  bytes.load_le32(0)
+}
 
 pub fn is_sealed(bytes: [u8], home: Size) -> Bool {
+  proved require bytes.size >= checksum_size
+
   stored_checksum(bytes) == checksum(bytes, home)
 }
 
 // It covers the home, so that a good page in the wrong place is noticed.
 fn checksum(bytes: [u8], home: Size) -> u32 {
+  proved require bytes.size >= checksum_size
+
   crc.crc32c(crc.crc32c(0, u64(home).le_bytes()), bytes[checksum_size..])
 }

@@ -15,6 +15,8 @@ const second_span_at = 40
 pub data Root { leaf_count: Size = 0, trade: Trade? = none }
 
 pub fn Root.encode(self, layout: Layout) -> Page {
+  proved require layout.has_data_blocks()
+
   var page = Page.blank(layout.root_page(), layout.block_size)
   page.put(leaf_count_at, @leaf_count)
   if @trade is some(trade) {
@@ -39,6 +41,8 @@ pub fn Root.load(layout: Layout) -> Root {
 }
 
 fn encode_span(edit page: Page, at: Size, span: Span) {
+  proved require at + 16 <= page.bytes.size
+
   page.put(at, span.file)
   page.put(at + 8, span.start)
 }

@@ -30,6 +30,7 @@ pub type Store {
 }
   claim @map.is_valid() and @map.has_page_for_each_leaf()
   claim @map.layout == @layout and @inodes.layout == @layout and @journal.layout() == @layout
+  claim @layout.has_data_blocks()
 
 // This holds between changes, unless the device has failed in one.
 pub spec fn Store.is_sound(self) -> Bool {
@@ -76,6 +77,8 @@ spec fn Store.is_free(self, block: Int, bytes: Int) -> Bool {
   every each in block..block + bytes.ceil_div(@layout.block_size) { @free.has(each) }
 }
 
+pub spec fn Store.blocks_to_trade(self) -> Int { @trade?.blocks() else 0 }
+
 // The version that the next change will give its files.
 pub spec fn Store.next_version(self) -> Int { @journal.sequence }
 
@@ -95,6 +98,7 @@ pub spec fn Store.has_changed_only(self, files: [FileId], before: Store) -> Bool
 }
 
 pub fn Store.format(layout: Layout) -> Store {
+  proved require layout.has_data_blocks()
   claim if succeeds { result.is_sound() and result.has_no_strays() }
 
   var inodes = Inodes.new(layout), pages = inodes.take_changes()
@@ -382,6 +386,9 @@ pub fn Store.advance_exchange(edit self) {
   proved require @is_sound()
   claim before Device.write(block, bytes) { (old @layout).is_metadata(block, bytes.size) }
   claim if succeeds { @is_sound() and @has_changed_only([], old self) }
+  claim if succeeds {
+    @blocks_to_trade() <= max((old self).blocks_to_trade() - 1, 0)
+  }
 
   trade = @trade else return
   @trade = trade.advance(edit @map)
@@ -394,10 +401,15 @@ pub fn Store.finish_exchange(edit self) {
   proved require @is_sound()
   claim before Device.write(block, bytes) { (old @layout).is_metadata(block, bytes.size) }
   claim identical(@free, old @free)
+  claim terminates
   claim if succeeds { @trade is none }
   claim if succeeds { @is_sound() and @has_changed_only([], old self) }
 
-  while @trade is not none { @advance_exchange() }
+  while @trade is not none {
+    decreases @blocks_to_trade()
+
+    @advance_exchange()
+  }
 }
 
 // Saves the patches in free blocks, and points the map at those. The caller has to commit before
@@ -492,13 +504,10 @@ fn Store.replace_and_release(edit self, span: Span, inside: [Extent]) {
     @owners(block) + Int(uses_block(inside, block)) <= Int(@layout.is_data_block(block))
   }
 
-  spec most = (old @layout).max_leaf_extents()
-  claim if span.end - span.start <= 2 { @unlogged_pages() <= (old self).unlogged_pages() + 3 }
-  claim if span.end - span.start <= most
-      or (count_in((old @map).all(), span) <= most and inside.size == 0) {
-    @unlogged_pages() <= (old self).unlogged_pages() + 6
-  }
-
+  proved require span.end - span.start <= @layout.max_leaf_extents()
+    or (count_in(@map.all(), span) <= @layout.max_leaf_extents() and inside.size == 0)
+  claim @unlogged_pages()
+    <= (old self).unlogged_pages() + if span.end - span.start <= 2 { 3 } else { 6 }
   claim is_exclusive(@map.all()) and is_splice(@map.all(), (old @map).all(), span, inside)
   claim every block: Int {
     @owners(block) == (old self).owners(block) + Int(uses_block(inside, block))
