@@ -15,7 +15,7 @@ import ./core/inodes { Inode }
 import ./core/journal { out_of_numbers }
 import ./core/layout { Layout }
 import ./core/patch { Patch, is_patched }
-import ./core/store { Store }
+import ./core/store { Store, is_all_flushed }
 import ./core/trade { Trade, origin }
 import ./device { BlockSize, Device, DeviceError }
 
@@ -83,6 +83,8 @@ pub fn Volume.mount() -> Volume fails DeviceError | VolumeError uses Device {
 // Creates a file of `size` bytes, all of which are a hole.
 pub fn Volume.create(edit self, file: FileId, size: Size = 0) fails DeviceError | VolumeError
     uses Device {
+  claim if succeeds { is_all_flushed() }
+
   @check_mounted()
   if file >= @store.layout.max_files { fail VolumeError.file_id_too_large }
   if @store.inodes.get(file) is not none { fail VolumeError.file_exists }
@@ -90,6 +92,8 @@ pub fn Volume.create(edit self, file: FileId, size: Size = 0) fails DeviceError 
 }
 
 pub fn Volume.remove(edit self, file: FileId) fails DeviceError | VolumeError uses Device {
+  claim if succeeds { is_all_flushed() }
+
   _ = @inode(file)
   @change((edit store) => store.remove(file))
 }
@@ -102,12 +106,14 @@ pub fn Volume.remove(edit self, file: FileId) fails DeviceError | VolumeError us
 pub fn Volume.write(edit self, file: FileId, at: Size, bytes: [u8]) fails DeviceError | VolumeError
     uses Device {
   claim if succeeds and not bytes.is_empty() { @has_restamped(file, old self) }
+  claim if succeeds { is_all_flushed() }
 
   size = @size(file)
   if Size.of(at + bytes.size) is none { fail VolumeError.out_of_range }
 
   var done = 0
   while done < bytes.size {
+    invariant is_all_flushed()
     invariant if done == 0 {
       identical(self, old self)
     } else {
@@ -193,6 +199,8 @@ pub fn Volume.begin_exchange(edit self, request: Exchange) -> Stamp fails Device
   claim if succeeds and request.size > 0 {
     @has_restamped(request.target.file, old self) and @has_restamped(request.source, old self)
   }
+
+  claim if succeeds { is_all_flushed() }
 
   plan = @check(request)
   if request.size == 0 { return request.target }

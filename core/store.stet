@@ -190,6 +190,7 @@ pub fn Store.create(edit self, file: FileId, size: Size) {
   proved require @is_sound(), @has_no_strays(), @inodes.get(file) is none
   claim if succeeds { @has_no_strays() }
   claim if succeeds { @is_sound() and @has_changed_only([file], old self) }
+  claim if succeeds { is_all_flushed() }
 
   @mark_changed(file, size)
   @commit()
@@ -200,6 +201,7 @@ pub fn Store.remove(edit self, file: FileId) {
   proved require @is_sound(), @has_no_strays()
   claim if succeeds { @has_no_strays() }
   claim if succeeds { @is_sound() and @has_changed_only([file], old self) }
+  claim if succeeds { is_all_flushed() }
 
   @finish_exchange()
   @inodes.set(file, none)
@@ -222,6 +224,8 @@ fn Store.release_blocks(edit self, file: FileId) {
   claim every link: Link {
     if succeeds and link.file == file { not @shows(link) }
   }
+
+  claim if succeeds { is_all_flushed() and Device.flush returned _ }
 
   var rest = @span_of(file, 0, Size.largest())
   while rest.start < rest.end {
@@ -335,6 +339,8 @@ pub fn Store.write(edit self, patch: Patch, file_size: Size) {
     @is_sound() and @has_changed_only([patch.span.file], old self)
   }
 
+  claim if succeeds { is_all_flushed() }
+
   @finish_exchange()
   @apply([patch])
   @mark_changed(patch.span.file, file_size)
@@ -367,6 +373,8 @@ pub fn Store.begin_exchange(edit self, files: [FileId; 2], edges: [Patch], trade
       @shows(link) == (old self).shows(origin(trade, link))
     }
   }
+
+  claim if succeeds { is_all_flushed() }
 
   @finish_exchange()
   @apply(edges)
@@ -552,10 +560,13 @@ fn Store.log(edit self) {
 fn Store.commit(edit self) {
   proved require @unlogged_pages() < max_transaction_pages
   claim before Device.write(block, bytes) { (old @layout).is_metadata(block, bytes.size) }
-  claim if succeeds {
-    after Device.write(_, _) returned _ { Device.flush returned _ }
-  }
+  claim if succeeds { is_all_flushed() }
 
   @log()
   @journal.flush()
+}
+
+// Every write so far has been followed by a flush.
+pub spec fn is_all_flushed() -> Bool {
+  after Device.write(_, _) returned _ { Device.flush returned _ }
 }
