@@ -88,6 +88,13 @@ test "leaves that are emptied are used again" {
   expect map.index.is_empty() and map.leaf_count() <= file_blocks / 4
 }
 
+test "an extent that's empty, or that ends past the largest device, is refused" {
+  var map = BlockMap.new(small)
+  map.add_leaf([Extent { file: 0, start: 0, block: 1 << 56, count: each(0, 1) }], proof_only(0))
+  _ = save(edit map)
+  expect BlockMap.load(small, 1) fails VolumeError.damaged("the block map")
+}
+
 test "extents that overlap are refused" {
   extent = Extent { file: 0, start: 0, block: 300, count: 2 }
   var map = BlockMap.new(small)

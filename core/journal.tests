@@ -92,3 +92,19 @@ test "formatting forgets the journal of an earlier volume" {
   _ = Journal.recover()
   expect saved_number() == 9
 }
+
+test "a sealed descriptor with too many pages, or with a home that isn't a page's, is damage" {
+  var journal = Journal.format(small, pages_of(0))
+  journal.append(pages_of(1))
+  var descriptor = Page.load(header_count, 256)
+  if each(true, false) {
+    descriptor.bytes.store_le32(count_at, max_transaction_pages + 1)
+    descriptor.bytes.store_le32(entries_at + 8, 0)
+  } else {
+    descriptor.put(entries_at, each(0, small.root_page() - 1, small.first_data_block()))
+  }
+
+  descriptor.seal()
+  Device.write(header_count, descriptor.bytes)
+  expect Journal.recover() fails VolumeError.damaged("the journal")
+}

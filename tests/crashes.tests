@@ -151,7 +151,12 @@ test "a power cut in a format leaves the old volume, no volume or an empty one" 
 
     disk.power_cycle(seed +% u64(calls))
     with Device = edit disk {
-      volume = Volume.mount() catch VolumeError(_) { continue }
+      volume = Volume.mount() catch VolumeError(reason) {
+        // A header may be torn, or older than the journal. But none is ever ahead of its pages.
+        expect reason is :not_formatted | :damaged("the header") | :damaged("the journal")
+        continue
+      }
+
       expect volume.files().is_empty() or contents(volume) == scene.before
     }
   }

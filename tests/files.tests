@@ -1,5 +1,5 @@
 // Creating, reading, writing and removing files.
-import rangeswap { FileId, Options, Volume, VolumeError }
+import rangeswap { FileId, Options, Stamp, Volume, VolumeError }
 import ../device { Device, DeviceError }
 import ../simulated { SimulatedDisk }
 import ./helpers { pattern, small }
@@ -142,4 +142,33 @@ test "a removal that has returned outlasts a power cut" (seed: u64) {
   volume.remove(1)
   Device.power_cycle(seed)
   expect Volume.mount().files().is_empty()
+}
+
+test "no stamp comes back, wherever the power fails while a file is made, written and removed" (
+  seed: u64,
+) {
+  var volume = Volume.format(small), seen = Set<Stamp>(), current: Stamp? = none
+  for round in 0..60 {
+    Device.fail_after(round % 12, seed +% u64(round))
+    {
+      loop {
+        if current is none { volume.create(1) } else { volume.write(1, 0, "x") }
+        current = volume.stamp(1)
+        expect seen.add(volume.stamp(1))
+        if seen.size % 3 == 0 {
+          volume.remove(1)
+          current = none
+        }
+      }
+    } catch DeviceError(_) {}
+
+    // The call that was cut off may have happened.
+    Device.power_cycle(~seed +% u64(round))
+    volume = Volume.mount()
+    found: Stamp? = if volume.files().is_empty() { none } else { volume.stamp(1) }
+    if found is some(stamp) and found != current { expect seen.add(stamp) }
+    current = found
+  }
+
+  expect seen.size > 30
 }
