@@ -40,6 +40,7 @@ pub data Exchange { target: Stamp, target_at: Size, source: FileId, source_at: S
 
 // It's unique because a copy would go on using blocks that the original had given away.
 pub unique type Volume { store: Store, needs_mount: Bool = false }
+  // Each data block is either free or at one place inside one file.
   claim @needs_mount or @store.is_sound()
   claim @needs_mount or @store.has_no_strays()
   // A file that keeps its stamp keeps its size and its blocks.
@@ -114,6 +115,7 @@ pub fn Volume.write(edit self, file: FileId, at: Size, bytes: [u8]) fails Device
   var done = 0
   while done < bytes.size {
     invariant is_all_flushed()
+    invariant not @needs_mount
     invariant if done == 0 {
       identical(self, old self)
     } else {
@@ -126,7 +128,7 @@ pub fn Volume.write(edit self, file: FileId, at: Size, bytes: [u8]) fails Device
     patch = @store.patch(file, at + done, piece)
     if not @store.has_room_for([patch]) { fail VolumeError.no_space }
     done += piece.size
-    @change((edit store) => store.write(patch, max(size, at + done)))
+    @write_patch(patch, max(size, at + done))
   }
 }
 
@@ -156,17 +158,23 @@ pub fn Volume.read_unchanged(self, stamp: Stamp, at: Size, size: Size) -> List<u
 // as :changed.
 pub fn Volume.exchange(edit self, request: Exchange) -> Stamp fails DeviceError | VolumeError
     uses Device {
+  // A stale stamp is refused, as is any other request that isn't allowed.
   claim if not (old self).is_current(request.target) { fails VolumeError }
   claim if fails VolumeError.changed { not (old self).is_current(request.target) }
   claim if not (old self).allows(request) { fails VolumeError }
+
+  // One that's allowed is refused only for lack of room for its edges.
   claim if (old self).allows(request) {
     succeeds or fails DeviceError or fails VolumeError.no_space
   }
 
   claim if fails VolumeError.no_space { not (old self).has_room_for_any_edges(request) }
 
+  // A refusal changes nothing, and no exchange writes over what a file had.
   claim if fails VolumeError { Device.write never called and identical(self, old self) }
   claim before Device.write(block, bytes) { (old @store).spares_files(block, bytes.size) }
+
+  // Whole blocks change places, and both files get new stamps. The edges' bytes are only tested.
   claim if succeeds { not @needs_mount and @has_exchanged(request, old self) }
   claim if succeeds { @is_current(result) and result.file == request.target.file }
   claim if succeeds and request.size > 0 {
@@ -269,6 +277,19 @@ pub fn Volume.block_size(self) -> Size { @store.layout.block_size }
 pub fn Volume.free_blocks(self) -> Size fails VolumeError {
   @check_mounted()
   @store.free.blocks
+}
+
+// Does one transaction of a write.
+fn Volume.write_patch(edit self, patch: Patch, file_size: Size) {
+  proved require not @needs_mount, @store.can_write(patch, file_size)
+  claim @needs_mount == fails
+  claim if succeeds {
+    @store.has_changed_only([patch.span.file], old @store) and is_all_flushed()
+  }
+
+  claim if succeeds { @store.inodes.get(patch.span.file)?.size == file_size }
+
+  @change((edit store) => store.write(patch, file_size))
 }
 
 // Returns how to cut the ranges, or fails with the reason that they can't be exchanged.

@@ -27,42 +27,6 @@ pub type BlockMap {
   changed: List<Size> = [],
 }
 
-// The leaves that are in use, in the index's order.
-spec fn BlockMap.used(self) -> [List<Extent>] {
-  @index.entries().map(entry => @extents_of(entry.value))
-}
-
-spec fn BlockMap.extents_of(self, leaf: Size) -> List<Extent> { @leaves.get(leaf) else [] }
-
-// Every file's extents.
-pub spec fn BlockMap.all(self) -> [Extent] { flat(@used()) }
-
-pub spec fn BlockMap.is_valid(self) -> Bool {
-  @is_indexed() and is_ordered(@all()) and are_full_enough(@used(), @layout)
-}
-
-// Each leaf is either vacant, or in the index under its first extent.
-spec fn BlockMap.is_indexed(self) -> Bool {
-  @index.is_valid()
-    and (every entry in @index.entries() {
-      entry.value < @leaves.size
-        and @leaves[entry.value].size > 0
-        and entry.key == (@leaves[entry.value][0].file, @leaves[entry.value][0].start)
-    })
-    and (every leaf in @vacant { leaf < @leaves.size and @leaves[leaf].size == 0 })
-    and (every leaf in @leaves { leaf.size <= @layout.max_leaf_extents() })
-    and (every leaf in @changed { leaf < @leaves.size })
-    and @vacant.all_distinct(leaf => leaf)
-    and @index.size + @vacant.size == @leaves.size
-}
-
-spec fn are_full_enough(leaves: [List<Extent>], layout: Layout) -> Bool {
-  every leaf in leaves {
-    0 < leaf.size <= layout.max_leaf_extents()
-      and (leaves.size == 1 or leaf.size >= layout.min_leaf_extents())
-  }
-}
-
 pub fn BlockMap.new(layout: Layout) -> BlockMap {
   claim result.is_valid()
     and result.has_page_for_each_leaf()
@@ -111,6 +75,8 @@ pub fn BlockMap.replace(edit self, span: Span, inside: [Extent]) {
 
   spec pages = (old self).changed_pages()
   spec most = (old @layout).max_leaf_extents()
+
+  // The old extents are in at most four leaves, or in two if the span is one or two blocks.
   claim @changed_pages() <= pages + if span.end - span.start <= 2 { 3 } else { 6 }
 
   // The layout's pages are enough for an extent on every block, and a leaf's worth more.
@@ -161,7 +127,6 @@ pub fn BlockMap.replace(edit self, span: Span, inside: [Extent]) {
   prove @are_leaves_from(first, leaves)
   prove all == with_middle(used, first, first + leaves.size, extents)
   prove leaves.size <= 6 and extents.size <= 6 * most
-
   prove if span.end - span.start <= 2 { leaves.size <= 3 and extents.size <= 3 * most }
   proof few_new_leaves(extents.size, most)
   @refill(leaves, extents, proof_only(first))
@@ -215,8 +180,6 @@ fn BlockMap.refill(edit self, leaves: [Size], extents: [Extent], first: ProofOnl
 }
 
 pub fn BlockMap.has_page_for_each_leaf(self) -> Bool { @leaves.size <= @layout.leaf_pages() }
-
-pub spec fn BlockMap.changed_pages(self) -> Int { @changed.size }
 
 // Returns the pages that have changed since the last call.
 pub fn BlockMap.take_changes(edit self) -> List<Page> {
@@ -309,14 +272,6 @@ fn BlockMap.leaves_around(self, span: Span) -> sorted.Iter<Position, Size> {
   first = before?.key else @index.first()?.key else return @index.iter()
   proof range_is_around(self, span, first)
   @index.iter().at_least(first).at_most(max(first, (span.file, span.end)))
-}
-
-spec fn BlockMap.first_around(self, span: Span) -> Int {
-  max(sorted.count_below(@index.entries(), (span.file, span.start)) - 1, 0)
-}
-
-spec fn BlockMap.end_around(self, span: Span) -> Int {
-  max(sorted.count_up_to(@index.entries(), (span.file, span.end)), min(@index.entries().size, 1))
 }
 
 fn BlockMap.leaf_after(self, leaf: Size) -> Size? {
@@ -487,3 +442,41 @@ fn BlockMap.is_well_formed(self) -> Bool {
 }
 
 fn damaged() -> VolumeError { :damaged("the block map") }
+
+// Every file's extents.
+pub spec fn BlockMap.all(self) -> [Extent] { flat(@used()) }
+
+// The leaves that are in use, in the index's order.
+spec fn BlockMap.used(self) -> [List<Extent>] {
+  @index.entries().map(entry => @extents_of(entry.value))
+}
+
+spec fn BlockMap.extents_of(self, leaf: Size) -> List<Extent> { @leaves.get(leaf) else [] }
+
+pub spec fn BlockMap.changed_pages(self) -> Int { @changed.size }
+
+pub spec fn BlockMap.is_valid(self) -> Bool {
+  @is_indexed() and is_ordered(@all()) and are_full_enough(@used(), @layout)
+}
+
+// Each leaf is either vacant, or in the index under its first extent.
+spec fn BlockMap.is_indexed(self) -> Bool {
+  @index.is_valid()
+    and (every entry in @index.entries() {
+      entry.value < @leaves.size
+        and @leaves[entry.value].size > 0
+        and entry.key == (@leaves[entry.value][0].file, @leaves[entry.value][0].start)
+    })
+    and (every leaf in @vacant { leaf < @leaves.size and @leaves[leaf].size == 0 })
+    and (every leaf in @leaves { leaf.size <= @layout.max_leaf_extents() })
+    and (every leaf in @changed { leaf < @leaves.size })
+    and @vacant.all_distinct(leaf => leaf)
+    and @index.size + @vacant.size == @leaves.size
+}
+
+spec fn are_full_enough(leaves: [List<Extent>], layout: Layout) -> Bool {
+  every leaf in leaves {
+    0 < leaf.size <= layout.max_leaf_extents()
+      and (leaves.size == 1 or leaf.size >= layout.min_leaf_extents())
+  }
+}

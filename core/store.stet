@@ -2,6 +2,8 @@
 //
 // Callers check their arguments first. If the device fails partway through a change, memory is
 // ahead of the device, and the store mustn't be used again.
+part proofs/store
+
 import ../device { Device }
 import ./block_map { BlockMap }
 import ./cut { blocks_touched }
@@ -31,71 +33,6 @@ pub type Store {
   claim @map.is_valid() and @map.has_page_for_each_leaf()
   claim @map.layout == @layout and @inodes.layout == @layout and @journal.layout() == @layout
   claim @layout.has_data_blocks()
-
-// This holds between changes, unless the device has failed in one.
-pub spec fn Store.is_sound(self) -> Bool {
-  @inodes.are_older_than(@next_version()) and @unlogged_pages() == 0 and @has_every_block_once()
-}
-
-// Each data block is either free or at one place in one file, and no other block is either.
-pub spec fn Store.has_every_block_once(self) -> Bool {
-  is_exclusive(@map.all())
-    and every block: Int { @owners(block) == Int(@layout.is_data_block(block)) }
-}
-
-// No block is kept by a file that's gone, or past the end of one.
-pub spec fn Store.has_no_strays(self) -> Bool {
-  every link: Link {
-    if @shows(link) { @is_in_a_file(link) }
-  }
-}
-
-pub spec fn Store.is_in_a_file(self, link: Link) -> Bool { is_in_a_file(link, @inodes, @layout) }
-
-spec fn is_in_a_file(link: Link, inodes: Inodes, layout: Layout) -> Bool {
-  inodes.get(link.file) is some(inode) and link.at < inode.size.ceil_div(layout.block_size)
-}
-
-spec fn Store.owners(self, block: Int) -> Int {
-  Int(@free.has(block)) + Int(uses_block(@map.all(), block))
-}
-
-// The pages that the next transaction will have, apart from the root.
-spec fn Store.unlogged_pages(self) -> Int { @map.changed_pages() + @inodes.changed_pages() }
-
-// Whether readers find that block of the file at that block of the device.
-pub spec fn Store.shows(self, link: Link) -> Bool { shows(@map.all(), @trade, link) }
-
-// A write of this many bytes, from that block on, touches no block that's in a file.
-pub spec fn Store.spares_files(self, block: Int, bytes: Int) -> Bool {
-  every each in block..block + bytes.ceil_div(@layout.block_size) {
-    not uses_block(@map.all(), each)
-  }
-}
-
-spec fn Store.is_free(self, block: Int, bytes: Int) -> Bool {
-  every each in block..block + bytes.ceil_div(@layout.block_size) { @free.has(each) }
-}
-
-pub spec fn Store.blocks_to_trade(self) -> Int { @trade?.blocks() else 0 }
-
-// The version that the next change will give its files.
-pub spec fn Store.next_version(self) -> Int { @journal.sequence }
-
-// Since that earlier time, each of these files has been removed or given a new version, and no
-// other file has changed.
-pub spec fn Store.has_changed_only(self, files: [FileId], before: Store) -> Bool {
-  @layout == before.layout
-    and @next_version() >= before.next_version()
-    and (every link: Link { files.has(link.file) or @shows(link) == before.shows(link) })
-    and every file: FileId {
-      if files.has(file) {
-        @inodes.get(file) is not some(inode) or inode.version >= before.next_version()
-      } else {
-        @inodes.get(file) == before.inodes.get(file)
-      }
-    }
-}
 
 pub fn Store.format(layout: Layout) -> Store {
   proved require layout.has_data_blocks()
@@ -169,22 +106,6 @@ fn find_orphans(extents: [Extent], inodes: Inodes, layout: Layout) -> Set<FileId
 
   orphans
 }
-
-spec fn are_orphans(
-  orphans: Set<FileId>,
-  extents: [Extent],
-  inodes: Inodes,
-  layout: Layout,
-) -> Bool {
-  (every file in orphans { inodes.get(file) is none }) and every link: Link {
-    if maps(extents, link) {
-      is_in_a_file(link, inodes, layout)
-        or (orphans.has(link.file) and link.at < most_blocks(layout))
-    }
-  }
-}
-
-spec fn most_blocks(layout: Layout) -> Int { Size.largest().ceil_div(layout.block_size) }
 
 pub fn Store.create(edit self, file: FileId, size: Size) {
   proved require @is_sound(), @has_no_strays(), @inodes.get(file) is none
@@ -326,14 +247,11 @@ pub fn Store.has_room_for(self, patches: [Patch]) -> Bool {
 
 // Applies the patch and sets the file's size, in one transaction.
 pub fn Store.write(edit self, patch: Patch, file_size: Size) {
-  proved require @has_no_strays(), patch.span.end <= file_size.ceil_div(@layout.block_size)
-  proved require @inodes.get(patch.span.file) is some(inode) and inode.size <= file_size
+  proved require @is_sound(), @has_no_strays(), @can_write(patch, file_size)
   claim if succeeds {
     @has_no_strays() and @inodes.get(patch.span.file)?.size == file_size
   }
 
-  proved require patch.blocks() <= @layout.max_leaf_extents()
-  proved require @is_sound()
   claim before Device.write(block, bytes) { (old self).spares_files(block, bytes.size) }
   claim if succeeds {
     @is_sound() and @has_changed_only([patch.span.file], old self)
@@ -458,23 +376,6 @@ fn Store.apply(edit self, patches: [Patch]) {
   }
 }
 
-// Each data block is free, in a file, or in one of these lists that aren't in the map yet.
-spec fn Store.is_holding(self, saved: [List<Extent>]) -> Bool {
-  is_exclusive(@map.all())
-    and (every extents in saved { is_exclusive(extents) })
-    and every block: Int {
-      @owners(block) + saved.count(extents => uses_block(extents, block))
-        == Int(@layout.is_data_block(block))
-    }
-}
-
-// These extents have just the blocks that have stopped being free, and have each of them once.
-spec fn Store.has_allocated(self, extents: [Extent], before: FreeSpace) -> Bool {
-  is_exclusive(extents) and every block: Int {
-    Int(@free.has(block)) + Int(uses_block(extents, block)) == Int(before.has(block))
-  }
-}
-
 fn Store.save(edit self, patch: Patch) -> List<Extent> {
   claim before Device.write(block, bytes) { (old self).is_free(block, bytes.size) }
 
@@ -544,8 +445,8 @@ fn Store.mark_changed(edit self, file: FileId, size: Size) {
 
 // Logs every change since the last call as one transaction, which a power cut may still lose.
 fn Store.log(edit self) {
-  claim before Device.write(block, bytes) { (old @layout).is_metadata(block, bytes.size) }
   proved require @unlogged_pages() < max_transaction_pages
+  claim before Device.write(block, bytes) { (old @layout).is_metadata(block, bytes.size) }
   claim @unlogged_pages() == 0 and @map.all() == (old @map).all()
   claim if succeeds { @next_version() == (old self).next_version() + 1 }
   claim every file: FileId { @inodes.get(file) == (old @inodes).get(file) }
@@ -564,6 +465,75 @@ fn Store.commit(edit self) {
 
   @log()
   @journal.flush()
+}
+
+// This holds between changes, unless the device has failed in one.
+pub spec fn Store.is_sound(self) -> Bool {
+  @inodes.are_older_than(@next_version()) and @unlogged_pages() == 0 and @has_every_block_once()
+}
+
+// The pages that the next transaction will have, apart from the root.
+spec fn Store.unlogged_pages(self) -> Int { @map.changed_pages() + @inodes.changed_pages() }
+
+// Each data block is either free or at one place in one file, and no other block is either.
+pub spec fn Store.has_every_block_once(self) -> Bool {
+  is_exclusive(@map.all())
+    and every block: Int { @owners(block) == Int(@layout.is_data_block(block)) }
+}
+
+spec fn Store.owners(self, block: Int) -> Int {
+  Int(@free.has(block)) + Int(uses_block(@map.all(), block))
+}
+
+// No block is kept by a file that's gone, or past the end of one.
+pub spec fn Store.has_no_strays(self) -> Bool {
+  every link: Link {
+    if @shows(link) { @is_in_a_file(link) }
+  }
+}
+
+pub spec fn Store.is_in_a_file(self, link: Link) -> Bool { is_in_a_file(link, @inodes, @layout) }
+
+spec fn is_in_a_file(link: Link, inodes: Inodes, layout: Layout) -> Bool {
+  inodes.get(link.file) is some(inode) and link.at < inode.size.ceil_div(layout.block_size)
+}
+
+// The patch fits in one transaction, and in a file of that size, which is no shorter than it was.
+pub spec fn Store.can_write(self, patch: Patch, file_size: Size) -> Bool {
+  patch.blocks() <= @layout.max_leaf_extents()
+    and patch.span.end <= file_size.ceil_div(@layout.block_size)
+    and @inodes.get(patch.span.file) is some(inode)
+    and inode.size <= file_size
+}
+
+// Whether readers find that block of the file at that block of the device.
+pub spec fn Store.shows(self, link: Link) -> Bool { shows(@map.all(), @trade, link) }
+
+pub spec fn Store.blocks_to_trade(self) -> Int { @trade?.blocks() else 0 }
+
+// The version that the next change will give its files.
+pub spec fn Store.next_version(self) -> Int { @journal.sequence }
+
+// Since that earlier time, each of these files has been removed or given a new version, and no
+// other file has changed.
+pub spec fn Store.has_changed_only(self, files: [FileId], before: Store) -> Bool {
+  @layout == before.layout
+    and @next_version() >= before.next_version()
+    and (every link: Link { files.has(link.file) or @shows(link) == before.shows(link) })
+    and every file: FileId {
+      if files.has(file) {
+        @inodes.get(file) is not some(inode) or inode.version >= before.next_version()
+      } else {
+        @inodes.get(file) == before.inodes.get(file)
+      }
+    }
+}
+
+// A write of this many bytes, from that block on, touches no block that's in a file.
+pub spec fn Store.spares_files(self, block: Int, bytes: Int) -> Bool {
+  every each in block..block + bytes.ceil_div(@layout.block_size) {
+    not uses_block(@map.all(), each)
+  }
 }
 
 // Every write so far has been followed by a flush.

@@ -131,3 +131,11 @@ proof fn range_is_around(map: BlockMap, span: Span, first: Position) {
   counts_divide(entries, first)
   counts_divide(rest, max(first, (span.file, span.end)))
 }
+
+spec fn BlockMap.first_around(self, span: Span) -> Int {
+  max(sorted.count_below(@index.entries(), (span.file, span.start)) - 1, 0)
+}
+
+spec fn BlockMap.end_around(self, span: Span) -> Int {
+  max(sorted.count_up_to(@index.entries(), (span.file, span.end)), min(@index.entries().size, 1))
+}
