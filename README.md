@@ -4,7 +4,7 @@ scratch file, exchange it into a large file, and readers see all of it or none, 
 Only partial blocks at the edges are copied.
 
 The package is a small file system with a journal, on any block device that you provide. It comes
-with a simulated disk, whose power you can cut.
+with a simulated disk, whose power you can cut, and whose writes can fail partway.
 
 ## Using it
 Add it to your project with `stet add PATH/TO/rangeswap local/rangeswap`.
@@ -86,25 +86,63 @@ The block maps are kept in memory. About 1.4% of the device is set aside for the
 an extent never fails.
 
 ## What's proved
-- An exchange whose stamp isn't the target's current one is refused, and no other is refused as
-  `:changed`. `read_unchanged` succeeds only with the current stamp. That every change gives a file a
-  new stamp is only tested.
+The proofs are about a mounted volume's block maps, free space and stamps, and about where and when
+it writes. They don't follow the bytes that are read or saved, so **all that depends on a crash or a
+restart is only tested.** Except where this says otherwise, they cover calls that don't panic.
+
+**What an exchange does**
+- From the moment that `begin_exchange` or `exchange` returns, each range has the other's whole
+  blocks and holes, with none of them copied. Every block outside the ranges is where it was, and no
+  file changes size. A second exchange puts those blocks and holes back. The partial blocks at the
+  edges are only tested.
+- Each step of the trade swaps a stretch of the two block maps, and leaves the rest alone. The
+  extents that readers go by are the same before and after it. Reading bytes from those extents is
+  only tested.
+- An exchange never writes over a block that was in a file, and `advance` never reads the device.
+
+**When it's refused**
+- It's refused if its stamp is stale, if it doesn't name two files, or if its ranges are out of range
+  or misaligned. On a volume that doesn't need a mount, any other is accepted, unless the device
+  fails or the edges have no room. Four free blocks are always enough, and ranges of whole blocks
+  need none. Exactly when fewer will do is only tested.
+- Only a stale stamp is refused as `:changed`, and `read_unchanged` succeeds only with the current one.
 - An exchange that's refused writes nothing to the device, and leaves the volume as it was.
-- The plan for an exchange covers exactly its bytes, trades only whole blocks, and copies no whole
-  block. There's a plan unless the ranges are misaligned. Carrying it out is only tested.
-- `advance` never reads the device, so it can't copy a file's data.
-- Splicing extents into a list, with its splits and joins, maps the new blocks, unmaps the old ones
-  in that span, and leaves every other block where it was. Finding the right pages of the map, and
-  saving them, is only tested.
+
+**Stamps**
+- A write or an exchange of any bytes that succeeds gives its files new stamps. A file that keeps its
+  stamp through a call keeps its size and its blocks.
+- While a volume stays mounted, a stamp that a file has lost never comes back, even if the file is
+  removed and created again. Across a restart, that's only tested.
+
+**Finishing**
+- No transaction has more than 15 pages, and the device has a page for every leaf of the map, even
+  halfway through a trade.
+- Once an exchange has begun, only the device can stop `advance`, however small the journal or full
+  the disk. It returns, trades at least one block if any are left, and doesn't panic before 2^63
+  transactions or 2^48 leaves. That assumes that your Device's calls return, and don't panic.
+  `exchange` and `mount` repeat the same step until it's done. That a mount finds the right trade to
+  finish is only tested.
+- `create`, `write`, `remove` and `begin_exchange` have flushed all that they wrote when they succeed.
+
+**Free space**
+- After a format, a mount or a change that succeeds, each data block is either free or at exactly
+  one place inside one file that exists. A mount gets there by checking what it loads, and failing
+  with `:damaged`. That it accepts every volume that this code wrote is only tested.
 
 ## What's only tested
 - The bytes after an exchange, against a version that copies them, and that a second exchange
   restores both files, their holes and the free space.
-- That readers see all or nothing: between transactions, from several tasks, and after a power cut at
-  each write and flush of an exchange or a mount, with unflushed writes kept, lost or torn.
-- That calls which have returned outlast a power cut, and that no block is lost or has two owners.
-- That damaged metadata is reported as `:damaged`. Damage to the last transactions that were flushed
-  looks like a crash, and undoes them. File data has no checksums.
+- That readers see all or nothing, between transactions and from several tasks.
+- That an exchange is whole or absent when the device fails at each of its writes and flushes, or at
+  each of a mount's. The write that fails is done in part, and unflushed writes are kept, lost or
+  torn. This runs on random files and ranges, with no block to spare, and after an earlier exchange
+  that's unfinished or unflushed.
+- That calls which have returned outlast a power cut, that no block is lost in one, and that each
+  kind of page reads back as it was saved.
+- That damaged metadata is reported as `:damaged`, and doesn't make a mount panic. Damage to the last
+  transactions that were flushed looks like a crash, and undoes them. File data has no checksums.
 
-Indexes, arithmetic and the limit on a transaction's size are checked at run time, wherever the
-compiler hasn't proved them.
+## What's checked at run time
+- That a write or an edge finds the free blocks that were counted for it. This comes before its
+  transaction is committed.
+- Indexes and arithmetic outside `advance`, wherever the compiler hasn't proved them.
