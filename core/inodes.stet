@@ -52,6 +52,10 @@ pub fn Inodes.are_older_than(self, sequence: Int) -> Bool {
   @table.all(slot => slot is not some(inode) or inode.version < sequence)
 }
 
+pub spec fn Inodes.are_no_newer_than(self, sequence: Int) -> Bool {
+  every slot in @table { slot is not some(inode) or inode.version <= sequence }
+}
+
 pub fn Inodes.files(self) -> List<FileId> {
   var files = List<FileId>()
   for file, inode in @table {

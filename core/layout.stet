@@ -54,7 +54,7 @@ pub spec fn Layout.is_data_block(self, block: Int) -> Bool {
 
 // A write of this many bytes, from that block on, ends before the data blocks begin.
 pub spec fn Layout.is_metadata(self, block: Int, bytes: Int) -> Bool {
-  block * @block_size + bytes <= @first_data_block() * @block_size
+  block + bytes.ceil_div(@block_size) <= @first_data_block()
 }
 
 pub fn Layout.has_data_blocks(self) -> Bool { @first_data_block() < @blocks }

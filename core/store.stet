@@ -268,8 +268,6 @@ pub fn Store.write(edit self, patch: Patch, file_size: Size) {
 // Commits an exchange, with one transaction that has its edges, both files' new versions, and the
 // trade that's still to be done. Until that's saved, nothing has happened, and after it, the rest
 // needs no free block. It returns the files' new version.
-//
-// There are at most four edges, of three pages each. With two inodes and the root, that's fifteen.
 pub fn Store.begin_exchange(edit self, files: [FileId; 2], edges: [Patch], trade: Trade?) -> Int {
   proved require edges.size <= 4,
     every edge in edges { edge.blocks() <= 2 and files.has(edge.span.file) }
@@ -296,10 +294,15 @@ pub fn Store.begin_exchange(edit self, files: [FileId; 2], edges: [Patch], trade
 
   @finish_exchange()
   @apply(edges)
+
+  // There are at most four edges, of three pages each. Each file's inode adds one.
+  prove @unlogged_pages() <= 12
   for file in files {
     @mark_changed(file, @inodes.get(file)?.size else panic("the caller has found both files"))
   }
 
+  // The root makes one more.
+  prove @unlogged_pages() <= 14
   version = @journal.sequence
   @trade = trade
   @commit()
@@ -440,6 +443,16 @@ fn Store.replace_and_release(edit self, span: Span, inside: [Extent]) {
 
 // Gives the file a new version, as part of the next transaction.
 fn Store.mark_changed(edit self, file: FileId, size: Size) {
+  claim @unlogged_pages() <= (old self).unlogged_pages() + 1
+  claim @inodes.get(file) is some(inode) and inode.size == size and inode.version == @next_version()
+  claim every other: FileId {
+    other == file or @inodes.get(other) == (old @inodes).get(other)
+  }
+
+  claim if (old @inodes).are_no_newer_than(@next_version()) {
+    @inodes.are_no_newer_than(@next_version())
+  }
+
   @inodes.set(file, Inode { size, version: @journal.sequence })
 }
 
