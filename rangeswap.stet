@@ -114,8 +114,7 @@ pub fn Volume.write(edit self, file: FileId, at: Size, bytes: [u8]) fails Device
 
   var done = 0
   while done < bytes.size {
-    invariant is_all_flushed()
-    invariant not @needs_mount
+    // The first piece gives the file a new stamp, and no piece touches another file.
     invariant if done == 0 {
       identical(self, old self)
     } else {

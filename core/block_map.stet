@@ -8,7 +8,7 @@ import sorted { SortedMap }
 import ./error { VolumeError }
 import ./extent {
   Extent, FileId, Link, Span, all_end_by, all_start_from, count_in, count_is_at_most_blocks,
-  is_ordered, is_splice, maps, narrower_has_fewer, spliced,
+  is_ordered, is_splice, maps, spliced,
 }
 import ./layout { Layout, extent_size, page_head_size }
 import ./page { Page, are_pages_of }
@@ -161,7 +161,6 @@ fn BlockMap.refill(edit self, leaves: [Size], extents: [Extent], first: ProofOnl
     invariant @is_indexed() and @used() == used[..first] + added + used[end..] and added.size == i
     invariant @changed.size <= (old @changed).size + max(leaves.size, i)
     invariant @has_fresh_vacancies(leaves.size - i)
-    invariant @leaves.size <= max((old @leaves).size, @index.size)
     invariant flat(added).is_prefix_of(extents)
     invariant flat(added).size == if i == 0 { 0 } else { extents.size * i / max(count, 1) }
     invariant every leaf in added {

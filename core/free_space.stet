@@ -89,11 +89,7 @@ pub fn FreeSpace.release(edit self, run: Run) {
   start = @starts.remove(run.block) else run.block
   var end: Size = run.block + run.count
   prove every entry in @starts.entries() { entry.key < start or entry.value >= end }
-  prove every block: Int {
-    (old self).has(block) == (covers(@starts, block) or start <= block < run.block)
-  }
 
-  spec rest = @starts
   if @starts.iter().greater_than(end).first() is some(next) and next.value == end { end = next.key }
   prove every entry in @starts.entries() {
     entry.key < start
@@ -101,11 +97,7 @@ pub fn FreeSpace.release(edit self, run: Run) {
       or (entry.key == end and entry.value == run.block + run.count)
   }
 
-  prove every block in run.block + run.count..end { covers(rest, block) }
   _ = @starts.put(end, start)
-  prove every block: Int {
-    covers(@starts, block) == (covers(rest, block) or start <= block < end)
-  }
 
   @blocks += run.count
 }

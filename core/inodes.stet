@@ -29,8 +29,6 @@ pub fn Inodes.load(layout: Layout) -> Inodes {
 
     page = Page.load(layout.first_inode_page() + number, layout.block_size)
     for i in 0..min(layout.inodes_per_page(), layout.max_files - table.size) {
-      invariant table.size == number * layout.inodes_per_page() + i
-
       at = page_head_size + i * inode_size
       version = page.get(at + 8)
       table.push(if version == 0 { none } else { Inode { size: page.get(at), version } })

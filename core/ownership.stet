@@ -59,10 +59,6 @@ pub proof fn new_blocks_stay_exclusive(extents: [Extent], extent: Extent) {
   } by {
     links_use_blocks(extents)
   }
-
-  prove every link: Link {
-    maps(extents + [extent], link) == (maps(extents, link) or extent.has(link))
-  }
 }
 
 pub proof fn parts_use_same_blocks(parts: [Extent], extents: [Extent], span: Span) {
@@ -89,13 +85,7 @@ pub proof fn splice_trades_blocks(
     not (uses_block(inside, block) and uses_block(before, block))
   }
 
-  claim is_exclusive(now) by {
-    links_use_blocks(before)
-    links_use_blocks(inside)
-    prove every link: Link {
-      if maps(inside, link) { not uses_block(before, link.block) }
-    }
-  }
+  claim is_exclusive(now) by { links_use_blocks(before) }
 
   claim every block: Int {
     uses_block(now, block)

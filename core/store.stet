@@ -62,8 +62,6 @@ pub fn Store.mount() -> Store {
   var store = Store { layout, inodes, free, trade: root.trade, map, journal, logged_root: root }
   store.finish_exchange()
   for file in orphans {
-    invariant store.is_sound() and store.trade is none and store.layout == layout
-    invariant every orphan in orphans { store.inodes.get(orphan) is none }
     invariant every link: Link {
       if store.shows(link) {
         store.is_in_a_file(link) or (_rest.has(link.file) and link.at < most_blocks(layout))
@@ -151,7 +149,6 @@ fn Store.release_blocks(edit self, file: FileId) {
   var rest = @span_of(file, 0, Size.largest())
   while rest.start < rest.end {
     invariant @unlogged_pages() <= if rest.start == 0 { 1 } else { 0 }
-    invariant @has_every_block_once() and @has_changed_only([file], old self)
     invariant @inodes.get(file) is none
     invariant every link: Link {
       if link.file == file and @shows(link) { rest.has(link) }

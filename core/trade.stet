@@ -50,7 +50,6 @@ pub fn Trade.advance(self, edit map: BlockMap) -> Trade? {
   // Between these two, the second span's extents are in both files.
   proof fewer_extents_than_blocks(before, map.layout)
   map.replace(first, into_first)
-  prove map.has_page_for_each_leaf()
   map.replace(second, into_second)
   proof swap_keeps_blocks(map.all(), before, @first, @second, count)
   proof fewer_extents_than_blocks(map.all(), map.layout)

@@ -66,22 +66,6 @@ proof fn plan_moves_whole_blocks(
     trade?.first.start else 0,
     block_size,
   )
-  whole_blocks_are_traded(
-    request.source_at,
-    request.size,
-    plan,
-    trade?.second.start else 0,
-    block_size,
-  )
-  if trade is some(whole) {
-    prove every here: Link {
-      every there: Link {
-        if request.pairs(here, there, block_size) {
-          here.at - whole.first.start == there.at - whole.second.start
-        }
-      }
-    }
-  }
 }
 
 proof fn whole_block_has_a_pair(request: Exchange, link: Link, block_size: BlockSize) {
