@@ -133,10 +133,10 @@ restart is only tested.** Except where this says otherwise, they cover calls tha
 - The bytes after an exchange, against a version that copies them, and that a second exchange
   restores both files, their holes and the free space.
 - That readers see all or nothing, between transactions and from several tasks.
-- That an exchange is whole or absent when the device fails at each of its writes and flushes, or at
-  each of a mount's. The write that fails is done in part, and unflushed writes are kept, lost or
-  torn. This runs on random files and ranges, with no block to spare, and after an earlier exchange
-  that's unfinished or unflushed.
+- That an exchange is whole or absent when the device fails at each of its writes and flushes. The
+  write that fails is done in part, and unflushed writes are kept, lost or torn. This runs on random
+  files and ranges, with no block to spare, and after an earlier exchange that's unfinished or
+  unflushed. The mount that finishes an exchange is stopped in the same way, on one pair of files.
 - That calls which have returned outlast a power cut, that no block is lost in one, and that each
   kind of page reads back as it was saved.
 - That damaged metadata is reported as `:damaged`, and doesn't make a mount panic. Damage to the last

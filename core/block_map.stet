@@ -352,6 +352,7 @@ fn BlockMap.new_leaf(edit self) -> Size {
 fn BlockMap.encode(self, leaf: Size) -> Page {
   proved require leaf < @leaves.size, @leaves[leaf].size <= @layout.max_leaf_extents()
   proved require @layout.has_data_blocks(), @has_page_for_each_leaf()
+  claim result.home < @layout.first_data_block() and result.bytes.size == @layout.block_size
 
   var page = Page.blank(@layout.first_leaf_page() + leaf, @layout.block_size)
   page.bytes.store_le32(count_at, u32(@leaves[leaf].size))
