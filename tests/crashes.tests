@@ -161,3 +161,24 @@ test "a power cut in a format leaves the old volume, no volume or an empty one" 
     }
   }
 }
+
+test "a format that's cut off straight after an exchange doesn't leave half of it" {
+  var exchanged = SimulatedDisk.new(400, block)
+  after = with Device = edit exchanged {
+    var volume = fragmented(47)
+    _ = volume.exchange(correction(volume, 0, 0, 47 * block))
+    contents(volume)
+  }
+
+  // The format has erased both headers, and its first flush fails.
+  exchanged.fail_after(2)
+  with Device = edit exchanged { expect Volume.format(helpers.small) fails DeviceError { .. } }
+  for seed in 0..300 {
+    var disk = copy exchanged
+    disk.power_cycle(u64(seed))
+    with Device = edit disk {
+      volume = Volume.mount() catch VolumeError(_) { continue }
+      expect contents(volume) == after
+    }
+  }
+}

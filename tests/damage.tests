@@ -34,6 +34,15 @@ test "a flipped bit in any block of metadata is reported, or does no harm" {
   expect contents(volume) == before
 }
 
+test "a flipped bit in a new volume's header doesn't make the device look blank" {
+  var volume = Volume.format()
+  volume.create(program)
+  var page = raw_page(0)
+  page.bytes[9] ^= 1
+  Device.write(0, page.bytes)
+  expect Volume.mount().files() == [program]
+}
+
 test "a version that no transaction has had is damage, since a change could give it out again" {
   _ = fragmented(3)
   journal = Journal.recover()
