@@ -1,5 +1,7 @@
 // Stops an exchange at every write and flush that it makes, and the mount that follows too.
 import rangeswap { Exchange, Volume, VolumeError }
+import ../core/layout { header_count }
+import ../core/page { Page }
 import ../device { Device, DeviceError }
 import ../simulated { SimulatedDisk }
 import ./helpers { Contents, block, contents, correction, fragmented, program, scratch }
@@ -138,6 +140,33 @@ test "an exchange that has begun is finished, wherever the power fails in the mo
   }
 
   panic("the mount never finished")
+}
+
+test "wherever the power fails in an exchange, either copy of the header gives the same files" (
+  seed: u64,
+) {
+  set_time_limit(120s)
+  scene = new_scene()
+  for calls in 0..1000 {
+    (stopped, is_done) = scene.stop_after(calls, ~seed +% u64(calls))
+    var cut = copy stopped
+    cut.power_cycle(seed +% u64(calls))
+    for lost in 0..header_count {
+      var disk = copy cut, intact = copy cut
+      with Device = edit disk {
+        Device.write(lost, List.filled(block, u8(0)))
+
+        // The power cut may have torn the other copy.
+        _ = Page.load((lost + 1) % header_count, block) catch :damaged(_) { continue }
+      }
+
+      expect scene.has_happened(edit disk) == scene.has_happened(edit intact)
+    }
+
+    if is_done { return }
+  }
+
+  panic("the exchange never finished")
 }
 
 test "a power cut in a format leaves the old volume, no volume or an empty one" (seed: u64) {

@@ -3,11 +3,11 @@ import random
 import rangeswap { Volume, VolumeError }
 import ../core/header { Header }
 import ../core/journal { Journal }
-import ../core/layout { inode_size, page_head_size }
+import ../core/layout { header_count, inode_size, page_head_size }
 import ../core/page { Page }
 import ../device { Device }
 import ../simulated { SimulatedDisk }
-import ./helpers { block, contents, correction, fragmented, program }
+import ./helpers { block, contents, correction, fragmented, program, scratch }
 
 with Device = SimulatedDisk.new(400, block)
 
@@ -41,6 +41,43 @@ test "a flipped bit in a new volume's header doesn't make the device look blank"
   page.bytes[9] ^= 1
   Device.write(0, page.bytes)
   expect Volume.mount().files() == [program]
+}
+
+type Harm = flipped_bit | zeros | noise
+
+test "one bad block in a volume of any age is reported, does no harm, or undoes only the last call" (
+  harm: Harm,
+  seed: u64,
+) {
+  var rng = random.new(seed), prepared = SimulatedDisk.new(400, block)
+  (layout, earlier, latest) = with Device = edit prepared {
+    var volume = fragmented(rng.below(1 << rng.below(6)))
+    earlier = contents(volume)
+    volume.write(scratch, 0, "last")
+    (Header.load().layout, earlier, contents(volume))
+  }
+
+  for home in 0..layout.first_leaf_page() + 6 {
+    var disk = copy prepared
+    with Device = edit disk {
+      var page = raw_page(home)
+      match harm {
+        :flipped_bit => page.bytes[rng.below(1 << rng.below(9))] ^= u8(1 << rng.below(8))
+        :zeros => page.bytes.fill(0)
+        :noise => for edit byte in page.bytes { byte = u8(rng.below(256)) }
+      }
+
+      Device.write(home, page.bytes)
+      volume = Volume.mount() catch :damaged(_) {
+        // The header has a second copy.
+        expect home >= header_count
+        continue
+      }
+
+      is_in_journal = header_count <= home < layout.root_page()
+      expect contents(volume) == latest or (is_in_journal and contents(volume) == earlier)
+    }
+  }
 }
 
 test "a version that no transaction has had is damage, since a change could give it out again" {
