@@ -79,8 +79,8 @@ simulated disk, for two files of 4 GiB in 4 KiB blocks, with the default journal
 
 | Each file was written in | Time | Blocks read | Blocks written | Flushes |
 |-|-:|-:|-:|-:|
-| 4,096 scattered runs | 0.6 ms | 8 | 299 | 14 |
-| 1,048,576 scattered blocks | 150 ms | 8 | 72,890 | 2,414 |
+| 4,096 scattered runs | 0.6 ms | 8 | 303 | 18 |
+| 1,048,576 scattered blocks | 120 ms | 8 | 73,694 | 3,218 |
 
 The block maps are kept in memory. About 1.4% of the device is set aside for them, so that splitting
 an extent never fails.
@@ -139,8 +139,11 @@ restart is only tested.** Except where this says otherwise, they cover calls tha
   unflushed. The mount that finishes an exchange is stopped in the same way, on one pair of files.
 - That calls which have returned outlast a power cut, that no block is lost in one, and that each
   kind of page reads back as it was saved.
-- That damaged metadata is reported as `:damaged`, and doesn't make a mount panic. Damage to the last
-  transactions that were flushed looks like a crash, and undoes them. File data has no checksums.
+- That either copy of the header is enough for a mount, and that a format that's cut off leaves the
+  old volume, no volume or an empty one.
+- That other damaged metadata is reported as `:damaged` or does no harm, and doesn't make a mount
+  panic. The exception is damage to the last transactions that were flushed, which looks like a
+  crash, and undoes them. File data has no checksums.
 
 ## What's checked at run time
 - That a write or an edge finds the free blocks that were counted for it. This comes before its

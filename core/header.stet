@@ -1,6 +1,7 @@
 // The volume's header, which holds its layout and says where the journal's replay starts.
 //
-// There are two copies, and they're written in turn, so a torn write leaves the one before it.
+// There are two copies, and either is enough for a mount. They're written one at a time, so a torn
+// write leaves the other, and the journal isn't written over until both are up to date.
 import ../device { BlockSize, Device }
 import ./error { VolumeError }
 import ./layout { FileCount, JournalBlocks, Layout, header_count }
@@ -8,19 +9,19 @@ import ./page { Page, is_sealed }
 
 const magic = "rangeswap/01"
 
-// `first_sequence` is the number of the transaction that belongs at the start of the journal.
+// `home` is a copy that a mount would choose. `first_sequence` is the number of the transaction
+// that belongs at the start of the journal.
 pub data Header { home: Size, layout: Layout, first_sequence: Int }
   where home < header_count, first_sequence >= 0
 
-// Returns the header that follows this one, in the other copy's place.
-pub fn Header.next(self, first_sequence: Int) -> Header {
-  proved require first_sequence >= 0
-
-  Header { ..self, home: (@home + 1) % header_count, first_sequence }
+// Saves both copies. The one at `home` goes last, since after a crash it may be the only whole one.
+pub fn Header.save(self) {
+  @save_copy((@home + 1) % header_count)
+  @save_copy(@home)
 }
 
-pub fn Header.save(self) {
-  var page = Page.blank(@home, @layout.block_size)
+fn Header.save_copy(self, home: Size) {
+  var page = Page.blank(home, @layout.block_size)
   page.bytes[4..16].copy_from(magic)
   page.put(16, @layout.block_size)
   page.put(24, @layout.blocks)

@@ -1,3 +1,4 @@
+import random
 import ../simulated { SimulatedDisk }
 
 const small = Layout { block_size: 256, blocks: 100, journal_blocks: 16, max_files: 3 }
@@ -6,23 +7,24 @@ const first = Header { home: 0, layout: small, first_sequence: 1 }
 with Device = SimulatedDisk.new(100, 256)
 
 test "the newest header is the one that's loaded" {
-  var header = first
   for sequence in 2..5 {
-    header.save()
+    header = Header { ..first, home: sequence % header_count, first_sequence: sequence }
+    header.save_copy(header.home)
     expect Header.load() == header
-    header = header.next(sequence)
   }
 }
 
-test "a header that's cut off leaves the old one or the new one" (seed: u64) {
-  second = first.next(2)
-  third = second.next(3)
+test "a header that's cut off leaves the old one or the new one, time after time" (seed: u64) {
+  var rng = random.new(seed)
   first.save()
-  second.save()
-  Device.fail_after(each(0, 1), ~seed)
-  expect third.save() fails _
-  Device.power_cycle(seed)
-  expect [second, third].has(Header.load())
+  for sequence in 2..40 {
+    before = Header.load()
+    Device.fail_after(rng.below(4), u64(rng.below(1 << 32)))
+    expect Header { ..before, first_sequence: sequence }.save() fails _
+    Device.power_cycle(u64(rng.below(1 << 32)))
+    after = Header.load()
+    expect after.layout == small and [before.first_sequence, sequence].has(after.first_sequence)
+  }
 }
 
 test "a blank device isn't a volume" { expect Header.load() fails VolumeError.not_formatted }

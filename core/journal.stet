@@ -148,7 +148,7 @@ fn Journal.checkpoint(edit self) {
   for home, at in @newest { Device.write(home, @logged[at * size..(at + 1) * size]) }
   Device.flush()
 
-  header = @header.next(@sequence)
+  header = Header { ..@header, first_sequence: @sequence }
   header.save()
   @header = header
   @logged.clear()

@@ -181,8 +181,8 @@ test "a power cut in a format leaves the old volume, no volume or an empty one" 
     disk.power_cycle(seed +% u64(calls))
     with Device = edit disk {
       volume = Volume.mount() catch VolumeError(reason) {
-        // A header may be torn, or older than the journal. But none is ever ahead of its pages.
-        expect reason is :not_formatted | :damaged("the header") | :damaged("the journal")
+        // A header may be torn. But none is ever behind the journal, or ahead of its pages.
+        expect reason is :not_formatted | :damaged("the header")
         continue
       }
 
@@ -206,7 +206,11 @@ test "a format that's cut off straight after an exchange doesn't leave half of i
     var disk = copy exchanged
     disk.power_cycle(u64(seed))
     with Device = edit disk {
-      volume = Volume.mount() catch VolumeError(_) { continue }
+      volume = Volume.mount() catch VolumeError(reason) {
+        expect reason is :not_formatted | :damaged("the header")
+        continue
+      }
+
       expect contents(volume) == after
     }
   }
