@@ -137,6 +137,9 @@ restart is only tested.** Except where this says otherwise, they cover calls tha
   write that fails is done in part, and unflushed writes are kept, lost or torn. This runs on random
   files and ranges, with no block to spare, and after an earlier exchange that's unfinished or
   unflushed. The mount that finishes an exchange is stopped in the same way, on one pair of files.
+- That a failed read, write or flush is always reported, even if the device then recovers, and that
+  the call it stops has done all or nothing, or the first part of a write. This runs on random calls
+  of every kind, and on the mounts after them, with blocks of odd sizes.
 - That calls which have returned outlast a power cut, that no block is lost in one, and that each
   kind of page reads back as it was saved.
 - That either copy of the header is enough for a mount, and that a format that's cut off leaves the
