@@ -62,6 +62,13 @@ test "a transaction after a lost one doesn't come back later" {
   expect saved_number() == 3
 }
 
+test "a mount skips the number of every transaction that may still be in the journal" {
+  var journal = Journal.format(small, pages_of(0))
+  for _ in 0..each(2..=small.journal_blocks) { journal.append([]) }
+  Device.write(header_count, List.filled(256, u8(0)))
+  expect Journal.recover().sequence >= journal.sequence
+}
+
 test "an older copy of a page doesn't complete a transaction" {
   var journal = Journal.format(small, pages_of(0))
   for number in 1..=5 { journal.append(pages_of(number)) }
