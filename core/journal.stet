@@ -148,9 +148,8 @@ fn Journal.checkpoint(edit self) {
   for home, at in @newest { Device.write(home, @logged[at * size..(at + 1) * size]) }
   Device.flush()
 
-  header = Header { ..@header, first_sequence: @sequence }
-  header.save()
-  @header = header
+  @header.first_sequence = @sequence
+  @header.save()
   @logged.clear()
   @newest.clear()
 }
