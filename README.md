@@ -120,8 +120,8 @@ restart is only tested.** Except where this says otherwise, they cover calls tha
 - Once an exchange has begun, only the device can stop `advance`, however small the journal or full
   the disk. It returns, trades at least one block if any are left, and doesn't panic before 2^63
   transactions or 2^48 leaves. That assumes that your Device's calls return, and don't panic.
-  `exchange` and `mount` repeat the same step until it's done. That a mount finds the right trade to
-  finish is only tested.
+  When `exchange` or `mount` succeeds, nothing is left to trade. That a mount finds the right trade
+  to finish is only tested.
 - `create`, `write`, `remove` and `begin_exchange` have flushed all that they wrote when they succeed.
 
 **Free space**

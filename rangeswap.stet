@@ -78,6 +78,8 @@ pub fn Volume.format(options: Options = Options {}) -> Volume fails DeviceError 
 // Opens the volume on the device, and finishes whatever a crash interrupted. Only the newest Volume
 // of a device may be used.
 pub fn Volume.mount() -> Volume fails DeviceError | VolumeError uses Device {
+  claim if succeeds { not result.needs_mount and result.store.trade is none }
+
   Volume { store: Store.mount() }
 }
 
@@ -179,6 +181,9 @@ pub fn Volume.exchange(edit self, request: Exchange) -> Stamp fails DeviceError 
   claim if succeeds and request.size > 0 {
     @has_restamped(request.target.file, old self) and @has_restamped(request.source, old self)
   }
+
+  // Nothing is left for `advance` to do.
+  claim if succeeds { @store.trade is none }
 
   stamp = @begin_exchange(request)
   @change((edit store) => store.finish_exchange())

@@ -47,6 +47,7 @@ pub fn Store.format(layout: Layout) -> Store {
 
 pub fn Store.mount() -> Store {
   claim if succeeds { result.is_sound() and result.has_no_strays() }
+  claim if succeeds { result.trade is none }
 
   journal = Journal.recover()
   layout = journal.layout()
