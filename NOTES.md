@@ -8,6 +8,15 @@
   end inside a block. Both ranges have one size and lie inside their files, so no file changes size.
 - **What counts as a change to the target?** Any write or exchange anywhere in it, even one that
   leaves the same bytes, and removing it and creating it again. The scratch file isn't checked.
+- **Should a second mount shut out the first?** It doesn't. An older Volume accepts a stamp that the
+  newer one has made stale, and the next mount can drop its exchange with no error. So the rules below
+  hold only while the newest Volume alone is used. Checking would cost a device read in every call.
+- **Should a stamp name its volume?** It doesn't, so a saved request can land on a different file
+  after a format, or on another volume. Refusing it needs an id in each stamp, which a format would
+  have to be given, or draw at random.
+- **Must the latest call outlast damage to the device, as well as a crash?** It doesn't. One flipped
+  bit in its transaction undoes it at the next mount, with no error, and its files' old stamps come
+  back. Reporting that would cost another write and flush in every change.
 
 ## Rules that must always hold
 1. An exchange gives each range the other's bytes, and changes no other byte of any file.
@@ -23,11 +32,12 @@
 ## Other rules
 - A block of zeros is always a hole, so writing zeros frees blocks.
 - An exchange changes the source's stamp too. One of no bytes is checked as usual, and changes nothing.
-- A stamp means nothing on another volume, or after the device is formatted again.
 - An exchange that's undone puts whole blocks back where they were on the device, but an edge's bytes
   may be in a different block. If nothing else has been written, there's room to undo it.
-- A write goes to free blocks before it releases the old ones, so even overwriting needs room. If it
-  fails or is cut off, its first part may have been written. A write of no bytes does nothing.
-- A read stops at the end of the file. A file can have up to 2^56 bytes.
+- A write goes to free blocks before it releases the old ones, so even overwriting needs room: up to
+  146 blocks at a time, if they're 4 KiB. If it fails or is cut off, its first part may have been
+  written. A write of no bytes does nothing.
+- A read stops at the end of the file, and has to fit in memory, holes included. A file can have up
+  to 2^56 bytes.
 - A removal is all or nothing.
 - A mount writes to the device.

@@ -64,6 +64,15 @@ An exchange is refused with one of these VolumeErrors:
 After a DeviceError, the exchange has either happened or not. Mount the volume and send the same
 request again. It can't happen twice, since the first time changes the stamp.
 
+The package relies on you for three things:
+- **Use only the newest Volume of a device.** Readers and writers have to share it. After another
+  mount, an older Volume still accepts calls, but it goes by old stamps, and its changes can be lost
+  or damage the files. Nothing checks this.
+- **Keep each stamp with its volume.** One from another volume, or from before a format, can match by
+  chance, and is then accepted.
+- **Have your Device block, and not wait.** For a file, use `read_exact`, `write_at` and `Disk.sync`.
+  The compiler refuses `read_at` and `File.sync` there.
+
 ## How it works
 1. The partial blocks at the edges are rebuilt in free blocks, and flushed.
 2. One transaction points both files at those, changes their stamps, and records which whole blocks
