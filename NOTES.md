@@ -1,22 +1,12 @@
 # Notes
 
 ## Open questions about the spec
-- **What if the two ranges start at different places within a block?** Their whole blocks can't be
-  traded, and the spec lets only partial blocks be copied. So the exchange is refused, unless
-  neither range covers a whole block.
-- **Can the ranges differ in size?** "Ragged ends" is taken to mean ranges and files that start or
-  end inside a block. Both ranges have one size and lie inside their files, so no file changes size.
-- **What counts as a change to the target?** Any write or exchange anywhere in it, even one that
-  leaves the same bytes, and removing it and creating it again. The scratch file isn't checked.
 - **Should a second mount shut out the first?** It doesn't. An older Volume accepts a stamp that the
   newer one has made stale, and the next mount can drop its exchange with no error. So the rules below
   hold only while the newest Volume alone is used. Checking would cost a device read in every call.
 - **Should a stamp name its volume?** It doesn't, so a saved request can land on a different file
   after a format, or on another volume. Refusing it needs an id in each stamp, which a format would
   have to be given, or draw at random.
-- **Must the latest call outlast damage to the device, as well as a crash?** It doesn't. One flipped
-  bit in its transaction undoes it at the next mount, with no error, and its files' old stamps come
-  back. Reporting that would cost another write and flush in every change.
 
 ## Rules that must always hold
 1. An exchange gives each range the other's bytes, and changes no other byte of any file.
@@ -30,6 +20,13 @@
    and no block is lost or given to two owners.
 
 ## Other rules
+- Ranges that start at different places within a block are refused, unless neither covers a whole
+  block.
+- Both ranges have one size and lie inside their files, so no file changes size.
+- Any change to the target counts: a write or an exchange anywhere in it, even one that leaves the
+  same bytes, and removing it and creating it again. The scratch file isn't checked.
+- The promise is about crashes, and not damage. One flipped bit in the latest transaction may undo it
+  at the next mount, with no error, and its files' old stamps then come back.
 - A block of zeros is always a hole, so writing zeros frees blocks.
 - An exchange changes the source's stamp too. One of no bytes is checked as usual, and changes nothing.
 - An exchange that's undone puts whole blocks back where they were on the device, but an edge's bytes
