@@ -30,6 +30,19 @@ pub fn correction(volume: Volume, target_at: Size, source_at: Size, size: Size) 
   Exchange { target: volume.stamp(program), target_at, source: scratch, source_at, size }
 }
 
+// Formats the device and follows README.md's example, up to just before its exchange.
+pub fn example(text: Str = "The whether is fine.") -> (Volume, Exchange) {
+  var volume = Volume.format()
+  volume.create(program)
+  volume.write(program, 0, text)
+  request = correction(volume, 4, 4, 7)
+  volume.create(scratch)
+  volume.write(scratch, 4, "weather")
+  (volume, request)
+}
+
+pub fn caption(volume: Volume) -> Text { volume.read(program, 0, 100).utf8_lossy() }
+
 pub data Contents { program: List<u8>, scratch: List<u8> }
 
 pub fn contents(volume: Volume) -> Contents {
