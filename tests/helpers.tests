@@ -1,5 +1,6 @@
 // A pair of files for the tests to exchange.
-import rangeswap { Exchange, FileId, Options, Volume }
+import rangeswap { Exchange, FileId, Options, Volume, VolumeError }
+import ../device { DeviceError }
 
 pub const block = 256
 pub const program: FileId = 1
@@ -42,6 +43,12 @@ pub fn example(text: Str = "The whether is fine.") -> (Volume, Exchange) {
 }
 
 pub fn caption(volume: Volume) -> Text { volume.read(program, 0, 100).utf8_lossy() }
+
+// Returns why the call is refused, or none if it succeeds.
+pub fn refusal<T>(call: fn() -> T fails DeviceError | VolumeError) -> VolumeError? {
+  _ = call() catch VolumeError(reason) { return reason }
+  none
+}
 
 pub data Contents { program: List<u8>, scratch: List<u8> }
 

@@ -1,10 +1,12 @@
 // A stamp is good only on the volume that gave it.
 import bytes { Bytes }
 import json { Json }
-import rangeswap { Exchange, Volume, VolumeError }
+import random
+import rangeswap { Exchange, Stamp, Volume, VolumeError }
 import ../device { Device }
 import ../simulated { SimulatedDisk }
-import ./helpers { block, caption, correction, example, scratch }
+import ./calls { Files, random_call }
+import ./helpers { block, caption, correction, example, refusal, scratch, small }
 
 const other_caption = "Ten o clock news now"
 
@@ -34,6 +36,42 @@ test "a stamp from before a format is refused" {
   var formatted = example(other_caption).0
   expect formatted.exchange(request) fails VolumeError.changed
   expect caption(Volume.mount()) == other_caption
+}
+
+// Formats the device, and makes the calls and mounts that the seed chooses. Returns the volume, and
+// every stamp that it has given.
+fn set_up(seed: u64) -> (Volume, Set<Stamp>) {
+  var rng = random.new(seed), volume = Volume.format(small), files = Files(), stamps = Set<Stamp>()
+  for _ in 0..=rng.below(20) {
+    call = random_call(volume, files, edit rng)
+    call.make(edit volume)
+    files = call.applied(files)
+    if rng.below(5) == 0 { volume = Volume.mount() }
+    for file in volume.files() { stamps.add(volume.stamp(file)) }
+  }
+
+  (volume, stamps)
+}
+
+type Place = another_device | same_device
+
+test "however alike two volumes are, each call takes the other's stamps as stale" (
+  place: Place,
+  seed: u64,
+) {
+  var disk = SimulatedDisk.new(600, block)
+  stamps = with Device = edit disk { set_up(seed).1 }
+  if place is :another_device { disk = SimulatedDisk.new(600, block) }
+  with Device = take disk {
+    var other = set_up(seed).0
+    for target in stamps {
+      reason: VolumeError = if other.files().has(target.file) { :changed } else { :no_such_file }
+      request = Exchange { target, target_at: 0, source: 1, source_at: 0, size: 1 }
+      expect refusal(() => other.exchange(request)) == reason
+      expect refusal(() => other.begin_exchange(request)) == reason
+      expect refusal(() => other.read_unchanged(target, 0, 1)) == reason
+    }
+  }
 }
 
 fn disk_without_id() -> SimulatedDisk {
