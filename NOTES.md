@@ -4,9 +4,6 @@
 - **Should a second mount shut out the first?** It doesn't. An older Volume accepts a stamp that the
   newer one has made stale, and the next mount can drop its exchange with no error. So the rules below
   hold only while the newest Volume alone is used. Checking would cost a device read in every call.
-- **Should a stamp name its volume?** It doesn't, so a saved request can land on a different file
-  after a format, or on another volume. Refusing it needs an id in each stamp, which a format would
-  have to be given, or draw at random.
 
 ## Rules that must always hold
 1. An exchange gives each range the other's bytes, and changes no other byte of any file.
@@ -18,6 +15,7 @@
 6. Only partial blocks at the edges are copied.
 7. An exchange that has begun can always be finished, however small the journal or full the disk,
    and no block is lost or given to two owners.
+8. A correction lands only on the very file, of the very volume, that it was prepared for.
 
 ## Other rules
 - Ranges that start at different places within a block are refused, unless neither covers a whole
@@ -38,3 +36,5 @@
   to 2^56 bytes.
 - A removal is all or nothing.
 - A mount writes to the device.
+- A volume from before stamps named their volume gets its id at its next mount. Stamps that were
+  saved before then aren't accepted.

@@ -7,7 +7,8 @@ The package is a small file system with a journal, on any block device that you 
 with a simulated disk, whose power you can cut, and whose writes can fail partway.
 
 ## Using it
-Add it to your project with `stet add PATH/TO/rangeswap local/rangeswap`.
+Add it to your project with `stet add PATH/TO/rangeswap local/rangeswap`, and put
+`may use Random` below its entry in your package.stet, since each volume gets a random id.
 
 ```stet
 import local/rangeswap { Exchange, Volume }
@@ -44,7 +45,7 @@ demo/main.stet corrects 2,000 captions through a power cut. Build it with
 | `Volume.format(options)`, `Volume.mount()` | Erases the device, or opens it and finishes what a crash interrupted. |
 | `exchange(request)` | Exchanges the ranges, and returns the target's new stamp. The same request with that stamp undoes it. |
 | `begin_exchange(request)`, `advance()` | Does the same a transaction at a time, so that you can serve readers in between. They see the whole exchange from the start. |
-| `stamp(file)` | Stands for the file as it is now. It stays good through a restart. |
+| `stamp(file)` | Stands for the file as it is now. You can save it, and it stays good through a restart, but only on this volume. Every format makes a new one. |
 | `read(file, at, size)` | Reads bytes. Holes read as zeros. |
 | `read_unchanged(stamp, at, size)` | Fails if the file has changed. Use it to read a file in several calls. |
 | `create`, `write`, `remove` | Changes files, which have numbers and no names. A long write isn't atomic. |
@@ -54,7 +55,7 @@ An exchange is refused with one of these VolumeErrors:
 
 | Reason | When |
 |-|-|
-| `:changed` | The target has changed since its stamp was taken. |
+| `:changed` | The target has changed since its stamp was taken, or the stamp is from another volume. |
 | `:misaligned` | The ranges start at different places in a block, and one of them covers a whole block. |
 | `:out_of_range` | A range goes past the end of its file. |
 | `:no_space` | There's no room for the edges, which take up to four free blocks. |
@@ -68,8 +69,8 @@ The package relies on you for three things:
 - **Use only the newest Volume of a device.** Readers and writers have to share it. After another
   mount, an older Volume still accepts calls, but it goes by old stamps, and its changes can be lost
   or damage the files. Nothing checks this.
-- **Keep each stamp with its volume.** One from another volume, or from before a format, can match by
-  chance, and is then accepted.
+- **Keep stamps away from a copy of their device.** A block-for-block copy counts as the same volume,
+  so it can accept them. Any other two volumes have the same id by a chance of about one in 2^63.
 - **Have your Device block, and not wait.** For a file, use `read_exact`, `write_at` and `Disk.sync`.
   The compiler refuses `read_at` and `File.sync` there.
 

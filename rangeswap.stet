@@ -11,6 +11,7 @@ import sorted
 import ./core/cut { Cut, cut, has_whole_block }
 import ./core/error
 import ./core/extent { Link, Span, maps }
+import ./core/header
 import ./core/inodes { Inode }
 import ./core/journal { out_of_numbers }
 import ./core/layout { Layout }
@@ -22,6 +23,7 @@ import ./device { BlockSize, Device, DeviceError }
 // Files have numbers and no names. The caller chooses one that's less than `max_files`.
 pub type FileId = extent.FileId
 pub type Extent = extent.Extent
+pub type VolumeId = header.VolumeId
 pub type FileCount = layout.FileCount
 pub type JournalBlocks = layout.JournalBlocks
 pub type VolumeError = error.VolumeError
@@ -31,8 +33,8 @@ pub type VolumeError = error.VolumeError
 pub data Options { journal_blocks: JournalBlocks = 64, max_files: FileCount = 1024 }
 
 // Stands for one state of one file. Every change gives the file a stamp that it has never had, so a
-// stamp can be saved and used after a restart. It means nothing to any other volume.
-pub data Stamp { file: FileId, version: Int }
+// stamp can be saved and used after a restart. Any other volume takes it as stale.
+pub data Stamp { volume: VolumeId, file: FileId, version: Int }
 
 // Two ranges of `size` bytes. The target is named by the stamp that it had when the correction was
 // prepared, and the source is the scratch file that holds the correction.
@@ -43,6 +45,10 @@ pub unique type Volume { store: Store, needs_mount: Bool = false }
   // Each data block is either free or at one place inside one file.
   claim @needs_mount or @store.is_sound()
   claim @needs_mount or @store.has_no_strays()
+  // Another volume's stamp never becomes good here.
+  claim every pub method {
+    @needs_mount or @store.volume_id() == (old @store).volume_id()
+  }
   // A file that keeps its stamp keeps its size and its blocks.
   claim every pub method {
     every stamp: Stamp {
@@ -60,9 +66,9 @@ pub unique type Volume { store: Store, needs_mount: Bool = false }
     }
   }
 
-// Erases the device, and returns an empty volume that fills it.
+// Erases the device, and returns a new, empty volume that fills it.
 pub fn Volume.format(options: Options = Options {}) -> Volume fails DeviceError | VolumeError
-    uses Device {
+    uses Device, Random {
   geometry = Device.geometry()
   layout = Layout {
     block_size: geometry.block_size,
@@ -77,7 +83,7 @@ pub fn Volume.format(options: Options = Options {}) -> Volume fails DeviceError 
 
 // Opens the volume on the device, and finishes whatever a crash interrupted. Only the newest Volume
 // of a device may be used.
-pub fn Volume.mount() -> Volume fails DeviceError | VolumeError uses Device {
+pub fn Volume.mount() -> Volume fails DeviceError | VolumeError uses Device, Random {
   claim if succeeds { not result.needs_mount and result.store.trade is none }
 
   Volume { store: Store.mount() }
@@ -273,7 +279,7 @@ pub fn Volume.files(self) -> List<FileId> fails VolumeError {
 pub fn Volume.size(self, file: FileId) -> Size fails VolumeError { @inode(file).size }
 
 pub fn Volume.stamp(self, file: FileId) -> Stamp fails VolumeError {
-  Stamp { file, version: @inode(file).version }
+  Stamp { volume: @store.volume_id(), file, version: @inode(file).version }
 }
 
 pub fn Volume.block_size(self) -> Size { @store.layout.block_size }
@@ -302,7 +308,7 @@ fn Volume.check(self, request: Exchange) -> Cut fails VolumeError {
   claim if succeeds { request.is_cut_by(result, @store.layout.block_size) }
 
   target = @inode(request.target.file)
-  if target.version != request.target.version { fail :changed }
+  if @stamp(request.target.file) != request.target { fail :changed }
   source = @inode(request.source)
   if request.source == request.target.file { fail :same_file }
   if request.target_at + request.size > target.size { fail :out_of_range }
@@ -388,7 +394,9 @@ pub proof fn twice_restores(request: Exchange, before: Volume, between: Volume, 
 }
 
 spec fn Volume.is_current(self, stamp: Stamp) -> Bool {
-  @store.inodes.get(stamp.file) is some(inode) and inode.version == stamp.version
+  stamp.volume == @store.volume_id()
+    and @store.inodes.get(stamp.file) is some(inode)
+    and inode.version == stamp.version
 }
 
 // The request names two files, has the target's stamp, and stays inside both.

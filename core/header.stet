@@ -1,7 +1,8 @@
-// The volume's header, which holds its layout and says where the journal's replay starts.
+// The volume's header, which holds its id and layout, and says where the journal's replay starts.
 //
 // There are two copies, and either is enough for a mount. They're written one at a time, so a torn
 // write leaves the other, and the journal isn't written over until both are up to date.
+import clock { random_id }
 import ../device { BlockSize, Device }
 import ./error { VolumeError }
 import ./layout { FileCount, JournalBlocks, Layout, header_count }
@@ -9,9 +10,17 @@ import ./page { Page, is_sealed }
 
 const magic = "rangeswap/01"
 
+// Tells a volume from every other, but for a chance of about one in 2^63.
+pub type VolumeId = u64
+
+// This is what a header has if it was saved before volumes had ids.
+pub const no_id: VolumeId = 0
+
+pub fn new_volume_id() -> VolumeId { u64(1 + random_id(Int.max_value())) }
+
 // `home` is a copy that a mount would choose. `first_sequence` is the number of the transaction
 // that belongs at the start of the journal.
-pub data Header { home: Size, layout: Layout, first_sequence: Int }
+pub data Header { home: Size, layout: Layout, first_sequence: Int, id: VolumeId = no_id }
   where home < header_count, first_sequence >= 0
 
 // Saves both copies. The one at `home` goes last, since after a crash it may be the only whole one.
@@ -28,6 +37,7 @@ fn Header.save_copy(self, home: Size) {
   page.put(32, @layout.journal_blocks)
   page.put(40, @layout.max_files)
   page.put(48, @first_sequence)
+  page.bytes.store_le64(56, @id)
   page.seal()
   Device.write(page.home, page.bytes)
   Device.flush()
@@ -60,7 +70,7 @@ fn decode(page: Page) -> Header fails VolumeError {
   journal_blocks = JournalBlocks.of(page.get(32)) else fail damaged()
   max_files = FileCount.of(page.get(40)) else fail damaged()
   layout = Layout { block_size, blocks: page.get(24), journal_blocks, max_files }
-  Header { home: page.home, layout, first_sequence: page.get(48) }
+  Header { home: page.home, layout, first_sequence: page.get(48), id: page.bytes.load_le64(56) }
 }
 
 fn damaged() -> VolumeError { :damaged("the header") }

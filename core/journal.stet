@@ -5,7 +5,7 @@
 // writes the newest copy of each page to its home, and the journal starts again from its front.
 import ../device { Device }
 import ./error { VolumeError }
-import ./header { Header }
+import ./header { Header, VolumeId, new_volume_id, no_id }
 import ./layout { Layout, header_count, max_transaction_pages }
 import ./page { Page, are_pages_of, is_sealed, stored_checksum }
 
@@ -47,7 +47,7 @@ pub fn Journal.format(layout: Layout, take pages: List<Page>) -> Journal {
   }
 
   Device.flush()
-  header = Header { home: 0, layout, first_sequence: 1 }
+  header = Header { home: 0, layout, first_sequence: 1, id: new_volume_id() }
   header.save()
   Journal.after(header)
 }
@@ -72,11 +72,14 @@ pub fn Journal.recover() -> Journal {
   // Transactions after a torn one may still be whole. Skipping their numbers keeps a later replay
   // from taking them for new ones.
   journal.sequence += header.layout.journal_blocks
+  if header.id == no_id { journal.header.id = new_volume_id() }
   journal.checkpoint()
   journal
 }
 
 pub fn Journal.layout(self) -> Layout { @header.layout }
+
+pub fn Journal.volume_id(self) -> VolumeId { @header.id }
 
 // Logs the pages as one transaction. Until the next flush, a power cut may lose it.
 pub fn Journal.append(edit self, take pages: List<Page>) {

@@ -10,6 +10,7 @@ import ./cut { blocks_touched }
 import ./error { VolumeError }
 import ./extent { Extent, FileId, Link, Span, all_end_by, count_in, is_splice, maps }
 import ./free_space { FreeSpace, Run }
+import ./header { VolumeId }
 import ./inodes { Inode, Inodes }
 import ./journal { Journal }
 import ./layout { Layout, max_transaction_pages }
@@ -105,6 +106,8 @@ fn find_orphans(extents: [Extent], inodes: Inodes, layout: Layout) -> Set<FileId
 
   orphans
 }
+
+pub fn Store.volume_id(self) -> VolumeId { @journal.volume_id() }
 
 pub fn Store.create(edit self, file: FileId, size: Size) {
   proved require @is_sound(), @has_no_strays(), @inodes.get(file) is none
@@ -529,6 +532,7 @@ pub spec fn Store.next_version(self) -> Int { @journal.sequence }
 // other file has changed.
 pub spec fn Store.has_changed_only(self, files: [FileId], before: Store) -> Bool {
   @layout == before.layout
+    and @volume_id() == before.volume_id()
     and @next_version() >= before.next_version()
     and (every link: Link { files.has(link.file) or @shows(link) == before.shows(link) })
     and every file: FileId {

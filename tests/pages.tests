@@ -24,8 +24,8 @@ fn save(take pages: List<Page>) {
   }
 }
 
-test "a header reads back" (first_sequence: Number) {
-  header = Header { home: 0, layout: Layout { ..huge, max_files: 1 << 32 }, first_sequence }
+test "a header reads back" (first_sequence: Number, id: u64) {
+  header = Header { home: 0, layout: Layout { ..huge, max_files: 1 << 32 }, first_sequence, id }
   header.save()
   expect Header.load() == header
 }
