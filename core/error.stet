@@ -12,6 +12,7 @@ pub type VolumeError =
   | changed
   | same_file
   | misaligned
+  | superseded
 
 pub VolumeError is Shown {
   fn text(self) -> Text {
@@ -29,6 +30,7 @@ pub VolumeError is Shown {
       :same_file => "an exchange needs two different files"
       :misaligned =>
         "the ranges start at different places in a block, so their blocks can't be traded"
+      :superseded => "the device has been mounted or formatted again since this Volume was opened"
     }
   }
 }

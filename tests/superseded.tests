@@ -1,0 +1,116 @@
+// Once a device has been mounted or formatted again, each older Volume of it is shut out.
+import rangeswap { Exchange, Options, Stamp, Volume, VolumeError }
+import ../device { Device, DeviceError }
+import ../simulated { SimulatedDisk }
+import ./helpers {
+  block, caption, contents, correction, example, pattern, program, refusal, scratch,
+}
+
+with Device = SimulatedDisk.new(1000)
+
+test "after a viewer has mounted the device, only its Volume can make the exchange" {
+  (first, request) = example()
+  var older = first, viewer = Volume.mount()
+  expect caption(viewer) == "The whether is fine."
+
+  before = Device.traffic
+  expect older.exchange(request) fails VolumeError.superseded
+  expect Device.traffic.writes == before.writes and Device.traffic.flushes == before.flushes
+
+  _ = viewer.exchange(request)
+  Device.power_cycle(1)
+  expect caption(Volume.mount()) == "The weather is fine."
+}
+
+test "an older Volume is refused in all eight calls, whatever else is wrong with them" {
+  (first, request) = example()
+  var older = first, newer = Volume.mount()
+  newer.write(program, 4, "outlook")
+  newer.create(3)
+  newer.write(3, 0, "Private notes here..")
+
+  before = Device.traffic
+  for file in [program, 3, 5000] {
+    expect older.create(file) fails VolumeError.superseded
+    expect older.write(file, 0, "x") fails VolumeError.superseded
+    expect older.write(file, 0, "") fails VolumeError.superseded
+    expect older.remove(file) fails VolumeError.superseded
+    expect older.read(file, 0, 100) fails VolumeError.superseded
+    expect older.read(file, 0, 0) fails VolumeError.superseded
+    expect older.read_unchanged(Stamp { ..request.target, file }, 0, 100) fails :superseded
+  }
+
+  for size in [7, 0, 9999] {
+    expect older.exchange(Exchange { ..request, size }) fails VolumeError.superseded
+    expect older.begin_exchange(Exchange { ..request, size }) fails VolumeError.superseded
+  }
+
+  expect older.advance() fails VolumeError.superseded
+  expect Device.traffic.writes == before.writes and Device.traffic.flushes == before.flushes
+  expect newer.exchange(request) fails VolumeError.changed
+  expect caption(Volume.mount()) == "The outlook is fine."
+}
+
+test "a mount takes over an exchange that has begun" with Device = SimulatedDisk.new(6000, block) {
+  set_time_limit(120s)
+  var older = Volume.format(Options { journal_blocks: 16 })
+  for file in [program, scratch] { older.create(file) }
+  for at in 0..2000 {
+    for file in [program, scratch] { older.write(file, at * block, pattern(block, at + file)) }
+  }
+
+  request = correction(older, 0, 0, 2000 * block)
+  after = contents(older).exchanged(request)
+  _ = older.begin_exchange(request)
+  expect older.advance()
+
+  newer = Volume.mount()
+  expect older.advance() fails VolumeError.superseded
+  expect contents(newer) == after
+}
+
+test "every older Volume stays shut out, however often the journal fills" {
+  (first, request) = example()
+  var older = first, middle = Volume.mount(), newest = Volume.mount()
+  for at in 0..=1000 {
+    expect older.exchange(request) fails VolumeError.superseded
+    expect middle.exchange(request) fails VolumeError.superseded
+    newest.write(scratch, at, "x")
+  }
+}
+
+test "a format shuts out an older Volume, even if the same steps follow it" {
+  (first, request) = example()
+  var older = first
+  _ = example("Ten o clock news now")
+  expect older.exchange(request) fails VolumeError.superseded
+  expect caption(Volume.mount()) == "Ten o clock news now"
+}
+
+test "wherever a mount is stopped, the older Volume's exchange is refused or kept" (seed: u64) {
+  var outcomes = Set<VolumeError?>()
+  for calls in 0..100 {
+    (first, request) = example()
+    var older = first
+    Device.fail_after(calls, seed +% u64(calls))
+    is_mounted = {
+      _ = Volume.mount()
+      true
+    } catch DeviceError(_) {
+      false
+    }
+
+    Device.reconnect()
+    outcome = refusal(() => older.exchange(request))
+    outcomes.add(outcome)
+    Device.power_cycle(~seed +% u64(calls))
+    expected = if outcome is none { "The weather is fine." } else { "The whether is fine." }
+    expect caption(Volume.mount()) == expected
+    if is_mounted {
+      expect outcome == :superseded and outcomes == Set.of([none, outcome])
+      return
+    }
+  }
+
+  panic("the mount never finished")
+}
