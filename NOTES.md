@@ -1,9 +1,7 @@
 # Notes
 
 ## Open questions about the spec
-- **Should a second mount shut out the first?** It doesn't. An older Volume accepts a stamp that the
-  newer one has made stale, and the next mount can drop its exchange with no error. So the rules below
-  hold only while the newest Volume alone is used. Checking would cost a device read in every call.
+None.
 
 ## Rules that must always hold
 1. An exchange gives each range the other's bytes, and changes no other byte of any file.
@@ -16,6 +14,8 @@
 7. An exchange that has begun can always be finished, however small the journal or full the disk,
    and no block is lost or given to two owners.
 8. A correction lands only on the very file, of the very volume, that it was prepared for.
+9. A change that any Volume reported as done is never lost because the device was mounted again, and
+   no Volume reads bytes that aren't the file's.
 
 ## Other rules
 - Ranges that start at different places within a block are refused, unless neither covers a whole
@@ -35,6 +35,10 @@
 - A read stops at the end of the file, and has to fit in memory, holes included. A file can have up
   to 2^56 bytes.
 - A removal is all or nothing.
-- A mount writes to the device.
+- A mount writes to the device, and one that fails may still have shut out the older Volumes.
+- A Volume carries on if one copy of the header is damaged or erased. If both are, it's refused as
+  `:superseded`, since that's what a format that's cut off leaves.
+- If a call can't read the header, it fails with the DeviceError, whatever else is wrong with it. It
+  has changed nothing, and the volume doesn't need a mount.
 - A volume from before stamps named their volume gets its id at its next mount. Stamps that were
   saved before then aren't accepted.

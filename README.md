@@ -61,14 +61,21 @@ An exchange is refused with one of these VolumeErrors:
 | `:no_space` | There's no room for the edges, which take up to four free blocks. |
 | `:same_file`, `:no_such_file` | It doesn't name two files. |
 | `:needs_mount` | The device failed during an earlier change. |
+| `:superseded` | The device has been mounted or formatted again since this Volume was opened. |
 
 After a DeviceError, the exchange has either happened or not. Mount the volume and send the same
 request again. It can't happen twice, since the first time changes the stamp.
 
+A mount or a format shuts out every older Volume of the device for good, so readers and writers have
+to share one. An older Volume's `create`, `write`, `remove`, `read`, `read_unchanged`, `exchange`,
+`begin_exchange` and `advance` are refused as `:superseded`, which comes before every other reason
+but `:needs_mount`. To tell, each of them first reads the header's two blocks. The other calls answer
+from memory, so on an older Volume they may be out of date. If the mount or the format is cut off,
+the older Volume is either shut out or still wholly right.
+
 The package relies on you for three things:
-- **Use only the newest Volume of a device.** Readers and writers have to share it. After another
-  mount, an older Volume still accepts calls, but it goes by old stamps, and its changes can be lost
-  or damage the files. Nothing checks this.
+- **Don't let two programs call at the very same moment.** A call checks only as it starts, so a
+  mount or a format that overlaps it can't be caught, and can lose changes or damage the files.
 - **Keep stamps away from a copy of their device.** A block-for-block copy counts as the same volume,
   so it can accept them. Any other two volumes have the same id by a chance of about one in 2^63.
 - **Have your Device block, and not wait.** For a file, use `read_exact`, `write_at` and `Disk.sync`.
@@ -89,8 +96,8 @@ simulated disk, for two files of 4 GiB in 4 KiB blocks, with the default journal
 
 | Each file was written in | Time | Blocks read | Blocks written | Flushes |
 |-|-:|-:|-:|-:|
-| 4,096 scattered runs | 0.6 ms | 8 | 303 | 18 |
-| 1,048,576 scattered blocks | 120 ms | 8 | 73,694 | 3,218 |
+| 4,096 scattered runs | 0.6 ms | 10 | 303 | 18 |
+| 1,048,576 scattered blocks | 120 ms | 10 | 73,694 | 3,218 |
 
 The block maps are kept in memory. About 1.4% of the device is set aside for them, so that splitting
 an extent never fails.
@@ -108,28 +115,33 @@ restart is only tested.** Except where this says otherwise, they cover calls tha
 - Each step of the trade swaps a stretch of the two block maps, and leaves the rest alone. The
   extents that readers go by are the same before and after it. Reading bytes from those extents is
   only tested.
-- An exchange never writes over a block that was in a file, and `advance` never reads the device.
+- An exchange never writes over a block that was in a file, and `advance` reads only the header.
 
 **When it's refused**
-- It's refused if its stamp is stale, if it doesn't name two files, or if its ranges are out of range
-  or misaligned. On a volume that doesn't need a mount, any other is accepted, unless the device
-  fails or the edges have no room. Four free blocks are always enough, and ranges of whole blocks
-  need none. Exactly when fewer will do is only tested.
-- Only a stale stamp is refused as `:changed`, and `read_unchanged` succeeds only with the current one.
-- An exchange that's refused writes nothing to the device, and leaves the volume as it was.
+- If the header can be read, it's refused if its stamp is stale or has another volume's id, if it
+  doesn't name two files, or if its ranges are out of range or misaligned. On a volume that doesn't
+  need a mount, any other is accepted, unless the device fails, the check of the header shuts the
+  Volume out, or the edges have no room. Four free blocks are always enough, and ranges of whole
+  blocks need none. Exactly when fewer will do is only tested.
+- Only such a stamp is refused as `:changed`, and `read_unchanged` succeeds only with the current one.
+- An exchange that's refused, or that can't read the header, writes nothing to the device, and leaves
+  the volume as it was.
 
 **Stamps**
 - A write or an exchange of any bytes that succeeds gives its files new stamps. A file that keeps its
   stamp through a call keeps its size and its blocks.
 - While a volume stays mounted, a stamp that a file has lost never comes back, even if the file is
   removed and created again. Across a restart, that's only tested.
+- No call changes a mounted volume's id. That each volume has its own, and keeps it through a
+  restart, is only tested.
 
 **Finishing**
 - No transaction has more than 15 pages, and the device has a page for every leaf of the map, even
   halfway through a trade.
-- Once an exchange has begun, only the device can stop `advance`, however small the journal or full
-  the disk. It returns, trades at least one block if any are left, and doesn't panic before 2^63
-  transactions or 2^48 leaves. That assumes that your Device's calls return, and don't panic.
+- Once an exchange has begun, only a failure of the device or the check of the header can stop
+  `advance`, however small the journal or full the disk. It returns, trades at least one block if
+  any are left, and doesn't panic before 2^63 transactions or 2^48 leaves. That assumes that your
+  Device's calls return, and don't panic.
   When `exchange` or `mount` succeeds, nothing is left to trade. That a mount finds the right trade
   to finish is only tested.
 - `create`, `write`, `remove` and `begin_exchange` have flushed all that they wrote when they succeed.
@@ -152,8 +164,11 @@ restart is only tested.** Except where this says otherwise, they cover calls tha
   of every kind, and on the mounts after them, with blocks of odd sizes.
 - That calls which have returned outlast a power cut, that no block is lost in one, and that each
   kind of page reads back as it was saved.
-- That either copy of the header is enough for a mount, and that a format that's cut off leaves the
-  old volume, no volume or an empty one.
+- That an older Volume is shut out and the newest one isn't, and that after a mount or a format that's
+  cut off, it's shut out or wholly right. This runs on random calls of every kind.
+- That another volume's stamp is refused, and that a volume from before there were ids still mounts.
+- That either copy of the header is enough for a mount, or for a Volume to carry on, and that a format
+  that's cut off leaves the old volume, no volume or an empty one.
 - That other damaged metadata is reported as `:damaged` or does no harm, and doesn't make a mount
   panic. The exception is damage to the last transactions that were flushed, which looks like a
   crash, and undoes them. File data has no checksums.

@@ -2,6 +2,9 @@
 //
 // A volume lives on the Device that's provided around its calls, which has to be the same one each
 // time. What a call has done is safe from a power cut once it returns.
+//
+// Only the newest Volume of a device can use it. After another mount or format, an older one's
+// calls fail with :superseded, apart from those that answer from memory.
 
 pub module
 
@@ -11,10 +14,10 @@ import sorted
 import ./core/cut { Cut, cut, has_whole_block }
 import ./core/error
 import ./core/extent { Link, Span, maps }
-import ./core/header
+import ./core/header { HeaderHome }
 import ./core/inodes { Inode }
 import ./core/journal { out_of_numbers }
-import ./core/layout { Layout }
+import ./core/layout { Layout, header_count }
 import ./core/patch { Patch, is_patched }
 import ./core/store { Store, is_all_flushed }
 import ./core/trade { Trade, origin }
@@ -81,8 +84,7 @@ pub fn Volume.format(options: Options = Options {}) -> Volume fails DeviceError 
   Volume { store: Store.format(layout) }
 }
 
-// Opens the volume on the device, and finishes whatever a crash interrupted. Only the newest Volume
-// of a device may be used.
+// Opens the volume on the device, and finishes whatever a crash interrupted.
 pub fn Volume.mount() -> Volume fails DeviceError | VolumeError uses Device, Random {
   claim if succeeds { not result.needs_mount and result.store.trade is none }
 
@@ -94,7 +96,7 @@ pub fn Volume.create(edit self, file: FileId, size: Size = 0) fails DeviceError 
     uses Device {
   claim if succeeds { is_all_flushed() }
 
-  @check_mounted()
+  @prepare_to_change()
   if file >= @store.layout.max_files { fail VolumeError.file_id_too_large }
   if @store.inodes.get(file) is not none { fail VolumeError.file_exists }
   @change((edit store) => store.create(file, size))
@@ -103,6 +105,7 @@ pub fn Volume.create(edit self, file: FileId, size: Size = 0) fails DeviceError 
 pub fn Volume.remove(edit self, file: FileId) fails DeviceError | VolumeError uses Device {
   claim if succeeds { is_all_flushed() }
 
+  @prepare_to_change()
   _ = @inode(file)
   @change((edit store) => store.remove(file))
 }
@@ -117,14 +120,16 @@ pub fn Volume.write(edit self, file: FileId, at: Size, bytes: [u8]) fails Device
   claim if succeeds and not bytes.is_empty() { @has_restamped(file, old self) }
   claim if succeeds { is_all_flushed() }
 
+  @prepare_to_change()
   size = @size(file)
   if Size.of(at + bytes.size) is none { fail VolumeError.out_of_range }
 
+  spec prepared = self
   var done = 0
   while done < bytes.size {
     // The first piece gives the file a new stamp, and no piece touches another file.
     invariant if done == 0 {
-      identical(self, old self)
+      identical(self, prepared)
     } else {
       @store.has_changed_only([file], old @store)
     }
@@ -142,8 +147,8 @@ pub fn Volume.write(edit self, file: FileId, at: Size, bytes: [u8]) fails Device
 // Returns `size` bytes from that offset, or fewer if the file ends first.
 pub fn Volume.read(self, file: FileId, at: Size, size: Size) -> List<u8>
     fails DeviceError | VolumeError uses Device {
-  left = max(@size(file) - at, 0)
-  @store.read(file, at, min(size, left))
+  _ = @check_newest()
+  @read_within_file(file, at, size)
 }
 
 // Reads like `read`, but fails with :changed if the file no longer has this stamp. A reader that
@@ -153,8 +158,9 @@ pub fn Volume.read_unchanged(self, stamp: Stamp, at: Size, size: Size) -> List<u
     fails DeviceError | VolumeError uses Device {
   claim if succeeds { @is_current(stamp) }
 
+  _ = @check_newest()
   if @stamp(stamp.file) != stamp { fail VolumeError.changed }
-  @read(stamp.file, at, size)
+  @read_within_file(stamp.file, at, size)
 }
 
 // Gives each range the other's bytes, all at once, and returns the target's new stamp. The same
@@ -165,20 +171,28 @@ pub fn Volume.read_unchanged(self, stamp: Stamp, at: Size, size: Size) -> List<u
 // as :changed.
 pub fn Volume.exchange(edit self, request: Exchange) -> Stamp fails DeviceError | VolumeError
     uses Device {
-  // A stale stamp is refused, as is any other request that isn't allowed.
-  claim if not (old self).is_current(request.target) { fails VolumeError }
-  claim if fails VolumeError.changed { not (old self).is_current(request.target) }
-  claim if not (old self).allows(request) { fails VolumeError }
-
-  // One that's allowed is refused only for lack of room for its edges.
-  claim if (old self).allows(request) {
-    succeeds or fails DeviceError or fails VolumeError.no_space
+  // If the header can be read, a stale stamp is refused, as is any request that isn't allowed.
+  claim if succeeds {
+    (old self).is_current(request.target) and (old self).allows(request)
   }
 
+  claim if fails VolumeError.changed { not (old self).is_current(request.target) }
+  claim if fails DeviceError { (old self).allows(request) or could_not_read_header() }
+  claim if could_not_read_header() { fails DeviceError }
+
+  // One that's allowed is refused only on an older Volume, or for lack of room for its edges.
+  claim if (old self).allows(request) {
+    succeeds or fails DeviceError or fails VolumeError.superseded or fails VolumeError.no_space
+  }
+
+  claim if fails VolumeError.superseded { is_shut_out() }
   claim if fails VolumeError.no_space { not (old self).has_room_for_any_edges(request) }
 
   // A refusal changes nothing, and no exchange writes over what a file had.
-  claim if fails VolumeError { Device.write never called and identical(self, old self) }
+  claim if fails VolumeError or could_not_read_header() {
+    Device.write never called and identical(self, old self)
+  }
+
   claim before Device.write(block, bytes) { (old @store).spares_files(block, bytes.size) }
 
   // Whole blocks change places, and both files get new stamps. The edges' bytes are only tested.
@@ -201,16 +215,25 @@ pub fn Volume.exchange(edit self, request: Exchange) -> Stamp fails DeviceError 
 // the next write, removal, exchange or mount.
 pub fn Volume.begin_exchange(edit self, request: Exchange) -> Stamp fails DeviceError | VolumeError
     uses Device {
-  claim if not (old self).is_current(request.target) { fails VolumeError }
-  claim if fails VolumeError.changed { not (old self).is_current(request.target) }
-  claim if not (old self).allows(request) { fails VolumeError }
-  claim if (old self).allows(request) {
-    succeeds or fails DeviceError or fails VolumeError.no_space
+  claim if succeeds {
+    (old self).is_current(request.target) and (old self).allows(request)
   }
 
+  claim if fails VolumeError.changed { not (old self).is_current(request.target) }
+  claim if fails DeviceError { (old self).allows(request) or could_not_read_header() }
+  claim if could_not_read_header() { fails DeviceError }
+
+  claim if (old self).allows(request) {
+    succeeds or fails DeviceError or fails VolumeError.superseded or fails VolumeError.no_space
+  }
+
+  claim if fails VolumeError.superseded { is_shut_out() }
   claim if fails VolumeError.no_space { not (old self).has_room_for_any_edges(request) }
 
-  claim if fails VolumeError { Device.write never called and identical(self, old self) }
+  claim if fails VolumeError or could_not_read_header() {
+    Device.write never called and identical(self, old self)
+  }
+
   claim before Device.write(block, bytes) { (old @store).spares_files(block, bytes.size) }
   claim if succeeds { not @needs_mount and @has_exchanged(request, old self) }
   claim if succeeds { @is_current(result) and result.file == request.target.file }
@@ -220,11 +243,15 @@ pub fn Volume.begin_exchange(edit self, request: Exchange) -> Stamp fails Device
 
   claim if succeeds { is_all_flushed() }
 
+  header_home = @check_newest()
   plan = @check(request)
-  if request.size == 0 { return request.target }
-
   edges = @edge_patches(request, plan)
   if not @store.has_room_for(edges) { fail VolumeError.no_space }
+
+  // This waits until now, since a refusal changes nothing.
+  @store.rely_on(header_home)
+  if request.size == 0 { return request.target }
+
   trade = @whole_blocks(request, plan)
   proof plan_moves_whole_blocks(request, plan, trade, @store.layout.block_size)
   proof ranges_are_in_files(self, request)
@@ -235,11 +262,12 @@ pub fn Volume.begin_exchange(edit self, request: Exchange) -> Stamp fails Device
 
 // Does one more transaction of the exchange that has begun. Returns true if there's more to do.
 pub fn Volume.advance(edit self) -> Bool fails DeviceError | VolumeError uses Device {
-  // Only the device can stop it, however small the journal or full the disk. The exceptions take
-  // 2^63 transactions, and 2^48 leaves.
+  // Only the device or a newer Volume can stop it, however small the journal or full the disk. The
+  // exceptions take 2^63 transactions, and 2^48 leaves.
   claim never panics except [out_of_numbers, sorted.SortedMap.count_one_more]
   claim terminates
-  claim old @needs_mount or succeeds or fails DeviceError
+  claim old @needs_mount or succeeds or fails DeviceError or fails VolumeError.superseded
+  claim if fails VolumeError.superseded { is_shut_out() }
   claim if succeeds {
     not @needs_mount and result == (@store.blocks_to_trade() > 0)
   }
@@ -248,14 +276,18 @@ pub fn Volume.advance(edit self) -> Bool fails DeviceError | VolumeError uses De
     @store.blocks_to_trade() <= max((old @store).blocks_to_trade() - 1, 0)
   }
 
-  // It copies no data, and readers can't tell that it has happened.
-  claim Device.read never called
+  // It reads only the header and copies no data, and readers can't tell that it has happened.
+  claim Device.read.calls.size <= 1
+  claim before Device.read(block, into) {
+    block == 0 and into.size == header_count * (old @store).layout.block_size
+  }
+
   claim before Device.write(block, bytes) { (old @store).spares_files(block, bytes.size) }
   claim every file: FileId {
     if succeeds { @has_left_alone(file, old self) }
   }
 
-  @check_mounted()
+  @prepare_to_change()
   @change((edit store) => store.advance_exchange())
   @store.trade is not none
 }
@@ -287,6 +319,11 @@ pub fn Volume.block_size(self) -> Size { @store.layout.block_size }
 pub fn Volume.free_blocks(self) -> Size fails VolumeError {
   @check_mounted()
   @store.free.blocks
+}
+
+fn Volume.read_within_file(self, file: FileId, at: Size, size: Size) -> List<u8> {
+  left = max(@size(file) - at, 0)
+  @store.read(file, at, min(size, left))
 }
 
 // Does one transaction of a write.
@@ -365,6 +402,16 @@ fn Volume.check_mounted(self) fails VolumeError {
   if @needs_mount { fail :needs_mount }
 }
 
+// Each call that uses the device starts with this, and does it only once, as it reads two blocks.
+// It returns where the device has a whole copy of the header.
+fn Volume.check_newest(self) -> HeaderHome {
+  @check_mounted()
+  @store.find_header()
+}
+
+// A mount or a format that was cut off may have spoiled either copy of the header.
+fn Volume.prepare_to_change(edit self) { @store.rely_on(@check_newest()) }
+
 fn Volume.inode(self, file: FileId) -> Inode fails VolumeError {
   @check_mounted()
   @store.inodes.get(file) else fail :no_such_file
@@ -392,6 +439,11 @@ pub proof fn twice_restores(request: Exchange, before: Volume, between: Volume, 
     whole_block_has_a_pair(request, link, block_size)
   }
 }
+
+// The call has looked at the device, and found that the header there isn't this Volume's.
+spec fn is_shut_out() -> Bool { header.Header.find_on_device failed VolumeError.superseded }
+
+spec fn could_not_read_header() -> Bool { header.Header.find_on_device failed DeviceError }
 
 spec fn Volume.is_current(self, stamp: Stamp) -> Bool {
   stamp.volume == @store.volume_id()

@@ -2,6 +2,9 @@
 //
 // There are two copies, and either is enough for a mount. They're written one at a time, so a torn
 // write leaves the other, and the journal isn't written over until both are up to date.
+//
+// The header also says which Volume may use the device. A format changes the id and a mount raises
+// `first_sequence`, before either changes a file, so no older Volume finds its own header there.
 import clock { random_id }
 import ../device { BlockSize, Device }
 import ./error { VolumeError }
@@ -18,10 +21,13 @@ pub const no_id: VolumeId = 0
 
 pub fn new_volume_id() -> VolumeId { u64(1 + random_id(Int.max_value())) }
 
+// The block that one of the copies is in.
+pub type HeaderHome = Size where it < header_count
+
 // `home` is a copy that a mount would choose. `first_sequence` is the number of the transaction
 // that belongs at the start of the journal.
-pub data Header { home: Size, layout: Layout, first_sequence: Int, id: VolumeId = no_id }
-  where home < header_count, first_sequence >= 0
+pub data Header { home: HeaderHome, layout: Layout, first_sequence: Int, id: VolumeId = no_id }
+  where first_sequence >= 0
 
 // Saves both copies. The one at `home` goes last, since after a crash it may be the only whole one.
 pub fn Header.save(self) {
@@ -30,6 +36,11 @@ pub fn Header.save(self) {
 }
 
 fn Header.save_copy(self, home: Size) {
+  Device.write(home, @encode(home).bytes)
+  Device.flush()
+}
+
+fn Header.encode(self, home: Size) -> Page {
   var page = Page.blank(home, @layout.block_size)
   page.bytes[4..16].copy_from(magic)
   page.put(16, @layout.block_size)
@@ -39,8 +50,25 @@ fn Header.save_copy(self, home: Size) {
   page.put(48, @first_sequence)
   page.bytes.store_le64(56, @id)
   page.seal()
-  Device.write(page.home, page.bytes)
-  Device.flush()
+  page
+}
+
+// Returns the home of a whole copy of this header. It fails if there's none, or if either copy is
+// another header. A copy that's torn or erased is passed over, as it is by a mount.
+pub fn Header.find_on_device(self) -> HeaderHome {
+  size = @layout.block_size
+  var blocks = List.filled(header_count * size, u8(0)), found: HeaderHome? = none
+  Device.read(0, edit blocks)
+  for home in 0..header_count {
+    bytes = blocks[home * size..(home + 1) * size]
+    if bytes == @encode(home).bytes {
+      found = home
+    } else if is_sealed(bytes, home) {
+      fail VolumeError.superseded
+    }
+  }
+
+  found else fail VolumeError.superseded
 }
 
 // Reads the newest copy that's whole.

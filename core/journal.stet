@@ -5,7 +5,7 @@
 // writes the newest copy of each page to its home, and the journal starts again from its front.
 import ../device { Device }
 import ./error { VolumeError }
-import ./header { Header, VolumeId, new_volume_id, no_id }
+import ./header { Header, HeaderHome, VolumeId, new_volume_id, no_id }
 import ./layout { Layout, header_count, max_transaction_pages }
 import ./page { Page, are_pages_of, is_sealed, stored_checksum }
 
@@ -80,6 +80,11 @@ pub fn Journal.recover() -> Journal {
 pub fn Journal.layout(self) -> Layout { @header.layout }
 
 pub fn Journal.volume_id(self) -> VolumeId { @header.id }
+
+pub fn Journal.find_header(self) -> HeaderHome { @header.find_on_device() }
+
+// Has the next checkpoint write that copy of the header last, since it may be the only whole one.
+pub fn Journal.rely_on(edit self, home: HeaderHome) { @header.home = home }
 
 // Logs the pages as one transaction. Until the next flush, a power cut may lose it.
 pub fn Journal.append(edit self, take pages: List<Page>) {

@@ -10,7 +10,7 @@ import ./cut { blocks_touched }
 import ./error { VolumeError }
 import ./extent { Extent, FileId, Link, Span, all_end_by, count_in, is_splice, maps }
 import ./free_space { FreeSpace, Run }
-import ./header { VolumeId }
+import ./header { HeaderHome, VolumeId }
 import ./inodes { Inode, Inodes }
 import ./journal { Journal }
 import ./layout { Layout, max_transaction_pages }
@@ -108,6 +108,10 @@ fn find_orphans(extents: [Extent], inodes: Inodes, layout: Layout) -> Set<FileId
 }
 
 pub fn Store.volume_id(self) -> VolumeId { @journal.volume_id() }
+
+pub fn Store.find_header(self) -> HeaderHome { @journal.find_header() }
+
+pub fn Store.rely_on(edit self, home: HeaderHome) { @journal.rely_on(home) }
 
 pub fn Store.create(edit self, file: FileId, size: Size) {
   proved require @is_sound(), @has_no_strays(), @inodes.get(file) is none

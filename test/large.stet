@@ -79,7 +79,7 @@ fn measure(blocks: Size, run: Size) {
   (start, before) = (Clock.monotonic(), disk.traffic)
   with Device = edit disk { exchange(edit volume) }
   report("exchange", start, before, disk.traffic)
-  if disk.traffic.reads - before.reads != 8 { panic("only the four edges are read, twice each") }
+  if disk.traffic.reads - before.reads != 10 { panic("only the header and the edges are read") }
   if disk.traffic.writes - before.writes > 100 + blocks / run / 4 { panic("too much was written") }
 
   disk.power_cycle(seed: 1)

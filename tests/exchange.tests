@@ -1,7 +1,8 @@
 // What an exchange does, and when it's refused.
 import rangeswap { Exchange, Volume, VolumeError }
+import ../core/layout { header_count }
 import ../device { Device, DeviceError }
-import ../simulated { SimulatedDisk }
+import ../simulated { SimulatedDisk, Traffic }
 import ./helpers {
   block, contents, correction, device_blocks, fragmented, pattern, program, scratch, small,
 }
@@ -26,7 +27,7 @@ test "an exchange swaps the ranges, and a second one restores both files" {
   expect holes(volume) == holes_before and volume.free_blocks() == free
 }
 
-test "whole blocks change owners, and only the edges are read" {
+test "whole blocks change owners, and only the header and the edges are read" {
   var volume = fragmented(60)
   (in_program, in_scratch) = (device_blocks(volume, program), device_blocks(volume, scratch))
   reads = Device.traffic.reads
@@ -36,7 +37,7 @@ test "whole blocks change owners, and only the edges are read" {
   expect device_blocks(volume, scratch)[1..50] == in_program[4..53]
 
   // Each of the three edge blocks that isn't a hole is read once for each file.
-  expect Device.traffic.reads - reads == 6
+  expect Device.traffic.reads - reads == header_count + 6
 }
 
 test "extents that an exchange has split are joined when it's undone" {
@@ -80,7 +81,7 @@ test "ranges with no whole block needn't line up" {
 test "an exchange of nothing changes nothing" {
   var volume = fragmented(10)
   request = correction(volume, volume.size(program), 0, 0)
-  traffic = Device.traffic
+  traffic = Traffic { ..Device.traffic, reads: Device.traffic.reads + header_count }
   expect volume.exchange(request) == request.target and Device.traffic == traffic
 }
 
@@ -187,20 +188,22 @@ test "a full volume in which every block is an extent has room for the map" {
   expect contents(Volume.mount()) == before.exchanged(request)
 }
 
-type Unreadable {}
+// Only the header can be read, if that.
+type Unreadable { has_header: Bool }
 
 Unreadable is Device {
   forward geometry, write, flush
 
-  fn read(self, _block: Size, edit _into: [u8]) fails DeviceError {
-    fail DeviceError { reason: "bad sector" }
+  fn read(self, first: Size, edit into: [u8]) fails DeviceError {
+    if first >= header_count or not @has_header { fail DeviceError { reason: "bad sector" } }
+    Device.read(first, edit into)
   }
 }
 
-test "an exchange that can't read its edges changes nothing" {
+test "an exchange that can't read the header or its edges changes nothing" {
   var volume = fragmented(10)
   before = contents(volume)
-  with Device = Unreadable {} {
+  with Device = Unreadable { has_header: each(false, true) } {
     expect volume.exchange(correction(volume, 1, 1, 5 * block)) fails DeviceError { .. }
   }
 

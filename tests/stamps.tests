@@ -107,6 +107,14 @@ test "volumes from before there were ids keep their files, and are told apart on
   }
 }
 
+test "a volume from before there were ids shuts out its older Volume too" {
+  with Device = disk_without_id() {
+    older = Volume.mount()
+    expect caption(Volume.mount()) == "The whether is fine."
+    expect caption(older) fails VolumeError.superseded
+  }
+}
+
 data Job { request: Exchange }
 
 Job is Json

@@ -3,7 +3,7 @@ import rangeswap { Exchange, Options, Stamp, Volume, VolumeError }
 import ../device { Device, DeviceError }
 import ../simulated { SimulatedDisk }
 import ./helpers {
-  block, caption, contents, correction, example, pattern, program, refusal, scratch,
+  block, caption, contents, correction, example, fragmented, pattern, program, refusal, scratch,
 }
 
 with Device = SimulatedDisk.new(1000)
@@ -113,4 +113,46 @@ test "wherever a mount is stopped, the older Volume's exchange is refused or kep
   }
 
   panic("the mount never finished")
+}
+
+test "a Volume that needs a mount says so first" {
+  var older = example().0
+  Device.fail_after(0)
+  expect older.create(3) fails DeviceError { .. }
+  Device.reconnect()
+  _ = Volume.mount()
+  expect older.create(3) fails VolumeError.needs_mount
+  expect older.read(program, 0, 100) fails VolumeError.needs_mount
+}
+
+test "the calls that answer from memory don't use the device" {
+  (older, request) = example()
+  _ = Volume.mount()
+  before = Device.traffic
+  expect older.stamp(program) == request.target and older.size(program) == 20
+  expect older.files() == [program, scratch] and older.extents(program).size == 1
+  expect older.free_blocks() > 0 and older.block_size() == 4096
+  expect Device.traffic == before
+}
+
+fn blocks_read<T>(call: fn() -> T fails DeviceError | VolumeError) -> Int {
+  before = Device.traffic.reads
+  _ = call()
+  Device.traffic.reads - before
+}
+
+test "a call reads two more blocks, however much it does"
+    with Device = SimulatedDisk.new(600, block) {
+  var volume = fragmented(90)
+  size = 90 * block
+  expect blocks_read(() => volume.create(3)) == 2
+  expect blocks_read(() => volume.write(3, 0, pattern(size))) == 2
+  expect blocks_read(() => volume.read(3, 0, size)) == 2 + 90
+  expect blocks_read(() => volume.read_unchanged(volume.stamp(3), 0, size)) == 2 + 90
+  request = correction(volume, 0, 0, size)
+  expect blocks_read(() => volume.begin_exchange(request)) == 2
+  expect blocks_read(() => volume.advance()) == 2
+  next = correction(volume, 0, 0, size)
+  expect blocks_read(() => volume.exchange(next)) == 2
+  expect blocks_read(() => volume.remove(scratch)) == 2
 }
