@@ -127,6 +127,10 @@ restart is only tested.** Except where this says otherwise, they cover calls tha
 - An exchange that's refused, or that can't read the header, writes nothing to the device, and leaves
   the volume as it was.
 
+**Older Volumes**
+- No call on a Volume writes to the device, or reads anything but the header, until its check of the
+  header has passed. That the check tells an older Volume from the newest is only tested.
+
 **Stamps**
 - A write or an exchange of any bytes that succeeds gives its files new stamps. A file that keeps its
   stamp through a call keeps its size and its blocks.

@@ -48,6 +48,13 @@ pub unique type Volume { store: Store, needs_mount: Bool = false }
   // Each data block is either free or at one place inside one file.
   claim @needs_mount or @store.is_sound()
   claim @needs_mount or @store.has_no_strays()
+  // Until a call has found its own header on the device, it writes nothing, and reads nothing else.
+  claim every pub method {
+    before Device.write(_, _) { has_found_header() }
+  }
+  claim every pub method {
+    before Device.read(block, into) { has_found_header() or (old self).is_header(block, into.size) }
+  }
   // Another volume's stamp never becomes good here.
   claim every pub method {
     @needs_mount or @store.volume_id() == (old @store).volume_id()
@@ -241,7 +248,7 @@ pub fn Volume.begin_exchange(edit self, request: Exchange) -> Stamp fails Device
     @has_restamped(request.target.file, old self) and @has_restamped(request.source, old self)
   }
 
-  claim if succeeds { is_all_flushed() }
+  claim if succeeds { is_all_flushed() and has_found_header() }
 
   header_home = @check_newest()
   plan = @check(request)
@@ -278,10 +285,7 @@ pub fn Volume.advance(edit self) -> Bool fails DeviceError | VolumeError uses De
 
   // It reads only the header and copies no data, and readers can't tell that it has happened.
   claim Device.read.calls.size <= 1
-  claim before Device.read(block, into) {
-    block == 0 and into.size == header_count * (old @store).layout.block_size
-  }
-
+  claim before Device.read(block, into) { (old self).is_header(block, into.size) }
   claim before Device.write(block, bytes) { (old @store).spares_files(block, bytes.size) }
   claim every file: FileId {
     if succeeds { @has_left_alone(file, old self) }
@@ -443,7 +447,14 @@ pub proof fn twice_restores(request: Exchange, before: Volume, between: Volume, 
 // The call has looked at the device, and found that the header there isn't this Volume's.
 spec fn is_shut_out() -> Bool { header.Header.find_on_device failed VolumeError.superseded }
 
+spec fn has_found_header() -> Bool { header.Header.find_on_device returned _ }
+
 spec fn could_not_read_header() -> Bool { header.Header.find_on_device failed DeviceError }
+
+// A read of this many bytes, from that block on, is of the header's two copies.
+spec fn Volume.is_header(self, block: Int, bytes: Int) -> Bool {
+  block == 0 and bytes == header_count * @store.layout.block_size
+}
 
 spec fn Volume.is_current(self, stamp: Stamp) -> Bool {
   stamp.volume == @store.volume_id()

@@ -126,6 +126,7 @@ pub fn Store.create(edit self, file: FileId, size: Size) {
 // The file is gone with the first transaction, however many it takes to release its blocks.
 pub fn Store.remove(edit self, file: FileId) {
   proved require @is_sound(), @has_no_strays()
+  claim before Device.write(block, bytes) { (old @layout).is_metadata(block, bytes.size) }
   claim if succeeds { @has_no_strays() }
   claim if succeeds { @is_sound() and @has_changed_only([file], old self) }
   claim if succeeds { is_all_flushed() }
@@ -144,6 +145,7 @@ fn Store.release_blocks(edit self, file: FileId) {
     if link.file == file and @shows(link) { link.at < most_blocks(@layout) }
   }
 
+  claim before Device.write(block, bytes) { (old @layout).is_metadata(block, bytes.size) }
   claim if succeeds {
     @is_sound() and @has_changed_only([file], old self) and @inodes.get(file) is none
   }
