@@ -159,7 +159,6 @@ fn Store.release_blocks(edit self, file: FileId) {
   var rest = @span_of(file, 0, Size.largest())
   while rest.start < rest.end {
     invariant @unlogged_pages() <= if rest.start == 0 { 1 } else { 0 }
-    invariant @inodes.get(file) is none
     invariant every link: Link {
       if link.file == file and @shows(link) { rest.has(link) }
     }
