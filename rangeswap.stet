@@ -48,7 +48,7 @@ pub unique type Volume { store: Store, needs_mount: Bool = false }
   // Each data block is either free or at one place inside one file.
   claim @needs_mount or @store.is_sound()
   claim @needs_mount or @store.has_no_strays()
-  // Until a call has found its own header on the device, it writes nothing, and reads nothing else.
+  // Until a change has found its header on the device, it writes nothing, and reads nothing else.
   claim every pub method {
     before Device.write(_, _) { has_found_header() }
   }
@@ -154,6 +154,10 @@ pub fn Volume.write(edit self, file: FileId, at: Size, bytes: [u8]) fails Device
 // Returns `size` bytes from that offset, or fewer if the file ends first.
 pub fn Volume.read(self, file: FileId, at: Size, size: Size) -> List<u8>
     fails DeviceError | VolumeError uses Device {
+  claim Device.write never called
+  claim before Device.read(block, into) { has_found_header() or @is_header(block, into.size) }
+  claim if succeeds { has_found_header() }
+
   _ = @check_newest()
   @read_within_file(file, at, size)
 }
@@ -163,7 +167,9 @@ pub fn Volume.read(self, file: FileId, at: Size, size: Size) -> List<u8>
 // exchange.
 pub fn Volume.read_unchanged(self, stamp: Stamp, at: Size, size: Size) -> List<u8>
     fails DeviceError | VolumeError uses Device {
-  claim if succeeds { @is_current(stamp) }
+  claim Device.write never called
+  claim before Device.read(block, into) { has_found_header() or @is_header(block, into.size) }
+  claim if succeeds { has_found_header() and @is_current(stamp) }
 
   _ = @check_newest()
   if @stamp(stamp.file) != stamp { fail VolumeError.changed }
