@@ -45,7 +45,7 @@ demo/main.stet corrects 2,000 captions through a power cut. Build it with
 | `Volume.format(options)`, `Volume.mount()` | Erases the device, or opens it and finishes what a crash interrupted. |
 | `exchange(request)` | Exchanges the ranges, and returns the target's new stamp. The same request with that stamp undoes it. |
 | `begin_exchange(request)`, `advance()` | Does the same a transaction at a time, so that you can serve readers in between. They see the whole exchange from the start. |
-| `stamp(file)` | Stands for the file as it is now. You can save it, and it stays good through a restart, but only on this volume. Every format makes a new one. |
+| `stamp(file)` | Stands for the file as it is now. You can save it, and it stays good through a restart, but only on this volume. Every format makes a new volume. |
 | `read(file, at, size)` | Reads bytes. Holes read as zeros. |
 | `read_unchanged(stamp, at, size)` | Fails if the file has changed. Use it to read a file in several calls. |
 | `create`, `write`, `remove` | Changes files, which have numbers and no names. A long write isn't atomic. |
