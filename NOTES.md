@@ -4,15 +4,18 @@
 None.
 
 ## Rules that must always hold
-1. An exchange gives each range the other's bytes, and changes no other byte of any file.
-2. A reader sees all of an exchange or none of it, in both files, even after a crash.
+1. An exchange gives each range exactly its partner's bytes, whatever the order of a list, and changes
+   no other byte of any file, even in a block that ranges share.
+2. A reader sees all of an exchange or none of it, in both files, even after a crash. A list of ranges
+   is one exchange.
 3. Once a call has returned, a crash doesn't undo it.
 4. Exchanging the same ranges twice restores both files exactly, holes included.
 5. A correction never lands on a target that has changed since it was prepared, and an exchange
    that's refused changes nothing.
 6. Only partial blocks at the edges are copied.
 7. An exchange that has begun can always be finished, however small the journal or full the disk,
-   and no block is lost or given to two owners.
+   and no block is lost or given to two owners, wherever a crash stops it. Only an unfinished list
+   may hold blocks that are in neither file.
 8. A correction lands only on the very file, of the very volume, that it was prepared for.
 9. A change that any Volume reported as done is never lost because the device was mounted again, and
    no Volume reads bytes that aren't the file's.
@@ -21,6 +24,11 @@ None.
 - Ranges that start at different places within a block are refused, unless neither covers a whole
   block.
 - Both ranges have one size and lie inside their files, so no file changes size.
+- Each range of a list follows the rules for one. One of no bytes overlaps nothing, and takes no room:
+  a list with just one range that has bytes needs what an exchange of that range does.
+- If several pairs of ranges overlap, a refusal may name any of them.
+- The blocks that an unfinished list holds count as free, since any call that needs them finishes the
+  list first. So `free_blocks` gives the same count before and after it's finished.
 - Any change to the target counts: a write or an exchange anywhere in it, even one that leaves the
   same bytes, and removing it and creating it again. The scratch file isn't checked.
 - The promise is about crashes, and not damage. One flipped bit in the latest transaction may undo it
@@ -28,7 +36,8 @@ None.
 - A block of zeros is always a hole, so writing zeros frees blocks.
 - An exchange changes the source's stamp too. One of no bytes is checked as usual, and changes nothing.
 - An exchange that's undone puts whole blocks back where they were on the device, but an edge's bytes
-  may be in a different block. If nothing else has been written, there's room to undo it.
+  may be in a different block. If nothing else has been written, there's room to undo it, even while
+  it's unfinished.
 - A write goes to free blocks before it releases the old ones, so even overwriting needs room: up to
   146 blocks at a time, if they're 4 KiB. If it fails or is cut off, its first part may have been
   written. A write of no bytes does nothing.
