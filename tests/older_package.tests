@@ -1,0 +1,49 @@
+// A device that the package wrote before it had lists.
+import gzip
+import rangeswap { FileId, Stamp, Volume }
+import ../core/journal { Journal }
+import ../core/root { Root }
+import ../device { Device }
+import ../simulated { SimulatedDisk }
+import ./helpers { caption, program }
+
+const block = 4096
+const scattered_blocks = 2000
+
+// It has the program and the scratch file. Files 2 and 3 were then written a block at a time, in
+// turn. Their exchange was begun and advanced once, and a power cut kept every write.
+const halfway: [u8] = embed "halfway.img.gz"
+
+const saved_stamp = Stamp { volume: 8501798929542503930, file: program, version: 2 }
+
+fn halfway_disk() -> SimulatedDisk {
+  image = gzip.decompress(halfway)
+  var disk = SimulatedDisk.new(image.size / block, block)
+  with Device = edit disk {
+    Device.write(0, image)
+    Device.flush()
+  }
+
+  disk
+}
+
+fn has_blocks_of(volume: Volume, file: FileId, owner: FileId) -> Bool {
+  List.filled_by(scattered_blocks, at => at).all(at => {
+    volume.read(file, at * block, block) == List.filled(block, u8(1 + (2 * at + owner) % 251))
+  })
+}
+
+test "a volume that was left halfway through an exchange mounts, with its stamps good" {
+  set_time_limit(120s)
+  with Device = halfway_disk() {
+    root = Root.load(Journal.recover().layout())
+    expect root.trade is some(trade) and 0 < trade.first.start < scattered_blocks
+  }
+
+  with Device = halfway_disk() {
+    volume = Volume.mount()
+    expect has_blocks_of(volume, 2, 3) and has_blocks_of(volume, 3, 2)
+    expect volume.stamp(program) == saved_stamp
+    expect caption(volume) == "The whether is fine. Tomorow: rain."
+  }
+}
