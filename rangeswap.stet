@@ -93,7 +93,7 @@ pub fn Volume.format(options: Options = Options {}) -> Volume fails DeviceError 
 
 // Opens the volume on the device, and finishes whatever a crash interrupted.
 pub fn Volume.mount() -> Volume fails DeviceError | VolumeError uses Device, Random {
-  claim if succeeds { not result.needs_mount and result.store.trade is none }
+  claim if succeeds { not result.needs_mount and result.store.is_finished() }
 
   Volume { store: Store.mount() }
 }
@@ -216,7 +216,7 @@ pub fn Volume.exchange(edit self, request: Exchange) -> Stamp fails DeviceError 
   }
 
   // Nothing is left for `advance` to do.
-  claim if succeeds { @store.trade is none }
+  claim if succeeds { @store.is_finished() }
 
   stamp = @begin_exchange(request)
   @change((edit store) => store.finish_exchange())
@@ -299,7 +299,7 @@ pub fn Volume.advance(edit self) -> Bool fails DeviceError | VolumeError uses De
 
   @prepare_to_change()
   @change((edit store) => store.advance_exchange())
-  @store.trade is not none
+  not @store.is_finished()
 }
 
 // Returns the file's block map, in order. The gaps between extents are holes.

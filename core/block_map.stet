@@ -180,6 +180,8 @@ fn BlockMap.refill(edit self, leaves: [Size], extents: [Extent], first: ProofOnl
 
 pub fn BlockMap.has_page_for_each_leaf(self) -> Bool { @leaves.size <= @layout.leaf_pages() }
 
+pub fn BlockMap.changed_pages(self) -> Size { @changed.size }
+
 // Returns the pages that have changed since the last call.
 pub fn BlockMap.take_changes(edit self) -> List<Page> {
   // One leaf too many would be written over a file's data.
@@ -452,8 +454,6 @@ spec fn BlockMap.used(self) -> [List<Extent>] {
 }
 
 spec fn BlockMap.extents_of(self, leaf: Size) -> List<Extent> { @leaves.get(leaf) else [] }
-
-pub spec fn BlockMap.changed_pages(self) -> Int { @changed.size }
 
 pub spec fn BlockMap.is_valid(self) -> Bool {
   @is_indexed() and is_ordered(@all()) and are_full_enough(@used(), @layout)

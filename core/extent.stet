@@ -12,6 +12,11 @@ pub data Span { file: FileId, start: Size, end: Size }
 
 pub fn Extent.end(self) -> Int { @start + @count }
 
+// The span is all before block `at` of that file, with files in the order of their numbers.
+pub fn Span.ends_by(self, file: FileId, at: Size) -> Bool {
+  @file < file or (@file == file and @end <= at)
+}
+
 // It has some blocks, and all of their numbers are ones that a device could have.
 internal fn Extent.is_sane(self) -> Bool { @count > 0 and @block + @count <= Size.largest() }
 

@@ -5,6 +5,7 @@
 part proofs/store
 
 import ../device { Device }
+import ./backlog { Backlog }
 import ./block_map { BlockMap }
 import ./cut { blocks_touched }
 import ./error { VolumeError }
@@ -20,13 +21,13 @@ import ./ownership {
 }
 import ./patch { Patch, is_patched }
 import ./root { Root }
-import ./trade { Trade, origin, shows }
+import ./trade { Trade, origin }
 
 pub type Store {
   pub readonly layout: Layout,
   pub readonly inodes: Inodes,
   pub readonly free: FreeSpace,
-  pub readonly trade: Trade? = none,
+  backlog: Backlog = Backlog(),
   map: BlockMap,
   journal: Journal,
   logged_root: Root,
@@ -48,7 +49,7 @@ pub fn Store.format(layout: Layout) -> Store {
 
 pub fn Store.mount() -> Store {
   claim if succeeds { result.is_sound() and result.has_no_strays() }
-  claim if succeeds { result.trade is none }
+  claim if succeeds { result.is_finished() }
 
   journal = Journal.recover()
   layout = journal.layout()
@@ -61,7 +62,8 @@ pub fn Store.mount() -> Store {
   free = FreeSpace.around(extents, layout.first_data_block(), layout.blocks)
   if root.trade is some(trade) { check_trade(trade, inodes, layout) }
 
-  var store = Store { layout, inodes, free, trade: root.trade, map, journal, logged_root: root }
+  backlog = Backlog(root.trade)
+  var store = Store { layout, inodes, free, backlog, map, journal, logged_root: root }
   store.finish_exchange()
   for file in orphans {
     invariant every link: Link {
@@ -140,7 +142,7 @@ fn Store.release_blocks(edit self, file: FileId) {
   proved require @inodes.are_older_than(@next_version()),
     @unlogged_pages() <= 1,
     @has_every_block_once()
-  proved require @trade is none, @inodes.get(file) is none
+  proved require @is_finished(), @inodes.get(file) is none
   proved require every link: Link {
     if link.file == file and @shows(link) { link.at < most_blocks(@layout) }
   }
@@ -189,7 +191,7 @@ pub fn Store.extents(self, span: Span) -> List<Extent> {
   proved require span.start <= span.end
   claim every link: Link { maps(result, link) == (span.has(link) and @shows(link)) }
 
-  if @trade is some(trade) { trade.extents_when_done(@map, span) } else { @map.extents(span) }
+  @backlog.extents_when_done(@map, span)
 }
 
 pub fn Store.read(self, file: FileId, at: Size, size: Size) -> List<u8> {
@@ -310,13 +312,16 @@ pub fn Store.begin_exchange(edit self, files: [FileId; 2], edges: [Patch], trade
   // The root makes one more.
   prove @unlogged_pages() <= 14
   version = @journal.sequence
-  @trade = trade
+  @backlog = Backlog(trade)
   @commit()
   version
 }
 
-// Does one transaction of the trade, if there is one. It isn't flushed, since if a power cut loses
-// it, the mount does it again.
+// Whether the last exchange has nothing left to do.
+pub fn Store.is_finished(self) -> Bool { @backlog.is_empty() }
+
+// Does one transaction of the exchange, if any is left. It isn't flushed, since if a power cut
+// loses it, the mount does it again.
 pub fn Store.advance_exchange(edit self) {
   proved require @is_sound()
   claim before Device.write(block, bytes) { (old @layout).is_metadata(block, bytes.size) }
@@ -325,8 +330,8 @@ pub fn Store.advance_exchange(edit self) {
     @blocks_to_trade() <= max((old self).blocks_to_trade() - 1, 0)
   }
 
-  trade = @trade else return
-  @trade = trade.advance(edit @map)
+  if @is_finished() { return }
+  @backlog.advance(edit @map)
   @log()
 }
 
@@ -337,10 +342,10 @@ pub fn Store.finish_exchange(edit self) {
   claim before Device.write(block, bytes) { (old @layout).is_metadata(block, bytes.size) }
   claim identical(@free, old @free)
   claim terminates
-  claim if succeeds { @trade is none }
+  claim if succeeds { @is_finished() }
   claim if succeeds { @is_sound() and @has_changed_only([], old self) }
 
-  while @trade is not none {
+  while not @is_finished() {
     decreases @blocks_to_trade()
 
     @advance_exchange()
@@ -471,7 +476,7 @@ fn Store.log(edit self) {
   claim every file: FileId { @inodes.get(file) == (old @inodes).get(file) }
 
   var pages = @map.take_changes() + @inodes.take_changes()
-  root = Root { leaf_count: @map.leaf_count(), trade: @trade }
+  root = Root { leaf_count: @map.leaf_count(), trade: @backlog.trades.last() }
   if root != @logged_root { pages.push(root.encode(@layout)) }
   @logged_root = root
   @journal.append(pages)
@@ -526,9 +531,9 @@ pub spec fn Store.can_write(self, patch: Patch, file_size: Size) -> Bool {
 }
 
 // Whether readers find that block of the file at that block of the device.
-pub spec fn Store.shows(self, link: Link) -> Bool { shows(@map.all(), @trade, link) }
+pub spec fn Store.shows(self, link: Link) -> Bool { maps(@map.all(), @backlog.origin(link)) }
 
-pub spec fn Store.blocks_to_trade(self) -> Int { @trade?.blocks() else 0 }
+pub spec fn Store.blocks_to_trade(self) -> Int { @backlog.blocks() }
 
 // The version that the next change will give its files.
 pub spec fn Store.next_version(self) -> Int { @journal.sequence }

@@ -3,7 +3,7 @@
 // The root page holds this from an exchange's first transaction to its last. Each one trades the
 // front of both spans and saves what's left, so after a crash no block is missed or traded twice.
 import ./block_map { BlockMap }
-import ./extent { Extent, Link, Span, is_ordered, maps, moved, narrower_has_fewer, spliced }
+import ./extent { Extent, Link, Span, maps, moved, narrower_has_fewer, spliced }
 import ./ownership { fewer_extents_than_blocks, fits_device, has_same_blocks, swap_keeps_blocks }
 
 pub data Trade { first: Span, second: Span }
@@ -65,7 +65,7 @@ pub fn Trade.advance(self, edit map: BlockMap) -> Trade? {
 // them the exchange is whole from its first transaction.
 pub fn Trade.extents_when_done(self, map: BlockMap, span: Span) -> List<Extent> {
   proved require map.is_valid(), span.start <= span.end
-  claim is_ordered(result)
+  claim span.can_hold(result)
   claim every link: Link {
     maps(result, link) == (span.has(link) and shows(map.all(), self, link))
   }
@@ -78,6 +78,8 @@ pub fn Trade.extents_when_done(self, map: BlockMap, span: Span) -> List<Extent> 
   there = Span { ..other, start: here.start + shift, end: here.end + shift }
   spliced(map.extents(span), here, moved(map.extents(there), there, here))
 }
+
+pub spec fn Trade.has(self, link: Link) -> Bool { @first.has(link) or @second.has(link) }
 
 pub spec fn Trade.blocks(self) -> Int { @first.end - @first.start }
 
