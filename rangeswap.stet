@@ -11,7 +11,7 @@ pub module
 part proofs/rangeswap
 
 import sorted
-import ./core/cut { Cut, cut, has_whole_block }
+import ./core/cut { Cut, cut, lines_up }
 import ./core/error
 import ./core/extent { Link, Span, maps }
 import ./core/header { HeaderHome }
@@ -478,11 +478,8 @@ spec fn Volume.allows(self, request: Exchange) -> Bool {
     and request.lines_up(@store.layout.block_size)
 }
 
-// The ranges start at the same place in a block, or else neither covers a whole block.
 spec fn Exchange.lines_up(self, block_size: BlockSize) -> Bool {
-  @target_at % block_size == @source_at % block_size
-    or not (has_whole_block(@target_at, @size, block_size)
-      or has_whole_block(@source_at, @size, block_size))
+  lines_up(@target_at, @source_at, @size, block_size)
 }
 
 // The stamp isn't its file's, and is too old for any later change to give it out.

@@ -31,6 +31,13 @@ fn bytes_to_boundary(at: Size, block_size: BlockSize) -> Size {
   if at % block_size == 0 { 0 } else { block_size - at % block_size }
 }
 
+// The ranges start at the same place in a block, or else neither covers a whole block.
+pub spec fn lines_up(first_at: Int, second_at: Int, size: Int, block_size: BlockSize) -> Bool {
+  first_at % block_size == second_at % block_size
+    or not (has_whole_block(first_at, size, block_size)
+      or has_whole_block(second_at, size, block_size))
+}
+
 // Whether a block that starts at or after `at` ends within `size` bytes of it.
 pub spec fn has_whole_block(at: Int, size: Int, block_size: BlockSize) -> Bool {
   at.ceil_div(block_size) * block_size + block_size <= at + size

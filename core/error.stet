@@ -13,6 +13,10 @@ pub type VolumeError =
   | same_file
   | misaligned
   | superseded
+  // These name ranges by their places in a list, counted from 0.
+  | out_of_range_at(Size)
+  | misaligned_at(Size)
+  | overlap(Size, Size)
 
 pub VolumeError is Shown {
   fn text(self) -> Text {
@@ -31,6 +35,10 @@ pub VolumeError is Shown {
       :misaligned =>
         "the ranges start at different places in a block, so their blocks can't be traded"
       :superseded => "the device has been mounted or formatted again since this Volume was opened"
+      :out_of_range_at(place) => "range {place} goes past the end of a file"
+      :misaligned_at(place) =>
+        "range {place} starts at different places in a block, so its blocks can't be traded"
+      :overlap(lower, higher) => "ranges {lower} and {higher} share a byte"
     }
   }
 }

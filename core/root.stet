@@ -6,23 +6,37 @@ import ./page { Page }
 import ./trade { Trade }
 
 const leaf_count_at = 8
+const trade_at = 16
 
-// This is 0 if there's no trade. Otherwise each span's file and start follow it.
-const trade_blocks_at = 16
-const first_span_at = 24
-const second_span_at = 40
+// These are zeros unless a list is unfinished, as they are on a volume from before there were
+// lists.
+const waiting_at = 56
+const staging_blocks_at = 64
+const staging_at = 72
 
-pub data Root { leaf_count: Size = 0, trade: Trade? = none }
+// A trade is saved as its count of blocks, which is 0 if there's no trade, and then its two spans.
+pub const trade_size = 40
+
+// `trade` is what's left of the one that's under way. The first `waiting` of the trades that are
+// saved in the staging area have yet to begin.
+pub data Root {
+  leaf_count: Size = 0,
+  trade: Trade? = none,
+  waiting: Size = 0,
+  staging: Span? = none,
+}
 
 pub fn Root.encode(self, layout: Layout) -> Page {
   proved require layout.has_data_blocks()
+  proved require @staging is not some(span) or span.start < span.end
 
   var page = Page.blank(layout.root_page(), layout.block_size)
   page.put(leaf_count_at, @leaf_count)
-  if @trade is some(trade) {
-    page.put(trade_blocks_at, trade.first.end - trade.first.start)
-    encode_span(edit page, first_span_at, trade.first)
-    encode_span(edit page, second_span_at, trade.second)
+  if @trade is some(trade) { encode_trade(edit page, trade_at, trade) }
+  page.put(waiting_at, @waiting)
+  if @staging is some(span) {
+    page.put(staging_blocks_at, span.end - span.start)
+    encode_span(edit page, staging_at, span)
   }
 
   page
@@ -30,14 +44,31 @@ pub fn Root.encode(self, layout: Layout) -> Page {
 
 pub fn Root.load(layout: Layout) -> Root {
   page = Page.load(layout.root_page(), layout.block_size)
-  leaf_count = page.get(leaf_count_at)
-  blocks = page.get(trade_blocks_at)
-  if blocks == 0 { return Root { leaf_count } }
+  staging_blocks = page.get(staging_blocks_at)
+  Root {
+    leaf_count: page.get(leaf_count_at),
+    trade: decode_trade(page, trade_at),
+    waiting: page.get(waiting_at),
+    staging: if staging_blocks == 0 { none } else { decode_span(page, staging_at, staging_blocks) },
+  }
+}
 
-  first = decode_span(page, first_span_at, blocks)
-  second = decode_span(page, second_span_at, blocks)
+pub fn encode_trade(edit page: Page, at: Size, trade: Trade) {
+  proved require at + trade_size <= page.bytes.size
+
+  page.put(at, trade.first.end - trade.first.start)
+  encode_span(edit page, at + 8, trade.first)
+  encode_span(edit page, at + 24, trade.second)
+}
+
+pub fn decode_trade(page: Page, at: Size) -> Trade? fails VolumeError {
+  blocks = page.get(at)
+  if blocks == 0 { return none }
+
+  first = decode_span(page, at + 8, blocks)
+  second = decode_span(page, at + 24, blocks)
   if first.file == second.file { fail damaged() }
-  Root { leaf_count, trade: Trade { first, second } }
+  Trade { first, second }
 }
 
 fn encode_span(edit page: Page, at: Size, span: Span) {

@@ -1,11 +1,13 @@
 // Saves each kind of page with any numbers, and loads it again. The proofs stop at these bytes.
 import ../core/block_map { BlockMap }
+import ../core/error { VolumeError }
 import ../core/extent { Extent, FileId, Span }
 import ../core/header { Header }
 import ../core/inodes { Inode, Inodes }
 import ../core/layout { Layout }
 import ../core/page { Page }
 import ../core/root { Root }
+import ../core/staging { encode_trades, load_trades, staging_area, trade_pages }
 import ../core/trade { Trade }
 import ../device { Device }
 import ../simulated { SimulatedDisk }
@@ -36,6 +38,35 @@ test "the root reads back" (leaf_count: Size, file: FileId, starts: [Number; 2],
   root = Root { leaf_count, trade: Trade { first, second } }
   save([root.encode(huge)])
   expect Root.load(huge) == root
+}
+
+test "an unfinished list's root reads back" (
+  waiting: Size,
+  file: FileId,
+  start: Number,
+  count: Number,
+) {
+  root = Root { waiting, staging: Span { file, start, end: start + count } }
+  save([root.encode(huge)])
+  expect Root.load(huge) == root
+}
+
+test "a list's first trades read back" (spans: List<(FileId, Number, Number, Number)>, done: u8) {
+  trades = spans.map(((file, one, other, count)) => Trade {
+    first: Span { file, start: one, end: one + count },
+    second: Span { file: ~file, start: other, end: other + count },
+  })
+
+  if trades.is_empty() { return }
+  count = trade_pages(trades.size, huge.block_size)
+  area = staging_area([0, 1], count)
+  var map = BlockMap.new(huge)
+  map.replace(area, [Extent { file: area.file, start: area.start, block: 9, count }])
+  Device.write(9, encode_trades(trades, huge.block_size))
+
+  waiting = trades.size - Int(done) % trades.size
+  expect load_trades(map, area, waiting) == trades[..waiting]
+  expect load_trades(map, area, trades.size + 1) fails VolumeError.damaged("the list of trades")
 }
 
 test "an inode reads back" (number: u8, size: Size, version: Number) {

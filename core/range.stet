@@ -1,0 +1,108 @@
+// The ranges of a list, and the rules that they have to follow.
+import ../device { BlockSize }
+import ./cut { Cut, cut, lines_up }
+import ./error { VolumeError }
+
+// `size` bytes of the target, and as many of the source.
+pub data Range { target_at: Size, source_at: Size, size: Size }
+
+pub type Role = target | source
+
+pub fn Range.at(self, role: Role) -> Size {
+  match role {
+    :target => @target_at
+    :source => @source_at
+  }
+}
+
+pub fn Range.cut(self, block_size: BlockSize) -> Cut? {
+  cut(@target_at, @source_at, @size, block_size)
+}
+
+// What the ranges have to fit.
+pub data Bounds { target_size: Size, source_size: Size, block_size: BlockSize }
+
+// Fails with the first range that can't be exchanged, or else with two that share a byte.
+pub fn Bounds.check(self, ranges: [Range]) fails VolumeError {
+  claim succeeds == @allow(ranges)
+  claim if fails VolumeError(reason) { @is_reason(reason, ranges) }
+
+  for place, range in ranges {
+    invariant @allow_each(ranges[..place])
+
+    if range.target_at + range.size > @target_size { fail :out_of_range_at(place) }
+    if range.source_at + range.size > @source_size { fail :out_of_range_at(place) }
+    if range.cut(@block_size) is none { fail :misaligned_at(place) }
+  }
+
+  if (find_overlap(ranges, :target) else find_overlap(ranges, :source)) is some((lower, higher)) {
+    fail :overlap(lower, higher)
+  }
+}
+
+// Returns the places of two ranges that share a byte of that file, with the lower first.
+fn find_overlap(ranges: [Range], role: Role) -> (Size, Size)? {
+  claim if result is some((lower, higher)) {
+    lower < higher < ranges.size and ranges[lower].overlaps(ranges[higher], role)
+  } else {
+    are_apart(ranges, role)
+  }
+
+  // If any two overlap, then two that are neighbors in the file do.
+  var previous: Size? = none
+  for place in ranges.sorted_indexes((one, other) => one.at(role) < other.at(role)) {
+    if ranges[place].size == 0 { continue }
+    if previous is some(last)
+        and ranges[last].at(role) + ranges[last].size > ranges[place].at(role) {
+      return (min(last, place), max(last, place))
+    }
+
+    previous = place
+  }
+
+  none
+}
+
+pub spec fn Bounds.allow(self, ranges: [Range]) -> Bool {
+  @allow_each(ranges) and are_apart(ranges, :target) and are_apart(ranges, :source)
+}
+
+pub spec fn Bounds.allow_each(self, ranges: [Range]) -> Bool {
+  every range in ranges { @hold(range) and range.lines_up(@block_size) }
+}
+
+// The reason is true of the ranges at its places, and no reason that comes before it is.
+pub spec fn Bounds.is_reason(self, reason: VolumeError, ranges: [Range]) -> Bool {
+  match reason {
+    :out_of_range_at(place) =>
+      place < ranges.size and @allow_each(ranges[..place]) and not @hold(ranges[place])
+    :misaligned_at(place) => place < ranges.size
+      and @allow_each(ranges[..place])
+      and @hold(ranges[place])
+      and not ranges[place].lines_up(@block_size)
+    :overlap(lower, higher) => lower < higher < ranges.size
+      and @allow_each(ranges)
+      and (ranges[lower].overlaps(ranges[higher], :target)
+        or ranges[lower].overlaps(ranges[higher], :source))
+    else => false
+  }
+}
+
+spec fn Bounds.hold(self, range: Range) -> Bool {
+  range.target_at + range.size <= @target_size and range.source_at + range.size <= @source_size
+}
+
+pub spec fn Range.lines_up(self, block_size: BlockSize) -> Bool {
+  lines_up(@target_at, @source_at, @size, block_size)
+}
+
+// Some byte of that file is in both ranges.
+spec fn Range.overlaps(self, other: Range, role: Role) -> Bool {
+  max(@at(role), other.at(role)) < min(@at(role) + @size, other.at(role) + other.size)
+}
+
+spec fn are_apart(ranges: [Range], role: Role) -> Bool {
+  every j in 0..ranges.size {
+    every i in 0..j { not ranges[i].overlaps(ranges[j], role) }
+  }
+}
