@@ -19,8 +19,8 @@ import ./core/inodes { Inode }
 import ./core/journal { out_of_numbers }
 import ./core/layout { Layout, header_count }
 import ./core/patch { Patch, is_patched }
+import ./core/range { Range, has_any_of }
 import ./core/store { Store, is_all_flushed }
-import ./core/trade { Trade, origin }
 import ./device { BlockSize, Device, DeviceError }
 
 // Files have numbers and no names. The caller chooses one that's less than `max_files`.
@@ -265,10 +265,9 @@ pub fn Volume.begin_exchange(edit self, request: Exchange) -> Stamp fails Device
   @store.rely_on(header_home)
   if request.size == 0 { return request.target }
 
-  trade = @whole_blocks(request, plan)
-  proof plan_moves_whole_blocks(request, plan, trade, @store.layout.block_size)
+  files = request.files()
+  trade = request.range().whole_blocks(files, @store.layout.block_size)
   proof ranges_are_in_files(self, request)
-  files = [request.target.file, request.source]
   version = @change((edit store) => store.begin_exchange(files, edges, trade))
   Stamp { ..request.target, version }
 }
@@ -396,16 +395,10 @@ fn Volume.edge_patches(self, request: Exchange, plan: Cut) -> List<Patch> {
   patches
 }
 
-fn Volume.whole_blocks(self, request: Exchange, plan: Cut) -> Trade? {
-  proved require request.is_cut_by(plan, @store.layout.block_size)
-  claim is_trade_for(result, request, plan, @store.layout.block_size)
+fn Exchange.files(self) -> [FileId; 2] { [@target.file, @source] }
 
-  if plan.blocks == 0 { return none }
-  size = plan.blocks * @store.layout.block_size
-  Trade {
-    first: @store.span_of(request.target.file, request.target_at + plan.head, size),
-    second: @store.span_of(request.source, request.source_at + plan.head, size),
-  }
+fn Exchange.range(self) -> Range {
+  Range { target_at: @target_at, source_at: @source_at, size: @size }
 }
 
 fn Volume.check_mounted(self) fails VolumeError {
@@ -537,24 +530,12 @@ spec fn Volume.has_exchanged(self, request: Exchange, before: Volume) -> Bool {
     }
 }
 
-// The links put one device block wholly inside the target's range, and as far into the source's.
 spec fn Exchange.pairs(self, here: Link, there: Link, block_size: Int) -> Bool {
-  offset = here.at * block_size - @target_at
-  here.file == @target.file
-    and there.file == @source
-    and here.block == there.block
-    and there.at * block_size - @source_at == offset
-    and 0 <= offset <= @size - block_size
+  @range().pairs(@files(), here, there, block_size)
 }
 
-// The link's block of its file has some byte of either range.
 spec fn Exchange.touches(self, link: Link, block_size: Int) -> Bool {
-  (link.file == @target.file and has_any_of(link.at, @target_at, @size, block_size))
-    or (link.file == @source and has_any_of(link.at, @source_at, @size, block_size))
-}
-
-spec fn has_any_of(index: Int, at: Int, size: Int, block_size: Int) -> Bool {
-  max(index * block_size, at) < min(index * block_size + block_size, at + size)
+  @range().touches(@files(), link, block_size)
 }
 
 // The block with this index has some of the range's bytes, and some others.

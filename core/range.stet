@@ -1,7 +1,11 @@
 // The ranges of a list, and the rules that they have to follow.
+part proofs/range
+
 import ../device { BlockSize }
 import ./cut { Cut, cut, lines_up }
 import ./error { VolumeError }
+import ./extent { FileId, Link, Span }
+import ./trade { Trade, origin }
 
 // `size` bytes of the target, and as many of the source.
 pub data Range { target_at: Size, source_at: Size, size: Size }
@@ -17,6 +21,27 @@ pub fn Range.at(self, role: Role) -> Size {
 
 pub fn Range.cut(self, block_size: BlockSize) -> Cut? {
   cut(@target_at, @source_at, @size, block_size)
+}
+
+// Returns the trade of the range's whole blocks, if it has any. `files` is the target and the
+// source.
+pub fn Range.whole_blocks(self, files: [FileId; 2], block_size: BlockSize) -> Trade? {
+  proved require files[0] != files[1], @lines_up(block_size)
+  claim @is_moved_by(result, files, block_size)
+
+  plan = @cut(block_size) else panic("the range lines up")
+  (first, second) = ((@target_at + plan.head) / block_size, (@source_at + plan.head) / block_size)
+  trade: Trade? = if plan.blocks == 0 {
+    none
+  } else {
+    Trade {
+      first: Span { file: files[0], start: first, end: first + plan.blocks },
+      second: Span { file: files[1], start: second, end: second + plan.blocks },
+    }
+  }
+
+  proof plan_moves_whole_blocks(self, files, plan, trade, block_size)
+  trade
 }
 
 // What the ranges have to fit.
@@ -94,6 +119,47 @@ spec fn Bounds.hold(self, range: Range) -> Bool {
 
 pub spec fn Range.lines_up(self, block_size: BlockSize) -> Bool {
   lines_up(@target_at, @source_at, @size, block_size)
+}
+
+// The trade makes the range's whole blocks change places, and has no block that's outside the
+// range.
+pub spec fn Range.is_moved_by(self, trade: Trade?, files: [FileId; 2], block_size: Int) -> Bool {
+  (every link: Link {
+    if trade is some(whole) and whole.has(link) { @touches(files, link, block_size) }
+  })
+    and every here: Link {
+      every there: Link {
+        if @pairs(files, here, there, block_size) {
+          origin(trade, here) == there and origin(trade, there) == here
+        }
+      }
+    }
+}
+
+// The links put one device block wholly inside the target's range, and as far into the source's.
+pub spec fn Range.pairs(
+  self,
+  files: [FileId; 2],
+  here: Link,
+  there: Link,
+  block_size: Int,
+) -> Bool {
+  offset = here.at * block_size - @target_at
+  here.file == files[0]
+    and there.file == files[1]
+    and here.block == there.block
+    and there.at * block_size - @source_at == offset
+    and 0 <= offset <= @size - block_size
+}
+
+// The link's block of its file has some byte of the range.
+pub spec fn Range.touches(self, files: [FileId; 2], link: Link, block_size: Int) -> Bool {
+  (link.file == files[0] and has_any_of(link.at, @target_at, @size, block_size))
+    or (link.file == files[1] and has_any_of(link.at, @source_at, @size, block_size))
+}
+
+pub spec fn has_any_of(index: Int, at: Int, size: Int, block_size: Int) -> Bool {
+  max(index * block_size, at) < min(index * block_size + block_size, at + size)
 }
 
 // Some byte of that file is in both ranges.
