@@ -8,9 +8,10 @@
 
 pub module
 
-part proofs/rangeswap
+part lists, proofs/rangeswap
 
 import sorted
+import ./core/backlog { Backlog }
 import ./core/cut { Cut, cut, lines_up }
 import ./core/error
 import ./core/extent { Link, Span, maps }
@@ -19,7 +20,8 @@ import ./core/inodes { Inode }
 import ./core/journal { out_of_numbers }
 import ./core/layout { Layout, header_count }
 import ./core/patch { Patch, is_patched }
-import ./core/range { Range, has_any_of }
+import ./core/plan { Plan }
+import ./core/range { Bounds, has_any_of, pairs, touches, whole_blocks }
 import ./core/store { Store, is_all_flushed }
 import ./device { BlockSize, Device, DeviceError }
 
@@ -29,6 +31,7 @@ pub type Extent = extent.Extent
 pub type VolumeId = header.VolumeId
 pub type FileCount = layout.FileCount
 pub type JournalBlocks = layout.JournalBlocks
+pub type Range = range.Range
 pub type VolumeError = error.VolumeError
 
 // The journal needs at least 16 blocks. A larger one takes fewer flushes, but its size doesn't
@@ -45,7 +48,7 @@ pub data Exchange { target: Stamp, target_at: Size, source: FileId, source_at: S
 
 // It's unique because a copy would go on using blocks that the original had given away.
 pub unique type Volume { store: Store, needs_mount: Bool = false }
-  // Each data block is either free or at one place inside one file.
+  // Each data block is free, at one place inside one file, or held by an unfinished list.
   claim @needs_mount or @store.is_sound()
   claim @needs_mount or @store.has_no_strays()
   // Until a change has found its header on the device, it writes nothing, and reads nothing else.
@@ -257,19 +260,7 @@ pub fn Volume.begin_exchange(edit self, request: Exchange) -> Stamp fails Device
   claim if succeeds { is_all_flushed() and has_found_header() }
 
   header_home = @check_newest()
-  plan = @check(request)
-  edges = @edge_patches(request, plan)
-  if not @store.has_room_for(edges) { fail VolumeError.no_space }
-
-  // This waits until now, since a refusal changes nothing.
-  @store.rely_on(header_home)
-  if request.size == 0 { return request.target }
-
-  files = request.files()
-  trade = request.range().whole_blocks(files, @store.layout.block_size)
-  proof ranges_are_in_files(self, request)
-  version = @change((edit store) => store.begin_exchange(files, edges, trade))
-  Stamp { ..request.target, version }
+  @begin_one_range(request, header_home)
 }
 
 // Does one more transaction of the exchange that has begun. Returns true if there's more to do.
@@ -281,11 +272,11 @@ pub fn Volume.advance(edit self) -> Bool fails DeviceError | VolumeError uses De
   claim old @needs_mount or succeeds or fails DeviceError or fails VolumeError.superseded
   claim if fails VolumeError.superseded { is_shut_out() }
   claim if succeeds {
-    not @needs_mount and result == (@store.blocks_to_trade() > 0)
+    not @needs_mount and result == (@store.blocks_to_finish() > 0)
   }
 
   claim if succeeds {
-    @store.blocks_to_trade() <= max((old @store).blocks_to_trade() - 1, 0)
+    @store.blocks_to_finish() <= max((old @store).blocks_to_finish() - 1, 0)
   }
 
   // It reads only the header and copies no data, and readers can't tell that it has happened.
@@ -325,9 +316,11 @@ pub fn Volume.stamp(self, file: FileId) -> Stamp fails VolumeError {
 
 pub fn Volume.block_size(self) -> Size { @store.layout.block_size }
 
+// This counts what an unfinished list holds, since any call that needs those blocks finishes it
+// first.
 pub fn Volume.free_blocks(self) -> Size fails VolumeError {
   @check_mounted()
-  @store.free.blocks
+  @store.free_blocks()
 }
 
 fn Volume.read_within_file(self, file: FileId, at: Size, size: Size) -> List<u8> {
@@ -348,20 +341,43 @@ fn Volume.write_patch(edit self, patch: Patch, file_size: Size) {
   @change((edit store) => store.write(patch, file_size))
 }
 
+// Does the rest of `begin_exchange`, once the header has been found.
+fn Volume.begin_one_range(edit self, request: Exchange, header_home: HeaderHome) -> Stamp {
+  plan = @check(request)
+  edges = @edge_patches(request, plan)
+  if not @store.has_room_for(edges) { fail VolumeError.no_space }
+
+  // This waits until now, since a refusal changes nothing.
+  @store.rely_on(header_home)
+  if request.size == 0 { return request.target }
+
+  files = request.files()
+  trade = whole_blocks(request.range(), files, @store.layout.block_size)
+  proof ranges_are_in_files(self, request)
+  version = @change((edit store) => store.begin_exchange(files, edges, trade))
+  Stamp { ..request.target, version }
+}
+
 // Returns how to cut the ranges, or fails with the reason that they can't be exchanged.
 fn Volume.check(self, request: Exchange) -> Cut fails VolumeError {
   claim succeeds == @allows(request)
   claim if succeeds { request.is_cut_by(result, @store.layout.block_size) }
 
-  target = @inode(request.target.file)
-  if @stamp(request.target.file) != request.target { fail :changed }
-  source = @inode(request.source)
-  if request.source == request.target.file { fail :same_file }
-  if request.target_at + request.size > target.size { fail :out_of_range }
-  if request.source_at + request.size > source.size { fail :out_of_range }
+  bounds = @check_files(request.target, request.source)
+  if request.target_at + request.size > bounds.target_size { fail :out_of_range }
+  if request.source_at + request.size > bounds.source_size { fail :out_of_range }
 
   cut(request.target_at, request.source_at, request.size, @store.layout.block_size)
     else fail :misaligned
+}
+
+// Fails unless the stamp is current, and the source is another file.
+fn Volume.check_files(self, target: Stamp, source: FileId) -> Bounds fails VolumeError {
+  target_size = @size(target.file)
+  if @stamp(target.file) != target { fail :changed }
+  source_size = @size(source)
+  if source == target.file { fail :same_file }
+  Bounds { target_size, source_size, block_size: @store.layout.block_size }
 }
 
 // Returns each file's partial blocks, with the other file's bytes copied in.
@@ -496,7 +512,7 @@ spec fn Volume.has_range(self, file: FileId, at: Int, size: Int) -> Bool {
 // Four free blocks are always enough, and ranges of whole blocks need none.
 spec fn Volume.has_room_for_any_edges(self, request: Exchange) -> Bool {
   block_size = @store.layout.block_size
-  @store.free.blocks >= 4
+  @store.free_blocks() >= 4
     or (request.target_at % block_size == 0
       and request.source_at % block_size == 0
       and request.size % block_size == 0)
@@ -531,11 +547,11 @@ spec fn Volume.has_exchanged(self, request: Exchange, before: Volume) -> Bool {
 }
 
 spec fn Exchange.pairs(self, here: Link, there: Link, block_size: Int) -> Bool {
-  @range().pairs(@files(), here, there, block_size)
+  pairs(@range(), @files(), here, there, block_size)
 }
 
 spec fn Exchange.touches(self, link: Link, block_size: Int) -> Bool {
-  @range().touches(@files(), link, block_size)
+  touches(@range(), @files(), link, block_size)
 }
 
 // The block with this index has some of the range's bytes, and some others.

@@ -123,6 +123,10 @@ fn Backlog.first_stretch(self, span: Span) -> (Span, Trade?) {
   (Span { ..span, end: min(span.end, side.span.end) }, @trades.get(side.trade))
 }
 
+pub spec fn Backlog.has(self, link: Link) -> Bool {
+  any trade in @trades { trade.has(link) }
+}
+
 // Where a link that will be here when every trade is done is now.
 pub spec fn Backlog.origin(self, link: Link) -> Link {
   origin(@trades.first_where(trade => trade.has(link)), link)

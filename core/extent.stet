@@ -17,6 +17,14 @@ pub fn Span.ends_by(self, file: FileId, at: Size) -> Bool {
   @file < file or (@file == file and @end <= at)
 }
 
+internal fn Extent.is_inside(self, span: Span) -> Bool {
+  @file == span.file and span.start <= @start and @end() <= span.end
+}
+
+pub fn Span.contains(self, part: Span) -> Bool {
+  part.file == @file and @start <= part.start and part.end <= @end
+}
+
 // It has some blocks, and all of their numbers are ones that a device could have.
 internal fn Extent.is_sane(self) -> Bool { @count > 0 and @block + @count <= Size.largest() }
 

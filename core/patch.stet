@@ -5,6 +5,18 @@ pub data Patch { span: Span, bytes: List<u8> } where span.start < span.end
 
 pub spec fn Patch.blocks(self) -> Int { @span.end - @span.start }
 
+// Returns up to `most` of the patch's blocks, from the one at `start`.
+pub fn Patch.part(self, start: Size, most: Size) -> Patch {
+  proved require @span.start <= start < @span.end, most > 0
+  claim result.span == Span { ..@span, start, end: min(start + most, @span.end) }
+
+  block_size = @bytes.size / (@span.end - @span.start)
+  Patch {
+    span: Span { ..@span, start, end: min(start + most, @span.end) },
+    bytes: @bytes[(start - @span.start) * block_size..].first_items(most * block_size),
+  }
+}
+
 // Returns the runs of blocks that have to be stored. A block of zeros is always left as a hole, so
 // a file's holes follow from its bytes, and restoring the bytes restores the holes.
 pub fn Patch.stored_spans(self) -> List<Span> {

@@ -3,7 +3,7 @@
 // block.
 import ../device { BlockSize }
 import ./extent { FileId, Link, Span }
-import ./range { Range, Role }
+import ./range { Range, Role, whole_blocks }
 import ./staging { encode_trades, is_staging_area, staging_area, trade_pages }
 import ./trade { Trade }
 
@@ -25,7 +25,7 @@ pub fn Plan.new(files: [FileId; 2], take ranges: List<Range>, block_size: BlockS
   proved require every range in ranges { range.size > 0 and range.lines_up(block_size) }
 
   // Trades that are in order change the same leaves, so more of them fit in a transaction.
-  var trades = ranges.filter_map(range => range.whole_blocks(files, block_size))
+  var trades = ranges.filter_map(range => whole_blocks(range, files, block_size))
   trades.sort_by_int(trade => trade.first.start)
 
   edges = find_edges(files, ranges, block_size)

@@ -12,25 +12,26 @@ pub data Range { target_at: Size, source_at: Size, size: Size }
 
 pub type Role = target | source
 
-pub fn Range.at(self, role: Role) -> Size {
+internal fn Range.at(self, role: Role) -> Size {
   match role {
     :target => @target_at
     :source => @source_at
   }
 }
 
-pub fn Range.cut(self, block_size: BlockSize) -> Cut? {
+internal fn Range.cut(self, block_size: BlockSize) -> Cut? {
   cut(@target_at, @source_at, @size, block_size)
 }
 
 // Returns the trade of the range's whole blocks, if it has any. `files` is the target and the
 // source.
-pub fn Range.whole_blocks(self, files: [FileId; 2], block_size: BlockSize) -> Trade? {
-  proved require files[0] != files[1], @lines_up(block_size)
-  claim @is_moved_by(result, files, block_size)
+pub fn whole_blocks(range: Range, files: [FileId; 2], block_size: BlockSize) -> Trade? {
+  proved require files[0] != files[1], range.lines_up(block_size)
+  claim range.is_moved_by(result, files, block_size)
 
-  plan = @cut(block_size) else panic("the range lines up")
-  (first, second) = ((@target_at + plan.head) / block_size, (@source_at + plan.head) / block_size)
+  plan = range.cut(block_size) else panic("the range lines up")
+  (first, second) =
+    ((range.target_at + plan.head) / block_size, (range.source_at + plan.head) / block_size)
   trade: Trade? = if plan.blocks == 0 {
     none
   } else {
@@ -40,7 +41,7 @@ pub fn Range.whole_blocks(self, files: [FileId; 2], block_size: BlockSize) -> Tr
     }
   }
 
-  proof plan_moves_whole_blocks(self, files, plan, trade, block_size)
+  proof plan_moves_whole_blocks(range, files, plan, trade, block_size)
   trade
 }
 
@@ -117,19 +118,24 @@ spec fn Bounds.hold(self, range: Range) -> Bool {
   range.target_at + range.size <= @target_size and range.source_at + range.size <= @source_size
 }
 
-pub spec fn Range.lines_up(self, block_size: BlockSize) -> Bool {
+internal spec fn Range.lines_up(self, block_size: BlockSize) -> Bool {
   lines_up(@target_at, @source_at, @size, block_size)
 }
 
 // The trade makes the range's whole blocks change places, and has no block that's outside the
 // range.
-pub spec fn Range.is_moved_by(self, trade: Trade?, files: [FileId; 2], block_size: Int) -> Bool {
+internal spec fn Range.is_moved_by(
+  self,
+  trade: Trade?,
+  files: [FileId; 2],
+  block_size: Int,
+) -> Bool {
   (every link: Link {
-    if trade is some(whole) and whole.has(link) { @touches(files, link, block_size) }
+    if trade is some(whole) and whole.has(link) { touches(self, files, link, block_size) }
   })
     and every here: Link {
       every there: Link {
-        if @pairs(files, here, there, block_size) {
+        if pairs(self, files, here, there, block_size) {
           origin(trade, here) == there and origin(trade, there) == here
         }
       }
@@ -137,25 +143,25 @@ pub spec fn Range.is_moved_by(self, trade: Trade?, files: [FileId; 2], block_siz
 }
 
 // The links put one device block wholly inside the target's range, and as far into the source's.
-pub spec fn Range.pairs(
-  self,
+pub spec fn pairs(
+  range: Range,
   files: [FileId; 2],
   here: Link,
   there: Link,
   block_size: Int,
 ) -> Bool {
-  offset = here.at * block_size - @target_at
+  offset = here.at * block_size - range.target_at
   here.file == files[0]
     and there.file == files[1]
     and here.block == there.block
-    and there.at * block_size - @source_at == offset
-    and 0 <= offset <= @size - block_size
+    and there.at * block_size - range.source_at == offset
+    and 0 <= offset <= range.size - block_size
 }
 
 // The link's block of its file has some byte of the range.
-pub spec fn Range.touches(self, files: [FileId; 2], link: Link, block_size: Int) -> Bool {
-  (link.file == files[0] and has_any_of(link.at, @target_at, @size, block_size))
-    or (link.file == files[1] and has_any_of(link.at, @source_at, @size, block_size))
+pub spec fn touches(range: Range, files: [FileId; 2], link: Link, block_size: Int) -> Bool {
+  (link.file == files[0] and has_any_of(link.at, range.target_at, range.size, block_size))
+    or (link.file == files[1] and has_any_of(link.at, range.source_at, range.size, block_size))
 }
 
 pub spec fn has_any_of(index: Int, at: Int, size: Int, block_size: Int) -> Bool {

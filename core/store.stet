@@ -20,7 +20,9 @@ import ./ownership {
   parts_use_same_blocks, splice_trades_blocks, uses_block,
 }
 import ./patch { Patch, is_patched }
+import ./plan { Plan }
 import ./root { Root }
+import ./staging { is_staged, is_staging_area, load_trades, staging_start }
 import ./trade { Trade, origin }
 
 pub type Store {
@@ -28,6 +30,9 @@ pub type Store {
   pub readonly inodes: Inodes,
   pub readonly free: FreeSpace,
   backlog: Backlog = Backlog(),
+  // What an unfinished list has yet to release, and how many blocks will then be free.
+  staging: Span? = none,
+  free_when_finished: Size = 0,
   map: BlockMap,
   journal: Journal,
   logged_root: Root,
@@ -35,6 +40,7 @@ pub type Store {
   claim @map.is_valid() and @map.has_page_for_each_leaf()
   claim @map.layout == @layout and @inodes.layout == @layout and @journal.layout() == @layout
   claim @layout.has_data_blocks()
+  claim @staging is not some(area) or is_staging_area(area)
 
 pub fn Store.format(layout: Layout) -> Store {
   proved require layout.has_data_blocks()
@@ -58,12 +64,16 @@ pub fn Store.mount() -> Store {
   map = BlockMap.load(layout, root.leaf_count)
   if not inodes.are_older_than(journal.sequence) { fail VolumeError.damaged("the inodes") }
   extents = map.all_extents()
-  orphans = find_orphans(extents, inodes, layout)
-  free = FreeSpace.around(extents, layout.first_data_block(), layout.blocks)
-  if root.trade is some(trade) { check_trade(trade, inodes, layout) }
+  staging = root.staging
+  if staging is some(area) and not is_staging_area(area) {
+    fail VolumeError.damaged("the root page")
+  }
 
-  backlog = Backlog(root.trade)
-  var store = Store { layout, inodes, free, backlog, map, journal, logged_root: root }
+  orphans = find_orphans(extents, staging, inodes, layout)
+  free = FreeSpace.around(extents, layout.first_data_block(), layout.blocks)
+  backlog = load_backlog(root, map, inodes, layout)
+
+  var store = Store { layout, inodes, free, backlog, staging, map, journal, logged_root: root }
   store.finish_exchange()
   for file in orphans {
     invariant every link: Link {
@@ -78,29 +88,55 @@ pub fn Store.mount() -> Store {
   store
 }
 
-// Fails unless both spans are whole blocks of files that exist.
-fn check_trade(trade: Trade, inodes: Inodes, layout: Layout) fails VolumeError {
+fn load_backlog(root: Root, map: BlockMap, inodes: Inodes, layout: Layout) -> Backlog {
+  proved require map.is_valid()
   claim every link: Link {
-    if succeeds and (trade.first.has(link) or trade.second.has(link)) {
-      is_in_a_file(link, inodes, layout)
+    if succeeds and result.has(link) {
+      is_in_a_file(link, inodes, layout) or is_in(link, root.staging)
     }
   }
 
-  for span in [trade.first, trade.second] {
-    inode = inodes.get(span.file) else fail :damaged("the root page")
-    if span.end > inode.size / layout.block_size { fail :damaged("the root page") }
+  var trades = List<Trade>()
+  if root.waiting > 0 {
+    area = root.staging else fail VolumeError.damaged("the root page")
+    trades = load_trades(map, area, root.waiting)
   }
+
+  if root.trade is some(trade) { trades.push(trade) }
+  if not trades.all(trade => is_possible(trade, root.staging, inodes, layout)) {
+    fail VolumeError.damaged("the root page")
+  }
+
+  Backlog.of(trades) else fail VolumeError.damaged("the root page")
+}
+
+// Whether it trades whole blocks of files that exist, or one's edge for a block in the staging
+// area.
+fn is_possible(trade: Trade, staging: Span?, inodes: Inodes, layout: Layout) -> Bool {
+  claim every link: Link {
+    if result and trade.has(link) { is_in_a_file(link, inodes, layout) or is_in(link, staging) }
+  }
+
+  first = inodes.get(trade.first.file) else return false
+  if staging is some(area) and area.contains(trade.second) {
+    return trade.first.end <= first.size.ceil_div(layout.block_size)
+  }
+
+  second = inodes.get(trade.second.file) else return false
+  trade.first.end <= first.size / layout.block_size
+    and trade.second.end <= second.size / layout.block_size
 }
 
 // Returns the files that have extents and no inode, as they do when a crash interrupts a removal.
-// It fails if an extent is past the end of its file.
-fn find_orphans(extents: [Extent], inodes: Inodes, layout: Layout) -> Set<FileId> {
-  claim if succeeds { are_orphans(result, extents, inodes, layout) }
+// It fails if an extent is past the end of its file, and not in the staging area.
+fn find_orphans(extents: [Extent], staging: Span?, inodes: Inodes, layout: Layout) -> Set<FileId> {
+  claim if succeeds { are_orphans(result, extents, staging, inodes, layout) }
 
   var orphans = Set<FileId>()
   for done, extent in extents {
-    invariant are_orphans(orphans, extents[..done], inodes, layout)
+    invariant are_orphans(orphans, extents[..done], staging, inodes, layout)
 
+    if staging is some(area) and extent.is_inside(area) { continue }
     if inodes.get(extent.file) is none { orphans.add(extent.file) }
     size = inodes.get(extent.file)?.size else Size.largest()
     if extent.end() > size.ceil_div(layout.block_size) { fail VolumeError.damaged("the block map") }
@@ -165,13 +201,18 @@ fn Store.release_blocks(edit self, file: FileId) {
       if link.file == file and @shows(link) { rest.has(link) }
     }
 
-    span = Span { ..rest, end: rest.start + @map.reach(rest) }
-    @replace_and_release(span, [])
+    rest.start = @release_front(rest)
     @log()
-    rest.start = span.end
   }
 
   @journal.flush()
+}
+
+// Releases as many of the span's blocks as one transaction can, and returns where it stopped.
+fn Store.release_front(edit self, span: Span) -> Size {
+  front = Span { ..span, end: span.start + @map.reach(span) }
+  @replace_and_release(front, [])
+  front.end
 }
 
 // Returns the file's blocks that have any of these bytes.
@@ -189,7 +230,7 @@ pub fn Store.span_of(self, file: FileId, at: Size, size: Size) -> Span {
 // Returns the span's extents as readers see them.
 pub fn Store.extents(self, span: Span) -> List<Extent> {
   proved require span.start <= span.end
-  claim every link: Link { maps(result, link) == (span.has(link) and @shows(link)) }
+  claim every link: Link { maps(result, link) == (span.has(link) and @will_map(link)) }
 
   @backlog.extents_when_done(@map, span)
 }
@@ -246,11 +287,25 @@ pub fn Store.patch(self, file: FileId, at: Size, bytes: [u8]) -> Patch {
   Patch { span, bytes: blocks }
 }
 
+// Returns the blocks that a list keeps in the staging area. It reads only the edges.
+pub fn Store.staged_blocks(self, plan: Plan) -> Patch {
+  claim if succeeds { result.span == plan.staging }
+
+  bytes = plan.staged_bytes((edge, edit into) => @read_over_zeros(edge, edit into))
+  Patch { span: plan.staging, bytes }
+}
+
+// What an unfinished list holds counts as free, since a change finishes the list before it takes
+// any block.
+pub fn Store.free_blocks(self) -> Size {
+  if @staging is none { @free.blocks } else { @free_when_finished }
+}
+
 // The blocks that patches replace don't count, since a crash may still need them.
 pub fn Store.has_room_for(self, patches: [Patch]) -> Bool {
-  claim result or patches.sum(patch => patch.blocks()) > @free.blocks
+  claim result or patches.sum(patch => patch.blocks()) > @free_blocks()
 
-  patches.sum(patch => patch.blocks_needed()) <= @free.blocks
+  patches.sum(patch => patch.blocks_needed()) <= @free_blocks()
 }
 
 // Applies the patch and sets the file's size, in one transaction.
@@ -305,6 +360,38 @@ pub fn Store.begin_exchange(edit self, files: [FileId; 2], edges: [Patch], trade
 
   // There are at most four edges, of three pages each. Each file's inode adds one.
   prove @unlogged_pages() <= 12
+  @commit_exchange(files, Backlog(trade))
+}
+
+// Commits a list. Its blocks go to the staging area first, where no reader sees them, and a mount
+// releases them if it gets no further. One transaction then has both files' new versions, and
+// starts the trades, which need no free block. It returns the files' new version.
+pub fn Store.begin_list(
+  edit self,
+  files: [FileId; 2],
+  staged: Patch,
+  take backlog: Backlog,
+) -> Int {
+  @finish_exchange()
+  @stage(staged)
+
+  // The area ends up with the pages of trades, and the blocks that the edges have now.
+  held = backlog.extents_when_done(@map, staged.span).sum(extent => extent.count)
+  @free_when_finished = @free.blocks + held
+  @commit_exchange(files, backlog)
+}
+
+// The area starts empty, so this releases no block, and its transactions needn't be flushed.
+fn Store.stage(edit self, staged: Patch) {
+  @staging = staged.span
+  most = @layout.max_leaf_extents()
+  for start in staged.span.start..staged.span.end by most {
+    @apply([staged.part(start, most)])
+    @log()
+  }
+}
+
+fn Store.commit_exchange(edit self, files: [FileId; 2], take backlog: Backlog) -> Int {
   for file in files {
     @mark_changed(file, @inodes.get(file)?.size else panic("the caller has found both files"))
   }
@@ -312,13 +399,13 @@ pub fn Store.begin_exchange(edit self, files: [FileId; 2], edges: [Patch], trade
   // The root makes one more.
   prove @unlogged_pages() <= 14
   version = @journal.sequence
-  @backlog = Backlog(trade)
+  @backlog = backlog
   @commit()
   version
 }
 
 // Whether the last exchange has nothing left to do.
-pub fn Store.is_finished(self) -> Bool { @backlog.is_empty() }
+pub fn Store.is_finished(self) -> Bool { @backlog.is_empty() and @staging is none }
 
 // Does one transaction of the exchange, if any is left. It isn't flushed, since if a power cut
 // loses it, the mount does it again.
@@ -327,12 +414,25 @@ pub fn Store.advance_exchange(edit self) {
   claim before Device.write(block, bytes) { (old @layout).is_metadata(block, bytes.size) }
   claim if succeeds { @is_sound() and @has_changed_only([], old self) }
   claim if succeeds {
-    @blocks_to_trade() <= max((old self).blocks_to_trade() - 1, 0)
+    @blocks_to_finish() <= max((old self).blocks_to_finish() - 1, 0)
   }
 
-  if @is_finished() { return }
-  @backlog.advance(edit @map)
+  if not @backlog.is_empty() {
+    @backlog.advance(edit @map)
+    @log()
+  } else if @staging is some(area) {
+    @release_staged(area)
+  }
+}
+
+// Does one transaction of releasing the staging area.
+fn Store.release_staged(edit self, area: Span) {
+  start = @release_front(area)
+  @staging = if start == area.end { none } else { Span { ..area, start } }
   @log()
+
+  // Its blocks can now be written over, so a crash mustn't bring back a root that needs them.
+  if @staging is none { @journal.flush() }
 }
 
 // Any other change to the map has to call this first, since until then the map isn't what readers
@@ -340,13 +440,13 @@ pub fn Store.advance_exchange(edit self) {
 pub fn Store.finish_exchange(edit self) {
   proved require @is_sound()
   claim before Device.write(block, bytes) { (old @layout).is_metadata(block, bytes.size) }
-  claim identical(@free, old @free)
+  claim if old @staging is none { identical(@free, old @free) }
   claim terminates
   claim if succeeds { @is_finished() }
   claim if succeeds { @is_sound() and @has_changed_only([], old self) }
 
   while not @is_finished() {
-    decreases @blocks_to_trade()
+    decreases @blocks_to_finish()
 
     @advance_exchange()
   }
@@ -476,7 +576,13 @@ fn Store.log(edit self) {
   claim every file: FileId { @inodes.get(file) == (old @inodes).get(file) }
 
   var pages = @map.take_changes() + @inodes.take_changes()
-  root = Root { leaf_count: @map.leaf_count(), trade: @backlog.trades.last() }
+  root = Root {
+    leaf_count: @map.leaf_count(),
+    trade: @backlog.trades.last(),
+    waiting: max(@backlog.trades.size - 1, 0),
+    staging: @staging,
+  }
+
   if root != @logged_root { pages.push(root.encode(@layout)) }
   @logged_root = root
   @journal.append(pages)
@@ -493,13 +599,26 @@ fn Store.commit(edit self) {
 
 // This holds between changes, unless the device has failed in one.
 pub spec fn Store.is_sound(self) -> Bool {
-  @inodes.are_older_than(@next_version()) and @unlogged_pages() == 0 and @has_every_block_once()
+  @inodes.are_older_than(@next_version())
+    and @unlogged_pages() == 0
+    and @has_every_block_once()
+    and @will_release_all_staged()
 }
+
+// Only an unfinished list keeps blocks in the staging area, and only in the part that it will
+// release.
+spec fn Store.will_release_all_staged(self) -> Bool {
+  every link: Link {
+    if @will_map(link) and is_staged(link) { is_in(link, @staging) }
+  }
+}
+
+spec fn is_in(link: Link, span: Span?) -> Bool { span is some(area) and area.has(link) }
 
 // The pages that the next transaction will have, apart from the root.
 spec fn Store.unlogged_pages(self) -> Int { @map.changed_pages() + @inodes.changed_pages() }
 
-// Each data block is either free or at one place in one file, and no other block is either.
+// Each data block is either free or at one place in the map, and no other block is either.
 pub spec fn Store.has_every_block_once(self) -> Bool {
   is_exclusive(@map.all())
     and every block: Int { @owners(block) == Int(@layout.is_data_block(block)) }
@@ -531,9 +650,15 @@ pub spec fn Store.can_write(self, patch: Patch, file_size: Size) -> Bool {
 }
 
 // Whether readers find that block of the file at that block of the device.
-pub spec fn Store.shows(self, link: Link) -> Bool { maps(@map.all(), @backlog.origin(link)) }
+pub spec fn Store.shows(self, link: Link) -> Bool { not is_staged(link) and @will_map(link) }
 
-pub spec fn Store.blocks_to_trade(self) -> Int { @backlog.blocks() }
+// Whether the map will have the link when every trade is done.
+pub spec fn Store.will_map(self, link: Link) -> Bool { maps(@map.all(), @backlog.origin(link)) }
+
+// The blocks that are still to be traded, or released from the staging area.
+pub spec fn Store.blocks_to_finish(self) -> Int {
+  @backlog.blocks() + if @staging is some(area) { area.end - area.start } else { 0 }
+}
 
 // The version that the next change will give its files.
 pub spec fn Store.next_version(self) -> Int { @journal.sequence }
@@ -556,8 +681,10 @@ pub spec fn Store.has_changed_only(self, files: [FileId], before: Store) -> Bool
 
 // A write of this many bytes, from that block on, touches no block that's in a file.
 pub spec fn Store.spares_files(self, block: Int, bytes: Int) -> Bool {
-  every each in block..block + bytes.ceil_div(@layout.block_size) {
-    not uses_block(@map.all(), each)
+  every link: Link {
+    if @shows(link) {
+      not block <= link.block < block + bytes.ceil_div(@layout.block_size)
+    }
   }
 }
 

@@ -1,5 +1,5 @@
 // A pair of files for the tests to exchange.
-import rangeswap { Exchange, FileId, Options, Volume, VolumeError }
+import rangeswap { Exchange, ExchangeList, FileId, Options, Range, Volume, VolumeError }
 import ../device { DeviceError }
 
 pub const block = 256
@@ -29,6 +29,22 @@ pub fn fragmented(blocks: Size) -> Volume {
 // Returns an exchange with the program as it is now.
 pub fn correction(volume: Volume, target_at: Size, source_at: Size, size: Size) -> Exchange {
   Exchange { target: volume.stamp(program), target_at, source: scratch, source_at, size }
+}
+
+// Returns a list with the program as it is now. Each range is (target_at, source_at, size).
+pub fn corrections(volume: Volume, ranges: [(Size, Size, Size)]) -> ExchangeList {
+  ExchangeList {
+    target: volume.stamp(program),
+    source: scratch,
+    ranges: ranges.map(((target_at, source_at, size)) => Range { target_at, source_at, size }),
+  }
+}
+
+// Creates the program and the scratch file, with these bytes.
+pub fn create_files(edit volume: Volume, files: Contents) {
+  for file in [program, scratch] { volume.create(file) }
+  volume.write(program, 0, files.program)
+  volume.write(scratch, 0, files.scratch)
 }
 
 // Formats the device and follows README.md's example, up to just before its exchange.
@@ -70,9 +86,22 @@ pub fn Contents.exchanged(self, request: Exchange) -> Contents {
   after
 }
 
+// The plain version of a list.
+pub fn Contents.with_ranges_exchanged(self, ranges: [Range]) -> Contents {
+  var after = copy self
+  for range in ranges {
+    for i in 0..range.size {
+      after.program[range.target_at + i] = @scratch[range.source_at + i]
+      after.scratch[range.source_at + i] = @program[range.target_at + i]
+    }
+  }
+
+  after
+}
+
 // Returns the device block behind each of the file's blocks, with none for a hole.
 pub fn device_blocks(volume: Volume, file: FileId) -> List<Int?> {
-  var blocks = List<Int?>.filled(volume.size(file).ceil_div(block), none)
+  var blocks = List<Int?>.filled(volume.size(file).ceil_div(volume.block_size()), none)
   for extent in volume.extents(file) {
     for i in 0..extent.count { blocks[extent.start + i] = extent.block + i }
   }

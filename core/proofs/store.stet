@@ -25,12 +25,14 @@ spec fn Store.has_allocated(self, extents: [Extent], before: FreeSpace) -> Bool 
 spec fn are_orphans(
   orphans: Set<FileId>,
   extents: [Extent],
+  staging: Span?,
   inodes: Inodes,
   layout: Layout,
 ) -> Bool {
   (every file in orphans { inodes.get(file) is none }) and every link: Link {
     if maps(extents, link) {
       is_in_a_file(link, inodes, layout)
+        or is_in(link, staging)
         or (orphans.has(link.file) and link.at < most_blocks(layout))
     }
   }
