@@ -4,7 +4,8 @@ import ../core/layout { header_count }
 import ../device { Device, DeviceError }
 import ../simulated { SimulatedDisk, Traffic }
 import ./helpers {
-  block, contents, correction, device_blocks, fragmented, pattern, program, scratch, small,
+  block, contents, correction, corrections, device_blocks, fragmented, pattern, program, scratch,
+  small,
 }
 
 with Device = SimulatedDisk.new(400, block)
@@ -205,6 +206,8 @@ test "an exchange that can't read the header or its edges changes nothing" {
   before = contents(volume)
   with Device = Unreadable { has_header: each(false, true) } {
     expect volume.exchange(correction(volume, 1, 1, 5 * block)) fails DeviceError { .. }
+    list = corrections(volume, [(1, 1, 5), (9, 9, 5 * block)])
+    expect volume.exchange_list(list) fails DeviceError { .. }
   }
 
   expect contents(volume) == before

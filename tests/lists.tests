@@ -1,8 +1,11 @@
-// What a list of ranges does.
-import rangeswap { ExchangeList, Volume, VolumeError }
-import ../device { Device }
-import ../simulated { SimulatedDisk }
-import ./helpers { Contents, contents, corrections, create_files, device_blocks, program, scratch }
+// What a list of ranges does, and when it's refused.
+import rangeswap { ExchangeList, Stamp, Volume, VolumeError }
+import ../core/layout { header_count }
+import ../device { Device, DeviceError }
+import ../simulated { SimulatedDisk, Traffic }
+import ./helpers {
+  Contents, contents, corrections, create_files, device_blocks, pattern, program, refusal, scratch,
+}
 
 const block = 4096
 
@@ -55,4 +58,108 @@ test "ranges that share a block trade their whole blocks and holes" {
 
   _ = volume.exchange_list(ExchangeList { ..request, target })
   expect contents(volume) == before and device_blocks(volume, scratch)[3] is none
+}
+
+// Expects that both calls are refused, and that neither writes or flushes.
+fn expect_refusal(edit volume: Volume, request: ExchangeList, reason: VolumeError) {
+  before = Device.traffic
+  expect refusal(() => volume.exchange_list(request)) == reason
+  expect refusal(() => volume.begin_exchange_list(request)) == reason
+  expect Device.traffic == Traffic { ..before, reads: Device.traffic.reads }
+}
+
+// The program's stamp from before its last change, and from another volume that's just like it.
+fn stale_stamps(edit volume: Volume) -> [Stamp; 2] {
+  earlier = volume.stamp(program)
+  volume.write(program, 0, "p")
+  foreign = with Device = SimulatedDisk.new(1000) {
+    var other = five_blocks()
+    other.write(program, 0, "p")
+    other.stamp(program)
+  }
+
+  [earlier, foreign]
+}
+
+const bad_lists: List<(List<(Size, Size, Size)>, VolumeError)> = [
+  ([(0, 0, 10), (9, 20, 5)], :overlap(0, 1)),
+  ([(0, 0, 10), (20, 9, 5)], :overlap(0, 1)),
+  ([(0, 0, 10), (0, 0, 10), (4096, 1, 4096), (20480, 0, 1)], :misaligned_at(2)),
+  ([(0, 0, 10), (20000, 1, 8192)], :out_of_range_at(1)),
+  ([(0, 0, 10), (0, 20481, 0)], :out_of_range_at(1)),
+  ([(20000, 1, 8192)], :out_of_range_at(0)),
+  ([(0, 1, 4096)], :misaligned_at(0)),
+]
+
+test "a list is refused for its stamp, then for its files, and then for its ranges" {
+  var volume = five_blocks()
+  stale = stale_stamps(edit volume)
+  for (ranges, reason) in bad_lists {
+    request = corrections(volume, ranges)
+    expect_refusal(edit volume, request, reason)
+    expect_refusal(edit volume, ExchangeList { ..request, source: program }, :same_file)
+    expect_refusal(edit volume, ExchangeList { ..request, source: 7 }, :no_such_file)
+    for target in stale {
+      expect_refusal(edit volume, ExchangeList { ..request, target }, :changed)
+      expect_refusal(edit volume, ExchangeList { ..request, target, source: 7 }, :changed)
+      expect_refusal(edit volume, ExchangeList { target, source: scratch, ranges: [] }, :changed)
+    }
+  }
+}
+
+fn fill(edit volume: Volume, free: Size) {
+  volume.create(0)
+  volume.write(0, 0, pattern((volume.free_blocks() - free) * block))
+}
+
+test "a list is refused for space last, and a refusal doesn't finish an earlier list" {
+  var volume = five_blocks()
+  fill(edit volume, free: 3)
+  _ = volume.begin_exchange_list(corrections(volume, [(0, 0, 1), (1, 1, 1)]))
+  for (ranges, reason) in bad_lists {
+    expect_refusal(edit volume, corrections(volume, ranges), reason)
+  }
+
+  expect_refusal(edit volume, corrections(volume, [(0, 0, 1), (4096, 4096, 1)]), :no_space)
+}
+
+test "a list with no bytes changes nothing" {
+  var volume = five_blocks()
+  fill(edit volume, free: 0)
+  request = corrections(volume, each([], [(20480, 20480, 0)], [(3, 3, 0), (3, 3, 0)]))
+  scratch_stamp = volume.stamp(scratch)
+  traffic = Traffic { ..Device.traffic, reads: Device.traffic.reads + header_count }
+  expect volume.exchange_list(request) == request.target and Device.traffic == traffic
+  expect volume.stamp(program) == request.target and volume.stamp(scratch) == scratch_stamp
+}
+
+test "ranges may touch, and one of no bytes overlaps nothing" {
+  var volume = five_blocks()
+  var expected = contents(volume)
+  expected.program[..15].fill('s')
+  expected.scratch[..15].fill('p')
+  _ = volume.exchange_list(corrections(volume, [(0, 0, 10), (10, 10, 5), (3, 3, 0)]))
+  expect contents(volume) == expected
+}
+
+test "a list of one range needs only the room that the range does" {
+  (range, needed) = each(((4096, 0, 8192), 0), ((1, 1, 9), 2), ((1, 1, 8192), 4))
+  var volume = five_blocks()
+  fill(edit volume, free: needed)
+  request = corrections(volume, each([range], [(5, 5, 0), range]))
+  expected = contents(volume).with_ranges_exchanged(request.ranges)
+  _ = volume.exchange_list(request)
+  expect contents(volume) == expected
+}
+
+test "a Volume that needs a mount says so first, and then one that's superseded" {
+  var volume = five_blocks(), newer = Volume.mount()
+  request = corrections(newer, each([], [(0, 0, 1), (0, 0, 1)], [(0, 0, 1), (1, 1, 1)]))
+  expect_refusal(edit volume, request, :superseded)
+  expect_refusal(edit volume, ExchangeList { ..request, source: 7 }, :superseded)
+
+  Device.fail_after(0)
+  expect newer.exchange_list(corrections(newer, [(0, 0, 1), (1, 1, 1)])) fails DeviceError { .. }
+  Device.reconnect()
+  expect_refusal(edit newer, request, :needs_mount)
 }

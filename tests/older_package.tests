@@ -1,11 +1,11 @@
 // A device that the package wrote before it had lists.
 import gzip
-import rangeswap { FileId, Stamp, Volume }
+import rangeswap { ExchangeList, FileId, Range, Stamp, Volume }
 import ../core/journal { Journal }
 import ../core/root { Root }
 import ../device { Device }
 import ../simulated { SimulatedDisk }
-import ./helpers { caption, program }
+import ./helpers { caption, program, scratch }
 
 const block = 4096
 const scattered_blocks = 2000
@@ -33,7 +33,7 @@ fn has_blocks_of(volume: Volume, file: FileId, owner: FileId) -> Bool {
   })
 }
 
-test "a volume that was left halfway through an exchange mounts, with its stamps good" {
+test "a volume that was left halfway through an exchange mounts, and takes a list with an old stamp" {
   set_time_limit(120s)
   with Device = halfway_disk() {
     root = Root.load(Journal.recover().layout())
@@ -41,9 +41,18 @@ test "a volume that was left halfway through an exchange mounts, with its stamps
   }
 
   with Device = halfway_disk() {
-    volume = Volume.mount()
+    var volume = Volume.mount()
     expect has_blocks_of(volume, 2, 3) and has_blocks_of(volume, 3, 2)
     expect volume.stamp(program) == saved_stamp
     expect caption(volume) == "The whether is fine. Tomorow: rain."
+
+    ranges: List<Range> = [
+      Range { target_at: 4, source_at: 0, size: 7 },
+      Range { target_at: 21, source_at: 7, size: 7 },
+    ]
+
+    _ = volume.exchange_list(ExchangeList { target: saved_stamp, source: scratch, ranges })
+    expect caption(volume) == "The weather is fine. Tonight: rain."
+    expect volume.read(scratch, 0, 100) == "whetherTomorow".bytes
   }
 }
