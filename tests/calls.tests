@@ -1,7 +1,8 @@
 // Random calls of every kind, and what each does to plain lists of bytes.
 import random { Rng }
-import rangeswap { Exchange, FileId, Volume }
-import ./helpers { pattern }
+import rangeswap { Exchange, ExchangeList, FileId, Volume }
+import ./helpers { Contents, pattern }
+import ./random_ranges { Sizes }
 
 const file_ids: [FileId; 3] = [0, 1, 39]
 const file_blocks = 60
@@ -13,13 +14,14 @@ pub type Call =
   | remove(FileId)
   | write(FileId, Size, List<u8>)
   | begin_exchange(Exchange)
+  | begin_exchange_list(ExchangeList)
   | advance
 
 pub fn random_call(volume: Volume, files: Files, edit rng: Rng) -> Call {
   block = volume.block_size()
   file = file_ids[rng.below(3)]
   held = files.get(file) else return :create(file, rng.below(file_blocks * block))
-  match rng.below(20) {
+  match rng.below(25) {
     0 => :remove(file)
     1..=3 => :advance
     4..=12 => {
@@ -30,6 +32,13 @@ pub fn random_call(volume: Volume, files: Files, edit rng: Rng) -> Call {
       }
 
       :write(file, rng.below(file_blocks * block), bytes)
+    }
+    13..=17 => {
+      source = file_ids[rng.below(3)]
+      other = files.get(source) else return :advance
+      if source == file { return :advance }
+      ranges = Sizes { target: held.size, source: other.size, block }.random_ranges(edit rng)
+      :begin_exchange_list(ExchangeList { target: volume.stamp(file), source, ranges })
     }
     else => {
       source = file_ids[rng.below(3)]
@@ -50,6 +59,7 @@ pub fn Call.make(self, edit volume: Volume) {
     :remove(file) => volume.remove(file)
     :write(file, at, bytes) => volume.write(file, at, bytes)
     :begin_exchange(request) => _ = volume.begin_exchange(request)
+    :begin_exchange_list(request) => _ = volume.begin_exchange_list(request)
     :advance => _ = volume.advance()
   }
 }
@@ -71,6 +81,12 @@ pub fn Call.applied(self, before: Files) -> Files {
       edit source = files.get(request.source) else panic("the file exists")
       for i in 0..bytes.size { swap(edit bytes[i], edit source[request.source_at + i]) }
       return Call.write(request.target.file, request.target_at, bytes).applied(files)
+    }
+    :begin_exchange_list(request) => {
+      pair = Contents { program: before[request.target.file], scratch: before[request.source] }
+      after = pair.with_ranges_exchanged(request.ranges)
+      files[request.target.file] = after.program
+      files[request.source] = after.scratch
     }
     :advance => {}
   }
