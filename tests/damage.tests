@@ -1,13 +1,15 @@
 // Mounts volumes whose metadata has been damaged.
 import random
 import rangeswap { Volume, VolumeError }
+import ../core/block_map { BlockMap }
 import ../core/header { Header }
 import ../core/journal { Journal }
 import ../core/layout { header_count, inode_size, page_head_size }
 import ../core/page { Page }
+import ../core/root { Root }
 import ../device { Device }
 import ../simulated { SimulatedDisk }
-import ./helpers { block, contents, correction, fragmented, program, scratch }
+import ./helpers { block, contents, correction, corrections, fragmented, program, scratch }
 
 with Device = SimulatedDisk.new(400, block)
 
@@ -114,6 +116,47 @@ test "nonsense with a good checksum never makes a mount or a read panic" (seed: 
       Device.write(home, page.bytes)
 
       volume = Volume.mount() catch VolumeError(_) { continue }
+      for file in volume.files() { _ = volume.read(file, 0, 40 * block) }
+    }
+  }
+}
+
+// Leaves every page at its home, with a list's trades still to do. Returns the root's home, and the
+// blocks that have those trades.
+fn leave_a_list_unfinished() -> (Size, List<Size>) {
+  var volume = fragmented(30)
+  _ = volume.begin_exchange_list(corrections(volume, [(1, 1, 9 * block), (3000, 3000, 9 * block)]))
+  layout = Journal.recover().layout()
+  root = Root.load(layout)
+  area = root.staging else panic("the list is unfinished")
+  extents = BlockMap.load(layout, root.leaf_count).extents(area)
+  blocks = extents.flat_map(extent => List<Size>.filled_by(extent.count, i => extent.block + i))
+
+  // There are ten trades, and a page has six.
+  (layout.root_page(), blocks[..2])
+}
+
+test "a flipped bit in an unfinished list's trades is reported" {
+  var page = raw_page(leave_a_list_unfinished().1[each(0, 1)])
+  page.bytes[each(0, 9, 20, 255)] ^= 1
+  Device.write(page.home, page.bytes)
+  expect Volume.mount() fails VolumeError.damaged("the list of trades")
+}
+
+test "nonsense in an unfinished list never makes a mount or a read panic" (seed: u64) {
+  var rng = random.new(seed), prepared = SimulatedDisk.new(400, block)
+  (root, blocks) = with Device = edit prepared { leave_a_list_unfinished() }
+  for _ in 0..50 {
+    with Device = copy prepared {
+      // A page of trades is sealed with its place among them, and not with its block.
+      (at, home) = [(root, root), (blocks[0], 0), (blocks[1], 1)][rng.below(3)]
+      var page = Page { ..raw_page(at), home }
+      number = [0, 1, 20, rng.below(40), (1 << 48) + rng.below(12), 1 << 56][rng.below(6)]
+      page.put(8 * (1 + rng.below(15)), number)
+      page.seal()
+      Device.write(at, page.bytes)
+
+      volume = Volume.mount() catch :damaged(_) { continue }
       for file in volume.files() { _ = volume.read(file, 0, 40 * block) }
     }
   }

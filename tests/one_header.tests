@@ -1,13 +1,20 @@
 // A mount or a format that's cut off can spoil either copy of the header, and so can damage. The
 // Volume that's in use then carries on with the other.
 import random
-import rangeswap { Exchange, FileId, Volume }
+import rangeswap { Exchange, ExchangeList, FileId, Volume }
 import ../core/layout { header_count }
 import ../device { Device, DeviceError }
 import ../simulated { SimulatedDisk }
-import ./helpers { block, contents, correction, fragmented }
+import ./helpers { block, contents, correction, corrections, fragmented }
 
-type Change = create | write | remove | begin_exchange | advance | exchange_nothing
+type Change =
+  | create
+  | write
+  | remove
+  | begin_exchange
+  | begin_exchange_list
+  | advance
+  | exchange_nothing
 
 // Makes changes of one kind, which fill the journal, and which leave the program as it is.
 fn Change.repeat(self, edit volume: Volume) {
@@ -19,6 +26,10 @@ fn Change.repeat(self, edit volume: Volume) {
       :remove => volume.remove(FileId(file))
       :begin_exchange => {
         _ = volume.begin_exchange(Exchange { ..nothing, target: volume.stamp(2), size: 1 })
+      }
+      :begin_exchange_list => {
+        list = corrections(volume, [(0, 0, 1), (1, 1, 1)])
+        _ = volume.begin_exchange_list(ExchangeList { ..list, target: volume.stamp(12) })
       }
       :advance => _ = volume.advance()
       :exchange_nothing => _ = volume.exchange(nothing)
@@ -32,6 +43,7 @@ test "whichever change fills the journal, a power cut doesn't take the last head
   with Device = edit prepared {
     var volume = fragmented(60)
     for file in 2..12 { volume.create(FileId(file), 1) }
+    volume.create(12, 2)
   }
 
   for change in Change.all {

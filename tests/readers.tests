@@ -1,9 +1,11 @@
 // What readers see while an exchange is under way.
-import rangeswap { Exchange, Stamp, Volume, VolumeError }
+import rangeswap { Exchange, ExchangeList, Stamp, Volume, VolumeError }
 import tasks
 import ../device { Device, DeviceError }
 import ../simulated { SimulatedDisk }
-import ./helpers { Contents, block, contents, correction, fragmented, program, scratch }
+import ./helpers {
+  Contents, block, contents, correction, corrections, fragmented, program, scratch,
+}
 
 with Device = SimulatedDisk.new(400, block)
 
@@ -56,6 +58,7 @@ test "a reader that's partway through a file is told of an exchange" {
 // Tasks share a volume through a port. Each call is whole, and other tasks run between calls.
 port Station {
   begin(request: Exchange) -> Bool fails DeviceError | VolumeError
+  begin_list(request: ExchangeList) -> Bool fails DeviceError | VolumeError
   advance() -> Bool fails DeviceError | VolumeError
   look() -> Contents fails DeviceError | VolumeError
 }
@@ -66,6 +69,14 @@ SharedVolume is Station {
   fn begin(edit self, request: Exchange) -> Bool fails DeviceError | VolumeError {
     with Device = edit @disk {
       _ = @volume.begin_exchange(request) catch :changed { return false }
+    }
+
+    true
+  }
+
+  fn begin_list(edit self, request: ExchangeList) -> Bool fails DeviceError | VolumeError {
+    with Device = edit @disk {
+      _ = @volume.begin_exchange_list(request) catch :changed { return false }
     }
 
     true
@@ -87,7 +98,10 @@ test "of three editors with one stamp, one wins, and each sees all of that excha
   requests = List.filled_by(3, i => correction(volume, i * block + 5, 5, 55 * block))
 
   with Station = SharedVolume { volume, disk } {
-    outcomes = simulate(only: [], () => tasks.map(requests, request => edit_and_watch(request)))
+    outcomes = simulate(only: [], () => tasks.map(requests, request => {
+      edit_and_watch(() => Station.begin(request))
+    }))
+
     expect outcomes.count(((won, _)) => won) == 1
     winner = outcomes.find_where(((won, _)) => won) else panic("one has won")
     after = before.exchanged(requests[winner])
@@ -98,11 +112,37 @@ test "of three editors with one stamp, one wins, and each sees all of that excha
   }
 }
 
+test "of three editors with lists, one wins, and each sees all of that list or none" {
+  var disk = SimulatedDisk.new(400, block)
+  volume = with Device = edit disk { fragmented(60) }
+  before = with Device = edit disk { contents(volume) }
+  requests = List.filled_by(3, i => {
+    corrections(volume, [
+      (i * block + 5, 5, 25 * block),
+      (30 * block + i, 26 * block + i, 9 * block),
+    ])
+  })
+
+  with Station = SharedVolume { volume, disk } {
+    outcomes = simulate(only: [], () => tasks.map(requests, request => {
+      edit_and_watch(() => Station.begin_list(request))
+    }))
+
+    expect outcomes.count(((won, _)) => won) == 1
+    winner = outcomes.find_where(((won, _)) => won) else panic("one has won")
+    after = before.with_ranges_exchanged(requests[winner].ranges)
+    for (_, seen) in outcomes {
+      expect seen[0] == before or seen[0] == after
+      expect seen[1..].all(each => each == after)
+    }
+  }
+}
+
 // Returns whether the exchange was accepted, and what the files held before it and after each step.
-fn edit_and_watch(request: Exchange) -> (Bool, List<Contents>) {
+fn edit_and_watch(begin: fn() -> Bool fails DeviceError | VolumeError) -> (Bool, List<Contents>) {
   var seen: List<Contents> = [Station.look()]
   _ = tasks.sleep(1ms)
-  won = Station.begin(request)
+  won = begin()
   loop {
     _ = tasks.sleep(1ms)
     seen.push(Station.look())
