@@ -1,54 +1,67 @@
-// A captioning unit corrects a program file. The power fails partway through, and the correction
-// still appears whole.
-import rangeswap { Exchange, FileId, Volume, VolumeError }
+// A captioning unit corrects captions all through a program file, with pictures between them. The
+// power fails partway through, and the corrections still appear together.
+import rangeswap { ExchangeList, FileId, Range, Volume, VolumeError }
 import ../device { Device }
 import ../simulated { SimulatedDisk }
 
 const program: FileId = 1
 const scratch: FileId = 2
 
-// Each minute of the program is 16 KiB, and has one caption.
+// Each minute of the program is 16 KiB of picture, with one caption in it.
 const minute_size = 16 * 1024
 const minutes = 2000
-const first_caption_at = 5 * 4096 + 100
+const caption_at = 100
 
 const typo = "The whether is fine."
 const correction = "The weather is fine."
 
-fn write_captions(edit volume: Volume, file: FileId, start: Size, caption: Str) {
-  volume.create(file)
-  for minute in 0..minutes { volume.write(file, start + minute * minute_size, caption) }
+fn minute_with(caption: Str, minute: Size) -> List<u8> {
+  var bytes = List.filled(minute_size, u8(1 + minute % 255))
+  bytes[caption_at..][..caption.size].copy_from(caption)
+  bytes
 }
 
 fn show(volume: Volume, when: Str) {
-  corrected = List
-    .filled_by(minutes, minute => {
-      volume.read(program, first_caption_at + minute * minute_size, correction.size)
-    })
-    .count(caption => caption == correction.bytes)
-  Console.print("{when}: {corrected} of {minutes} captions are correct")
+  var corrected = 0, intact = 0
+  for minute in 0..minutes {
+    bytes = volume.read(program, minute * minute_size, minute_size)
+    caption = bytes[caption_at..][..correction.size].utf8_lossy()
+    if caption == correction { corrected += 1 }
+    if bytes == minute_with(caption, minute) { intact += 1 }
+  }
+
+  Console.print("{when}: {corrected} captions are correct, and {intact} pictures are intact")
 }
 
 fn main() {
-  var disk = SimulatedDisk.new(10_000)
+  var disk = SimulatedDisk.new(11_000)
   request = with Device = edit disk {
     var volume = Volume.format()
-    write_captions(edit volume, program, first_caption_at, typo)
+    volume.create(program)
+    for minute in 0..minutes {
+      volume.write(program, minute * minute_size, minute_with(typo, minute))
+    }
 
-    // Take the stamp first. The correction goes at the same offset within a block as its target.
+    // Take the stamp first. Corrections that are smaller than a block can be packed end to end.
     stamp = volume.stamp(program)
-    source_at = first_caption_at % volume.block_size()
-    write_captions(edit volume, scratch, source_at, correction)
+    volume.create(scratch)
+    volume.write(scratch, 0, correction.repeat(minutes))
     show(volume, "Prepared")
 
-    size = volume.size(scratch) - source_at
-    Exchange { target: stamp, target_at: first_caption_at, source: scratch, source_at, size }
+    ranges = List.filled_by(minutes, minute => Range {
+      target_at: minute * minute_size + caption_at,
+      source_at: minute * correction.size,
+      size: correction.size,
+    })
+
+    ExchangeList { target: stamp, source: scratch, ranges }
   }
 
-  disk.fail_after(50)
+  // This is after the exchange has happened, and before it's finished.
+  disk.fail_after(130)
   with Device = edit disk {
     var volume = Volume.mount()
-    _ = volume.exchange(request) catch e { Console.print("Interrupted: {e}") }
+    _ = volume.exchange_list(request) catch e { Console.print("Interrupted: {e}") }
   }
 
   disk.power_cycle(seed: 1)
@@ -57,9 +70,11 @@ fn main() {
     show(volume, "Restarted")
 
     // Trying again is safe, since the stamp is out of date if the exchange has happened.
-    _ = volume.exchange(request) catch VolumeError.changed { Console.print("Tried again: refused") }
+    _ = volume.exchange_list(request) catch VolumeError.changed {
+      Console.print("Tried again: refused")
+    }
 
-    _ = volume.exchange(Exchange { ..request, target: volume.stamp(program) })
+    _ = volume.exchange_list(ExchangeList { ..request, target: volume.stamp(program) })
     show(volume, "Undone")
   }
 }
