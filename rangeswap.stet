@@ -20,8 +20,8 @@ import ./core/inodes { Inode }
 import ./core/journal { out_of_numbers }
 import ./core/layout { Layout, header_count }
 import ./core/patch { Patch, is_patched }
-import ./core/plan { Plan }
-import ./core/range { Bounds, has_any_of, pairs, touches, whole_blocks }
+import ./core/plan { Plan, any_touches, is_enough }
+import ./core/range { Bounds, is_partial, pairs, touches, whole_blocks }
 import ./core/store { Store, is_all_flushed }
 import ./device { BlockSize, Device, DeviceError }
 
@@ -343,6 +343,24 @@ fn Volume.write_patch(edit self, patch: Patch, file_size: Size) {
 
 // Does the rest of `begin_exchange`, once the header has been found.
 fn Volume.begin_one_range(edit self, request: Exchange, header_home: HeaderHome) -> Stamp {
+  claim if succeeds or fails DeviceError { (old self).allows(request) }
+  claim if fails VolumeError(reason) and (old self).allows(request) {
+    reason is :no_space and not (old self).has_room_for_any_edges(request)
+  }
+
+  claim if fails VolumeError { Device.write never called and identical(self, old self) }
+  claim if fails { @needs_mount or identical(self, old self) }
+  claim before Device.write(block, bytes) { (old @store).spares_files(block, bytes.size) }
+  claim if succeeds { is_all_flushed() }
+  claim if succeeds { @has_exchanged(request, old self) }
+  claim if succeeds and request.size > 0 { @has_begun(request.files(), result, old self) }
+  claim if succeeds and request.size == 0 {
+    result == request.target
+      and not @needs_mount
+      and @store.has_changed_only([], old @store)
+      and Device.write never called
+  }
+
   plan = @check(request)
   edges = @edge_patches(request, plan)
   if not @store.has_room_for(edges) { fail VolumeError.no_space }
@@ -505,6 +523,14 @@ spec fn Volume.has_restamped(self, file: FileId, before: Volume) -> Bool {
   }
 }
 
+// Just these files have changed since that earlier time, and the first one has this stamp.
+spec fn Volume.has_begun(self, files: [FileId; 2], stamp: Stamp, before: Volume) -> Bool {
+  not @needs_mount
+    and @store.has_changed_only(files, before.store)
+    and stamp.file == files[0]
+    and @is_current(stamp)
+}
+
 spec fn Volume.has_range(self, file: FileId, at: Int, size: Int) -> Bool {
   @store.inodes.get(file) is some(inode) and at + size <= inode.size
 }
@@ -552,11 +578,6 @@ spec fn Exchange.pairs(self, here: Link, there: Link, block_size: Int) -> Bool {
 
 spec fn Exchange.touches(self, link: Link, block_size: Int) -> Bool {
   touches(@range(), @files(), link, block_size)
-}
-
-// The block with this index has some of the range's bytes, and some others.
-spec fn is_partial(index: Int, at: Int, size: Int, block_size: Int) -> Bool {
-  has_any_of(index, at, size, block_size) and not at <= index * block_size <= at + size - block_size
 }
 
 spec fn Exchange.is_edge(self, link: Link, block_size: Int) -> Bool {

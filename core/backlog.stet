@@ -17,6 +17,7 @@ pub type Backlog { pub readonly trades: List<Trade> = [], sides: List<Side> = []
 
 pub fn Backlog.new(trade: Trade? = none) -> Backlog {
   claim every link: Link { result.origin(link) == origin(trade, link) }
+  claim every link: Link { result.has(link) == (trade is some(only) and only.has(link)) }
   claim result.trades.size <= 1 and result.trades.last() == trade
 
   only = trade else return Backlog {}
@@ -34,12 +35,18 @@ pub fn Backlog.of(take trades: List<Trade>) -> Backlog? {
 
   var sides = List<Side>()
   for i, trade in trades {
+    invariant are_sides_of(sides, trades[..i])
+    invariant every side in sides { side.span.start < side.span.end }
+
     sides.push(Side { span: trade.first, trade: i })
     sides.push(Side { span: trade.second, trade: i })
   }
 
   sides.sort_by(side => (side.span.file, side.span.start))
+  prove are_sides_of(sides, trades)
   for i in 1..sides.size {
+    invariant are_in_order(sides[..min(i, sides.size)])
+
     if not sides[i - 1].span.ends_by(sides[i].span.file, sides[i].span.start) { return none }
   }
 
@@ -96,13 +103,40 @@ pub fn Backlog.extents_when_done(self, map: BlockMap, span: Span) -> List<Extent
   if @is_empty() { return map.extents(span) }
   var extents = List<Extent>(), at = span.start
   while at < span.end {
+    invariant span.start <= at <= span.end
+    invariant is_ordered(extents) and all_end_by(extents, span.file, at)
+    invariant every link: Link {
+      maps(extents, link) == (Span { ..span, end: at }.has(link) and maps(map.all(), @origin(link)))
+    }
+
     (part, trade) = @first_stretch(Span { ..span, start: at })
     found = if trade is some(left) { left.extents_when_done(map, part) } else { map.extents(part) }
-    for extent in found { push_joined(edit extents, extent) }
+    append_joined(edit extents, found, proof_only(part))
     at = part.end
   }
 
   extents
+}
+
+// `more` is all that the span has, and the extents come before it.
+fn append_joined(edit extents: List<Extent>, more: [Extent], span: ProofOnly<Span>) {
+  proved require is_ordered(extents),
+    all_end_by(extents, span.file, span.start),
+    span.can_hold(more)
+  claim is_ordered(extents) and all_end_by(extents, span.file, span.end)
+  claim every link: Link {
+    maps(extents, link) == (maps(old extents, link) or maps(more, link))
+  }
+
+  for done, extent in more {
+    invariant is_ordered(extents) and all_end_by(extents, span.file, span.end)
+    invariant done == more.size or all_end_by(extents, span.file, more[done].start)
+    invariant every link: Link {
+      maps(extents, link) == (maps(old extents, link) or maps(more[..done], link))
+    }
+
+    push_joined(edit extents, extent)
+  }
 }
 
 // Returns the front of the span, as far as no more than one trade has any of it, and that trade.
@@ -129,6 +163,12 @@ pub spec fn Backlog.has(self, link: Link) -> Bool {
 
 // Where a link that will be here when every trade is done is now.
 pub spec fn Backlog.origin(self, link: Link) -> Link {
+  claim result.block == link.block
+  claim if @has(link) { @has(result) } else { result == link }
+  claim every trade in @trades {
+    if trade.has(link) { result == origin(trade, link) }
+  }
+
   origin(@trades.first_where(trade => trade.has(link)), link)
 }
 

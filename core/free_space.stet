@@ -28,6 +28,18 @@ spec fn covers(starts: SortedMap<Size, Size>, block: Int) -> Bool {
   any entry in starts.entries() { entry.value <= block < entry.key }
 }
 
+// Runs that are in order and apart have no more blocks than there are below the last one's end.
+proof fn runs_fit_below(runs: [sorted.Entry<Size, Size>]) {
+  require sorted.is_ascending(runs), every run in runs { run.value < run.key }
+  require every one in runs {
+    every other in runs { one.key >= other.key or one.key < other.value }
+  }
+
+  claim runs.sum(run => run.key - run.value) <= (runs.last()?.key else 0)
+
+  if runs.size > 0 { runs_fit_below(runs[..runs.size - 1]) }
+}
+
 // Returns what the extents leave of first..end. It fails if they overlap or lie outside that.
 pub fn FreeSpace.around(take used: List<Extent>, first: Size, end: Size) -> FreeSpace {
   claim if succeeds { is_exclusive(old used) }
@@ -75,6 +87,7 @@ pub fn FreeSpace.allocate(edit self, most: Size) -> Run {
 }
 
 pub fn FreeSpace.release(edit self, run: Run) {
+  proved require run.block + run.count <= Size.largest()
   proved require every block in run.block..run.block + run.count { not @has(block) }
   claim @blocks == old @blocks + run.count
   claim every block: Int { @has(block) == ((old self).has(block) or run.has(block)) }
@@ -99,5 +112,6 @@ pub fn FreeSpace.release(edit self, run: Run) {
 
   _ = @starts.put(end, start)
 
+  proof runs_fit_below(@starts.entries())
   @blocks += run.count
 }

@@ -21,7 +21,7 @@ pub spec fn has_same_blocks(now: [Extent], before: [Extent]) -> Bool {
   is_exclusive(now) and every block: Int { uses_block(now, block) == uses_block(before, block) }
 }
 
-proof fn links_use_blocks(extents: [Extent]) {
+pub proof fn links_use_blocks(extents: [Extent]) {
   claim every link: Link {
     if maps(extents, link) { uses_block(extents, link.block) }
   }

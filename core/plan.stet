@@ -3,9 +3,9 @@
 // block.
 import ../device { BlockSize }
 import ./extent { FileId, Link, Span }
-import ./range { Range, Role, whole_blocks }
-import ./staging { encode_trades, is_staging_area, staging_area, trade_pages }
-import ./trade { Trade }
+import ./range { Range, is_partial, pairs, touches, whole_blocks }
+import ./staging { encode_trades, is_staging_area, few_trade_pages, staging_area, trade_pages }
+import ./trade { Trade, origin }
 
 // The staging area's size follows from where the ranges are, and not from what's in them. That's
 // why there's room to undo a list.
@@ -19,19 +19,53 @@ pub type Plan {
   pub readonly trades: List<Trade>,
 }
 
-// The ranges have to have passed `Bounds.check`, and each has to have bytes.
-pub fn Plan.new(files: [FileId; 2], take ranges: List<Range>, block_size: BlockSize) -> Plan {
-  proved require files[0] != files[1], ranges.size > 0
-  proved require every range in ranges { range.size > 0 and range.lines_up(block_size) }
+// The ranges have to have passed `Bounds.check`, and some have to have bytes.
+pub fn Plan.new(files: [FileId; 2], ranges: [Range], block_size: BlockSize) -> Plan {
+  proved require files[0] != files[1]
+  proved require every range in ranges { range.lines_up(block_size) }
+  claim is_staging_area(result.staging)
+  claim every free: Size {
+    if is_enough(free, files, ranges, block_size) {
+      result.staging.end - result.staging.start <= free
+    }
+  }
+
+  claim moves_whole_blocks(result.trades, files, ranges, block_size)
+  claim every trade in result.trades {
+    every link: Link {
+      if trade.has(link) {
+        result.staging.has(link) or any_touches(ranges, files, link, block_size)
+      }
+    }
+  }
 
   // Trades that are in order change the same leaves, so more of them fit in a transaction.
   var trades = ranges.filter_map(range => whole_blocks(range, files, block_size))
+  prove every trade in trades {
+    every link: Link {
+      if trade.has(link) { any_touches(ranges, files, link, block_size) }
+    }
+  }
+
   trades.sort_by_int(trade => trade.first.start)
 
   edges = find_edges(files, ranges, block_size)
   pages = trade_pages(trades.size + edges.size, block_size)
   staging = staging_area(files, pages + edges.size)
+  proof few_trade_pages(trades.size + edges.size, ranges.size, block_size)
+  proof edges_are_counted(edges, files, ranges, block_size)
+  spec whole = trades
+  prove moves_whole_blocks(whole, files, ranges, block_size)
   for i, (file, start) in edges {
+    invariant whole.is_prefix_of(trades)
+    invariant every trade in trades {
+      every link: Link {
+        if trade.has(link) {
+          staging.has(link) or any_touches(ranges, files, link, block_size)
+        }
+      }
+    }
+
     staged = staging.start + pages + i
     trades.push(Trade {
       first: Span { file, start, end: start + 1 },
@@ -43,18 +77,39 @@ pub fn Plan.new(files: [FileId; 2], take ranges: List<Range>, block_size: BlockS
 }
 
 fn find_edges(files: [FileId; 2], ranges: [Range], block_size: BlockSize) -> List<(FileId, Size)> {
+  claim result.all_distinct(edge => edge) and result.size <= 4 * ranges.size
+  claim every edge in result { is_edge(edge, files, ranges, block_size) }
+
   var edges = List<(FileId, Size)>()
-  for range in ranges {
-    for role in Role.all {
-      for end in [range.at(role), range.at(role) + range.size] {
-        if end % block_size != 0 { edges.push((files[Int(role)], end / block_size)) }
-      }
-    }
+  for done, range in ranges {
+    invariant edges.size <= 4 * done
+    invariant every edge in edges { is_edge(edge, files, ranges, block_size) }
+
+    add_edges(edit edges, files[0], range.target_at, range.size, block_size)
+    add_edges(edit edges, files[1], range.source_at, range.size, block_size)
   }
 
   edges.sort()
   edges.dedup()
   edges
+}
+
+fn add_edges(
+  edit edges: List<(FileId, Size)>,
+  file: FileId,
+  at: Size,
+  size: Size,
+  block_size: BlockSize,
+) {
+  claim edges.size <= (old edges).size + 2
+  claim every edge in edges {
+    (old edges).has(edge) or (edge.0 == file and is_partial(edge.1, at, size, block_size))
+  }
+
+  if size == 0 { return }
+  for end in [at, at + size] {
+    if end % block_size != 0 { edges.push((file, end / block_size)) }
+  }
 }
 
 // Returns what goes in the staging area. It calls `read` once for each edge, to put the edge's
@@ -87,4 +142,80 @@ fn Plan.swap_ends(self, range: Range, edit blocks: [u8]) {
 
 fn Plan.offset_in_edges(self, file: FileId, at: Size) -> Size {
   @edges.partition_point(edge => edge < (file, at / @block_size)) * @block_size + at % @block_size
+}
+
+// Some range covers that block of that file in part.
+pub spec fn is_edge(
+  block: (FileId, Size),
+  files: [FileId; 2],
+  ranges: [Range],
+  block_size: Int,
+) -> Bool {
+  any range in ranges {
+    (block.0 == files[0] and is_partial(block.1, range.target_at, range.size, block_size))
+      or (block.0 == files[1] and is_partial(block.1, range.source_at, range.size, block_size))
+  }
+}
+
+// That many free blocks are one for each edge, 256 bytes for each range, and four more.
+pub spec fn is_enough(
+  free: Int,
+  files: [FileId; 2],
+  ranges: [Range],
+  block_size: BlockSize,
+) -> Bool {
+  any blocks: List<(FileId, Size)> {
+    has_every_edge(blocks, files, ranges, block_size)
+      and free >= blocks.size + (256 * ranges.size).ceil_div(block_size) + 4
+  }
+}
+
+spec fn has_every_edge(
+  blocks: [(FileId, Size)],
+  files: [FileId; 2],
+  ranges: [Range],
+  block_size: Int,
+) -> Bool {
+  every block: (FileId, Size) {
+    if is_edge(block, files, ranges, block_size) { blocks.has(block) }
+  }
+}
+
+proof fn edges_are_counted(
+  edges: [(FileId, Size)],
+  files: [FileId; 2],
+  ranges: [Range],
+  block_size: BlockSize,
+) {
+  require edges.all_distinct(edge => edge),
+    every edge in edges { is_edge(edge, files, ranges, block_size) }
+  claim every blocks: List<(FileId, Size)> {
+    if has_every_edge(blocks, files, ranges, block_size) { edges.size <= blocks.size }
+  } by {
+    pigeonhole(edges, edge => edge, blocks)
+  }
+}
+
+pub spec fn any_touches(ranges: [Range], files: [FileId; 2], link: Link, block_size: Int) -> Bool {
+  any range in ranges { touches(range, files, link, block_size) }
+}
+
+// Each whole block of each range changes places with its partner, in one of the trades.
+pub spec fn moves_whole_blocks(
+  trades: [Trade],
+  files: [FileId; 2],
+  ranges: [Range],
+  block_size: Int,
+) -> Bool {
+  every range in ranges {
+    every here: Link {
+      every there: Link {
+        if pairs(range, files, here, there, block_size) {
+          any trade in trades {
+            origin(trade, here) == there and origin(trade, there) == here
+          }
+        }
+      }
+    }
+  }
 }

@@ -76,7 +76,24 @@ fn find_overlap(ranges: [Range], role: Role) -> (Size, Size)? {
 
   // If any two overlap, then two that are neighbors in the file do.
   var previous: Size? = none
-  for place in ranges.sorted_indexes((one, other) => one.at(role) < other.at(role)) {
+  order = ranges.sorted_indexes((one, other) => one.at(role) < other.at(role))
+  prove every j in 0..order.size {
+    every i in 0..j { ranges[order[i]].at(role) <= ranges[order[j]].at(role) }
+  }
+
+  for done, place in order {
+    invariant previous is not some(last) or (order[..done].has(last) and ranges[last].size > 0)
+    invariant every i in 0..done {
+      ranges[order[i]].size == 0
+        or (previous is some(last)
+          and ranges[order[i]].at(role) + ranges[order[i]].size
+            <= ranges[last].at(role) + ranges[last].size)
+    }
+
+    invariant every j in 0..done {
+      every i in 0..j { not ranges[order[i]].overlaps(ranges[order[j]], role) }
+    }
+
     if ranges[place].size == 0 { continue }
     if previous is some(last)
         and ranges[last].at(role) + ranges[last].size > ranges[place].at(role) {
@@ -84,6 +101,12 @@ fn find_overlap(ranges: [Range], role: Role) -> (Size, Size)? {
     }
 
     previous = place
+  }
+
+  prove every j in 0..ranges.size {
+    every i in 0..j { not ranges[i].overlaps(ranges[j], role) }
+  } by {
+    prove order.has(i) and order.has(j)
   }
 
   none
@@ -164,8 +187,13 @@ pub spec fn touches(range: Range, files: [FileId; 2], link: Link, block_size: In
     or (link.file == files[1] and has_any_of(link.at, range.source_at, range.size, block_size))
 }
 
-pub spec fn has_any_of(index: Int, at: Int, size: Int, block_size: Int) -> Bool {
+spec fn has_any_of(index: Int, at: Int, size: Int, block_size: Int) -> Bool {
   max(index * block_size, at) < min(index * block_size + block_size, at + size)
+}
+
+// The block with this index has some of the range's bytes, and some others.
+pub spec fn is_partial(index: Int, at: Int, size: Int, block_size: Int) -> Bool {
+  has_any_of(index, at, size, block_size) and not at <= index * block_size <= at + size - block_size
 }
 
 // Some byte of that file is in both ranges.

@@ -17,7 +17,9 @@ pub const staging_start = 1 << 48
 
 // A trade's spans can't have the same file number, so the area goes by one that neither file has.
 pub fn staging_area(files: [FileId; 2], blocks: Size) -> Span {
+  require blocks > 0
   claim not files.has(result.file)
+  claim result.start == staging_start and result.end == staging_start + blocks
 
   file: FileId = if not files.has(0) { 0 } else if not files.has(1) { 1 } else { 2 }
   Span { file, start: staging_start, end: staging_start + blocks }
@@ -31,6 +33,17 @@ fn trades_per_page(block_size: BlockSize) -> Size { (block_size - page_head_size
 
 pub fn trade_pages(trades: Size, block_size: BlockSize) -> Size {
   trades.ceil_div(trades_per_page(block_size))
+}
+
+// A range has at most five trades: one of whole blocks, and one for each of its four edges.
+pub proof fn few_trade_pages(trades: Size, ranges: Size, block_size: BlockSize) {
+  require trades <= 5 * ranges
+  claim trade_pages(trades, block_size) <= (256 * ranges).ceil_div(block_size)
+
+  spec allowed = (256 * ranges).ceil_div(block_size)
+  prove 256 * trades_per_page(block_size) >= 5 * block_size
+  prove 256 * trades_per_page(block_size) * allowed >= 5 * block_size * allowed
+  prove trades_per_page(block_size) * allowed >= trades
 }
 
 // Returns the bytes of the area's first blocks. A page's home is its place among those.

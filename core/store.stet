@@ -16,8 +16,8 @@ import ./inodes { Inode, Inodes }
 import ./journal { Journal }
 import ./layout { Layout, max_transaction_pages }
 import ./ownership {
-  extents_are_apart, fewer_extents_than_blocks, is_exclusive, new_blocks_stay_exclusive,
-  parts_use_same_blocks, splice_trades_blocks, uses_block,
+  extents_are_apart, fewer_extents_than_blocks, is_exclusive, links_use_blocks,
+  new_blocks_stay_exclusive, parts_use_same_blocks, splice_trades_blocks, uses_block,
 }
 import ./patch { Patch, is_patched }
 import ./plan { Plan }
@@ -178,7 +178,7 @@ fn Store.release_blocks(edit self, file: FileId) {
   proved require @inodes.are_older_than(@next_version()),
     @unlogged_pages() <= 1,
     @has_every_block_once()
-  proved require @is_finished(), @inodes.get(file) is none
+  proved require @is_finished(), @will_release_all_staged(), @inodes.get(file) is none
   proved require every link: Link {
     if link.file == file and @shows(link) { link.at < most_blocks(@layout) }
   }
@@ -210,6 +210,14 @@ fn Store.release_blocks(edit self, file: FileId) {
 
 // Releases as many of the span's blocks as one transaction can, and returns where it stopped.
 fn Store.release_front(edit self, span: Span) -> Size {
+  proved require span.start < span.end, @has_every_block_once()
+  claim span.start < result <= span.end and @has_every_block_once()
+  claim @unlogged_pages() <= (old self).unlogged_pages() + 6
+  claim every link: Link {
+    maps(@map.all(), link)
+      == (maps((old @map).all(), link) and not Span { ..span, end: result }.has(link))
+  }
+
   front = Span { ..span, end: span.start + @map.reach(span) }
   @replace_and_release(front, [])
   front.end
@@ -322,7 +330,9 @@ pub fn Store.write(edit self, patch: Patch, file_size: Size) {
 
   claim if succeeds { is_all_flushed() }
 
+  proof free_blocks_are_in_no_file(self)
   @finish_exchange()
+  proof free_blocks_are_in_no_file(self)
   @apply([patch])
   @mark_changed(patch.span.file, file_size)
   @commit()
@@ -336,6 +346,12 @@ pub fn Store.begin_exchange(edit self, files: [FileId; 2], edges: [Patch], trade
     every edge in edges { edge.blocks() <= 2 and files.has(edge.span.file) }
   proved require trade is not some(whole)
     or (whole.first.file == files[0] and whole.second.file == files[1])
+  proved require every link: Link {
+    if is_staged(link) {
+      not is_patched(edges, link) and not (trade is some(whole) and whole.has(link))
+    }
+  }
+
   proved require @is_sound()
   claim before Device.write(block, bytes) { (old self).spares_files(block, bytes.size) }
   claim if succeeds { @is_sound() and @has_changed_only(files, old self) }
@@ -355,7 +371,9 @@ pub fn Store.begin_exchange(edit self, files: [FileId; 2], edges: [Patch], trade
 
   claim if succeeds { is_all_flushed() }
 
+  proof free_blocks_are_in_no_file(self)
   @finish_exchange()
+  proof free_blocks_are_in_no_file(self)
   @apply(edges)
 
   // There are at most four edges, of three pages each. Each file's inode adds one.
@@ -372,6 +390,28 @@ pub fn Store.begin_list(
   staged: Patch,
   take backlog: Backlog,
 ) -> Int {
+  proved require @is_sound(), is_staging_area(staged.span)
+  proved require stays_within(backlog, files, staged.span)
+
+  claim before Device.write(block, bytes) { (old self).spares_files(block, bytes.size) }
+  claim if succeeds { @is_sound() and @has_changed_only(files, old self) }
+  claim if succeeds {
+    @inodes.get(files[0]) is some(inode) and inode.version == result
+  }
+
+  claim every file: FileId {
+    if succeeds { @inodes.get(file)?.size == (old @inodes).get(file)?.size }
+  }
+
+  claim every link: Link {
+    if succeeds and not is_staged(link) and not is_staged((old backlog).origin(link)) {
+      @shows(link) == (old self).shows((old backlog).origin(link))
+    }
+  }
+
+  claim if succeeds { is_all_flushed() }
+
+  proof free_blocks_are_in_no_file(self)
   @finish_exchange()
   @stage(staged)
 
@@ -383,15 +423,45 @@ pub fn Store.begin_list(
 
 // The area starts empty, so this releases no block, and its transactions needn't be flushed.
 fn Store.stage(edit self, staged: Patch) {
+  proved require @is_sound(), @is_finished(), is_staging_area(staged.span)
+  claim before Device.write(block, bytes) { (old self).spares_files(block, bytes.size) }
+  claim if succeeds { @is_staging(staged.span, old self) }
+
   @staging = staged.span
-  most = @layout.max_leaf_extents()
-  for start in staged.span.start..staged.span.end by most {
-    @apply([staged.part(start, most)])
+  var start = staged.span.start
+  while start < staged.span.end {
+    invariant staged.span.start <= start and @is_staging(staged.span, old self)
+
+    part = staged.part(start, @layout.max_leaf_extents())
+    proof free_blocks_are_in_no_file(self)
+    @apply([part])
     @log()
+    start = part.span.end
   }
 }
 
 fn Store.commit_exchange(edit self, files: [FileId; 2], take backlog: Backlog) -> Int {
+  proved require @unlogged_pages() <= 12, @backlog.is_empty()
+  proved require @inodes.are_older_than(@next_version()), @has_every_block_once()
+  proved require @will_release_all_staged(), stays_within(backlog, files, @staging)
+  claim before Device.write(block, bytes) { (old @layout).is_metadata(block, bytes.size) }
+  claim if succeeds { @is_sound() and @has_changed_only(files, old self) }
+  claim if succeeds {
+    @inodes.get(files[0]) is some(inode) and inode.version == result
+  }
+
+  claim every file: FileId {
+    if succeeds { @inodes.get(file)?.size == (old @inodes).get(file)?.size }
+  }
+
+  claim every link: Link {
+    if succeeds {
+      @will_map(link) == (old self).will_map((old backlog).origin(link))
+    }
+  }
+
+  claim if succeeds { is_all_flushed() and Device.flush returned _ }
+
   for file in files {
     @mark_changed(file, @inodes.get(file)?.size else panic("the caller has found both files"))
   }
@@ -411,6 +481,7 @@ pub fn Store.is_finished(self) -> Bool { @backlog.is_empty() and @staging is non
 // loses it, the mount does it again.
 pub fn Store.advance_exchange(edit self) {
   proved require @is_sound()
+  claim if old @staging is none { @staging is none and identical(@free, old @free) }
   claim before Device.write(block, bytes) { (old @layout).is_metadata(block, bytes.size) }
   claim if succeeds { @is_sound() and @has_changed_only([], old self) }
   claim if succeeds {
@@ -427,6 +498,11 @@ pub fn Store.advance_exchange(edit self) {
 
 // Does one transaction of releasing the staging area.
 fn Store.release_staged(edit self, area: Span) {
+  proved require @is_sound(), @backlog.is_empty(), @staging == area
+  claim before Device.write(block, bytes) { (old @layout).is_metadata(block, bytes.size) }
+  claim if succeeds { @is_sound() and @has_changed_only([], old self) }
+  claim if succeeds { @blocks_to_finish() < (old self).blocks_to_finish() }
+
   start = @release_front(area)
   @staging = if start == area.end { none } else { Span { ..area, start } }
   @log()
@@ -597,6 +673,15 @@ fn Store.commit(edit self) {
   @journal.flush()
 }
 
+// Once an exchange is finished, it holds no block: all that isn't free is in a file.
+pub proof fn nothing_is_held(store: Store) {
+  require store.is_sound(), store.has_no_strays(), store.is_finished()
+  claim store.free_blocks() == store.free.blocks
+  claim every link: Link {
+    if maps(store.map.all(), link) { store.is_in_a_file(link) }
+  }
+}
+
 // This holds between changes, unless the device has failed in one.
 pub spec fn Store.is_sound(self) -> Bool {
   @inodes.are_older_than(@next_version())
@@ -610,6 +695,15 @@ pub spec fn Store.is_sound(self) -> Bool {
 spec fn Store.will_release_all_staged(self) -> Bool {
   every link: Link {
     if @will_map(link) and is_staged(link) { is_in(link, @staging) }
+  }
+}
+
+// The trades have only blocks of these files, and of that staging area.
+pub spec fn stays_within(backlog: Backlog, files: [FileId; 2], staging: Span?) -> Bool {
+  every link: Link {
+    if backlog.has(link) {
+      if is_staged(link) { is_in(link, staging) } else { files.has(link.file) }
+    }
   }
 }
 
@@ -638,6 +732,8 @@ pub spec fn Store.has_no_strays(self) -> Bool {
 pub spec fn Store.is_in_a_file(self, link: Link) -> Bool { is_in_a_file(link, @inodes, @layout) }
 
 spec fn is_in_a_file(link: Link, inodes: Inodes, layout: Layout) -> Bool {
+  claim if result { not is_staged(link) }
+
   inodes.get(link.file) is some(inode) and link.at < inode.size.ceil_div(layout.block_size)
 }
 
@@ -681,6 +777,10 @@ pub spec fn Store.has_changed_only(self, files: [FileId], before: Store) -> Bool
 
 // A write of this many bytes, from that block on, touches no block that's in a file.
 pub spec fn Store.spares_files(self, block: Int, bytes: Int) -> Bool {
+  claim if @has_every_block_once() and @layout.is_metadata(block, bytes) { result } by {
+    links_use_blocks(@map.all())
+  }
+
   every link: Link {
     if @shows(link) {
       not block <= link.block < block + bytes.ceil_div(@layout.block_size)

@@ -36,3 +36,36 @@ proof fn ranges_are_in_files(volume: Volume, request: Exchange) {
     if request.touches(link, volume.store.layout.block_size) { volume.store.is_in_a_file(link) }
   }
 }
+
+proof fn list_is_in_files(volume: Volume, request: ExchangeList) {
+  spec block_size = volume.store.layout.block_size
+
+  require volume.allows_list(request)
+
+  claim every link: Link {
+    if any_touches(request.ranges, request.files(), link, block_size) {
+      volume.store.is_in_a_file(link)
+    }
+  }
+}
+
+// The exchange is of the list's only range that has bytes, or of nothing if there's none.
+spec fn ExchangeList.is_just(self, only: Exchange) -> Bool {
+  only.target == @target
+    and only.source == @source
+    and (every range in @ranges { range.size == 0 or range == only.range() })
+    and if only.size == 0 {
+      only.target_at == 0 and only.source_at == 0
+    } else {
+      @ranges.has(only.range())
+    }
+}
+
+proof fn one_range_is_the_list(volume: Volume, request: ExchangeList, only: Exchange) {
+  require volume.allows_list(request), request.is_just(only)
+  claim volume.allows(only) and request.has_bytes() == (only.size > 0)
+  claim if volume.has_room_for_any_bytes(request) { volume.has_room_for_any_edges(only) }
+  claim every after: Volume {
+    if after.has_exchanged(only, volume) { after.has_exchanged_list(request, volume) }
+  }
+}

@@ -38,4 +38,25 @@ spec fn are_orphans(
   }
 }
 
-spec fn most_blocks(layout: Layout) -> Int { Size.largest().ceil_div(layout.block_size) }
+spec fn most_blocks(layout: Layout) -> Int {
+  claim result <= staging_start
+
+  Size.largest().ceil_div(layout.block_size)
+}
+
+// The store has this staging area, and its files are as they were at that earlier time.
+spec fn Store.is_staging(self, area: Span, before: Store) -> Bool {
+  @is_sound() and @staging == area and @backlog.is_empty() and @has_changed_only([], before)
+}
+
+// What may be written over.
+proof fn free_blocks_are_in_no_file(store: Store) {
+  require store.has_every_block_once()
+  claim every link: Link {
+    if store.shows(link) {
+      store.layout.is_data_block(link.block) and not store.free.has(link.block)
+    }
+  }
+
+  links_use_blocks(store.map.all())
+}
