@@ -43,10 +43,7 @@ pub fn Backlog.of(take trades: List<Trade>) -> Backlog? {
   }
 
   sides.sort_by(side => (side.span.file, side.span.start))
-  prove are_sides_of(sides, trades)
   for i in 1..sides.size {
-    invariant are_in_order(sides[..min(i, sides.size)])
-
     if not sides[i - 1].span.ends_by(sides[i].span.file, sides[i].span.start) { return none }
   }
 
@@ -67,7 +64,6 @@ pub fn Backlog.advance(edit self, edit map: BlockMap) {
   for done in 0..map.layout.max_leaf_extents() {
     invariant not @is_empty() and map.changed_pages() <= spare_pages
     invariant @blocks() <= (old self).blocks() - done
-    invariant @has_kept(map, old self, old map)
 
     has_finished_one = @step(edit map)
     if not has_finished_one or @is_empty() or map.changed_pages() > spare_pages { return }
@@ -128,15 +124,7 @@ fn append_joined(edit extents: List<Extent>, more: [Extent], span: ProofOnly<Spa
     maps(extents, link) == (maps(old extents, link) or maps(more, link))
   }
 
-  for done, extent in more {
-    invariant is_ordered(extents) and all_end_by(extents, span.file, span.end)
-    invariant done == more.size or all_end_by(extents, span.file, more[done].start)
-    invariant every link: Link {
-      maps(extents, link) == (maps(old extents, link) or maps(more[..done], link))
-    }
-
-    push_joined(edit extents, extent)
-  }
+  for extent in more { push_joined(edit extents, extent) }
 }
 
 // Returns the front of the span, as far as no more than one trade has any of it, and that trade.

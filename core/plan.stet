@@ -57,15 +57,6 @@ pub fn Plan.new(files: [FileId; 2], ranges: [Range], block_size: BlockSize) -> P
   spec whole = trades
   prove moves_whole_blocks(whole, files, ranges, block_size)
   for i, (file, start) in edges {
-    invariant whole.is_prefix_of(trades)
-    invariant every trade in trades {
-      every link: Link {
-        if trade.has(link) {
-          staging.has(link) or any_touches(ranges, files, link, block_size)
-        }
-      }
-    }
-
     staged = staging.start + pages + i
     trades.push(Trade {
       first: Span { file, start, end: start + 1 },

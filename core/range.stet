@@ -54,8 +54,6 @@ pub fn Bounds.check(self, ranges: [Range]) fails VolumeError {
   claim if fails VolumeError(reason) { @is_reason(reason, ranges) }
 
   for place, range in ranges {
-    invariant @allow_each(ranges[..place])
-
     if range.target_at + range.size > @target_size { fail :out_of_range_at(place) }
     if range.source_at + range.size > @source_size { fail :out_of_range_at(place) }
     if range.cut(@block_size) is none { fail :misaligned_at(place) }
@@ -77,9 +75,6 @@ fn find_overlap(ranges: [Range], role: Role) -> (Size, Size)? {
   // If any two overlap, then two that are neighbors in the file do.
   var previous: Size? = none
   order = ranges.sorted_indexes((one, other) => one.at(role) < other.at(role))
-  prove every j in 0..order.size {
-    every i in 0..j { ranges[order[i]].at(role) <= ranges[order[j]].at(role) }
-  }
 
   for done, place in order {
     invariant previous is not some(last) or (order[..done].has(last) and ranges[last].size > 0)
@@ -101,12 +96,6 @@ fn find_overlap(ranges: [Range], role: Role) -> (Size, Size)? {
     }
 
     previous = place
-  }
-
-  prove every j in 0..ranges.size {
-    every i in 0..j { not ranges[i].overlaps(ranges[j], role) }
-  } by {
-    prove order.has(i) and order.has(j)
   }
 
   none

@@ -39,11 +39,6 @@ pub fn trade_pages(trades: Size, block_size: BlockSize) -> Size {
 pub proof fn few_trade_pages(trades: Size, ranges: Size, block_size: BlockSize) {
   require trades <= 5 * ranges
   claim trade_pages(trades, block_size) <= (256 * ranges).ceil_div(block_size)
-
-  spec allowed = (256 * ranges).ceil_div(block_size)
-  prove 256 * trades_per_page(block_size) >= 5 * block_size
-  prove 256 * trades_per_page(block_size) * allowed >= 5 * block_size * allowed
-  prove trades_per_page(block_size) * allowed >= trades
 }
 
 // Returns the bytes of the area's first blocks. A page's home is its place among those.

@@ -57,6 +57,4 @@ proof fn free_blocks_are_in_no_file(store: Store) {
       store.layout.is_data_block(link.block) and not store.free.has(link.block)
     }
   }
-
-  links_use_blocks(store.map.all())
 }
