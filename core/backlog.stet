@@ -107,24 +107,19 @@ pub fn Backlog.extents_when_done(self, map: BlockMap, span: Span) -> List<Extent
 
     (part, trade) = @first_stretch(Span { ..span, start: at })
     found = if trade is some(left) { left.extents_when_done(map, part) } else { map.extents(part) }
-    append_joined(edit extents, found, proof_only(part))
+    spec earlier = extents
+    for done, extent in found {
+      invariant every link: Link {
+        maps(extents, link) == (maps(earlier, link) or maps(found[..done], link))
+      }
+
+      push_joined(edit extents, extent)
+    }
+
     at = part.end
   }
 
   extents
-}
-
-// `more` is all that the span has, and the extents come before it.
-fn append_joined(edit extents: List<Extent>, more: [Extent], span: ProofOnly<Span>) {
-  proved require is_ordered(extents),
-    all_end_by(extents, span.file, span.start),
-    span.can_hold(more)
-  claim is_ordered(extents) and all_end_by(extents, span.file, span.end)
-  claim every link: Link {
-    maps(extents, link) == (maps(old extents, link) or maps(more, link))
-  }
-
-  for extent in more { push_joined(edit extents, extent) }
 }
 
 // Returns the front of the span, as far as no more than one trade has any of it, and that trade.

@@ -4,7 +4,7 @@
 import ../device { BlockSize }
 import ./extent { FileId, Link, Span }
 import ./range { Range, is_partial, pairs, touches, whole_blocks }
-import ./staging { encode_trades, is_staging_area, few_trade_pages, staging_area, trade_pages }
+import ./staging { is_staging_area, few_trade_pages, staging_area, trade_pages }
 import ./trade { Trade, origin }
 
 // The staging area's size follows from where the ranges are, and not from what's in them. That's
@@ -14,7 +14,7 @@ pub type Plan {
   ranges: List<Range>,
   block_size: BlockSize,
   // The blocks that some range covers in part, in order.
-  edges: List<(FileId, Size)>,
+  pub readonly edges: List<(FileId, Size)>,
   pub readonly staging: Span,
   pub readonly trades: List<Trade>,
 }
@@ -54,8 +54,7 @@ pub fn Plan.new(files: [FileId; 2], ranges: [Range], block_size: BlockSize) -> P
   staging = staging_area(files, pages + edges.size)
   proof few_trade_pages(trades.size + edges.size, ranges.size, block_size)
   proof edges_are_counted(edges, files, ranges, block_size)
-  spec whole = trades
-  prove moves_whole_blocks(whole, files, ranges, block_size)
+  prove moves_whole_blocks(trades, files, ranges, block_size)
   for i, (file, start) in edges {
     staged = staging.start + pages + i
     trades.push(Trade {
@@ -103,22 +102,11 @@ fn add_edges(
   }
 }
 
-// Returns what goes in the staging area. It calls `read` once for each edge, to put the edge's
-// bytes over a block of zeros.
-pub fn Plan.staged_bytes<E>(self, read: fn(Span, edit [u8]) fails E) -> List<u8> fails E {
-  var bytes = encode_trades(@trades, @block_size)
-  first = bytes.size
-  bytes.grow_by(@edges.size * @block_size, 0)
-  for i, (file, start) in @edges {
-    at = first + i * @block_size
-    read(Span { file, start, end: start + 1 }, edit bytes[at..at + @block_size])
-  }
-
-  for range in @ranges { @swap_ends(range, edit bytes[first..]) }
-  bytes
+// Exchanges the bytes that the ranges have in edges. `blocks` has each edge, in order.
+pub fn Plan.rebuild_edges(self, edit blocks: [u8]) {
+  for range in @ranges { @swap_ends(range, edit blocks) }
 }
 
-// Exchanges the bytes that the range has in edges. `blocks` has each edge, in order.
 fn Plan.swap_ends(self, range: Range, edit blocks: [u8]) {
   cut = range.cut(@block_size) else panic("the ranges have been checked")
   for (offset, size) in [(0, cut.head), (range.size - cut.tail, cut.tail)] {

@@ -18,17 +18,14 @@ test "a block that ranges share is one edge, even if they cover all of it" {
   expect plan.staging.file == 2 and plan.staging.end - plan.staging.start == 2 + 5
 }
 
-test "each edge is read once, and gets its partners' bytes" {
+test "each edge gets its partners' bytes" {
   plan = plan_of([(250, 0, 10), (3, 10, 2)])
-  var reads = 0
-  bytes = plan.staged_bytes((span, edit into) => {
-    reads += 1
-    into.fill(if span.file == 0 { 's' } else { 'p' + u8(span.start) })
-  })
+  var bytes = concat(["s".repeat(block), "p".repeat(block), "q".repeat(block)])
+  plan.rebuild_edges(edit bytes)
 
   in_source = "p".repeat(6) + "q".repeat(4) + "p".repeat(2) + "s".repeat(244)
   in_target = "pppss" + "p".repeat(245) + "s".repeat(10) + "q".repeat(252)
-  expect reads == 3 and bytes[block..] == (in_source + in_target).bytes
+  expect plan.edges == [(0, 0), (1, 0), (1, 1)] and bytes == (in_source + in_target).bytes
 }
 
 type Count = Int where 1 <= it <= 300

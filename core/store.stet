@@ -22,7 +22,7 @@ import ./ownership {
 import ./patch { Patch, is_patched }
 import ./plan { Plan }
 import ./root { Root }
-import ./staging { is_staged, is_staging_area, load_trades, staging_start }
+import ./staging { encode_trades, is_staged, is_staging_area, load_trades, staging_start }
 import ./trade { Trade, origin }
 
 pub type Store {
@@ -299,7 +299,16 @@ pub fn Store.patch(self, file: FileId, at: Size, bytes: [u8]) -> Patch {
 pub fn Store.staged_blocks(self, plan: Plan) -> Patch {
   claim if succeeds { result.span == plan.staging }
 
-  bytes = plan.staged_bytes((edge, edit into) => @read_over_zeros(edge, edit into))
+  size = @layout.block_size
+  var bytes = encode_trades(plan.trades, size)
+  first = bytes.size
+  bytes.grow_by(plan.edges.size * size, 0)
+  edit blocks = bytes[first..]
+  for i, (file, start) in plan.edges {
+    @read_over_zeros(Span { file, start, end: start + 1 }, edit blocks[i * size..(i + 1) * size])
+  }
+
+  plan.rebuild_edges(edit blocks)
   Patch { span: plan.staging, bytes }
 }
 
