@@ -26,7 +26,7 @@ None.
 - Both ranges have one size and lie inside their files, so no file changes size.
 - Each range of a list follows the rules for one. One of no bytes overlaps nothing, and takes no room:
   a list with just one range that has bytes needs what an exchange of that range does.
-- If several pairs of ranges overlap, a refusal may name any of them.
+- If several pairs of ranges overlap, a refusal may name any one pair.
 - The blocks that an unfinished list holds count as free, since any call that needs them finishes the
   list first. So `free_blocks` gives the same count before and after it's finished.
 - Any change to the target counts: a write or an exchange anywhere in it, even one that leaves the

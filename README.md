@@ -1,7 +1,7 @@
 # rangeswap
 Exchanges byte ranges between two files by trading their block maps. Prepare a correction in a
 scratch file, exchange it into a large file, and readers see all of it or none, even after a crash.
-Only partial blocks at the edges are copied.
+Only partial blocks at the edges are copied. One exchange can have a whole list of ranges.
 
 The package is a small file system with a journal, on any block device that you provide. It comes
 with a simulated disk, whose power you can cut, and whose writes can fail partway.
@@ -37,14 +37,42 @@ fn main() {
   }
 }
 ```
-demo/main.stet corrects 2,000 captions through a power cut. Build it with
-`stet build demo/main.stet -o tmp/demo`, and run tmp/demo.
+To make several corrections appear together, send a list. Import `ExchangeList` and `Range` too.
+
+```stet
+volume.create(program)
+volume.write(program, 0, "The whether is fine. Tomorow: rain.")
+target = volume.stamp(program)
+
+// Corrections that cover no whole block can be packed end to end.
+volume.create(scratch)
+volume.write(scratch, 0, "weatherTonight")
+
+_ = volume.exchange_list(ExchangeList {
+  target,
+  source: scratch,
+  ranges: [
+    Range { target_at: 4, source_at: 0, size: 7 },
+    Range { target_at: 21, source_at: 7, size: 7 },
+  ],
+})
+
+Console.print(volume.read(program, 0, 100).utf8_lossy())  // The weather is fine. Tonight: rain.
+```
+The ranges may come in any order, and may touch or share a block, but not a byte. Only memory and
+free blocks limit a list. It needs at most one free block for each *edge*, which is a block of either
+file that some range covers in part, plus 256 bytes for each range, rounded up to blocks, plus four.
+A list of one range needs only what `exchange` does. The edges are all in memory while it's begun.
+
+demo/main.stet corrects 2,000 captions, with pictures between them, through a power cut. Build it
+with `stet build demo/main.stet -o tmp/demo`, and run tmp/demo.
 
 | Call | What it does |
 |-|-|
 | `Volume.format(options)`, `Volume.mount()` | Erases the device, or opens it and finishes what a crash interrupted. |
 | `exchange(request)` | Exchanges the ranges, and returns the target's new stamp. The same request with that stamp undoes it. |
 | `begin_exchange(request)`, `advance()` | Does the same a transaction at a time, so that you can serve readers in between. They see the whole exchange from the start. |
+| `exchange_list(request)`, `begin_exchange_list(request)` | Does the same as those for a list of ranges, all at once. `advance` finishes a list too. |
 | `stamp(file)` | Stands for the file as it is now. You can save it, and it stays good through a restart, but only on this volume. Every format makes a new volume. |
 | `read(file, at, size)` | Reads bytes. Holes read as zeros. |
 | `read_unchanged(stamp, at, size)` | Fails if the file has changed. Use it to read a file in several calls. |
@@ -58,20 +86,25 @@ An exchange is refused with one of these VolumeErrors:
 | `:changed` | The target has changed since its stamp was taken, or the stamp is from another volume. |
 | `:misaligned` | The ranges start at different places in a block, and one of them covers a whole block. |
 | `:out_of_range` | A range goes past the end of its file. |
-| `:no_space` | There's no room for the edges, which take up to four free blocks. |
+| `:out_of_range_at(i)`, `:misaligned_at(i)` | The same, for the first such range in a list, counted from 0. If it's both, it's out of range. |
+| `:overlap(i, j)` | Those two ranges of a list share a byte of either file. The lower comes first. |
+| `:no_space` | There's no room for the edges, which take up to four free blocks for one range, or for a list's record of its trades. |
 | `:same_file`, `:no_such_file` | It doesn't name two files. |
 | `:needs_mount` | The device failed during an earlier change. |
 | `:superseded` | The device has been mounted or formatted again since this Volume was opened. |
+
+A list is checked for its volume, stamp and files first, then range by range, then for overlap, and
+last for space.
 
 After a DeviceError, the exchange has either happened or not. Mount the volume and send the same
 request again. It can't happen twice, since the first time changes the stamp.
 
 A mount or a format shuts out every older Volume of the device for good, so readers and writers have
 to share one. An older Volume's `create`, `write`, `remove`, `read`, `read_unchanged`, `exchange`,
-`begin_exchange` and `advance` are refused as `:superseded`, which comes before every other reason
-but `:needs_mount`. To tell, each of them first reads the header's two blocks. The other calls answer
-from memory, so on an older Volume they may be out of date. If the mount or the format is cut off,
-the older Volume is either shut out or still wholly right.
+`begin_exchange`, `exchange_list`, `begin_exchange_list` and `advance` are refused as `:superseded`,
+which comes before every other reason but `:needs_mount`. To tell, each of them first reads the
+header's two blocks. The other calls answer from memory, so on an older Volume they may be out of
+date. If the mount or the format is cut off, the older Volume is either shut out or still wholly right.
 
 The package relies on you for three things:
 - **Don't let two programs call at the very same moment.** A call checks only as it starts, so a
@@ -91,6 +124,14 @@ The package relies on you for three things:
    its pages are written home and it starts again.
 4. A mount replays the journal, and carries on from the last record.
 
+A list has too many edges for one transaction, so it uses a *staging area*, a part of the block map
+that's past the end of any file:
+1. Its edges are rebuilt there, after a record of its trades: one for each range's whole blocks, and
+   one for each edge and its new block. If a crash stops it here, the mount releases the area.
+2. One transaction changes the stamps, and records that all of those trades are still to do. This is
+   the moment when the list happens.
+3. Later transactions do the trades, and then release the area, which by then has the old edges.
+
 The cost follows the number of extents, and not of bytes. test/large.stet measured these on the
 simulated disk, for two files of 4 GiB in 4 KiB blocks, with the default journal of 64 blocks:
 
@@ -98,6 +139,17 @@ simulated disk, for two files of 4 GiB in 4 KiB blocks, with the default journal
 |-|-:|-:|-:|-:|
 | 4,096 scattered runs | 0.6 ms | 10 | 303 | 18 |
 | 1,048,576 scattered blocks | 120 ms | 10 | 73,694 | 3,218 |
+
+A list's cost also follows the number of ranges, and not the distance between them.
+test/long_lists.stet measured these. The captions are in a random order, in 4 KiB blocks with the
+default journal. The bytes are all through a hole of 2^56, in 256-byte blocks with a journal of 16.
+
+| The list | Time | Blocks read | Blocks written | Flushes |
+|-|-:|-:|-:|-:|
+| 2,000 captions of 20 bytes, 16 KiB apart | 12 ms | 2,012 | 2,655 | 48 |
+| 100,000 of those captions | 670 ms | 100,491 | 133,963 | 2,358 |
+| 50,000 single bytes | 120 ms | 198 | 124,738 | 19,866 |
+| 2,500,000 single bytes | 5.8 s | 9,768 | 6,236,650 | 993,213 |
 
 The block maps are kept in memory. About 1.4% of the device is set aside for them, so that splitting
 an extent never fails.
@@ -108,11 +160,11 @@ it writes. They don't follow the bytes that are read or saved, so **all that dep
 restart is only tested.** Except where this says otherwise, they cover calls that don't panic.
 
 **What an exchange does**
-- From the moment that `begin_exchange` or `exchange` returns, each range has the other's whole
-  blocks and holes, with none of them copied. Every block outside the ranges is where it was, and no
-  file changes size. A second exchange puts those blocks and holes back. The partial blocks at the
-  edges are only tested.
-- Each step of the trade swaps a stretch of the two block maps, and leaves the rest alone. The
+- From the moment that an exchange of one range or of a list returns, even if it's only begun, each
+  range has its partner's whole blocks and holes, with none of them copied. Every block outside the
+  ranges is where it was, and no file changes size. A second exchange puts those blocks and holes
+  back. The partial blocks at the edges are only tested.
+- Each step of a trade swaps a stretch of the two block maps, and leaves the rest alone. The
   extents that readers go by are the same before and after it. Reading bytes from those extents is
   only tested.
 - An exchange never writes over a block that was in a file, and `advance` reads only the header.
@@ -121,8 +173,12 @@ restart is only tested.** Except where this says otherwise, they cover calls tha
 - If the header can be read, it's refused if its stamp is stale or has another volume's id, if it
   doesn't name two files, or if its ranges are out of range or misaligned. On a volume that doesn't
   need a mount, any other is accepted, unless the device fails, the check of the header shuts the
-  Volume out, or the edges have no room. Four free blocks are always enough, and ranges of whole
-  blocks need none. Exactly when fewer will do is only tested.
+  Volume out, or the edges have no room. For one range, four free blocks are always enough, and
+  whole blocks need none. Exactly when fewer will do is only tested.
+- The same goes for a list, which is also refused if two ranges overlap. Its refusals come in the
+  order above, and name the first range that's wrong, or two that do share a byte. It's never refused
+  for space when `free_blocks` is as many as are given above. That a list of one range needs less,
+  and that `free_blocks` is right while a list is unfinished, are only tested.
 - Only such a stamp is refused as `:changed`, and `read_unchanged` succeeds only with the current one.
 - An exchange that's refused, or that can't read the header, writes nothing to the device, and leaves
   the volume as it was.
@@ -143,26 +199,32 @@ restart is only tested.** Except where this says otherwise, they cover calls tha
 - No transaction has more than 15 pages, and the device has a page for every leaf of the map, even
   halfway through a trade.
 - Once an exchange has begun, only a failure of the device or the check of the header can stop
-  `advance`, however small the journal or full the disk. It returns, trades at least one block if
-  any are left, and doesn't panic before 2^63 transactions or 2^48 leaves. That assumes that your
+  `advance`, however small the journal or full the disk. It returns, gets at least one block further
+  if any are left, and doesn't panic before 2^63 transactions or 2^48 leaves. That assumes that your
   Device's calls return, and don't panic.
-  When `exchange` or `mount` succeeds, nothing is left to trade. That a mount finds the right trade
-  to finish is only tested.
-- `create`, `write`, `remove` and `begin_exchange` have flushed all that they wrote when they succeed.
+  When `exchange`, `exchange_list` or `mount` succeeds, nothing is left to trade or release. That a
+  mount finds the right trades to finish is only tested.
+- `create`, `write`, `remove`, `begin_exchange` and `begin_exchange_list` have flushed all that they
+  wrote when they succeed.
 
 **Free space**
 - After a format, a mount or a change that succeeds, each data block is either free or at exactly
-  one place inside one file that exists. A mount gets there by checking what it loads, and failing
-  with `:damaged`. That it accepts every volume that this code wrote is only tested.
+  one place inside one file that exists, unless an unfinished list holds it. A list that's finished
+  holds none. A mount gets there by checking what it loads, and failing with `:damaged`. That it
+  accepts every volume that this code wrote is only tested.
 
 ## What's only tested
 - The bytes after an exchange, against a version that copies them, and that a second exchange
   restores both files, their holes and the free space.
+- The same for random lists, on a disk with no block to spare, and that there's room to undo one,
+  even while it's unfinished.
 - That readers see all or nothing, between transactions and from several tasks.
 - That an exchange is whole or absent when the device fails at each of its writes and flushes. The
   write that fails is done in part, and unflushed writes are kept, lost or torn. This runs on random
   files and ranges, with no block to spare, and after an earlier exchange that's unfinished or
   unflushed. The mount that finishes an exchange is stopped in the same way, on one pair of files.
+- That a list is whole or absent, with no block lost, when the power fails at each of its writes and
+  flushes, and again at random in the mounts that follow.
 - That a failed read, write or flush is always reported, even if the device then recovers, and that
   the call it stops has done all or nothing, or the first part of a write. This runs on random calls
   of every kind, and on the mounts after them, with blocks of odd sizes.
@@ -171,6 +233,7 @@ restart is only tested.** Except where this says otherwise, they cover calls tha
 - That an older Volume is shut out and the newest one isn't, and that after a mount or a format that's
   cut off, it's shut out or wholly right. This runs on random calls of every kind.
 - That another volume's stamp is refused, and that a volume from before there were ids still mounts.
+  So does one from before there were lists, halfway through an exchange, and it then takes a list.
 - That either copy of the header is enough for a mount, or for a Volume to carry on, and that a format
   that's cut off leaves the old volume, no volume or an empty one.
 - That other damaged metadata is reported as `:damaged` or does no harm, and doesn't make a mount
@@ -180,4 +243,5 @@ restart is only tested.** Except where this says otherwise, they cover calls tha
 ## What's checked at run time
 - That a write or an edge finds the free blocks that were counted for it. This comes before its
   transaction is committed.
+- That no two of a list's trades share a block. This comes before anything is written.
 - Indexes and arithmetic outside `advance`, wherever the compiler hasn't proved them.
