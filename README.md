@@ -175,10 +175,11 @@ restart is only tested.** Except where this says otherwise, they cover calls tha
   need a mount, any other is accepted, unless the device fails, the check of the header shuts the
   Volume out, or the edges have no room. For one range, four free blocks are always enough, and
   whole blocks need none. Exactly when fewer will do is only tested.
-- The same goes for a list, which is also refused if two ranges overlap. Its refusals come in the
-  order above, and name the first range that's wrong, or two that do share a byte. It's never refused
-  for space when `free_blocks` is as many as are given above. That a list of one range needs less,
-  and that `free_blocks` is right while a list is unfinished, are only tested.
+- The same goes for a list, which is also refused if two ranges overlap. Its stamp and files come
+  first, then the first range that's wrong, then two that do share a byte, and then space. It's never
+  refused for space if `free_blocks` gives one for each edge, 256 bytes for each range and four more.
+  That a list of one range needs less, and that `free_blocks` is right while a list is unfinished, are
+  only tested.
 - Only such a stamp is refused as `:changed`, and `read_unchanged` succeeds only with the current one.
 - An exchange that's refused, or that can't read the header, writes nothing to the device, and leaves
   the volume as it was.
