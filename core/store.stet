@@ -343,6 +343,9 @@ pub fn Store.write(edit self, patch: Patch, file_size: Size) {
   @finish_exchange()
   proof free_blocks_are_in_no_file(self)
   @apply([patch])
+
+  // The patch is inside its file, so it has put nothing in the staging area.
+  prove @will_release_all_staged() by { prove patch.span.end <= staging_start }
   @mark_changed(patch.span.file, file_size)
   @commit()
 }
