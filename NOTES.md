@@ -19,6 +19,8 @@ None.
 8. A correction lands only on the very file, of the very volume, that it was prepared for.
 9. A change that any Volume reported as done is never lost because the device was mounted again, and
    no Volume reads bytes that aren't the file's.
+10. A cut loses no byte before the new size.
+11. A cut happens wholly or not at all, even across a crash.
 
 ## Other rules
 - Ranges that start at different places within a block are refused, unless neither covers a whole
@@ -30,10 +32,12 @@ None.
 - The blocks that an unfinished list holds count as free, since any call that needs them finishes the
   list first. So `free_blocks` gives the same count before and after it's finished.
 - Any change to the target counts: a write or an exchange anywhere in it, even one that leaves the
-  same bytes, and removing it and creating it again. The scratch file isn't checked.
+  same bytes, a cut that shortens it, and removing it and creating it again. The scratch file isn't
+  checked.
 - The promise is about crashes, and not damage. One flipped bit in the latest transaction may undo it
   at the next mount, with no error, and its files' old stamps then come back.
-- A block of zeros is always a hole, so writing zeros frees blocks.
+- A block of zeros is always a hole, so writing zeros frees blocks. So does a cut that leaves only
+  zeros in the file's last block.
 - An exchange changes the source's stamp too. One of no bytes is checked as usual, and changes nothing.
 - An exchange that's undone puts whole blocks back where they were on the device, but an edge's bytes
   may be in a different block. If nothing else has been written, there's room to undo it, even while
@@ -44,6 +48,9 @@ None.
 - A read stops at the end of the file, and has to fit in memory, holes included. A file can have up
   to 2^56 bytes.
 - A removal is all or nothing.
+- Bytes that were cut off never come back. If the file grows again, the gap reads as zeros.
+- A cut that shortens a file first finishes any exchange that has begun, as a write does. One that's
+  refused, or that's to the size that the file has, leaves it unfinished.
 - A mount writes to the device, and one that fails may still have shut out the older Volumes.
 - A Volume carries on if one copy of the header is damaged or erased. If both are, it's refused as
   `:superseded`, since that's what a format that's cut off leaves.
