@@ -3,11 +3,13 @@
 //
 // A transaction is a descriptor, followed by its pages. When the journal is full, a checkpoint
 // writes the newest copy of each page to its home, and the journal starts again from its front.
+//
+// A transaction's last page may be a data block, which can then be written over where it is.
 import ../device { Device }
 import ./error { VolumeError }
 import ./header { Header, HeaderHome, VolumeId, new_volume_id, no_id }
 import ./layout { Layout, header_count, max_transaction_pages }
-import ./page { Page, are_pages_of, is_sealed, stored_checksum }
+import ./page { Page, are_blocks_of, are_pages_of, is_sealed, stored_checksum }
 
 // A descriptor has its checksum, these three fields, and then each page's home and checksum.
 const count_at = 4
@@ -15,6 +17,10 @@ const sequence_at = 8
 const flushed_before_at = 16
 const entries_at = 24
 const entry_size = 12
+
+// A data block is sealed like any page, so that a file's bytes can't pass for a descriptor. It has
+// no room for the checksum, so the descriptor keeps its first four bytes here.
+const displaced_at = entries_at + max_transaction_pages * entry_size
 
 pub type Journal {
   header: Header,
@@ -66,7 +72,11 @@ pub fn Journal.recover() -> Journal {
   Device.read(header_count, edit blocks)
 
   var journal = Journal.after(header)
-  while journal.next_transaction(blocks) is some(found) { journal.remember(found) }
+  while journal.next_transaction(blocks) is some(found) {
+    journal.remember(found)
+    if found.data_block(header.layout) is some(block) { journal.overwrite(block) }
+  }
+
   if journal.has_lost_a_transaction(blocks) { fail VolumeError.damaged("the journal") }
 
   // Transactions after a torn one may still be whole. Skipping their numbers keeps a later replay
@@ -95,12 +105,27 @@ pub fn Journal.append(edit self, take pages: List<Page>) {
   claim @layout() == (old self).layout()
   claim if succeeds { @sequence == old @sequence + 1 }
 
-  if @used_blocks() + 1 + pages.size > @header.layout.journal_blocks { @checkpoint() }
-  for edit page in pages { page.seal() }
-  descriptor = @describe(pages)
-  start = @logged.size
-  @remember(Transaction { descriptor, pages })
-  Device.write(descriptor.home, @logged[start..])
+  @write_transaction(pages, displaced: 0)
+}
+
+// Logs the pages and a data block's new bytes as one transaction, and writes over that block. If a
+// power cut tears it, the mount writes it again.
+pub fn Journal.append_and_overwrite(edit self, take pages: List<Page>, block: Page) {
+  proved require pages.size < max_transaction_pages, are_pages_of(pages, @layout())
+  proved require block.bytes.size == @layout().block_size
+  claim before Device.write(home, bytes) {
+    (old self).layout().is_metadata(home, bytes.size) or block.is_written_by(home, bytes)
+  }
+
+  claim @layout() == (old self).layout()
+  claim if succeeds { @sequence == old @sequence + 1 }
+
+  pages.push(block)
+  @write_transaction(pages, displaced: stored_checksum(block.bytes))
+  @overwrite(block)
+
+  // The block may be freed and used again, so no later mount may replay this.
+  @checkpoint()
 }
 
 pub fn Journal.flush(edit self) {
@@ -110,10 +135,38 @@ pub fn Journal.flush(edit self) {
 
 type Transaction { descriptor: Page, pages: List<Page> }
 
+// Returns the transaction's data block, if it has one, as it was before it was sealed.
+fn Transaction.data_block(self, layout: Layout) -> Page? {
+  var block = copy try @pages.last()
+  if block.home < layout.first_data_block() { return none }
+  block.bytes.store_le32(0, @descriptor.bytes.load_le32(displaced_at))
+  block
+}
+
+fn Journal.write_transaction(edit self, take pages: List<Page>, displaced: u32) {
+  proved require pages.size <= max_transaction_pages, are_blocks_of(pages, @layout())
+  claim before Device.write(block, bytes) { (old self).layout().is_metadata(block, bytes.size) }
+  claim @layout() == (old self).layout()
+  claim if succeeds { @sequence == old @sequence + 1 }
+
+  if @used_blocks() + 1 + pages.size > @header.layout.journal_blocks { @checkpoint() }
+  for edit page in pages { page.seal() }
+  descriptor = @describe(pages, displaced)
+  start = @logged.size
+  @remember(Transaction { descriptor, pages })
+  Device.write(descriptor.home, @logged[start..])
+}
+
+// The block mustn't change before the whole of its transaction is safe.
+fn Journal.overwrite(edit self, block: Page) {
+  @flush()
+  Device.write(block.home, block.bytes)
+}
+
 fn Journal.used_blocks(self) -> Size { @logged.size / @header.layout.block_size }
 
-fn Journal.describe(self, pages: [Page]) -> Page {
-  proved require pages.size <= max_transaction_pages, are_pages_of(pages, @layout())
+fn Journal.describe(self, pages: [Page], displaced: u32) -> Page {
+  proved require pages.size <= max_transaction_pages, are_blocks_of(pages, @layout())
 
   var descriptor = Page.blank(header_count + @used_blocks(), @header.layout.block_size)
   descriptor.bytes.store_le32(count_at, u32(pages.size))
@@ -124,12 +177,13 @@ fn Journal.describe(self, pages: [Page]) -> Page {
     descriptor.bytes.store_le32(entries_at + i * entry_size + 8, stored_checksum(page.bytes))
   }
 
+  descriptor.bytes.store_le32(displaced_at, displaced)
   descriptor.seal()
   descriptor
 }
 
 fn Journal.remember(edit self, transaction: Transaction) {
-  proved require are_pages_of(transaction.pages, @layout())
+  proved require are_blocks_of(transaction.pages, @layout())
   claim @logged.size
     == (old @logged).size
       + transaction.descriptor.bytes.size
@@ -137,7 +191,7 @@ fn Journal.remember(edit self, transaction: Transaction) {
 
   @logged.extend(transaction.descriptor.bytes)
   for page in transaction.pages {
-    @newest[page.home] = @used_blocks()
+    if page.home < @layout().first_data_block() { @newest[page.home] = @used_blocks() }
     @logged.extend(page.bytes)
   }
 
@@ -175,7 +229,8 @@ fn Journal.next_transaction(self, blocks: [u8]) -> Transaction? fails VolumeErro
   for i in 0..count {
     entry = entries_at + i * entry_size
     home = descriptor.get(entry)
-    if not layout.root_page() <= home < layout.first_data_block() { fail :damaged("the journal") }
+    end = if i == count - 1 { layout.blocks } else { layout.first_data_block() }
+    if not layout.root_page() <= home < end { fail :damaged("the journal") }
     page = try @sealed_page(blocks, start + 1 + i, home)
 
     // An older copy of the same page is sealed too, so it has to be the one that was described.

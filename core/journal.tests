@@ -115,3 +115,56 @@ test "a sealed descriptor with too many pages, or with a home that isn't a page'
   Device.write(header_count, descriptor.bytes)
   expect Journal.recover() fails VolumeError.damaged("the journal")
 }
+
+fn data_of(number: Int) -> Page {
+  Page { home: small.blocks - 1, bytes: List.filled_by(256, i => u8.wrap(number + i)) }
+}
+
+fn saved_data() -> Page {
+  var block = Page.blank(small.blocks - 1, 256)
+  Device.read(block.home, edit block.bytes)
+  block
+}
+
+test "a data block changes with its transaction's pages, wherever the power fails" {
+  calls = each(0..30)
+  seed = u64(each(0..8) * 100 + calls)
+  var journal = Journal.format(small, pages_of(0)), done = 0
+  journal.append_and_overwrite(pages_of(0), data_of(0))
+  Device.fail_after(calls, ~seed)
+  {
+    for number in 1..=30 {
+      journal.append_and_overwrite(pages_of(number), data_of(number))
+      done = number
+    }
+  } catch DeviceError(_) {}
+
+  Device.power_cycle(seed)
+  _ = Journal.recover()
+  expect done <= saved_number() <= done + 1 and saved_data() == data_of(saved_number())
+}
+
+test "a mount doesn't write over a data block that has been used again" {
+  var journal = Journal.format(small, pages_of(0))
+  journal.append_and_overwrite(pages_of(1), data_of(1))
+  Device.write(data_of(2).home, data_of(2).bytes)
+  _ = Journal.recover()
+  expect saved_data() == data_of(2)
+}
+
+test "a data block that's left in the journal doesn't pass for a descriptor" {
+  var forged = Page.blank(header_count + 1, 256)
+  forged.put(flushed_before_at, 1000)
+  forged.seal()
+
+  var journal = Journal.format(small, pages_of(0))
+  journal.append_and_overwrite([], Page { ..data_of(0), bytes: forged.bytes })
+  _ = Journal.recover()
+  expect saved_data().bytes == forged.bytes
+}
+
+test "a data block that's past the end of the device is damage" {
+  var journal = Journal.format(small, pages_of(0))
+  journal.write_transaction([Page { ..data_of(1), home: small.blocks }], displaced: 0)
+  expect Journal.recover() fails VolumeError.damaged("the journal")
+}

@@ -16,6 +16,14 @@ pub spec fn are_pages_of(pages: [Page], layout: Layout) -> Bool {
   }
 }
 
+pub spec fn are_blocks_of(pages: [Page], layout: Layout) -> Bool {
+  every page in pages { page.bytes.size == layout.block_size }
+}
+
+pub spec fn Page.is_written_by(self, block: Int, bytes: [u8]) -> Bool {
+  block == @home and bytes == @bytes
+}
+
 pub fn Page.blank(home: Size, block_size: BlockSize) -> Page {
   Page { home, bytes: List.filled(block_size, u8(0)) }
 }
