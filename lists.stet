@@ -49,7 +49,7 @@ pub fn Volume.exchange_list(edit self, request: ExchangeList) -> Stamp
 }
 
 // Does what `exchange_list` does, as far as anyone can see, but returns as soon as it has happened.
-// The rest is done by `advance`, or by the next write, removal, exchange or mount.
+// The rest is done by `advance`, or by the next write, cut, removal, exchange or mount.
 pub fn Volume.begin_exchange_list(edit self, request: ExchangeList) -> Stamp
     fails DeviceError | VolumeError uses Device {
   claim if succeeds { (old self).allows_list(request) }

@@ -154,6 +154,23 @@ pub fn Volume.write(edit self, file: FileId, at: Size, bytes: [u8]) fails Device
   }
 }
 
+// Cuts the file short, to `size` bytes, and frees every block that's wholly past that. It needs no
+// free block. If the file already has that size, this does nothing, and its stamp stays good.
+//
+// A VolumeError means that it was refused, and nothing has changed. After a DeviceError, the file
+// is either cut or as it was. Mount the volume and try it again.
+pub fn Volume.truncate(edit self, file: FileId, size: Size) fails DeviceError | VolumeError
+    uses Device {
+  header_home = @check_newest()
+  if size > @size(file) { fail VolumeError.out_of_range }
+  if size == @size(file) { return }
+
+  kept_size = size % @store.layout.block_size
+  kept = @store.read(file, size - kept_size, kept_size)
+  @store.rely_on(header_home)
+  @change((edit store) => store.truncate(file, size, kept))
+}
+
 // Returns `size` bytes from that offset, or fewer if the file ends first.
 pub fn Volume.read(self, file: FileId, at: Size, size: Size) -> List<u8>
     fails DeviceError | VolumeError uses Device {
@@ -228,7 +245,7 @@ pub fn Volume.exchange(edit self, request: Exchange) -> Stamp fails DeviceError 
 
 // Does what `exchange` does, as far as anyone can see, but returns after the first transaction.
 // Call `advance` to do the rest a little at a time, with reads in between. Otherwise it's done by
-// the next write, removal, exchange or mount.
+// the next write, cut, removal, exchange or mount.
 pub fn Volume.begin_exchange(edit self, request: Exchange) -> Stamp fails DeviceError | VolumeError
     uses Device {
   claim if succeeds {

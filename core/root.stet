@@ -14,16 +14,21 @@ const waiting_at = 56
 const staging_blocks_at = 64
 const staging_at = 72
 
+// This is one more than the number of a file that's being cut short, or zero if there's none.
+const truncated_at = 88
+
 // A trade is saved as its count of blocks, which is 0 if there's no trade, and then its two spans.
 pub const trade_size = 40
 
 // `trade` is what's left of the one that's under way. The first `waiting` of the trades that are
-// saved in the staging area have yet to begin.
+// saved in the staging area have yet to begin. `truncated` is a file that has been cut short, and
+// may still have blocks past its end.
 pub data Root {
   leaf_count: Size = 0,
   trade: Trade? = none,
   waiting: Size = 0,
   staging: Span? = none,
+  truncated: FileId? = none,
 }
 
 pub fn Root.encode(self, layout: Layout) -> Page {
@@ -39,17 +44,20 @@ pub fn Root.encode(self, layout: Layout) -> Page {
     encode_span(edit page, staging_at, span)
   }
 
+  if @truncated is some(file) { page.put(truncated_at, Int(file) + 1) }
   page
 }
 
 pub fn Root.load(layout: Layout) -> Root {
   page = Page.load(layout.root_page(), layout.block_size)
   staging_blocks = page.get(staging_blocks_at)
+  truncated = page.get(truncated_at)
   Root {
     leaf_count: page.get(leaf_count_at),
     trade: decode_trade(page, trade_at),
     waiting: page.get(waiting_at),
     staging: if staging_blocks == 0 { none } else { decode_span(page, staging_at, staging_blocks) },
+    truncated: if truncated == 0 { none } else { FileId.of(truncated - 1) else fail damaged() },
   }
 }
 

@@ -19,6 +19,7 @@ import ./ownership {
   extents_are_apart, fewer_extents_than_blocks, is_exclusive, links_use_blocks,
   new_blocks_stay_exclusive, parts_use_same_blocks, splice_trades_blocks, uses_block,
 }
+import ./page { Page, are_pages_of }
 import ./patch { Patch, is_patched }
 import ./plan { Plan }
 import ./root { Root }
@@ -69,20 +70,20 @@ pub fn Store.mount() -> Store {
     fail VolumeError.damaged("the root page")
   }
 
-  orphans = find_orphans(extents, staging, inodes, layout)
+  untrimmed = find_untrimmed(extents, root, inodes, layout)
   free = FreeSpace.around(extents, layout.first_data_block(), layout.blocks)
   backlog = load_backlog(root, map, inodes, layout)
 
   var store = Store { layout, inodes, free, backlog, staging, map, journal, logged_root: root }
   store.finish_exchange()
-  for file in orphans {
+  for file in untrimmed {
     invariant every link: Link {
       if store.shows(link) {
         store.is_in_a_file(link) or (_rest.has(link.file) and link.at < most_blocks(layout))
       }
     }
 
-    store.release_blocks(file)
+    store.release_blocks(file, blocks_in(file, store.inodes, layout))
   }
 
   store
@@ -127,22 +128,39 @@ fn is_possible(trade: Trade, staging: Span?, inodes: Inodes, layout: Layout) -> 
     and trade.second.end <= second.size / layout.block_size
 }
 
-// Returns the files that have extents and no inode, as they do when a crash interrupts a removal.
-// It fails if an extent is past the end of its file, and not in the staging area.
-fn find_orphans(extents: [Extent], staging: Span?, inodes: Inodes, layout: Layout) -> Set<FileId> {
-  claim if succeeds { are_orphans(result, extents, staging, inodes, layout) }
-
-  var orphans = Set<FileId>()
-  for done, extent in extents {
-    invariant are_orphans(orphans, extents[..done], staging, inodes, layout)
-
-    if staging is some(area) and extent.is_inside(area) { continue }
-    if inodes.get(extent.file) is none { orphans.add(extent.file) }
-    size = inodes.get(extent.file)?.size else Size.largest()
-    if extent.end() > size.ceil_div(layout.block_size) { fail VolumeError.damaged("the block map") }
+// Returns the files that still have blocks to release, as they do when a crash interrupts a removal
+// or a cut. It fails if any other file has an extent past its end, and not in the staging area.
+fn find_untrimmed(extents: [Extent], root: Root, inodes: Inodes, layout: Layout) -> Set<FileId> {
+  claim if succeeds {
+    has_all_untrimmed(result, extents, root.staging, inodes, layout)
   }
 
-  orphans
+  var untrimmed = Set<FileId>()
+  for done, extent in extents {
+    invariant has_all_untrimmed(untrimmed, extents[..done], root.staging, inodes, layout)
+
+    if root.staging is some(area) and extent.is_inside(area) { continue }
+    if extent.end() <= blocks_in(extent.file, inodes, layout) { continue }
+    is_expected = inodes.get(extent.file) is none or extent.file == root.truncated
+    if not is_expected or extent.end() > most_blocks(layout) {
+      fail VolumeError.damaged("the block map")
+    }
+
+    untrimmed.add(extent.file)
+  }
+
+  untrimmed
+}
+
+// This counts holes, and a last block that's only partly used. A file that doesn't exist has none.
+fn blocks_in(file: FileId, inodes: Inodes, layout: Layout) -> Size {
+  (inodes.get(file)?.size else 0).ceil_div(layout.block_size)
+}
+
+fn most_blocks(layout: Layout) -> Size {
+  claim result <= staging_start
+
+  Size.largest().ceil_div(layout.block_size)
 }
 
 pub fn Store.volume_id(self) -> VolumeId { @journal.volume_id() }
@@ -171,38 +189,69 @@ pub fn Store.remove(edit self, file: FileId) {
 
   @finish_exchange()
   @inodes.set(file, none)
-  @release_blocks(file)
+  @release_blocks(file, 0)
 }
 
-fn Store.release_blocks(edit self, file: FileId) {
+// Gives the file a smaller size. `kept` has the bytes that it keeps of the block where it now ends.
+// The file is cut with the first transaction, however many it takes to release its blocks.
+pub fn Store.truncate(edit self, file: FileId, size: Size, kept: [u8]) {
+  @finish_exchange()
+  @mark_changed(file, size)
+  last = size / @layout.block_size
+
+  // A block of zeros is always a hole.
+  if kept.all(byte => byte == 0) { return @release_blocks(file, last) }
+  @log_with_last_block(file, last, kept)
+  @release_blocks(file, last + 1)
+}
+
+// Logs a cut's first transaction. Writes and exchanges rely on finding zeros past the end of a
+// file, and there may be no free block, so this fills the rest of its last block with zeros where
+// it is.
+fn Store.log_with_last_block(edit self, file: FileId, start: Size, kept: [u8]) {
+  [extent] = @map.extents(Span { file, start, end: start + 1 }) else panic("a hole has only zeros")
+  var block = Page.blank(extent.block, @layout.block_size)
+  block.bytes[..kept.size].copy_from(kept)
+  pages = @take_changes(truncated: file)
+  @journal.append_and_overwrite(pages, block)
+}
+
+// Releases the file's blocks from `first` on. After a crash, the mount releases those that are
+// left.
+fn Store.release_blocks(edit self, file: FileId, first: Size) {
   proved require @inodes.are_older_than(@next_version()),
     @unlogged_pages() <= 1,
     @has_every_block_once()
-  proved require @is_finished(), @will_release_all_staged(), @inodes.get(file) is none
+  proved require @is_finished(), @will_release_all_staged()
   proved require every link: Link {
     if link.file == file and @shows(link) { link.at < most_blocks(@layout) }
   }
 
   claim before Device.write(block, bytes) { (old @layout).is_metadata(block, bytes.size) }
   claim if succeeds {
-    @is_sound() and @has_changed_only([file], old self) and @inodes.get(file) is none
+    @is_sound() and @is_finished() and @has_same_inodes(old self)
   }
 
   claim every link: Link {
-    if succeeds and link.file == file { not @shows(link) }
+    if succeeds {
+      @shows(link) == ((old self).shows(link) and not (link.file == file and link.at >= first))
+    }
   }
 
   claim if succeeds { is_all_flushed() and Device.flush returned _ }
 
-  var rest = @span_of(file, 0, Size.largest())
+  var rest = Span { file, start: first, end: most_blocks(@layout) }
   while rest.start < rest.end {
-    invariant @unlogged_pages() <= if rest.start == 0 { 1 } else { 0 }
+    invariant @unlogged_pages() <= if rest.start == first { 1 } else { 0 }
     invariant every link: Link {
-      if link.file == file and @shows(link) { rest.has(link) }
+      maps(@map.all(), link)
+        == (maps((old @map).all(), link)
+          and not (link.file == file and first <= link.at < rest.start))
     }
 
     rest.start = @release_front(rest)
-    @log()
+    is_partway_through_cut = rest.start < rest.end and @inodes.get(file) is not none
+    @log(truncated: if is_partway_through_cut { file } else { none })
   }
 
   @journal.flush()
@@ -656,12 +705,21 @@ fn Store.mark_changed(edit self, file: FileId, size: Size) {
 }
 
 // Logs every change since the last call as one transaction, which a power cut may still lose.
-fn Store.log(edit self) {
+fn Store.log(edit self, truncated: FileId? = none) {
   proved require @unlogged_pages() < max_transaction_pages
   claim before Device.write(block, bytes) { (old @layout).is_metadata(block, bytes.size) }
   claim @unlogged_pages() == 0 and @map.all() == (old @map).all()
   claim if succeeds { @next_version() == (old self).next_version() + 1 }
   claim every file: FileId { @inodes.get(file) == (old @inodes).get(file) }
+
+  pages = @take_changes(truncated)
+  @journal.append(pages)
+}
+
+// Returns the next transaction's pages. `truncated` is a file that it leaves with blocks past its
+// end.
+fn Store.take_changes(edit self, truncated: FileId?) -> List<Page> {
+  claim are_pages_of(result, @layout) and result.size <= (old self).unlogged_pages() + 1
 
   var pages = @map.take_changes() + @inodes.take_changes()
   root = Root {
@@ -669,11 +727,12 @@ fn Store.log(edit self) {
     trade: @backlog.trades.last(),
     waiting: max(@backlog.trades.size - 1, 0),
     staging: @staging,
+    truncated,
   }
 
   if root != @logged_root { pages.push(root.encode(@layout)) }
   @logged_root = root
-  @journal.append(pages)
+  pages
 }
 
 fn Store.commit(edit self) {

@@ -47,6 +47,12 @@ pub fn create_files(edit volume: Volume, files: Contents) {
   volume.write(scratch, 0, files.scratch)
 }
 
+// Gives file 0 all but `free` of the free blocks.
+pub fn fill_disk(edit volume: Volume, free: Size) {
+  volume.create(0)
+  volume.write(0, 0, pattern((volume.free_blocks() - free) * volume.block_size()))
+}
+
 // Formats the device and follows README.md's example, up to just before its exchange.
 pub fn example(text: Str = "The whether is fine.") -> (Volume, Exchange) {
   var volume = Volume.format()

@@ -5,8 +5,8 @@ import ../device { Device, DeviceError }
 import ../simulated { SimulatedDisk }
 import ./calls { read_all }
 import ./helpers {
-  Contents, block, contents, corrections, create_files, fragmented, pattern, program, scratch,
-  small,
+  Contents, block, contents, corrections, create_files, fill_disk, fragmented, pattern, program,
+  scratch, small,
 }
 import ./random_ranges { Sizes }
 
@@ -28,8 +28,7 @@ fn new_scene(
   (request, free) = prepare(edit disk)
   (scratch_stamp, before) = with Device = edit disk {
     var volume = Volume.mount()
-    volume.create(0)
-    volume.write(0, 0, pattern((volume.free_blocks() - free) * block))
+    fill_disk(edit volume, free)
     (volume.stamp(scratch), contents(volume))
   }
 

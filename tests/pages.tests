@@ -51,6 +51,12 @@ test "an unfinished list's root reads back" (
   expect Root.load(huge) == root
 }
 
+test "an unfinished cut's root reads back" {
+  root = Root { truncated: each(0, 1, FileId.max_value()) }
+  save([root.encode(huge)])
+  expect Root.load(huge) == root
+}
+
 test "a list's first trades read back" (spans: List<(FileId, Number, Number, Number)>, done: u8) {
   trades = spans.map(((file, one, other, count)) => Trade {
     first: Span { file, start: one, end: one + count },

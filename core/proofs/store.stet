@@ -22,26 +22,28 @@ spec fn Store.has_allocated(self, extents: [Extent], before: FreeSpace) -> Bool 
   }
 }
 
-spec fn are_orphans(
-  orphans: Set<FileId>,
+spec fn has_all_untrimmed(
+  untrimmed: Set<FileId>,
   extents: [Extent],
   staging: Span?,
   inodes: Inodes,
   layout: Layout,
 ) -> Bool {
-  (every file in orphans { inodes.get(file) is none }) and every link: Link {
+  every link: Link {
     if maps(extents, link) {
       is_in_a_file(link, inodes, layout)
         or is_in(link, staging)
-        or (orphans.has(link.file) and link.at < most_blocks(layout))
+        or (untrimmed.has(link.file) and link.at < most_blocks(layout))
     }
   }
 }
 
-spec fn most_blocks(layout: Layout) -> Int {
-  claim result <= staging_start
-
-  Size.largest().ceil_div(layout.block_size)
+// It's the same volume as at that earlier time, and no file has a new size or version.
+spec fn Store.has_same_inodes(self, before: Store) -> Bool {
+  @layout == before.layout
+    and @volume_id() == before.volume_id()
+    and @next_version() >= before.next_version()
+    and every file: FileId { @inodes.get(file) == before.inodes.get(file) }
 }
 
 // The store has this staging area, and its files are as they were at that earlier time.
