@@ -13,6 +13,7 @@ pub type Call =
   | create(FileId, Size)
   | remove(FileId)
   | write(FileId, Size, List<u8>)
+  | truncate(FileId, Size)
   | begin_exchange(Exchange)
   | begin_exchange_list(ExchangeList)
   | advance
@@ -21,7 +22,7 @@ pub fn random_call(volume: Volume, files: Files, edit rng: Rng) -> Call {
   block = volume.block_size()
   file = file_ids[rng.below(3)]
   held = files.get(file) else return :create(file, rng.below(file_blocks * block))
-  match rng.below(25) {
+  match rng.below(28) {
     0 => :remove(file)
     1..=3 => :advance
     4..=12 => {
@@ -39,6 +40,10 @@ pub fn random_call(volume: Volume, files: Files, edit rng: Rng) -> Call {
       if source == file { return :advance }
       ranges = Sizes { target: held.size, source: other.size, block }.random_ranges(edit rng)
       :begin_exchange_list(ExchangeList { target: volume.stamp(file), source, ranges })
+    }
+    18..=20 => {
+      size = held.size - rng.below([min(held.size, block), held.size][rng.below(2)] + 1)
+      :truncate(file, if rng.below(4) == 0 { size - size % block } else { size })
     }
     else => {
       source = file_ids[rng.below(3)]
@@ -58,6 +63,7 @@ pub fn Call.make(self, edit volume: Volume) {
     :create(file, size) => volume.create(file, size)
     :remove(file) => volume.remove(file)
     :write(file, at, bytes) => volume.write(file, at, bytes)
+    :truncate(file, size) => volume.truncate(file, size)
     :begin_exchange(request) => _ = volume.begin_exchange(request)
     :begin_exchange_list(request) => _ = volume.begin_exchange_list(request)
     :advance => _ = volume.advance()
@@ -75,6 +81,7 @@ pub fn Call.applied(self, before: Files) -> Files {
       held.grow_to(at + bytes.size, 0)
       held[at..at + bytes.size].copy_from(bytes)
     }
+    :truncate(file, size) => files[file] = copy before[file][..size]
     :begin_exchange(request) => {
       target = before.get(request.target.file) else panic("the file exists")
       var bytes = copy target[request.target_at..][..request.size]

@@ -44,6 +44,16 @@ fn scribble(edit volume: Volume, edit file: ModelFile, id: FileId, edit rng: Rng
   }
 }
 
+// Cuts the file short, and brings it back to its size with a hole.
+fn cut_and_grow(edit volume: Volume, edit file: ModelFile, id: FileId, edit rng: Rng) {
+  size = rng.below(file_size)
+  volume.truncate(id, size)
+  note_change(volume, edit file, id)
+  volume.write(id, file_size - 1, [0])
+  note_change(volume, edit file, id)
+  file.bytes[size..].fill(0)
+}
+
 // Most of these line up and have a current stamp.
 fn random_request(target: ModelFile, source: FileId, edit rng: Rng) -> Exchange {
   target_skew = if rng.below(3) == 0 { 0 } else { rng.below(block) }
@@ -114,12 +124,13 @@ test "a volume agrees with plain lists of bytes" (seed: u64) {
   for _ in 0..40 {
     target = rng.below(3)
     source = (target + 1 + rng.below(2)) % 3
-    match rng.below(20) {
+    match rng.below(22) {
       0 => {
         volume.remove(file_ids[target])
         create(edit volume, edit model[target], file_ids[target])
       }
       1..=8 => scribble(edit volume, edit model[target], file_ids[target], edit rng)
+      9..=10 => cut_and_grow(edit volume, edit model[target], file_ids[target], edit rng)
       else => {
         request = random_request(model[target], file_ids[source], edit rng)
         is_power_cut = rng.below(2) == 0
