@@ -1,8 +1,9 @@
 // Mounts volumes whose metadata has been damaged.
 import random
-import rangeswap { Volume, VolumeError }
+import rangeswap { FileId, Volume, VolumeError }
 import ../core/block_map { BlockMap }
 import ../core/header { Header }
+import ../core/inodes { Inode, Inodes }
 import ../core/journal { Journal }
 import ../core/layout { header_count, inode_size, page_head_size }
 import ../core/page { Page }
@@ -93,6 +94,25 @@ test "a version that no transaction has had is damage, since a change could give
   page.seal()
   Device.write(page.home, page.bytes)
   expect Volume.mount() fails VolumeError.damaged("the inodes")
+}
+
+test "a block past the end of a file is damage, unless the root says that the file is being cut" {
+  _ = fragmented(9)
+  layout = Journal.recover().layout()
+  truncated = each<FileId?>(none, scratch, program)
+  var inodes = Inodes.load(layout)
+  inodes.set(program, Inode { size: block, version: 1 })
+  var pages = inodes.take_changes() + [Root { ..Root.load(layout), truncated }.encode(layout)]
+  for edit page in pages {
+    page.seal()
+    Device.write(page.home, page.bytes)
+  }
+
+  if truncated == program {
+    expect Volume.mount().extents(program).map(extent => extent.count) == [1]
+  } else {
+    expect Volume.mount() fails VolumeError.damaged("the block map")
+  }
 }
 
 test "nonsense with a good checksum never makes a mount or a read panic" (seed: u64) {

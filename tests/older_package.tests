@@ -56,3 +56,17 @@ test "a volume that was left halfway through an exchange mounts, and takes a lis
     expect volume.read(scratch, 0, 100) == "whetherTomorow".bytes
   }
 }
+
+test "a volume from before there were cuts takes one" {
+  set_time_limit(120s)
+  with Device = halfway_disk() {
+    var volume = Volume.mount()
+    free = volume.free_blocks()
+    volume.truncate(program, 20)
+    volume.truncate(2, 0)
+    Device.power_cycle(1)
+    volume = Volume.mount()
+    expect caption(volume) == "The whether is fine." and volume.size(2) == 0
+    expect has_blocks_of(volume, 3, 2) and volume.free_blocks() == free + scattered_blocks
+  }
+}

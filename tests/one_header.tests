@@ -5,11 +5,12 @@ import rangeswap { Exchange, ExchangeList, FileId, Volume }
 import ../core/layout { header_count }
 import ../device { Device, DeviceError }
 import ../simulated { SimulatedDisk }
-import ./helpers { block, contents, correction, corrections, fragmented }
+import ./helpers { block, contents, correction, corrections, fragmented, pattern }
 
 type Change =
   | create
   | write
+  | truncate
   | remove
   | begin_exchange
   | begin_exchange_list
@@ -23,6 +24,7 @@ fn Change.repeat(self, edit volume: Volume) {
     match self {
       :create => volume.create(FileId(20 + file))
       :write => volume.write(2, 0, "x")
+      :truncate => volume.truncate(13, (12 - file) * block - file % 2)
       :remove => volume.remove(FileId(file))
       :begin_exchange => {
         _ = volume.begin_exchange(Exchange { ..nothing, target: volume.stamp(2), size: 1 })
@@ -44,6 +46,8 @@ test "whichever change fills the journal, a power cut doesn't take the last head
     var volume = fragmented(60)
     for file in 2..12 { volume.create(FileId(file), 1) }
     volume.create(12, 2)
+    volume.create(13)
+    volume.write(13, 0, pattern(11 * block))
   }
 
   for change in Change.all {

@@ -60,6 +60,7 @@ port Station {
   begin(request: Exchange) -> Bool fails DeviceError | VolumeError
   begin_list(request: ExchangeList) -> Bool fails DeviceError | VolumeError
   advance() -> Bool fails DeviceError | VolumeError
+  cut(size: Size) -> Bool fails DeviceError | VolumeError
   look() -> Contents fails DeviceError | VolumeError
 }
 
@@ -84,6 +85,14 @@ SharedVolume is Station {
 
   fn advance(edit self) -> Bool fails DeviceError | VolumeError {
     with Device = edit @disk { @volume.advance() }
+  }
+
+  fn cut(edit self, size: Size) -> Bool fails DeviceError | VolumeError {
+    with Device = edit @disk {
+      @volume.truncate(program, size) catch :out_of_range { return false }
+    }
+
+    true
   }
 
   fn look(edit self) -> Contents fails DeviceError | VolumeError {
@@ -138,7 +147,30 @@ test "of three editors with lists, one wins, and each sees all of that list or n
   }
 }
 
-// Returns whether the exchange was accepted, and what the files held before it and after each step.
+test "three editors cut a file during an exchange, and each sees only whole cuts" {
+  var disk = SimulatedDisk.new(400, block)
+  var volume = with Device = edit disk { fragmented(60) }
+  whole = with Device = edit disk {
+    _ = volume.begin_exchange(correction(volume, 5, 5, 55 * block))
+    contents(volume)
+  }
+
+  sizes: List<Size> = [10 * block + 7, 30 * block, 50 * block + 1]
+  cuts = sizes.map(size => Contents { ..whole, program: whole.program[..size] })
+  with Station = SharedVolume { volume, disk } {
+    outcomes = simulate(only: [], () => tasks.map(sizes, size => {
+      edit_and_watch(() => Station.cut(size))
+    }))
+
+    expect outcomes[0].0 and Station.look() == cuts[0]
+    for i, (_, seen) in outcomes {
+      expect seen[0] == whole or cuts.has(seen[0])
+      expect seen[1..].all(each => cuts[..i + 1].has(each))
+    }
+  }
+}
+
+// Returns whether the change was accepted, and what the files held before it and after each step.
 fn edit_and_watch(begin: fn() -> Bool fails DeviceError | VolumeError) -> (Bool, List<Contents>) {
   var seen: List<Contents> = [Station.look()]
   _ = tasks.sleep(1ms)

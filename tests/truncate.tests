@@ -1,5 +1,5 @@
 // What cutting a file short does, and when it's refused.
-import rangeswap { FileId, Volume, VolumeError }
+import rangeswap { Volume, VolumeError }
 import ../core/layout { header_count }
 import ../device { Device, DeviceError }
 import ../simulated { SimulatedDisk, Traffic }
@@ -163,4 +163,24 @@ test "a correction that was prepared before a cut is refused, and other stamps s
   volume.truncate(program, each(10, block, 2 * block - 1))
   expect volume.exchange(request) fails VolumeError.changed
   expect volume.stamp(scratch) == scratch_stamp
+}
+
+test "only a cut that shortens a file finishes an exchange that has begun" {
+  var volume = Volume.format()
+  create_files(edit volume, Contents {
+    program: pattern(3 * block),
+    scratch: pattern(3 * block, 1),
+  })
+
+  _ = volume.begin_exchange(correction(volume, 0, 0, 3 * block))
+  writes = Device.traffic.writes
+  expect volume.truncate(program, 3 * block + 1) fails VolumeError.out_of_range
+  volume.truncate(program, 3 * block)
+  expect Device.traffic.writes == writes
+
+  volume.truncate(program, block + 1)
+  finished = Device.traffic.writes
+  expect not volume.advance() and Device.traffic.writes == finished
+  expect contents(volume)
+    == Contents { program: pattern(block + 1, 1), scratch: pattern(3 * block) }
 }
