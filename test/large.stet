@@ -1,5 +1,5 @@
-// Exchanges two large files, checks every block, and prints what each step cost. The argument, if
-// there is one, is each file's size in MiB.
+// Exchanges two large files, checks every block, cuts one short, and prints what each step cost.
+// The argument, if there is one, is each file's size in MiB.
 import random
 import rangeswap { Exchange, FileId, Volume }
 import ../device { Device }
@@ -93,6 +93,43 @@ fn measure(blocks: Size, run: Size) {
     exchange(edit volume)
     for file in [program, scratch] { check(volume, file, file) }
   }
+
+  cut("cut off one block", edit disk, edit volume, (blocks - 1) * block)
+  cut("cut to one block and a bit", edit disk, edit volume, block + margin)
+  with Device = edit disk {
+    for file in [program, scratch] { check(volume, file, file) }
+  }
+}
+
+// Cuts the program to that size, and panics unless the cost follows the extents that go.
+fn cut(step: Str, edit disk: SimulatedDisk, edit volume: Volume, size: Size) {
+  (extents, free) = (volume.extents(program), volume.free_blocks())
+  (start, before) = (Clock.monotonic(), disk.traffic)
+  with Device = edit disk { volume.truncate(program, size) }
+  report(step, start, before, disk.traffic)
+
+  left = volume.extents(program)
+  freed = extents.sum(extent => extent.count) - left.sum(extent => extent.count)
+  if volume.free_blocks() != free + freed { panic("the blocks past the cut aren't free") }
+  if disk.traffic.reads - before.reads > 3 { panic("only the header and one block are read") }
+  if disk.traffic.writes - before.writes > 100 + (extents.size - left.size) / 8 {
+    panic("too much was written")
+  }
+}
+
+fn cut_longest_file() {
+  Console.print("A file of 2^56 bytes, which is a hole but for its ends")
+  var disk = SimulatedDisk.new(1000)
+  var volume = with Device = edit disk { Volume.format() }
+  with Device = edit disk {
+    volume.create(program)
+    volume.write(program, 0, "abc")
+    volume.write(program, (1 << 56) - 3, "xyz")
+  }
+
+  start = Clock.monotonic()
+  cut("cut in half", edit disk, edit volume, 1 << 55)
+  if Clock.monotonic() - start >= 1s { panic("the cut has to take under a second") }
 }
 
 fn main() {
@@ -103,4 +140,5 @@ fn main() {
   }
 
   for run in [256, 1] { measure(mebibytes * 256, run) }
+  cut_longest_file()
 }
