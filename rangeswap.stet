@@ -161,6 +161,43 @@ pub fn Volume.write(edit self, file: FileId, at: Size, bytes: [u8]) fails Device
 // is either cut or as it was. Mount the volume and try it again.
 pub fn Volume.truncate(edit self, file: FileId, size: Size) fails DeviceError | VolumeError
     uses Device {
+  spec old_size = (old @store).inodes.get(file)?.size
+
+  // It's refused for these reasons, in this order, and never for lack of room.
+  claim if old @needs_mount { fails VolumeError.needs_mount }
+  claim if is_shut_out() { fails VolumeError.superseded }
+  claim if has_found_header() {
+    if old_size is some(had) {
+      if size > had { fails VolumeError.out_of_range } else { succeeds or fails DeviceError }
+    } else {
+      fails VolumeError.no_such_file
+    }
+  }
+
+  claim old @needs_mount or is_shut_out() or has_found_header() or fails DeviceError
+
+  // A refusal changes nothing, and nor does a cut to the size that the file has.
+  claim if fails VolumeError or could_not_read_header() or old_size == size {
+    Device.write never called and identical(self, old self)
+  }
+
+  claim if succeeds {
+    not @needs_mount and @store.has_truncated(file, size, old @store)
+  }
+
+  claim if succeeds and old_size != size { @has_restamped(file, old self) }
+  claim every other: FileId {
+    if succeeds and other != file { @has_left_alone(other, old self) }
+  }
+
+  // Of all the blocks in files, it writes over only the one that the cut is inside.
+  claim before Device.write(block, bytes) {
+    (old @store).spares_files(block, bytes.size)
+      or (old @store).is_split_block(file, size, block, bytes.size)
+  }
+
+  claim if succeeds { is_all_flushed() }
+
   header_home = @check_newest()
   if size > @size(file) { fail VolumeError.out_of_range }
   if size == @size(file) { return }

@@ -71,6 +71,19 @@ pub proof fn parts_use_same_blocks(parts: [Extent], extents: [Extent], span: Spa
   }
 }
 
+// If `now` has only some of the links that `before` does, it doesn't use the others' blocks.
+pub proof fn dropped_links_free_blocks(now: [Extent], before: [Extent]) {
+  require is_exclusive(before)
+  require every link: Link { maps(before, link) or not maps(now, link) }
+  claim every link: Link {
+    if maps(before, link) and not maps(now, link) {
+      uses_block(before, link.block) and not uses_block(now, link.block)
+    }
+  } by {
+    prove if uses_block(now, link.block) { maps(before, link_to(now, link.block)) }
+  }
+}
+
 // A splice that brings in unused blocks gives up just those that the span had.
 pub proof fn splice_trades_blocks(
   now: [Extent],

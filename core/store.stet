@@ -16,8 +16,9 @@ import ./inodes { Inode, Inodes }
 import ./journal { Journal }
 import ./layout { Layout, max_transaction_pages }
 import ./ownership {
-  extents_are_apart, fewer_extents_than_blocks, is_exclusive, links_use_blocks,
-  new_blocks_stay_exclusive, parts_use_same_blocks, splice_trades_blocks, uses_block,
+  dropped_links_free_blocks, extents_are_apart, fewer_extents_than_blocks, is_exclusive,
+  links_use_blocks, new_blocks_stay_exclusive, parts_use_same_blocks, splice_trades_blocks,
+  uses_block,
 }
 import ./page { Page, are_pages_of }
 import ./patch { Patch, is_patched }
@@ -195,6 +196,26 @@ pub fn Store.remove(edit self, file: FileId) {
 // Gives the file a smaller size. `kept` has the bytes that it keeps of the block where it now ends.
 // The file is cut with the first transaction, however many it takes to release its blocks.
 pub fn Store.truncate(edit self, file: FileId, size: Size, kept: [u8]) {
+  proved require @is_sound(), @has_no_strays(), kept.size == size % @layout.block_size
+  proved require @inodes.get(file) is some(inode) and size < inode.size
+  claim if succeeds { @has_no_strays() }
+  claim if succeeds { @is_sound() and @has_changed_only([file], old self) }
+  claim if succeeds { @has_truncated(file, size, old self) }
+
+  // The block that the cut is inside is given up just when it keeps nothing but zeros.
+  claim every link: Link {
+    if succeeds and link.file == file and link.at == size / @layout.block_size {
+      @shows(link) == ((old self).shows(link) and kept.any(byte => byte != 0))
+    }
+  }
+
+  claim before Device.write(block, bytes) {
+    (old @layout).is_metadata(block, bytes.size)
+      or ((old self).is_split_block(file, size, block, bytes.size) and bytes.starts_with(kept))
+  }
+
+  claim if succeeds { is_all_flushed() }
+
   @finish_exchange()
   @mark_changed(file, size)
   last = size / @layout.block_size
@@ -209,6 +230,19 @@ pub fn Store.truncate(edit self, file: FileId, size: Size, kept: [u8]) {
 // file, and there may be no free block, so this fills the rest of its last block with zeros where
 // it is.
 fn Store.log_with_last_block(edit self, file: FileId, start: Size, kept: [u8]) {
+  proved require @unlogged_pages() <= 1, kept.size < @layout.block_size
+  claim @unlogged_pages() == 0 and @map.all() == (old @map).all()
+  claim if succeeds {
+    @has_same_inodes(old self) and @next_version() > (old self).next_version()
+  }
+
+  claim before Device.write(block, bytes) {
+    (old @layout).is_metadata(block, bytes.size)
+      or (maps((old @map).all(), Link { file, at: start, block })
+        and bytes.size == (old @layout).block_size
+        and bytes.starts_with(kept))
+  }
+
   [extent] = @map.extents(Span { file, start, end: start + 1 }) else panic("a hole has only zeros")
   var block = Page.blank(extent.block, @layout.block_size)
   block.bytes[..kept.size].copy_from(kept)
@@ -219,9 +253,10 @@ fn Store.log_with_last_block(edit self, file: FileId, start: Size, kept: [u8]) {
 // Releases the file's blocks from `first` on. After a crash, the mount releases those that are
 // left.
 fn Store.release_blocks(edit self, file: FileId, first: Size) {
-  proved require @inodes.are_older_than(@next_version()),
+  proved require @inodes.are_no_newer_than(@next_version()),
     @unlogged_pages() <= 1,
     @has_every_block_once()
+  proved require first < most_blocks(@layout) or @is_sound()
   proved require @is_finished(), @will_release_all_staged()
   proved require every link: Link {
     if link.file == file and @shows(link) { link.at < most_blocks(@layout) }
@@ -238,11 +273,17 @@ fn Store.release_blocks(edit self, file: FileId, first: Size) {
     }
   }
 
+  claim every link: Link {
+    if succeeds and (old self).shows(link) and not @shows(link) { @free.has(link.block) }
+  }
+
   claim if succeeds { is_all_flushed() and Device.flush returned _ }
 
   var rest = Span { file, start: first, end: most_blocks(@layout) }
   while rest.start < rest.end {
-    invariant @unlogged_pages() <= if rest.start == first { 1 } else { 0 }
+    invariant @unlogged_pages() <= if rest.start == first { (old self).unlogged_pages() } else { 0 }
+    invariant @has_same_inodes(old self) and @has_every_block_once() and first <= rest.start
+    invariant rest.start == first or @inodes.are_older_than(@next_version())
     invariant every link: Link {
       maps(@map.all(), link)
         == (maps((old @map).all(), link)
@@ -254,6 +295,7 @@ fn Store.release_blocks(edit self, file: FileId, first: Size) {
     @log(truncated: if is_partway_through_cut { file } else { none })
   }
 
+  proof dropped_links_free_blocks(@map.all(), (old @map).all())
   @journal.flush()
 }
 
@@ -844,6 +886,31 @@ pub spec fn Store.has_changed_only(self, files: [FileId], before: Store) -> Bool
         @inodes.get(file) == before.inodes.get(file)
       }
     }
+}
+
+// The file has this size. Its whole blocks and holes before that are as they were at that earlier
+// time, it has gained no block, and each one that it had wholly past that size is free.
+pub spec fn Store.has_truncated(self, file: FileId, size: Size, before: Store) -> Bool {
+  block_size = before.layout.block_size
+  @inodes.get(file)?.size == size and every link: Link {
+    if link.file != file {
+      true
+    } else if (link.at + 1) * block_size <= size {
+      @shows(link) == before.shows(link)
+    } else if link.at * block_size < size {
+      before.shows(link) or not @shows(link)
+    } else {
+      not @shows(link) and (@free.has(link.block) or not before.shows(link))
+    }
+  }
+}
+
+// A write of this many bytes, from that block on, is of the file's block that has bytes on both
+// sides of this offset.
+pub spec fn Store.is_split_block(self, file: FileId, at: Size, block: Int, bytes: Int) -> Bool {
+  at % @layout.block_size != 0
+    and bytes == @layout.block_size
+    and @shows(Link { file, at: at / @layout.block_size, block })
 }
 
 // A write of this many bytes, from that block on, touches no block that's in a file.
