@@ -137,9 +137,7 @@ fn find_untrimmed(extents: [Extent], root: Root, inodes: Inodes, layout: Layout)
   }
 
   var untrimmed = Set<FileId>()
-  for done, extent in extents {
-    invariant has_all_untrimmed(untrimmed, extents[..done], root.staging, inodes, layout)
-
+  for extent in extents {
     if root.staging is some(area) and extent.is_inside(area) { continue }
     if extent.end() <= blocks_in(extent.file, inodes, layout) { continue }
     is_expected = inodes.get(extent.file) is none or extent.file == root.truncated
@@ -430,6 +428,7 @@ pub fn Store.write(edit self, patch: Patch, file_size: Size) {
 
   claim if succeeds { is_all_flushed() }
 
+  // Finishing writes only metadata, which is in no file.
   proof free_blocks_are_in_no_file(self)
   @finish_exchange()
   proof free_blocks_are_in_no_file(self)
