@@ -139,11 +139,16 @@ fn find_untrimmed(extents: [Extent], root: Root, inodes: Inodes, layout: Layout)
   var untrimmed = Set<FileId>()
   for extent in extents {
     if root.staging is some(area) and extent.is_inside(area) { continue }
-    if extent.end() <= blocks_in(extent.file, inodes, layout) { continue }
-    is_expected = inodes.get(extent.file) is none or extent.file == root.truncated
-    if not is_expected or extent.end() > most_blocks(layout) {
-      fail VolumeError.damaged("the block map")
+
+    // The longest file ends where the staging area begins, so one extent can have blocks of both.
+    var end = extent.end()
+    if root.staging is some(area) and area.file == extent.file and area.start < end <= area.end {
+      end = area.start
     }
+
+    if end <= blocks_in(extent.file, inodes, layout) { continue }
+    is_expected = inodes.get(extent.file) is none or extent.file == root.truncated
+    if not is_expected or end > most_blocks(layout) { fail VolumeError.damaged("the block map") }
 
     untrimmed.add(extent.file)
   }

@@ -155,3 +155,19 @@ test "a write that takes the blocks which a list held can't bring the list back"
     with Device = edit disk { expect contents(volume) == after }
   }
 }
+
+test "a mount finishes a list whose staging area comes straight after the longest file's last block" {
+  with Device = SimulatedDisk.new(400, block) {
+    var volume = Volume.format(small)
+    before = Contents { program: pattern(1024), scratch: pattern(1024, 3) }
+    create_files(edit volume, before)
+    volume.create(0)
+    volume.write(0, (1 << 56) - 3, "xyz")
+    (request, free) = (corrections(volume, [(1, 1, 5), (300, 300, 5)]), volume.free_blocks())
+    _ = volume.begin_exchange_list(request)
+
+    volume = Volume.mount()
+    expect contents(volume) == before.with_ranges_exchanged(request.ranges)
+    expect volume.read(0, (1 << 56) - 3, 9) == "xyz".bytes and volume.free_blocks() == free
+  }
+}
