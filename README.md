@@ -77,6 +77,7 @@ with `stet build demo/main.stet -o tmp/demo`, and run tmp/demo.
 | `read(file, at, size)` | Reads bytes. Holes read as zeros. |
 | `read_unchanged(stamp, at, size)` | Fails if the file has changed. Use it to read a file in several calls. |
 | `create`, `write`, `remove` | Changes files, which have numbers and no names. A long write isn't atomic. |
+| `truncate(file, size)` | Cuts a file short, all at once, and frees every block that's wholly past the cut. It needs no free block. A cut to the size that the file has does nothing. |
 | `files`, `size`, `extents`, `block_size`, `free_blocks` | Says what's there. |
 
 An exchange is refused with one of these VolumeErrors:
@@ -99,12 +100,17 @@ last for space.
 After a DeviceError, the exchange has either happened or not. Mount the volume and send the same
 request again. It can't happen twice, since the first time changes the stamp.
 
+A cut is refused as `:needs_mount`, `:superseded`, `:no_such_file`, or `:out_of_range` for a size
+larger than the file's, in that order. After a DeviceError and a mount, the file is either cut or as
+it was, and you can send the call again.
+
 A mount or a format shuts out every older Volume of the device for good, so readers and writers have
-to share one. An older Volume's `create`, `write`, `remove`, `read`, `read_unchanged`, `exchange`,
-`begin_exchange`, `exchange_list`, `begin_exchange_list` and `advance` are refused as `:superseded`,
-which comes before every other reason but `:needs_mount`. To tell, each of them first reads the
-header's two blocks. The other calls answer from memory, so on an older Volume they may be out of
-date. If the mount or the format is cut off, the older Volume is either shut out or still wholly right.
+to share one. An older Volume's `create`, `write`, `truncate`, `remove`, `read`, `read_unchanged`,
+`exchange`, `begin_exchange`, `exchange_list`, `begin_exchange_list` and `advance` are refused as
+`:superseded`, which comes before every other reason but `:needs_mount`. To tell, each of them first
+reads the header's two blocks. The other calls answer from memory, so on an older Volume they may be
+out of date. If the mount or the format is cut off, the older Volume is either shut out or still
+wholly right.
 
 The package relies on you for three things:
 - **Don't let two programs call at the very same moment.** A call checks only as it starts, so a
@@ -151,6 +157,23 @@ default journal. The bytes are all through a hole of 2^56, in 256-byte blocks wi
 | 50,000 single bytes | 120 ms | 198 | 124,738 | 19,866 |
 | 2,500,000 single bytes | 5.8 s | 9,768 | 6,236,650 | 993,213 |
 
+A cut first finishes any exchange that has begun. Then:
+1. One transaction has the file's new size and stamp. This is the moment when the cut happens.
+2. If the cut is inside a block, the rest of that block is filled with zeros where it is, so that the
+   old bytes can't come back when the file grows. That transaction has a copy of the new block, so a
+   mount can mend a torn write. A block that would have only zeros is released instead.
+3. The blocks past the cut are released, up to a page of extents in each transaction. Until that's
+   done the root page names the file, so that a mount can carry on.
+
+test/large.stet measured these cuts, with the same blocks and journal as its exchanges:
+
+| The cut | Time | Blocks read | Blocks written | Flushes |
+|-|-:|-:|-:|-:|
+| One block off 4 GiB in 1,048,576 extents | 0.04 ms | 2 | 3 | 1 |
+| Nearly all of 4 GiB in 4,096 runs | 0.8 ms | 3 | 145 | 10 |
+| Nearly all of 4 GiB in 1,048,576 extents | 680 ms | 3 | 36,398 | 1,666 |
+| Half of 2^56 bytes, with one extent | 0.004 ms | 2 | 3 | 1 |
+
 The block maps are kept in memory. About 1.4% of the device is set aside for them, so that splitting
 an extent never fails.
 
@@ -184,13 +207,21 @@ restart is only tested.** Except where this says otherwise, they cover calls tha
 - An exchange that's refused, or that can't read the header, writes nothing to the device, and leaves
   the volume as it was.
 
+**What a cut does**
+- When a cut succeeds, the file has the new size, its whole blocks and holes before the cut are where
+  they were, and every block that it had wholly past the cut is free. No other file changes.
+- Of the blocks that are in files, it writes over only the one that the cut is inside. That this
+  block keeps its bytes before the cut, and has zeros after it, is only tested.
+- It's refused just for the reasons above, in that order, and never for space. A refusal writes
+  nothing and leaves the volume as it was, and so does a cut to the size that the file has.
+
 **Older Volumes**
 - No call on a Volume writes to the device, or reads anything but the header, until its check of the
   header has passed. That the check tells an older Volume from the newest is only tested.
 
 **Stamps**
-- A write or an exchange of any bytes that succeeds gives its files new stamps. A file that keeps its
-  stamp through a call keeps its size and its blocks.
+- A write, an exchange or a cut of any bytes that succeeds gives its files new stamps. A file that
+  keeps its stamp through a call keeps its size and its blocks.
 - While a volume stays mounted, a stamp that a file has lost never comes back, even if the file is
   removed and created again. Across a restart, that's only tested.
 - No call changes a mounted volume's id. That each volume has its own, and keeps it through a
@@ -205,8 +236,8 @@ restart is only tested.** Except where this says otherwise, they cover calls tha
   Device's calls return, and don't panic.
   When `exchange`, `exchange_list` or `mount` succeeds, nothing is left to trade or release. That a
   mount finds the right trades to finish is only tested.
-- `create`, `write`, `remove`, `begin_exchange` and `begin_exchange_list` have flushed all that they
-  wrote when they succeed.
+- `create`, `write`, `truncate`, `remove`, `begin_exchange` and `begin_exchange_list` have flushed
+  all that they wrote when they succeed.
 
 **Free space**
 - After a format, a mount or a change that succeeds, each data block is either free or at exactly
@@ -226,6 +257,10 @@ restart is only tested.** Except where this says otherwise, they cover calls tha
   unflushed. The mount that finishes an exchange is stopped in the same way, on one pair of files.
 - That a list is whole or absent, with no block lost, when the power fails at each of its writes and
   flushes, and again at random in the mounts that follow.
+- That a cut is whole or absent, with no block lost, when the power fails at each of its writes and
+  flushes, and again in the mounts that follow. Unflushed blocks may be left as noise. This runs on a
+  full disk, and during an unfinished exchange or list.
+- That bytes which were cut off don't come back, and that a last block of zeros becomes a hole.
 - That a failed read, write or flush is always reported, even if the device then recovers, and that
   the call it stops has done all or nothing, or the first part of a write. This runs on random calls
   of every kind, and on the mounts after them, with blocks of odd sizes.
@@ -234,7 +269,8 @@ restart is only tested.** Except where this says otherwise, they cover calls tha
 - That an older Volume is shut out and the newest one isn't, and that after a mount or a format that's
   cut off, it's shut out or wholly right. This runs on random calls of every kind.
 - That another volume's stamp is refused, and that a volume from before there were ids still mounts.
-  So does one from before there were lists, halfway through an exchange, and it then takes a list.
+  So does one from before there were lists, halfway through an exchange, and it then takes a list
+  or a cut.
 - That either copy of the header is enough for a mount, or for a Volume to carry on, and that a format
   that's cut off leaves the old volume, no volume or an empty one.
 - That other damaged metadata is reported as `:damaged` or does no harm, and doesn't make a mount
@@ -244,5 +280,7 @@ restart is only tested.** Except where this says otherwise, they cover calls tha
 ## What's checked at run time
 - That a write or an edge finds the free blocks that were counted for it. This comes before its
   transaction is committed.
+- That a cut finds a block behind the bytes that it keeps, unless they're zeros. This comes before
+  the cut is logged.
 - That no two of a list's trades share a block. This comes before anything is written.
 - Indexes and arithmetic outside `advance`, wherever the compiler hasn't proved them.
