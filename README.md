@@ -174,36 +174,39 @@ test/large.stet measured these cuts, with the same blocks and journal as its exc
 | Nearly all of 4 GiB in 1,048,576 extents | 680 ms | 3 | 36,398 | 1,666 |
 | Half of 2^56 bytes, with one extent | 0.004 ms | 2 | 3 | 1 |
 
-The block maps are kept in memory. About 1.4% of the device is set aside for them, so that splitting
-an extent never fails.
+The block maps are kept in memory. Part of the device is set aside for them, so that splitting an
+extent never fails. That's about 1.4% with 4 KiB blocks, 11% with 512-byte blocks and 25% with 256.
 
 ## What's proved
 The proofs are about a mounted volume's block maps, free space and stamps, and about where and when
-it writes. They don't follow the bytes that are read or saved, so **all that depends on a crash or a
-restart is only tested.** Except where this says otherwise, they cover calls that don't panic.
+it writes. They leave out three things:
+- **Bytes and crashes.** They say which blocks a file has, and not what's in them. So **the bytes
+  that you read, and all that depends on a crash or a restart, are only tested.** That includes what
+  a mount writes to finish a cut.
+- **Panics.** They say nothing about a call that panics. Only `advance` is proved not to panic.
+- **Cost.** That it follows the number of extents, and not of bytes, is only measured.
 
 **What an exchange does**
 - From the moment that an exchange of one range or of a list returns, even if it's only begun, each
   range has its partner's whole blocks and holes, with none of them copied. Every block outside the
-  ranges is where it was, and no file changes size. A second exchange puts those blocks and holes
-  back. The partial blocks at the edges are only tested.
-- Each step of a trade swaps a stretch of the two block maps, and leaves the rest alone. The
-  extents that readers go by are the same before and after it. Reading bytes from those extents is
-  only tested.
+  ranges is where it was, and no file changes size. The partial blocks at the edges are only tested.
+- Exchanging the same ranges again puts those whole blocks and holes back. That there's room to do
+  so is only tested.
+- While an exchange is being finished, readers find the same blocks and holes after each step as
+  before it.
 - An exchange never writes over a block that was in a file, and `advance` reads only the header.
 
-**When it's refused**
-- If the header can be read, it's refused if its stamp is stale or has another volume's id, if it
-  doesn't name two files, or if its ranges are out of range or misaligned. On a volume that doesn't
-  need a mount, any other is accepted, unless the device fails, the check of the header shuts the
-  Volume out, or the edges have no room. For one range, four free blocks are always enough, and
-  whole blocks need none. Exactly when fewer will do is only tested.
-- The same goes for a list, which is also refused if two ranges overlap. Its stamp and files come
-  first, then the first range that's wrong, then two that do share a byte, and then space. It's never
-  refused for space if `free_blocks` gives one for each edge, 256 bytes for each range and four more.
-  That a list of one range needs less, and that `free_blocks` is right while a list is unfinished, are
-  only tested.
-- Only such a stamp is refused as `:changed`, and `read_unchanged` succeeds only with the current one.
+**When an exchange is refused**
+- It never goes ahead if its stamp is stale or has another volume's id, if it doesn't name two files,
+  or if its ranges are out of range, are misaligned or overlap.
+- Any other is accepted, unless there's no room, the device fails, or the Volume needs a mount or
+  finds that it's superseded.
+- For one range, four free blocks are always enough, and whole blocks need none. For a list, one for
+  each edge, 256 bytes for each range and four more are always enough. When fewer will do, as for a
+  list of one range, is only tested. So is the count of free blocks while a list is unfinished.
+- A list's stamp and files are checked first, then its ranges in order, then overlap, and then
+  space. A refusal names the first range that's wrong, or two that really share a byte.
+- It's never refused as `:changed` if its stamp is current.
 - An exchange that's refused, or that can't read the header, writes nothing to the device, and leaves
   the volume as it was.
 
@@ -212,30 +215,33 @@ restart is only tested.** Except where this says otherwise, they cover calls tha
   they were, and every block that it had wholly past the cut is free. No other file changes.
 - Of the blocks that are in files, it writes over only the one that the cut is inside. That this
   block keeps its bytes before the cut, and has zeros after it, is only tested.
-- It's refused just for the reasons above, in that order, and never for space. A refusal writes
-  nothing and leaves the volume as it was, and so does a cut to the size that the file has.
+- It's refused only as `:needs_mount`, `:superseded`, `:no_such_file` or `:out_of_range`, in that
+  order, and never for space. A refusal writes nothing and leaves the volume as it was, and so does a
+  cut to the size that the file has.
 
 **Older Volumes**
 - No call on a Volume writes to the device, or reads anything but the header, until its check of the
   header has passed. That the check tells an older Volume from the newest is only tested.
 
 **Stamps**
-- A write, an exchange or a cut of any bytes that succeeds gives its files new stamps. A file that
-  keeps its stamp through a call keeps its size and its blocks.
+- A call that succeeds in writing, exchanging or cutting off at least one byte gives its files new
+  stamps. A file that keeps its stamp through a call keeps its size and its blocks.
+- `read_unchanged` succeeds only with the file's current stamp.
 - While a volume stays mounted, a stamp that a file has lost never comes back, even if the file is
   removed and created again. Across a restart, that's only tested.
 - No call changes a mounted volume's id. That each volume has its own, and keeps it through a
   restart, is only tested.
 
 **Finishing**
-- No transaction has more than 15 pages, and the device has a page for every leaf of the map, even
-  halfway through a trade.
-- Once an exchange has begun, only a failure of the device or the check of the header can stop
-  `advance`, however small the journal or full the disk. It returns, gets at least one block further
-  if any are left, and doesn't panic before 2^63 transactions or 2^48 leaves. That assumes that your
-  Device's calls return, and don't panic.
-  When `exchange`, `exchange_list` or `mount` succeeds, nothing is left to trade or release. That a
-  mount finds the right trades to finish is only tested.
+- No transaction has more than 15 pages, which is what the smallest journal holds. The block maps
+  never outgrow the space that's set aside for them, even halfway through an exchange.
+- However small the journal or full the disk, `advance` fails only if the device fails, or the Volume
+  needs a mount or finds that it's superseded. Otherwise it gets at least one block further, if any
+  are left.
+- `advance` doesn't hang or panic, as long as your Device doesn't. The exceptions take 2^63
+  transactions, or 2^48 pages of block maps.
+- When `exchange`, `exchange_list` or `mount` succeeds, nothing is left for `advance` to do. That a
+  mount carries on from the right place is only tested.
 - `create`, `write`, `truncate`, `remove`, `begin_exchange` and `begin_exchange_list` have flushed
   all that they wrote when they succeed.
 
