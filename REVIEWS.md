@@ -92,3 +92,96 @@ All of it was from a separate program that imports the package.
   bytes to 1 MiB and journals of 16 to 50,000. Nothing took more than two seconds.
 - The demo, a device of 2^56 blocks, and a device on a real file, which was then made longer (it
   mounts) and cut short (`:damaged`).
+
+## 2027-01-09, a second look, at f3047b9
+Three more bugs, each in an uncommon setup. The code hasn't changed, so bugs 1 and 2 are still open.
+
+### Bug 3: after a mount that a power cut stops, the older Volume loses a write, or the whole volume
+The disk loses power after an exchange, and the program doesn't, as can happen with an external or a
+network disk. This test fails:
+
+```stet
+import local/rangeswap { Exchange, Volume }
+import local/rangeswap/device { Device, DeviceError }
+import local/rangeswap/simulated { SimulatedDisk }
+
+test "an older Volume is shut out or wholly right" with Device = SimulatedDisk.new(blocks: 1000) {
+  var older = Volume.format()
+  older.create(1)
+  older.write(1, 0, "a".repeat(4096))
+  older.create(2)
+  older.write(2, 0, "b".repeat(4096))
+  target = older.stamp(1)
+  _ = older.exchange(Exchange { target, target_at: 0, source: 2, source_at: 0, size: 4096 })
+
+  Device.fail_after(0)
+  expect Volume.mount() fails DeviceError { .. }
+  Device.power_cycle(0)
+
+  older.write(1, 0, "cccc") catch :superseded { return }
+  expect Volume.mount().read(1, 0, 4).utf8_lossy() == "cccc"
+}
+```
+- **The right answer:** the write is refused, or the file begins "cccc". README.md says that if a
+  mount is cut off, "the older Volume is either shut out or still wholly right", and NOTES.md's rule 9
+  says that a change that any Volume reported as done is never lost.
+- **What it did:** the write and the mount succeed, and the file begins **"bbbb"**. With two writes
+  in place of the one, both succeed, and the mount fails with **"the volume is damaged, in the
+  journal"**, so every file is out of reach. Of seeds 0 to 999, 683 go wrong in each case.
+- It doesn't take the second mount. Without the `fail_after` and the mount that fails, it goes wrong
+  as often, and then no call has reported an error. README.md lists three things that the package
+  relies on you for, and mounting again after a power cut isn't one of them.
+- It's right for every seed if the exchange is of 100 bytes, and so has no whole block.
+
+### Bug 4: a format with much smaller blocks leaves the old volume alive, and it destroys the new one
+The input is a Device over one array of 100 MiB, as a file is, whose caller chooses the block size.
+With blocks of 65,536, format it, and write "old program" in file 1. With blocks of 512, format it
+again, and write "new program" and 5 MiB more in file 1. Both formats have the default options. Then
+go back to blocks of 65,536, as a program with the old setting would, and mount it.
+- **The right answer:** the mount fails and harms nothing. A format "erases the device", and "shuts
+  out every older Volume of the device for good" (README.md).
+- **What it did:** the mount succeeds, and file 1 reads **"old program"**. After that, a mount with
+  blocks of 512 fails with **"the volume is damaged, in the header"**, so the new files are lost.
+- On another run, with no mount, the first format's Volume wasn't refused as `:superseded`, and its
+  `write` succeeded.
+- Going from 1 MiB to 512 does the same. The other ten changes among 512, 4,096, 65,536 and 1 MiB
+  were right.
+
+### Bug 5: with blocks of 1 MiB, a long list takes minutes
+Files 1 and 2 each have n blocks and no holes, written in order. The list has n ranges of one whole
+block, and range i pairs the source's block i with the target's block `order[i]`, for a shuffled
+`order`. The Device is in memory, and keeps only the first bytes of each data block. These are the
+times of `exchange_list` alone:
+
+| n | 4,000 | 16,000 | 64,000 | 128,000 |
+|-|-:|-:|-:|-:|
+| 4 KiB blocks | | 0.06 s | 0.25 s | 0.6 s |
+| 1 MiB blocks | 0.18 s | 3 s | 41 s | 122 s |
+
+- **The right answer:** seconds at most, since no data is copied. README.md says that the cost
+  follows the number of ranges and extents, and not of bytes, and the ticket for lists ruled out "the
+  square of their number".
+- **What it did:** up to 64,000, four times the ranges took 14 to 16 times as long. The blocks that I
+  sampled were right. It takes files of tens of GiB to notice.
+
+### More gaps for the owner to decide
+I saw each of these. NOTES.md names the first and the third, and part of the second.
+- **A mount that fails can take away the last way to read the files.** With one bit flipped in a page
+  of inodes, the Volume in use still read its file. A second mount then failed as `:damaged`, and
+  left that Volume `:superseded`.
+- **One unreadable block locks away every file.** If reads of either header block fail, so do `read`
+  and the mount, though the other copy is whole. An unused block of the journal stops a mount too.
+- **A read-only device can't be mounted,** so a write-protected backup can't be read.
+- **A new device's format that's cut off can leave `:damaged`,** and not `:not_formatted`. A program
+  that formats only after `:not_formatted` then never starts.
+- **An older package calls a sound volume `:damaged`** if a crash left it partway through a list or a
+  cut that the package doesn't know. It never gave wrong bytes.
+
+### What I tried
+All of it was from separate programs that import the package, and I found nothing wrong in these:
+- Three earlier versions of the package, from before ids, lists and cuts, stopped by a power cut at
+  each write and flush of an exchange and a removal, or of a list. Today's package mounted all 1,525
+  devices, with the call whole or absent and no block lost.
+- A volume inside another volume's file, and 112,000 cuts of that file, with the power failing during
+  or after each, so that the bytes that a cut logs look like the journal's own pages.
+- Saving a stamp as JSON, and reading it back.
