@@ -21,6 +21,8 @@ None.
    no Volume reads bytes that aren't the file's.
 10. A cut loses no byte before the new size.
 11. A cut happens wholly or not at all, even across a crash.
+12. Whatever bytes the files hold, even ones chosen to do harm, a power cut leaves a volume that
+    mounts, and a cut is whole or absent.
 
 ## Other rules
 - Ranges that start at different places within a block are refused, unless neither covers a whole
