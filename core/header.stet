@@ -25,9 +25,15 @@ pub fn new_volume_id() -> VolumeId { u64(1 + random_id(Int.max_value())) }
 pub type HeaderHome = Size where it < header_count
 
 // `home` is a copy that a mount would choose. `first_sequence` is the number of the transaction
-// that belongs at the start of the journal.
-pub data Header { home: HeaderHome, layout: Layout, first_sequence: Int, id: VolumeId = no_id }
-  where first_sequence >= 0
+// that belongs at the start of the journal. `is_journal_clean` is false if the journal may have a
+// file's bytes that aren't scrambled, as it may if an older package saved the header.
+pub data Header {
+  home: HeaderHome,
+  layout: Layout,
+  first_sequence: Int,
+  id: VolumeId = no_id,
+  is_journal_clean: Bool = false,
+} where first_sequence >= 0
 
 // Saves both copies. The one at `home` goes last, since after a crash it may be the only whole one.
 pub fn Header.save(self) {
@@ -49,6 +55,7 @@ fn Header.encode(self, home: Size) -> Page {
   page.put(40, @layout.max_files)
   page.put(48, @first_sequence)
   page.bytes.store_le64(56, @id)
+  page.put(64, Int(@is_journal_clean))
   page.seal()
   page
 }
@@ -98,7 +105,13 @@ fn decode(page: Page) -> Header fails VolumeError {
   journal_blocks = JournalBlocks.of(page.get(32)) else fail damaged()
   max_files = FileCount.of(page.get(40)) else fail damaged()
   layout = Layout { block_size, blocks: page.get(24), journal_blocks, max_files }
-  Header { home: page.home, layout, first_sequence: page.get(48), id: page.bytes.load_le64(56) }
+  Header {
+    home: page.home,
+    layout,
+    first_sequence: page.get(48),
+    id: page.bytes.load_le64(56),
+    is_journal_clean: page.get(64) == 1,
+  }
 }
 
 fn damaged() -> VolumeError { :damaged("the header") }

@@ -61,7 +61,14 @@ pub fn Journal.format(layout: Layout, take pages: List<Page>) -> Journal {
   }
 
   Device.flush()
-  header = Header { home: 0, layout, first_sequence: 1, id: new_volume_id() }
+  header = Header {
+    home: 0,
+    layout,
+    first_sequence: 1,
+    id: new_volume_id(),
+    is_journal_clean: true,
+  }
+
   header.save()
   Journal.after(header)
 }
@@ -80,10 +87,13 @@ pub fn Journal.recover() -> Journal {
   var blocks = List.filled(header.layout.journal_blocks * size, u8(0))
   Device.read(header_count, edit blocks)
 
-  var journal = Journal.after(header)
+  var journal = Journal.after(header), has_replayed_plain_block = false
   while journal.next_transaction(blocks) is some(found) {
     journal.remember(found)
-    if found.data_block(header.layout) is some(block) { journal.overwrite(block) }
+    if found.data_block(header.layout) is some(block) {
+      journal.overwrite(block)
+      if found.seed() is none { has_replayed_plain_block = true }
+    }
   }
 
   if journal.has_lost_a_transaction(blocks) { fail VolumeError.damaged("the journal") }
@@ -92,8 +102,34 @@ pub fn Journal.recover() -> Journal {
   // from taking them for new ones.
   journal.sequence += header.layout.journal_blocks
   if header.id == no_id { journal.header.id = new_volume_id() }
+
+  // A block that was replayed is needed until the checkpoint is done. That's too late to say in the
+  // header that the journal is clean, so it's left for the next mount to say.
+  if has_replayed_plain_block {
+    journal.checkpoint()
+    journal.wipe_unused_blocks()
+    journal.flush()
+    return journal
+  }
+
+  if not header.is_journal_clean {
+    // After a crash, the header that says which blocks are unused may not be safe yet.
+    journal.flush()
+    journal.wipe_unused_blocks()
+    journal.header.is_journal_clean = true
+  }
+
   journal.checkpoint()
   journal
+}
+
+// Gets rid of any file's bytes that an older package's cuts left in the journal. It writes noise,
+// since those bytes may have been chosen to make a descriptor when they're torn with zeros.
+fn Journal.wipe_unused_blocks(self) {
+  layout = @header.layout
+  var noise = List.filled(layout.journal_blocks * layout.block_size - @logged.size, u8(0))
+  scramble(edit noise, Random.bytes(8).load_le64(0))
+  if not noise.is_empty() { Device.write(header_count + @used_blocks(), noise) }
 }
 
 pub fn Journal.layout(self) -> Layout { @header.layout }
@@ -263,10 +299,13 @@ fn Journal.next_transaction(self, blocks: [u8]) -> Transaction? fails VolumeErro
 
 // A power cut can't take a transaction that had been flushed. So if a descriptor says that the one
 // where replay stopped had been, then the device has damaged it.
-fn Journal.has_lost_a_transaction(self, blocks: [u8]) -> Bool fails VolumeError {
+fn Journal.has_lost_a_transaction(self, blocks: [u8]) -> Bool {
   for at in 0..@header.layout.journal_blocks {
     descriptor = @sealed_page(blocks, at, header_count + at) else continue
-    if descriptor.get(flushed_before_at) > @sequence { return true }
+
+    // No descriptor says that later ones were flushed, but an older package's torn data block may.
+    flushed_before = descriptor.bytes.load_le64(flushed_before_at)
+    if @sequence < flushed_before <= descriptor.bytes.load_le64(sequence_at) { return true }
   }
 
   false
