@@ -58,6 +58,10 @@ pub unique type Volume { store: Store, needs_mount: Bool = false }
   claim every pub method {
     before Device.read(block, into) { has_found_header() or (old self).is_header(block, into.size) }
   }
+  // The power may fail between calls with nobody the wiser, so it mustn't find anything to lose.
+  claim every pub method {
+    @needs_mount or is_all_flushed()
+  }
   // Another volume's stamp never becomes good here.
   claim every pub method {
     @needs_mount or @store.volume_id() == (old @store).volume_id()
@@ -82,6 +86,8 @@ pub unique type Volume { store: Store, needs_mount: Bool = false }
 // Erases the device, and returns a new, empty volume that fills it.
 pub fn Volume.format(options: Options = Options {}) -> Volume fails DeviceError | VolumeError
     uses Device, Random {
+  claim if succeeds { is_all_flushed() }
+
   geometry = Device.geometry()
   layout = Layout {
     block_size: geometry.block_size,
@@ -97,6 +103,7 @@ pub fn Volume.format(options: Options = Options {}) -> Volume fails DeviceError 
 // Opens the volume on the device, and finishes whatever a crash interrupted.
 pub fn Volume.mount() -> Volume fails DeviceError | VolumeError uses Device, Random {
   claim if succeeds { not result.needs_mount and result.store.is_finished() }
+  claim if succeeds { is_all_flushed() }
 
   Volume { store: Store.mount() }
 }

@@ -1,8 +1,12 @@
 // The disk loses power between a Volume's calls, and the program carries on.
+import random
 import rangeswap { Exchange, Options, Volume }
 import ../device { Device, DeviceError }
 import ../simulated { SimulatedDisk }
-import ./helpers { Contents, block, contents, correction, corrections, program, scratch }
+import ./calls { Files, random_call, read_all }
+import ./helpers {
+  Contents, block, contents, correction, corrections, program, refusal, scratch, small,
+}
 
 test "writes that follow an exchange and a power cut are kept" {
   set_time_limit(120s)
@@ -81,5 +85,37 @@ test "an exchange or a list carries on through a power cut after any step" (seed
     }
 
     expect steps > 10
+  }
+}
+
+test "a power cut between any two calls loses nothing, with or without a mount" (seed: u64) {
+  set_time_limit(120s)
+  var rng = random.new(seed), disk = SimulatedDisk.new(600, block), files = Files()
+  var volume = with Device = edit disk { Volume.format(small) }
+  data_blocks = volume.free_blocks()
+  for _ in 0..60 {
+    // A mount that's cut off may shut the Volume out, and then the next one has to get through.
+    if rng.below(6) == 0 {
+      disk.fail_after(rng.below(1 << rng.below(8)), rng.next())
+      with Device = edit disk { volume = Volume.mount() } catch DeviceError(_) {}
+      disk.reconnect()
+    }
+
+    if rng.below(2) == 0 { disk.power_cycle(rng.next()) }
+    call = random_call(volume, files, edit rng)
+    with Device = edit disk {
+      if refusal(() => call.make(edit volume)) is some(reason) {
+        expect reason == :superseded
+        volume = Volume.mount()
+      } else {
+        files = call.applied(files)
+      }
+
+      expect read_all(volume, data_blocks) == files
+    }
+
+    var restarted = copy disk
+    restarted.power_cycle(rng.next())
+    with Device = edit restarted { expect read_all(Volume.mount(), data_blocks) == files }
   }
 }
