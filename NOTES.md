@@ -8,7 +8,8 @@ None.
    no other byte of any file, even in a block that ranges share.
 2. A reader sees all of an exchange or none of it, in both files, even after a crash. A list of ranges
    is one exchange.
-3. Once a call has returned, a crash doesn't undo it.
+3. Once a call has returned, a crash doesn't undo it. A change that was reported as done is never
+   lost to a power cut, even if the program carries on through it with the same Volume.
 4. Exchanging the same ranges twice restores both files exactly, holes included.
 5. A correction never lands on a target that has changed since it was prepared, and an exchange
    that's refused changes nothing.

@@ -1,7 +1,8 @@
 // A small file system that exchanges byte ranges between two files by trading their block maps.
 //
 // A volume lives on the Device that's provided around its calls, which has to be the same one each
-// time. What a call has done is safe from a power cut once it returns.
+// time. What a call has done is safe from a power cut once it returns, and the Volume can carry on
+// after one.
 //
 // Only the newest Volume of a device can use it. After another mount or format, an older one's
 // calls fail with :superseded, apart from those that answer from memory.
@@ -59,9 +60,7 @@ pub unique type Volume { store: Store, needs_mount: Bool = false }
     before Device.read(block, into) { has_found_header() or (old self).is_header(block, into.size) }
   }
   // The power may fail between calls with nobody the wiser, so it mustn't find anything to lose.
-  claim every pub method {
-    @needs_mount or is_all_flushed()
-  }
+  claim every pub method { @needs_mount or is_all_flushed() }
   // Another volume's stamp never becomes good here.
   claim every pub method {
     @needs_mount or @store.volume_id() == (old @store).volume_id()

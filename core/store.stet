@@ -58,6 +58,7 @@ pub fn Store.format(layout: Layout) -> Store {
 pub fn Store.mount() -> Store {
   claim if succeeds { result.is_sound() and result.has_no_strays() }
   claim if succeeds { result.is_finished() }
+  claim if succeeds { is_all_flushed() }
 
   journal = Journal.recover()
   layout = journal.layout()
@@ -584,9 +585,26 @@ fn Store.commit_exchange(edit self, files: [FileId; 2], take backlog: Backlog) -
 // Whether the last exchange has nothing left to do.
 pub fn Store.is_finished(self) -> Bool { @backlog.is_empty() and @staging is none }
 
-// Does one transaction of the exchange, if any is left. It isn't flushed, since if a power cut
-// loses it, the mount does it again.
+// Does one transaction of the exchange, if any is left.
 pub fn Store.advance_exchange(edit self) {
+  proved require @is_sound()
+  claim before Device.write(block, bytes) { (old @layout).is_metadata(block, bytes.size) }
+  claim if succeeds { @is_sound() and @has_changed_only([], old self) }
+  claim if succeeds {
+    @blocks_to_finish() <= max((old self).blocks_to_finish() - 1, 0)
+  }
+
+  claim if succeeds { is_all_flushed() }
+
+  if @is_finished() { return }
+  @log_next_step()
+  @journal.flush()
+}
+
+// A mount could do the step again, but the caller still has to flush it. If a power cut took it
+// while this store carried on, no mount would find the transactions after it. It may also have
+// released blocks that the root before it needs.
+fn Store.log_next_step(edit self) {
   proved require @is_sound()
   claim if old @staging is none { @staging is none and identical(@free, old @free) }
   claim before Device.write(block, bytes) { (old @layout).is_metadata(block, bytes.size) }
@@ -613,9 +631,6 @@ fn Store.release_staged(edit self, area: Span) {
   start = @release_front(area)
   @staging = if start == area.end { none } else { Span { ..area, start } }
   @log()
-
-  // Its blocks can now be written over, so a crash mustn't bring back a root that needs them.
-  if @staging is none { @journal.flush() }
 }
 
 // Any other change to the map has to call this first, since until then the map isn't what readers
@@ -627,12 +642,16 @@ pub fn Store.finish_exchange(edit self) {
   claim terminates
   claim if succeeds { @is_finished() }
   claim if succeeds { @is_sound() and @has_changed_only([], old self) }
+  claim if succeeds { is_all_flushed() }
 
+  if @is_finished() { return }
   while not @is_finished() {
     decreases @blocks_to_finish()
 
-    @advance_exchange()
+    @log_next_step()
   }
+
+  @journal.flush()
 }
 
 // Saves the patches in free blocks, and points the map at those. The caller has to commit before

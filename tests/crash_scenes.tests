@@ -14,7 +14,7 @@ const filler: FileId = 39
 type Shape = aligned | ragged_head | ragged_tail | ragged_ends | one_block | skewed
 
 // What's going on when the exchange is asked for.
-type LeadUp = nothing | unfinished_exchange | unflushed_exchange
+type LeadUp = nothing | unfinished_exchange | finished_exchange
 
 data Scene {
   disk: SimulatedDisk,
@@ -111,7 +111,7 @@ fn Scene.start(self) -> (Volume, Exchange) {
   match @lead_up {
     :nothing => {}
     :unfinished_exchange => _ = volume.begin_exchange(earlier_request(volume))
-    :unflushed_exchange => _ = volume.exchange(earlier_request(volume))
+    :finished_exchange => _ = volume.exchange(earlier_request(volume))
   }
 
   request = Exchange { ..@request, target: volume.stamp(program) }
