@@ -1,5 +1,7 @@
 // Formats a device again, with another block size.
-import rangeswap { Volume, VolumeError }
+import random { Rng }
+import rangeswap { Options, Volume, VolumeError }
+import ../core/layout { header_count }
 import ../device { BlockSize, Device, DeviceError, Geometry }
 import ./helpers { pattern }
 
@@ -76,5 +78,56 @@ test "a format erases the old volume, whatever the two block sizes" {
       found = volume.files().map(file => volume.read(file, 0, 6 * mebibyte))
       expect found.size == Int(has_file) and found.all(bytes => bytes == program)
     }
+  }
+}
+
+// Fills file 1 so that, if it can, it puts the old header's second copy back where it was.
+fn plant_old_header(edit volume: Volume, header: [u8]) {
+  volume.create(1)
+  volume.write(1, 0, "x")
+  start = (volume.extents(1)[0].block + 1) * volume.block_size()
+  if start <= header.size {
+    volume.write(1, volume.block_size(), pattern(header.size - start) + header)
+  }
+}
+
+fn random_options(edit rng: Rng) -> Options {
+  Options { journal_blocks: 16 + rng.below(3), max_files: 2 }
+}
+
+// What happens to the new volume before the old one is tried.
+type Sequel = nothing | planted_header | lost_copy | planted_header_and_lost_copy | erased_headers
+
+test "nothing that happens to the new volume brings back the old one" (sequel: Sequel, seed: u64) {
+  set_time_limit(120s)
+  var rng = random.new(seed)
+  [old_size, new_size] = [0, 1].map(_ => 256 + rng.below(1 << rng.below(17))) else return
+  if old_size == new_size { return }
+
+  // The smallest of these devices has just room for a volume.
+  var disk = ArrayDisk.new(max(old_size, new_size) * (26 + rng.below(20)), old_size)
+  var older = with Device = edit disk { Volume.format(random_options(edit rng)) } catch :too_small {
+    return
+  }
+
+  header = copy disk.bytes[old_size..2 * old_size]
+  disk.block_size = new_size
+  var newer = with Device = edit disk { Volume.format(random_options(edit rng)) } catch :too_small {
+    return
+  }
+
+  if sequel is :planted_header | :planted_header_and_lost_copy {
+    with Device = edit disk { plant_old_header(edit newer, header) }
+  }
+
+  // A power cut can leave noise in one copy, and a format that's cut off can erase both.
+  if sequel is :lost_copy | :planted_header_and_lost_copy {
+    disk.bytes[rng.below(header_count) * new_size..][..new_size].copy_from(rng.bytes(new_size))
+  }
+
+  if sequel is :erased_headers { disk.bytes[..header_count * new_size].fill(0) }
+  disk.expect_erased(edit older)
+  if sequel is not :erased_headers {
+    with Device = edit disk { expect Volume.mount().files() == newer.files() }
   }
 }
