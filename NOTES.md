@@ -24,6 +24,8 @@ None.
 11. A cut happens wholly or not at all, even across a crash.
 12. Whatever bytes the files hold, even ones chosen to do harm, a power cut leaves a volume that
     mounts, and a cut is whole or absent.
+13. Once a format has returned, whatever the two block sizes, the volume before it can't be mounted,
+    and none of its Volumes can read or change a file's bytes.
 
 ## Other rules
 - Ranges that start at different places within a block are refused, unless neither covers a whole
@@ -55,6 +57,8 @@ None.
 - A cut that shortens a file first finishes any exchange that has begun, as a write does. One that's
   refused, or that's to the size that the file has, leaves it unfinished.
 - A mount writes to the device, and one that fails may still have shut out the older Volumes.
+- A mount with another block size than the volume's fails as `:damaged`, and writes nothing. A Volume
+  is refused as `:superseded` whenever its device reports another block size than its own.
 - A Volume carries on if one copy of the header is damaged or erased. If both are, it's refused as
   `:superseded`, since that's what a format that's cut off leaves.
 - If a call can't read the header, it fails with the DeviceError, whatever else is wrong with it. It

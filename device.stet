@@ -3,7 +3,10 @@
 pub module
 
 // The smallest block has room for a transaction's descriptor.
-pub type BlockSize = Int where 256 <= it <= 1 << 20
+internal const min_block_size = 256
+internal const max_block_size = 1 << 20
+
+pub type BlockSize = Int where min_block_size <= it <= max_block_size
 
 pub data Geometry { block_size: BlockSize, blocks: Size }
 

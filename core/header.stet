@@ -5,8 +5,11 @@
 //
 // The header also says which Volume may use the device. A format changes the id and a mount raises
 // `first_sequence`, before either changes a file, so no older Volume finds its own header there.
+//
+// Where the second copy is depends on the block size. So a format erases each place where one could
+// be, and since a file may later be there, a copy isn't believed if block 0 has smaller headers.
 import clock { random_id }
-import ../device { BlockSize, Device }
+import ../device { BlockSize, Device, min_block_size }
 import ./error { VolumeError }
 import ./layout { FileCount, JournalBlocks, Layout, header_count }
 import ./page { Page, is_sealed }
@@ -64,13 +67,15 @@ fn Header.encode(self, home: Size) -> Page {
 // another header. A copy that's torn or erased is passed over, as it is by a mount.
 pub fn Header.find_on_device(self) -> HeaderHome {
   size = @layout.block_size
+  if Device.geometry().block_size != size { fail VolumeError.superseded }
+
   var blocks = List.filled(header_count * size, u8(0)), found: HeaderHome? = none
   Device.read(0, edit blocks)
   for home in 0..header_count {
     bytes = blocks[home * size..(home + 1) * size]
     if bytes == @encode(home).bytes {
       found = home
-    } else if is_sealed(bytes, home) {
+    } else if is_sealed(bytes, home) or (home == 0 and has_smaller_header(bytes)) {
       fail VolumeError.superseded
     }
   }
@@ -87,6 +92,7 @@ pub fn Header.load() -> Header {
   for home in 0..header_count {
     var page = Page.blank(home, geometry.block_size)
     Device.read(home, edit page.bytes)
+    if home == 0 and has_smaller_header(page.bytes) { fail damaged() }
     if page.bytes[4..16] != magic.bytes { continue }
     has_magic = true
     if is_sealed(page.bytes, home) { headers.push(decode(page)) }
@@ -98,6 +104,15 @@ pub fn Header.load() -> Header {
   fits = layout.block_size == geometry.block_size and layout.blocks <= geometry.blocks
   if not (fits and layout.has_data_blocks()) { fail damaged() }
   header
+}
+
+// Whether the device's first block has either copy of the header of a volume with smaller blocks.
+fn has_smaller_header(first_block: [u8]) -> Bool {
+  proved require first_block.size >= min_block_size
+
+  if first_block[min_block_size..].contains(magic) { return true }
+  size = BlockSize.of(first_block.load_le64(16)) else return false
+  size < first_block.size and is_sealed(first_block[..size], 0)
 }
 
 fn decode(page: Page) -> Header fails VolumeError {

@@ -54,7 +54,8 @@ pub fn Journal.format(layout: Layout, take pages: List<Page>) -> Journal {
   zeros = List.filled(layout.block_size, u8(0))
   for block in 0..header_count { Device.write(block, zeros) }
   Device.flush()
-  for block in header_count..layout.root_page() { Device.write(block, zeros) }
+  end = max(layout.root_page(), layout.blocks_with_old_headers())
+  for block in header_count..end { Device.write(block, zeros) }
   for edit page in pages {
     page.seal()
     Device.write(page.home, page.bytes)

@@ -3,7 +3,7 @@
 //     two headers | journal | root page | inode pages | leaf pages | data blocks
 //
 // A page is a block of metadata. Pages change only through the journal.
-import ../device { BlockSize }
+import ../device { BlockSize, max_block_size }
 
 pub const header_count = 2
 
@@ -39,6 +39,13 @@ pub fn Layout.max_leaf_extents(self) -> Size { 2 * @min_leaf_extents() }
 // There's room for every block to be an extent of its own, and for the leaf's worth of extents that
 // are in both files halfway through a trade. So splitting an extent never fails.
 pub fn Layout.leaf_pages(self) -> Int { (@blocks + @max_leaf_extents()) / @min_leaf_extents() }
+
+// Whatever block size an earlier volume had, its headers' first fields are in this many blocks. Its
+// own blocks can't have been so large that the device had no room for its headers and journal.
+pub fn Layout.blocks_with_old_headers(self) -> Size {
+  fewest_blocks = header_count + 1 + max_transaction_pages
+  min(max_block_size / @block_size, @blocks / fewest_blocks) + 2
+}
 
 pub fn Layout.root_page(self) -> Int { header_count + @journal_blocks }
 
