@@ -81,15 +81,15 @@ test "a format erases the old volume, whatever the two block sizes" {
   }
 }
 
-// Fills file 1 so that, if it can, it puts the old header's second copy back where it was.
+// Fills file 1 so that it puts the old header's second copy back where it was.
 fn plant_old_header(edit volume: Volume, header: [u8]) {
   volume.create(1)
   volume.write(1, 0, "x")
   start = (volume.extents(1)[0].block + 1) * volume.block_size()
-  if start <= header.size {
-    volume.write(1, volume.block_size(), pattern(header.size - start) + header)
-  }
+  volume.write(1, volume.block_size(), pattern(header.size - start) + header)
 }
+
+fn any_size(edit rng: Rng) -> BlockSize { 256 + rng.below(1 << rng.below(17)) }
 
 fn random_options(edit rng: Rng) -> Options {
   Options { journal_blocks: 16 + rng.below(3), max_files: 2 }
@@ -101,7 +101,15 @@ type Sequel = nothing | planted_header | lost_copy | planted_header_and_lost_cop
 test "nothing that happens to the new volume brings back the old one" (sequel: Sequel, seed: u64) {
   set_time_limit(120s)
   var rng = random.new(seed)
-  [old_size, new_size] = [0, 1].map(_ => 256 + rng.below(1 << rng.below(17))) else return
+  is_planted = sequel is :planted_header | :planted_header_and_lost_copy
+  var old_size = any_size(edit rng), new_size = any_size(edit rng)
+
+  // A file can only be where the old header was if that's past the new volume's metadata.
+  if is_planted {
+    new_size = 4096 + rng.below(1000)
+    old_size = 70 * new_size + rng.below(new_size)
+  }
+
   if old_size == new_size { return }
 
   // The smallest of these devices has just room for a volume.
@@ -116,8 +124,9 @@ test "nothing that happens to the new volume brings back the old one" (sequel: S
     return
   }
 
-  if sequel is :planted_header | :planted_header_and_lost_copy {
+  if is_planted {
     with Device = edit disk { plant_old_header(edit newer, header) }
+    expect disk.bytes[old_size..2 * old_size] == header
   }
 
   // A power cut can leave noise in one copy, and a format that's cut off can erase both.
