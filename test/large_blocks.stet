@@ -1,4 +1,4 @@
-// Exchanges shuffled lists of whole blocks on devices with large blocks, checks them, and prints
+// Exchanges long lists of whole blocks on devices with large blocks, checks them, and prints
 // what each cost. The argument, if there is one, is how many ranges the longest list has.
 import random
 import rangeswap { ExchangeList, Extent, FileId, Range, Volume }
@@ -79,21 +79,36 @@ fn labels(volume: Volume, file: FileId) -> List<Int> {
   found
 }
 
-// Each range has `width` blocks. `has_hole` leaves the program with no blocks.
-data Job { block_size: BlockSize, ranges: Size, width: Size = 1, has_hole: Bool = false }
+// Which of the program's ranges each of the scratch file's is paired with.
+type Pairing = shuffled | in_order | reversed
 
-// Returns how long the exchange took.
-fn Job.run(self) -> Duration {
+// Each range has `width` blocks. `hole` is a file that has no blocks.
+data Job {
+  block_size: BlockSize,
+  ranges: Size,
+  width: Size = 1,
+  pairing: Pairing = :shuffled,
+  hole: FileId? = none,
+}
+
+data Cost { time: Duration, bytes_written: Int }
+
+fn Job.run(self) -> Cost {
   blocks = @ranges * @width
   var order = List.filled_by(@ranges, i => i), rng = random.new(1)
-  rng.shuffle(edit order)
+  match @pairing {
+    :shuffled => rng.shuffle(edit order)
+    :in_order => {}
+    :reversed => order.reverse()
+  }
+
   size = @width * @block_size
   ranges =
     List.filled_by(@ranges, i => Range { target_at: order[i] * size, source_at: i * size, size })
 
   var disk = LabeledDisk { shape: Geometry { block_size: @block_size, blocks: 3 * blocks + 1000 } }
   var volume = with Device = edit disk {
-    format_with_files([scratch, program][..if @has_hole { 1 } else { 2 }], blocks)
+    format_with_files([program, scratch].filter(file => file != @hole), blocks)
     Volume.mount()
   }
 
@@ -102,6 +117,7 @@ fn Job.run(self) -> Duration {
   request = ExchangeList { target: volume.stamp(program), source: scratch, ranges }
   _ = with Device = edit disk { volume.exchange_list(request) }
   time = Clock.monotonic() - start
+  cost = Cost { time, bytes_written: (disk.writes - writes) * @block_size }
   Console.print("{self}: {time}, {disk.writes - writes} blocks written")
 
   with Device = edit disk {
@@ -118,7 +134,7 @@ fn Job.run(self) -> Duration {
     insist(volume.free_blocks() == free, "no block is lost")
   }
 
-  time
+  cost
 }
 
 fn main() {
@@ -128,9 +144,20 @@ fn main() {
     else => panic("the argument is a number of ranges, and at least 64,000")
   }
 
-  insist(Job { block_size: mebibyte, ranges: 16_000 }.run() < 1s, "16,000 ranges take under 1s")
-  insist(
-    Job { block_size: mebibyte, ranges: longest }.run() < 10s * longest / 64_000,
-    "64,000 ranges take under 10s",
-  )
+  short = Job { block_size: mebibyte, ranges: 16_000 }
+  insist(short.run().time < 1s, "16,000 ranges take under a second")
+  long = Job { ..short, ranges: longest }
+  insist(long.run().time < 10s * longest / 64_000, "64,000 ranges take under ten seconds")
+
+  // No shape of list costs a page for each range, whether it's copied or written.
+  for block_size in [65_536, 262_144, mebibyte] {
+    for pairing in Pairing.all {
+      for (width, hole) in [(1, none), (3, none), (1, some(program)), (1, some(scratch))] {
+        job = Job { block_size, ranges: 32_000, width, pairing, hole }
+        cost = job.run()
+        insist(cost.time < 5s, "32,000 ranges take under five seconds")
+        insist(cost.bytes_written < 4096 * job.ranges, "less than 4 KiB is written for each range")
+      }
+    }
+  }
 }
