@@ -95,6 +95,8 @@ pub fn BlockMap.replace(edit self, span: Span, inside: [Extent]) {
   proof count_is_at_most_blocks(inside, span)
   var leaves = @leaves_around(span).map((_, leaf) => leaf)
   prove @are_leaves_from(first, leaves) and leaves.size == end - first
+  if leaves is [leaf] and @replace_in_leaf(leaf, span, inside, proof_only(first)) { return }
+
   var extents = spliced(@joined(leaves), span, inside)
   spec all = with_middle(used, first, end, extents)
   prove is_splice(all, @all(), span, inside) by {
@@ -132,6 +134,49 @@ pub fn BlockMap.replace(edit self, span: Span, inside: [Extent]) {
   @refill(leaves, extents, proof_only(first))
 }
 
+// Does a `replace` that only this leaf is around, unless that would leave it too full or too empty.
+// With large blocks a leaf has thousands of extents, so this splices just those that touch the
+// span.
+fn BlockMap.replace_in_leaf(
+  edit self,
+  leaf: Size,
+  span: Span,
+  inside: [Extent],
+  at: ProofOnly<Int>,
+) -> Bool {
+  proved require @is_valid(), span.can_hold(inside), @are_leaves_from(at, [leaf])
+  proved require are_around(@used(), at, at + 1, span)
+  claim result or identical(self, old self)
+  claim if result {
+    @is_valid() and is_splice(@all(), (old self).all(), span, inside)
+  }
+
+  claim @changed.size <= (old @changed).size + 1 and @leaves.size == (old @leaves).size
+
+  (first, end) = touching(@leaves[leaf], span)
+  middle = spliced(@leaves[leaf][first..end], span, inside)
+  size = @leaves[leaf].size - (end - first) + middle.size
+  least = if @index.size == 1 { 1 } else { @layout.min_leaf_extents() }
+  if not least <= size <= @layout.max_leaf_extents() { return false }
+
+  var extents = @vacate(leaf, at)
+  extents.replace_range(first, end, middle)
+  @add_leaf(extents, at)
+  true
+}
+
+// Returns where the extents that are in the span, or next to it, start and end.
+fn touching(extents: [Extent], span: Span) -> (Size, Size) {
+  proved require is_ordered(extents), span.start <= span.end
+  claim result.0 <= result.1 <= extents.size
+  claim all_end_by(extents[..result.0], span.file, span.start)
+  claim all_start_from(extents[result.1..], span.file, span.end)
+
+  first = extents.partition_point(each => (each.file, each.end()) < (span.file, span.start))
+  end = extents.partition_point(each => (each.file, each.start) <= (span.file, span.end))
+  (first, end)
+}
+
 // Vacates some neighboring leaves, which start at `first` in the index, and shares the extents
 // evenly among as few new ones as possible.
 fn BlockMap.refill(edit self, leaves: [Size], extents: [Extent], first: ProofOnly<Int>) {
@@ -152,7 +197,7 @@ fn BlockMap.refill(edit self, leaves: [Size], extents: [Extent], first: ProofOnl
     invariant @are_leaves_from(first, leaves[..left])
     invariant @has_fresh_vacancies(leaves.size - left)
 
-    @vacate(leaf, proof_only(first + left))
+    _ = @vacate(leaf, proof_only(first + left))
   }
 
   count = extents.size.ceil_div(@layout.max_leaf_extents())
@@ -310,26 +355,28 @@ fn BlockMap.key(self, leaf: Size) -> Position {
   (@leaves[leaf][0].file, @leaves[leaf][0].start)
 }
 
-// `at` is the leaf's place in the index.
-fn BlockMap.vacate(edit self, leaf: Size, at: ProofOnly<Int>) {
+// Returns the extents that the leaf had. `at` is its place in the index.
+fn BlockMap.vacate(edit self, leaf: Size, at: ProofOnly<Int>) -> List<Extent> {
   proved require @is_indexed(), @are_leaves_from(at, [leaf])
+  claim result == (old self).used()[at]
   claim @is_indexed() and @used() == (old self).used().without(at)
   claim @index.entries() == (old @index).entries().without(at)
   claim @leaves.size == (old @leaves).size and @vacant == old @vacant + [leaf]
   claim @changed == if (old @changed).has(leaf) { old @changed } else { old @changed + [leaf] }
 
   _ = @index.remove(@key(leaf))
-  @leaves[leaf].clear()
   @vacant.push(leaf)
   _ = @changed.push_unique(leaf)
+  replace(edit @leaves[leaf], [])
 }
 
 // The leaf that was vacated last is used first, since its page has to be written anyway.
-fn BlockMap.add_leaf(edit self, extents: [Extent], at: ProofOnly<Int>) {
+fn BlockMap.add_leaf(edit self, take extents: List<Extent>, at: ProofOnly<Int>) {
   proved require @is_indexed(),
     0 < extents.size <= @layout.max_leaf_extents(),
     is_place_for(@used(), at, extents[0])
-  claim @is_indexed() and @used() == (old self).used()[..at] + [extents] + (old self).used()[at..]
+  claim @is_indexed()
+    and @used() == (old self).used()[..at] + [old extents] + (old self).used()[at..]
   claim @vacant == (old @vacant)[..max((old @vacant).size - 1, 0)]
   claim @leaves.size == max((old @leaves).size, @index.size)
   claim @changed.size <= (old @changed).size + 1
@@ -341,7 +388,7 @@ fn BlockMap.add_leaf(edit self, extents: [Extent], at: ProofOnly<Int>) {
   prove sorted.count_below(@index.entries(), (extents[0].file, extents[0].start)) == at
   prove sorted.count_up_to(@index.entries(), (extents[0].file, extents[0].start)) == at
   leaf = @vacant.pop() else @new_leaf()
-  @leaves[leaf].extend(extents)
+  @leaves[leaf] = extents
   _ = @index.put(@key(leaf), leaf)
   _ = @changed.push_unique(leaf)
 }
