@@ -1,12 +1,12 @@
 // The trades that an exchange has yet to do, and the block map as readers see it through them.
 import ./block_map { BlockMap }
 import ./extent { Extent, FileId, Link, Span, all_end_by, is_ordered, maps, push_joined }
+import ./layout { max_transaction_pages }
 import ./ownership { fits_device, has_same_blocks }
 import ./trade { Trade, origin, shows }
 
-// A step of a trade changes up to 12 pages and the root is one more, so a transaction that has
-// changed no more than this has room for another step.
-const spare_pages = 2
+// The root is a transaction's other page.
+const most_leaf_pages = max_transaction_pages - 1
 
 // One of the two spans that a trade had at first, and that trade's place in the backlog.
 data Side { span: Span, trade: Size }
@@ -53,28 +53,37 @@ pub fn Backlog.of(take trades: List<Trade>) -> Backlog? {
 pub fn Backlog.is_empty(self) -> Bool { @trades.is_empty() }
 
 // Does as much as one transaction can hold, which is a long trade's next step, or up to a leaf's
-// worth of short trades.
-pub fn Backlog.advance(edit self, edit map: BlockMap) {
+// worth of short trades. `room` is how many leaf pages fit in what's left of the journal.
+pub fn Backlog.advance(edit self, edit map: BlockMap, room: Int = most_leaf_pages) {
   proved require map.is_valid(), map.has_page_for_each_leaf(), fits_device(map.all(), map.layout)
   proved require not @is_empty(), map.changed_pages() == 0
-  claim map.changed_pages() <= spare_pages + 12
+  claim map.changed_pages() <= most_leaf_pages
   claim @blocks() < (old self).blocks()
   claim @has_kept(map, old self, old map)
 
   for done in 0..map.layout.max_leaf_extents() {
-    invariant not @is_empty() and map.changed_pages() <= spare_pages
+    invariant @has_room_for_step(map)
     invariant @blocks() <= (old self).blocks() - done
 
     has_finished_one = @step(edit map)
-    if not has_finished_one or @is_empty() or map.changed_pages() > spare_pages { return }
+    if not has_finished_one or not @has_room_for_step(map) { return }
+
+    // A step usually changes two pages. If those wouldn't fit, the journal's end would go unused.
+    if map.changed_pages() <= room < map.changed_pages() + 2 { return }
   }
+}
+
+// Whether there's another step, and the transaction has room for it.
+fn Backlog.has_room_for_step(self, map: BlockMap) -> Bool {
+  @trades.last() is some(next)
+    and map.changed_pages() + next.most_pages(map.layout) <= most_leaf_pages
 }
 
 // Does one step of the last trade, and returns whether that has finished it.
 fn Backlog.step(edit self, edit map: BlockMap) -> Bool {
   proved require map.is_valid(), map.has_page_for_each_leaf(), fits_device(map.all(), map.layout)
-  proved require not @is_empty()
-  claim map.changed_pages() <= (old map).changed_pages() + 12
+  proved require @has_room_for_step(map)
+  claim map.changed_pages() <= most_leaf_pages
   claim @blocks() < (old self).blocks()
   claim @has_kept(map, old self, old map)
 

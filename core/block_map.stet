@@ -75,9 +75,11 @@ pub fn BlockMap.replace(edit self, span: Span, inside: [Extent]) {
 
   spec pages = (old self).changed_pages()
   spec most = (old @layout).max_leaf_extents()
+  spec is_short = span.end - span.start < (old @layout).min_leaf_extents()
 
-  // The old extents are in at most four leaves, or in two if the span is one or two blocks.
-  claim @changed_pages() <= pages + if span.end - span.start <= 2 { 3 } else { 6 }
+  // The old extents are in at most four leaves, or in two if the span is too short to have a whole
+  // one.
+  claim @changed_pages() <= pages + if is_short { 3 } else { 6 }
 
   // The layout's pages are enough for an extent on every block, and a leaf's worth more.
   claim if (old self).has_page_for_each_leaf() and @all().size <= @layout.blocks + most {
@@ -129,7 +131,7 @@ pub fn BlockMap.replace(edit self, span: Span, inside: [Extent]) {
   prove @are_leaves_from(first, leaves)
   prove all == with_middle(used, first, first + leaves.size, extents)
   prove leaves.size <= 6 and extents.size <= 6 * most
-  prove if span.end - span.start <= 2 { leaves.size <= 3 and extents.size <= 3 * most }
+  prove if is_short { leaves.size <= 3 and extents.size <= 3 * most }
   proof few_new_leaves(extents.size, most)
   @refill(leaves, extents, proof_only(first))
 }

@@ -57,7 +57,7 @@ test "the map agrees with a list of blocks, and each change fits its pages" (see
     }
 
     map.replace(span, inside)
-    expect save(edit map) <= if span.end - start <= 2 { 3 } else { 6 }
+    expect save(edit map) <= if span.end - start < 4 { 3 } else { 6 }
     expect map.is_well_formed() and blocks_of(map, file) == model[file]
   }
 

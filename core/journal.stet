@@ -178,6 +178,9 @@ pub fn Journal.append_and_overwrite(edit self, take pages: List<Page>, block: Pa
   @checkpoint()
 }
 
+// Returns how many pages the next transaction can have, and not need a checkpoint first.
+pub fn Journal.pages_that_fit(self) -> Int { @header.layout.journal_blocks - @used_blocks() - 1 }
+
 pub fn Journal.flush(edit self) {
   Device.flush()
   @flushed_before = @sequence
@@ -205,7 +208,7 @@ fn Journal.write_transaction(edit self, take pages: List<Page>, displaced: u32, 
   claim @layout() == (old self).layout()
   claim if succeeds { @sequence == old @sequence + 1 }
 
-  if @used_blocks() + 1 + pages.size > @header.layout.journal_blocks { @checkpoint() }
+  if pages.size > @pages_that_fit() { @checkpoint() }
   for edit page in pages { page.seal() }
   descriptor = @describe(pages, displaced, seed)
   start = @logged.size

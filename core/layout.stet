@@ -32,7 +32,11 @@ pub fn Layout.inodes_per_page(self) -> Size { (@block_size - page_head_size) / i
 pub fn Layout.inode_pages(self) -> Size { @max_files.ceil_div(@inodes_per_page()) }
 
 // A leaf is at least half full, unless it's the only one.
-pub fn Layout.min_leaf_extents(self) -> Size { (@block_size - page_head_size) / (2 * extent_size) }
+pub fn Layout.min_leaf_extents(self) -> Size { extents_in_half_a_page(@block_size) }
+
+pub fn extents_in_half_a_page(block_size: BlockSize) -> Size {
+  (block_size - page_head_size) / (2 * extent_size)
+}
 
 pub fn Layout.max_leaf_extents(self) -> Size { 2 * @min_leaf_extents() }
 

@@ -3,6 +3,7 @@
 // block.
 import ../device { BlockSize }
 import ./extent { FileId, Link, Span }
+import ./layout { extents_in_half_a_page }
 import ./range { Range, is_partial, pairs, touches, whole_blocks }
 import ./staging { is_staging_area, few_trade_pages, staging_area, trade_pages }
 import ./trade { Trade, origin }
@@ -39,7 +40,6 @@ pub fn Plan.new(files: [FileId; 2], ranges: [Range], block_size: BlockSize) -> P
     }
   }
 
-  // Trades that are in order change the same leaves, so more of them fit in a transaction.
   var trades = ranges.filter_map(range => whole_blocks(range, files, block_size))
   prove every trade in trades {
     every link: Link {
@@ -47,7 +47,11 @@ pub fn Plan.new(files: [FileId; 2], ranges: [Range], block_size: BlockSize) -> P
     }
   }
 
-  trades.sort_by_int(trade => trade.first.start)
+  // Trades that change the same leaves share a transaction. A stretch of the target that's this
+  // long is in a leaf or two, so the trades go a stretch at a time, and then in the source's order.
+  stretch = extents_in_half_a_page(block_size)
+  trades.sort_by_int(trade => trade.second.start)
+  trades.sort_by_int(trade => trade.first.start / stretch)
 
   edges = find_edges(files, ranges, block_size)
   pages = trade_pages(trades.size + edges.size, block_size)

@@ -11,11 +11,21 @@ fn plan_of(ranges: [(Size, Size, Size)]) -> Plan {
 test "a block that ranges share is one edge, even if they cover all of it" {
   plan = plan_of([(10, 522, 512), (522, 10, 502)])
   expect plan.edges == [(0, 0), (0, 2), (0, 4), (1, 0), (1, 2)]
-  expect plan.trades[..2].map(trade => (trade.first.start, trade.second.start)) == [(1, 3), (3, 1)]
+  expect plan.trades[..2].map(trade => (trade.first.start, trade.second.start)) == [(3, 1), (1, 3)]
   expect plan.trades[2..].map(trade => (trade.first.file, trade.first.start)) == plan.edges
 
   // Seven trades take two pages.
   expect plan.staging.file == 2 and plan.staging.end - plan.staging.start == 2 + 5
+}
+
+test "trades go a stretch of the target at a time, and then in the source's order" {
+  // A stretch is four of these blocks.
+  pairs = [(5, 0), (0, 3), (4, 1), (3, 2)]
+  plan = plan_of(
+    pairs.map(((target, source)) => (Size(target * block), Size(source * block), Size(block)))
+  )
+  found = plan.trades.map(trade => (trade.first.start, trade.second.start))
+  expect found == [(3, 2), (0, 3), (5, 0), (4, 1)]
 }
 
 test "each edge gets its partners' bytes" {

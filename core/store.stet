@@ -614,7 +614,7 @@ fn Store.log_next_step(edit self) {
   }
 
   if not @backlog.is_empty() {
-    @backlog.advance(edit @map)
+    @backlog.advance(edit @map, room: @journal.pages_that_fit() - 1)
     @log()
   } else if @staging is some(area) {
     @release_staged(area)

@@ -4,6 +4,7 @@
 // front of both spans and saves what's left, so after a crash no block is missed or traded twice.
 import ./block_map { BlockMap }
 import ./extent { Extent, Link, Span, maps, moved, narrower_has_fewer, spliced }
+import ./layout { Layout }
 import ./ownership { fewer_extents_than_blocks, fits_device, has_same_blocks, swap_keeps_blocks }
 
 pub data Trade { first: Span, second: Span }
@@ -19,7 +20,8 @@ pub fn Trade.advance(self, edit map: BlockMap) -> Trade? {
   claim map.is_valid() and map.layout == old map.layout
 
   // It fits in one transaction, and in the pages that are set aside for the map.
-  claim map.has_page_for_each_leaf() and map.changed_pages() <= (old map).changed_pages() + 12
+  claim map.has_page_for_each_leaf()
+  claim map.changed_pages() <= (old map).changed_pages() + @most_pages(map.layout)
 
   // It trades at least one block from the front of the spans, and what's left is the rest of them.
   claim 0 < traded <= @blocks()
@@ -59,6 +61,11 @@ pub fn Trade.advance(self, edit map: BlockMap) -> Trade? {
     first: Span { ..@first, start: first.end },
     second: Span { ..@second, start: second.end },
   }
+}
+
+// Returns how many pages one step can change. A short trade is in at most two leaves of each file.
+pub fn Trade.most_pages(self, layout: Layout) -> Size {
+  if @first.end - @first.start < layout.min_leaf_extents() { 6 } else { 12 }
 }
 
 // Returns the extents that the span will have when the trade is done. Readers go by these, so to

@@ -91,7 +91,7 @@ data Job {
   hole: FileId? = none,
 }
 
-data Cost { time: Duration, bytes_written: Int }
+data Cost { time: Duration, writes: Int }
 
 fn Job.run(self) -> Cost {
   blocks = @ranges * @width
@@ -117,8 +117,8 @@ fn Job.run(self) -> Cost {
   request = ExchangeList { target: volume.stamp(program), source: scratch, ranges }
   _ = with Device = edit disk { volume.exchange_list(request) }
   time = Clock.monotonic() - start
-  cost = Cost { time, bytes_written: (disk.writes - writes) * @block_size }
-  Console.print("{self}: {time}, {disk.writes - writes} blocks written")
+  cost = Cost { time, writes: disk.writes - writes }
+  Console.print("{self}: {time}, {cost.writes} blocks written")
 
   with Device = edit disk {
     volume = Volume.mount()
@@ -156,7 +156,7 @@ fn main() {
         job = Job { block_size, ranges: 32_000, width, pairing, hole }
         cost = job.run()
         insist(cost.time < 5s, "32,000 ranges take under five seconds")
-        insist(cost.bytes_written < 4096 * job.ranges, "less than 4 KiB is written for each range")
+        insist(cost.writes < job.ranges / 10, "ten ranges share each block that's written")
       }
     }
   }

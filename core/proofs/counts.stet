@@ -34,7 +34,7 @@ proof fn few_leaves_around(
   spec size = flat(leaves[first..end]).size
   spec most = layout.max_leaf_extents()
   claim if count <= most { end - first <= 4 and size <= 4 * most }
-  claim if count <= 2 { end - first <= 2 and size <= 2 * most }
+  claim if count < layout.min_leaf_extents() { end - first <= 2 and size <= 2 * most }
 
   flat_size_bounds(leaves[first..end], 0, most)
   if first + 2 < end {
