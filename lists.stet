@@ -103,7 +103,10 @@ fn Volume.begin_ranges(edit self, request: ExchangeList, header_home: HeaderHome
   }
 
   claim if fails VolumeError { Device.write never called and identical(self, old self) }
-  claim if fails { @needs_mount or identical(self, old self) }
+  claim if fails {
+    @needs_mount or (identical(self, old self) and Device.write never called)
+  }
+
   claim before Device.write(block, bytes) { (old @store).spares_files(block, bytes.size) }
   claim if succeeds { is_all_flushed() }
   claim if succeeds { @has_exchanged_list(request, old self) }

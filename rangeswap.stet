@@ -409,7 +409,10 @@ fn Volume.begin_one_range(edit self, request: Exchange, header_home: HeaderHome)
   }
 
   claim if fails VolumeError { Device.write never called and identical(self, old self) }
-  claim if fails { @needs_mount or identical(self, old self) }
+  claim if fails {
+    @needs_mount or (identical(self, old self) and Device.write never called)
+  }
+
   claim before Device.write(block, bytes) { (old @store).spares_files(block, bytes.size) }
   claim if succeeds { is_all_flushed() }
   claim if succeeds { @has_exchanged(request, old self) }

@@ -103,25 +103,19 @@ pub fn BlockMap.replace(edit self, span: Span, inside: [Extent]) {
   spec all = with_middle(used, first, end, extents)
   prove is_splice(all, @all(), span, inside) by {
     joined_is_flat(self, first, leaves)
-    flat_in_three(used, first, end)
-    other_leaves_miss(used, first, end, span)
-    order_in_three(flat(used[..first]), flat(used[first..end]), flat(used[end..]))
-    splice_in_middle(
-      flat(used[..first]),
-      flat(used[first..end]),
-      flat(used[end..]),
-      span,
-      inside,
-      extents,
-    )
+    splice_in_leaves(used, first, end, span, inside, extents)
   }
 
   // What's left is too little for a leaf, so it shares with a neighbor.
   if extents.size < @layout.min_leaf_extents() and not leaves.is_empty() {
     if @leaf_after(leaves[leaves.size - 1]) is some(next) {
+      prove end < used.size and @leaves[next] == used[end]
+      proof middle_takes_next(used, first, end, extents)
       extents.extend(@leaves[next])
       leaves.push(next)
     } else if @leaf_before(leaves[0]) is some(previous) {
+      prove first > 0 and @leaves[previous] == used[first - 1]
+      proof middle_takes_previous(used, first, end, extents)
       extents = @leaves[previous] + extents
       leaves.insert(0, previous)
       spec first -= 1
@@ -155,15 +149,34 @@ fn BlockMap.replace_in_leaf(
 
   claim @changed.size <= (old @changed).size + 1 and @leaves.size == (old @leaves).size
 
+  spec used = @used()
+  spec held = @leaves[leaf]
+  prove held == used[at] and flat(used[at..at + 1]) == held
+  prove is_ordered(held) by {
+    flat_in_three(used, at, at + 1)
+    order_in_three(flat(used[..at]), held, flat(used[at + 1..]))
+  }
+
   (first, end) = touching(@leaves[leaf], span)
   middle = spliced(@leaves[leaf][first..end], span, inside)
   size = @leaves[leaf].size - (end - first) + middle.size
   least = if @index.size == 1 { 1 } else { @layout.min_leaf_extents() }
   if not least <= size <= @layout.max_leaf_extents() { return false }
 
+  spec now = held[..first] + middle + held[end..]
+  prove is_splice(now, held, span, inside) by {
+    prove held == held[..first] + held[first..end] + held[end..]
+    splice_in_middle(held[..first], held[first..end], held[end..], span, inside, middle)
+  }
+
+  proof splice_in_leaves(used, at, at + 1, span, inside, now)
+  proof goes_between(used[..at], used[at + 1..], now)
   var extents = @vacate(leaf, at)
   extents.replace_range(first, end, middle)
+  prove extents == now
   @add_leaf(extents, at)
+  prove @used() == used[..at] + [now] + used[at + 1..]
+  prove @all() == with_middle(used, at, at + 1, now)
   true
 }
 

@@ -61,10 +61,16 @@ fn format_with_files(files: [FileId], blocks: Size) {
   }
 
   for i, file in files {
+    invariant map.is_valid() and map.layout == layout
+
     extent = Extent { file, start: 0, block: layout.first_data_block() + i * blocks, count: blocks }
-    map.replace(Span { file, start: 0, end: blocks }, [extent])
+    if blocks == 0 or extent.block + blocks > layout.blocks { panic("the file fits the device") }
+    span = Span { file, start: 0, end: blocks }
+    if map.extents(span).size > 0 { panic("each file is written once") }
+    map.replace(span, [extent])
   }
 
+  if not map.has_page_for_each_leaf() { panic("two extents take one leaf") }
   root = Root { leaf_count: map.leaf_count() }
   _ = Journal.format(layout, inodes.take_changes() + map.take_changes() + [root.encode(layout)])
 }

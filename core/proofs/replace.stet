@@ -8,6 +8,18 @@ spec fn with_middle(leaves: [List<Extent>], first: Int, end: Int, middle: [Exten
   flat(leaves[..first]) + middle + flat(leaves[end..])
 }
 
+proof fn middle_takes_next(leaves: [List<Extent>], first: Int, end: Int, middle: [Extent]) {
+  require 0 <= first <= end < leaves.size
+  claim with_middle(leaves, first, end, middle)
+    == with_middle(leaves, first, end + 1, middle + leaves[end])
+}
+
+proof fn middle_takes_previous(leaves: [List<Extent>], first: Int, end: Int, middle: [Extent]) {
+  require 0 < first <= end <= leaves.size
+  claim with_middle(leaves, first, end, middle)
+    == with_middle(leaves, first - 1, end, leaves[first - 1] + middle)
+}
+
 spec fn all_precede(earlier: [Extent], later: [Extent]) -> Bool {
   every extent in later { all_end_by(earlier, extent.file, extent.start) }
 }
@@ -49,6 +61,31 @@ proof fn splice_in_middle(
       block: extent.block + extent.count - 1,
     })
   }
+}
+
+// The same goes for splicing just the leaves around it.
+proof fn splice_in_leaves(
+  leaves: [List<Extent>],
+  first: Int,
+  end: Int,
+  span: Span,
+  inside: [Extent],
+  now: [Extent],
+) {
+  require are_ordered(leaves), are_around(leaves, first, end, span), span.can_hold(inside)
+  require is_splice(now, flat(leaves[first..end]), span, inside)
+  claim is_splice(with_middle(leaves, first, end, now), flat(leaves), span, inside)
+
+  flat_in_three(leaves, first, end)
+  other_leaves_miss(leaves, first, end, span)
+  splice_in_middle(
+    flat(leaves[..first]),
+    flat(leaves[first..end]),
+    flat(leaves[end..]),
+    span,
+    inside,
+    now,
+  )
 }
 
 // Sharing extents evenly among as few leaves as possible leaves each at least half full.
