@@ -171,10 +171,7 @@ fn BlockMap.replace_in_leaf(
 
   proof splice_in_leaves(used, at, at + 1, span, inside, now)
   proof goes_between(used[..at], used[at + 1..], now)
-  var extents = @vacate(leaf, at)
-  extents.replace_range(first, end, middle)
-  prove extents == now
-  @add_leaf(extents, at)
+  @edit_leaf(leaf, first, end, middle, at)
   prove @used() == used[..at] + [now] + used[at + 1..]
   prove @all() == with_middle(used, at, at + 1, now)
   true
@@ -212,7 +209,7 @@ fn BlockMap.refill(edit self, leaves: [Size], extents: [Extent], first: ProofOnl
     invariant @are_leaves_from(first, leaves[..left])
     invariant @has_fresh_vacancies(leaves.size - left)
 
-    _ = @vacate(leaf, proof_only(first + left))
+    @vacate(leaf, proof_only(first + left))
   }
 
   count = extents.size.ceil_div(@layout.max_leaf_extents())
@@ -370,28 +367,26 @@ fn BlockMap.key(self, leaf: Size) -> Position {
   (@leaves[leaf][0].file, @leaves[leaf][0].start)
 }
 
-// Returns the extents that the leaf had. `at` is its place in the index.
-fn BlockMap.vacate(edit self, leaf: Size, at: ProofOnly<Int>) -> List<Extent> {
+// `at` is the leaf's place in the index.
+fn BlockMap.vacate(edit self, leaf: Size, at: ProofOnly<Int>) {
   proved require @is_indexed(), @are_leaves_from(at, [leaf])
-  claim result == (old self).used()[at]
   claim @is_indexed() and @used() == (old self).used().without(at)
   claim @index.entries() == (old @index).entries().without(at)
   claim @leaves.size == (old @leaves).size and @vacant == old @vacant + [leaf]
   claim @changed == if (old @changed).has(leaf) { old @changed } else { old @changed + [leaf] }
 
   _ = @index.remove(@key(leaf))
+  @leaves[leaf].clear()
   @vacant.push(leaf)
   _ = @changed.push_unique(leaf)
-  replace(edit @leaves[leaf], [])
 }
 
 // The leaf that was vacated last is used first, since its page has to be written anyway.
-fn BlockMap.add_leaf(edit self, take extents: List<Extent>, at: ProofOnly<Int>) {
+fn BlockMap.add_leaf(edit self, extents: [Extent], at: ProofOnly<Int>) {
   proved require @is_indexed(),
     0 < extents.size <= @layout.max_leaf_extents(),
     is_place_for(@used(), at, extents[0])
-  claim @is_indexed()
-    and @used() == (old self).used()[..at] + [old extents] + (old self).used()[at..]
+  claim @is_indexed() and @used() == (old self).used()[..at] + [extents] + (old self).used()[at..]
   claim @vacant == (old @vacant)[..max((old @vacant).size - 1, 0)]
   claim @leaves.size == max((old @leaves).size, @index.size)
   claim @changed.size <= (old @changed).size + 1
@@ -403,7 +398,36 @@ fn BlockMap.add_leaf(edit self, take extents: List<Extent>, at: ProofOnly<Int>) 
   prove sorted.count_below(@index.entries(), (extents[0].file, extents[0].start)) == at
   prove sorted.count_up_to(@index.entries(), (extents[0].file, extents[0].start)) == at
   leaf = @vacant.pop() else @new_leaf()
-  @leaves[leaf] = extents
+  @leaves[leaf].extend(extents)
+  _ = @index.put(@key(leaf), leaf)
+  _ = @changed.push_unique(leaf)
+}
+
+// Puts `middle` in place of the leaf's extents from `first` to `end`.
+fn BlockMap.edit_leaf(
+  edit self,
+  leaf: Size,
+  first: Size,
+  end: Size,
+  take middle: List<Extent>,
+  at: ProofOnly<Int>,
+) {
+  proved require @is_indexed(), @are_leaves_from(at, [leaf]), first <= end <= @extents_of(leaf).size
+  spec used = (old self).used()
+  spec now = used[at][..first] + old middle + used[at][end..]
+  proved require 0 < now.size <= @layout.max_leaf_extents(),
+    is_place_for(used.without(at), at, now[0])
+  claim @is_indexed() and @used() == used[..at] + [now] + used[at + 1..]
+  claim @changed.size <= (old @changed).size + 1 and @leaves.size == (old @leaves).size
+
+  _ = @index.remove(@key(leaf))
+  prove @index.entries() == (old @index).entries().without(at)
+  prove @used() == used.without(at)
+  proof counts_divide(@index.entries(), (now[0].file, now[0].start))
+  prove sorted.count_below(@index.entries(), (now[0].file, now[0].start)) == at
+  prove sorted.count_up_to(@index.entries(), (now[0].file, now[0].start)) == at
+  @leaves[leaf].replace_range(first, end, middle)
+  prove @leaves[leaf] == now
   _ = @index.put(@key(leaf), leaf)
   _ = @changed.push_unique(leaf)
 }
