@@ -1,7 +1,10 @@
 # Notes
 
 ## Open questions about the spec
-None.
+- Does "whatever bytes my files hold" cover files' sizes, and where their holes are? No byte of a file
+  reaches the journal as it is, but those do, in pages that have only a CRC-32C. Someone who chose
+  them, and knew the device's exact history, might make a torn page pass. A stronger checksum would
+  slow every call, so there's none.
 
 ## Rules that must always hold
 1. An exchange gives each range exactly its partner's bytes, whatever the order of a list, and changes
@@ -63,5 +66,8 @@ None.
   `:superseded`, since that's what a format that's cut off leaves.
 - If a call can't read the header, it fails with the DeviceError, whatever else is wrong with it. It
   has changed nothing, and the volume doesn't need a mount.
+- The first mount of a volume from before cuts were scrambled writes over its journal, once. A package
+  from that time calls a volume `:damaged` if a crash left it in the first step of a scrambled cut,
+  until this one has mounted it.
 - A volume from before stamps named their volume gets its id at its next mount. Stamps that were
   saved before then aren't accepted.

@@ -8,7 +8,8 @@ with a simulated disk, whose power you can cut, and whose writes can fail partwa
 
 ## Using it
 Add it to your project with `stet add PATH/TO/rangeswap local/rangeswap`, and put
-`may use Random` below its entry in your package.stet, since each volume gets a random id.
+`may use Random` below its entry in your package.stet, since each volume gets a random id, and each
+mount a random secret.
 
 ```stet
 import local/rangeswap { Exchange, Volume }
@@ -112,7 +113,20 @@ reads the header's two blocks. The other calls answer from memory, so on an olde
 out of date. If the mount or the format is cut off, the older Volume is either shut out or still
 wholly right.
 
-The package relies on you for three things:
+Once a format has returned, the volume before it is gone, whatever the two block sizes. A mount with
+the old size fails as `:damaged`, and writes nothing. To be sure of that, a format writes zeros over
+up to the first MiB of the device. **A format that changes the block size promises less if it's cut
+off.** The old volume may then be partly erased and yet still mount, and an older Volume may carry
+on and give wrong bytes. So format the device again before you use it, with either size.
+
+If the disk loses power between calls and your program doesn't, the Volume just carries on. No call
+leaves anything unflushed, unless it fails with a DeviceError, so each `advance` that has work to do
+flushes.
+
+The package relies on you for four things:
+- **Have your Device report a power cut that comes during a call.** A read, write or flush of that
+  call has to fail. If the disk quietly drops the call's earlier writes and then carries on, a change
+  can be lost or the volume damaged.
 - **Don't let two programs call at the very same moment.** A call checks only as it starts, so a
   mount or a format that overlaps it can't be caught, and can lose changes or damage the files.
 - **Keep stamps away from a copy of their device.** A block-for-block copy counts as the same volume,
@@ -143,8 +157,8 @@ simulated disk, for two files of 4 GiB in 4 KiB blocks, with the default journal
 
 | Each file was written in | Time | Blocks read | Blocks written | Flushes |
 |-|-:|-:|-:|-:|
-| 4,096 scattered runs | 0.6 ms | 10 | 303 | 18 |
-| 1,048,576 scattered blocks | 120 ms | 10 | 73,694 | 3,218 |
+| 4,096 scattered runs | 0.6 ms | 10 | 303 | 19 |
+| 1,048,576 scattered blocks | 120 ms | 10 | 73,694 | 3,219 |
 
 A list's cost also follows the number of ranges, and not the distance between them.
 test/long_lists.stet measured these. The captions are in a random order, in 4 KiB blocks with the
@@ -152,16 +166,27 @@ default journal. The bytes are all through a hole of 2^56, in 256-byte blocks wi
 
 | The list | Time | Blocks read | Blocks written | Flushes |
 |-|-:|-:|-:|-:|
-| 2,000 captions of 20 bytes, 16 KiB apart | 12 ms | 2,012 | 2,655 | 48 |
-| 100,000 of those captions | 670 ms | 100,491 | 133,963 | 2,358 |
-| 50,000 single bytes | 120 ms | 198 | 124,738 | 19,866 |
-| 2,500,000 single bytes | 5.8 s | 9,768 | 6,236,650 | 993,213 |
+| 2,000 captions of 20 bytes, 16 KiB apart | 9 ms | 2,012 | 2,384 | 32 |
+| 100,000 of those captions | 610 ms | 100,491 | 119,807 | 1,462 |
+| 50,000 single bytes | 80 ms | 198 | 122,963 | 19,318 |
+| 2,500,000 single bytes | 5.8 s | 9,768 | 6,147,365 | 965,645 |
+
+Part of a list's cost still grows with the block size. A page of the block map is a block, and each
+range moves up to a page of extents in memory, in each file. Each edge is a whole block to copy, too.
+test/large_blocks.stet measured shuffled ranges of one whole block, which have no edges:
+
+| Ranges | 4 KiB blocks | 1 MiB blocks | Blocks of 1 MiB written |
+|-:|-:|-:|-:|
+| 16,000 | 0.04 s | 0.15 s | 13 |
+| 64,000 | 0.2 s | 0.9 s | 25 |
+| 1,000,000 | 5 s | 19 s | 3,756 |
 
 A cut first finishes any exchange that has begun. Then:
 1. One transaction has the file's new size and stamp. This is the moment when the cut happens.
 2. If the cut is inside a block, the rest of that block is filled with zeros where it is, so that the
    old bytes can't come back when the file grows. That transaction has a copy of the new block, so a
-   mount can mend a torn write. A block that would have only zeros is released instead.
+   mount can mend a torn write. The copy is scrambled with a secret, so that nobody can choose bytes
+   that fool the journal's checksums. A block that would have only zeros is released instead.
 3. The blocks past the cut are released, up to a page of extents in each transaction. Until that's
    done the root page names the file, so that a mount can carry on.
 
@@ -170,7 +195,7 @@ test/large.stet measured these cuts, with the same blocks and journal as its exc
 | The cut | Time | Blocks read | Blocks written | Flushes |
 |-|-:|-:|-:|-:|
 | One block off 4 GiB in 1,048,576 extents | 0.04 ms | 2 | 3 | 1 |
-| Nearly all of 4 GiB in 4,096 runs | 0.8 ms | 3 | 145 | 10 |
+| Nearly all of 4 GiB in 4,096 runs | 0.8 ms | 3 | 142 | 10 |
 | Nearly all of 4 GiB in 1,048,576 extents | 680 ms | 3 | 36,398 | 1,666 |
 | Half of 2^56 bytes, with one extent | 0.004 ms | 2 | 3 | 1 |
 
@@ -242,8 +267,9 @@ it writes. They leave out three things:
   transactions, or 2^48 pages of block maps.
 - When `exchange`, `exchange_list` or `mount` succeeds, nothing is left for `advance` to do. That a
   mount carries on from the right place is only tested.
-- `create`, `write`, `truncate`, `remove`, `begin_exchange` and `begin_exchange_list` have flushed
-  all that they wrote when they succeed.
+- Every call on a Volume ends with all that it wrote flushed, unless it leaves the Volume needing a
+  mount. So does a format or a mount that succeeds. That this lets a Volume carry on through a power
+  cut is only tested.
 
 **Free space**
 - After a format, a mount or a change that succeeds, each data block is either free or at exactly
@@ -259,26 +285,32 @@ it writes. They leave out three things:
 - That readers see all or nothing, between transactions and from several tasks.
 - That an exchange is whole or absent when the device fails at each of its writes and flushes. The
   write that fails is done in part, and unflushed writes are kept, lost or torn. This runs on random
-  files and ranges, with no block to spare, and after an earlier exchange that's unfinished or
-  unflushed. The mount that finishes an exchange is stopped in the same way, on one pair of files.
+  files and ranges, with no block to spare, and after an earlier exchange that's finished or
+  not. The mount that finishes an exchange is stopped in the same way, on one pair of files.
 - That a list is whole or absent, with no block lost, when the power fails at each of its writes and
   flushes, and again at random in the mounts that follow.
 - That a cut is whole or absent, with no block lost, when the power fails at each of its writes and
   flushes, and again in the mounts that follow. Unflushed blocks may be left as noise. This runs on a
   full disk, and during an unfinished exchange or list.
+- That the same holds for files that are made to fool a CRC-32C when they're torn, and that those do
+  no harm in later calls. A torn block of the journal still passes by a chance of one in 2^32.
 - That bytes which were cut off don't come back, and that a last block of zeros becomes a hole.
 - That a failed read, write or flush is always reported, even if the device then recovers, and that
   the call it stops has done all or nothing, or the first part of a write. This runs on random calls
   of every kind, and on the mounts after them, with blocks of odd sizes.
 - That calls which have returned outlast a power cut, that no block is lost in one, and that each
-  kind of page reads back as it was saved.
+  kind of page reads back as it was saved. The same Volume also carries on through power cuts
+  between random calls of every kind.
 - That an older Volume is shut out and the newest one isn't, and that after a mount or a format that's
-  cut off, it's shut out or wholly right. This runs on random calls of every kind.
+  cut off, it's shut out or wholly right. This runs on random calls of every kind, with one block
+  size.
+- That after a format with another block size, the old volume can't be mounted and its Volume is shut
+  out, even if one of the new volume's files puts the old header back.
 - That another volume's stamp is refused, and that a volume from before there were ids still mounts.
   So does one from before there were lists, halfway through an exchange, and it then takes a list
-  or a cut.
+  or a cut. So do ones from before cuts were scrambled, halfway through a list or a cut.
 - That either copy of the header is enough for a mount, or for a Volume to carry on, and that a format
-  that's cut off leaves the old volume, no volume or an empty one.
+  with the same block size that's cut off leaves the old volume, no volume or an empty one.
 - That other damaged metadata is reported as `:damaged` or does no harm, and doesn't make a mount
   panic. The exception is damage to the last transactions that were flushed, which looks like a
   crash, and undoes them. File data has no checksums.

@@ -20,7 +20,8 @@ pub DeviceError is Shown {
 // Reads and writes cover one or more whole blocks, starting at `block`.
 //
 // A power cut may lose or tear any of the writes since the last flush, whatever their order. It
-// must leave every other block as it was.
+// must leave every other block as it was. If it comes during one of a Volume's calls, an operation
+// of that call has to fail.
 pub port Device {
   geometry() readonly -> Geometry
   read(block: Size, edit into: [u8]) fails DeviceError
