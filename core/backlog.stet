@@ -62,7 +62,6 @@ pub fn Backlog.advance(edit self, edit map: BlockMap, room: Int = most_leaf_page
   claim @has_kept(map, old self, old map)
 
   for done in 0..map.layout.max_leaf_extents() {
-    invariant @has_room_for_step(map)
     invariant @blocks() <= (old self).blocks() - done
 
     has_finished_one = @step(edit map)

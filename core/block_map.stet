@@ -152,10 +152,7 @@ fn BlockMap.replace_in_leaf(
   spec used = @used()
   spec held = @leaves[leaf]
   prove held == used[at] and flat(used[at..at + 1]) == held
-  prove is_ordered(held) by {
-    flat_in_three(used, at, at + 1)
-    order_in_three(flat(used[..at]), held, flat(used[at + 1..]))
-  }
+  prove is_ordered(held) by { flat_in_three(used, at, at + 1) }
 
   (first, end) = touching(@leaves[leaf], span)
   middle = spliced(@leaves[leaf][first..end], span, inside)
@@ -165,7 +162,6 @@ fn BlockMap.replace_in_leaf(
 
   spec now = held[..first] + middle + held[end..]
   prove is_splice(now, held, span, inside) by {
-    prove held == held[..first] + held[first..end] + held[end..]
     splice_in_middle(held[..first], held[first..end], held[end..], span, inside, middle)
   }
 

@@ -479,7 +479,6 @@ pub fn Store.begin_exchange(edit self, files: [FileId; 2], edges: [Patch], trade
 
   claim if succeeds { is_all_flushed() }
 
-  proof free_blocks_are_in_no_file(self)
   @finish_exchange()
   proof free_blocks_are_in_no_file(self)
   @apply(edges)

@@ -20,20 +20,6 @@ proof fn middle_takes_previous(leaves: [List<Extent>], first: Int, end: Int, mid
     == with_middle(leaves, first - 1, end, leaves[first - 1] + middle)
 }
 
-spec fn all_precede(earlier: [Extent], later: [Extent]) -> Bool {
-  every extent in later { all_end_by(earlier, extent.file, extent.start) }
-}
-
-proof fn order_in_three(front: [Extent], middle: [Extent], back: [Extent]) {
-  claim is_ordered(front + middle + back)
-    == (is_ordered(front)
-      and is_ordered(middle)
-      and is_ordered(back)
-      and all_precede(front, middle)
-      and all_precede(front, back)
-      and all_precede(middle, back))
-}
-
 // Splicing just the extents around a span has the effect of splicing them all.
 proof fn splice_in_middle(
   front: [Extent],
@@ -76,7 +62,6 @@ proof fn splice_in_leaves(
   require is_splice(now, flat(leaves[first..end]), span, inside)
   claim is_splice(with_middle(leaves, first, end, now), flat(leaves), span, inside)
 
-  flat_in_three(leaves, first, end)
   other_leaves_miss(leaves, first, end, span)
   splice_in_middle(
     flat(leaves[..first]),
