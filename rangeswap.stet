@@ -404,6 +404,7 @@ fn Volume.write_patch(edit self, patch: Patch, file_size: Size) {
 // Does the rest of `begin_exchange`, once the header has been found.
 fn Volume.begin_one_range(edit self, request: Exchange, header_home: HeaderHome) -> Stamp {
   claim if succeeds or fails DeviceError { (old self).allows(request) }
+  claim if fails VolumeError.changed { not (old self).is_current(request.target) }
   claim if fails VolumeError(reason) and (old self).allows(request) {
     reason is :no_space and not (old self).has_room_for_any_edges(request)
   }

@@ -81,8 +81,9 @@ fn Backlog.has_room_for_step(self, map: BlockMap) -> Bool {
 // Does one step of the last trade, and returns whether that has finished it.
 fn Backlog.step(edit self, edit map: BlockMap) -> Bool {
   proved require map.is_valid(), map.has_page_for_each_leaf(), fits_device(map.all(), map.layout)
-  proved require @has_room_for_step(map)
-  claim map.changed_pages() <= most_leaf_pages
+  proved require not @is_empty()
+  spec trade = (old @trades)[(old @trades).size - 1]
+  claim map.changed_pages() <= (old map).changed_pages() + trade.most_pages(map.layout)
   claim @blocks() < (old self).blocks()
   claim @has_kept(map, old self, old map)
 
