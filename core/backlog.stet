@@ -62,6 +62,8 @@ pub fn Backlog.advance(edit self, edit map: BlockMap, room: Int = most_leaf_page
   claim @has_kept(map, old self, old map)
 
   for done in 0..map.layout.max_leaf_extents() {
+    // This is why the transaction never has too many pages.
+    invariant @has_room_for_step(map)
     invariant @blocks() <= (old self).blocks() - done
 
     has_finished_one = @step(edit map)
