@@ -202,6 +202,35 @@ test/large.stet measured these cuts, with the same blocks and journal as its exc
 The block maps are kept in memory. Part of the device is set aside for them, so that splitting an
 extent never fails. That's about 1.4% with 4 KiB blocks, 11% with 512-byte blocks and 25% with 256.
 
+## Limits
+**Size and room**
+- A file can have up to 2^56 bytes. A read has to fit in memory, holes included, and so do the block
+  maps and all of a list's edges.
+- `max_files` costs memory even with no files. A format with 2^26 took 3 GB on the simulated disk.
+- Part of the device is set aside for the block maps. That's about 1.4% with 4 KiB blocks, 11% with
+  512-byte blocks and 25% with 256.
+- Even a write over old bytes needs free blocks: up to 146 at a time, if they're 4 KiB. A write that
+  fails, even as `:no_space`, or that's cut off, may have written its first part.
+
+**Damage**
+- The promises are about crashes, and not damage. File data has no checksums. One flipped bit in the
+  latest transaction may undo it at the next mount, with no error, and bring back its files' stamps.
+- One unreadable block of the header or the journal stops a mount, as can one flipped bit in other
+  metadata, and nothing repairs it. A read-only device can't be mounted, since a mount writes.
+- The promise about bytes that were chosen to do harm covers what files hold. It doesn't cover their
+  sizes or where their holes are, which have only a CRC-32C. Any torn block of the journal also passes
+  for whole by a chance of one in 2^32.
+
+**Formats that are cut off**
+- On a new device, one can leave `:damaged`, and not `:not_formatted`.
+- If one changes the block size, the old volume may be partly erased and yet still mount, and an older
+  Volume may carry on and give wrong bytes. Format the device again before you use it.
+
+**Older versions of this package**
+- An older package may call a sound volume `:damaged` if a crash left it partway through a list or a
+  cut. Mount it with this one first.
+- Harm that an older package has already done isn't repaired.
+
 ## What's proved
 The proofs are about a mounted volume's block maps, free space and stamps, and about where and when
 it writes. They leave out three things:
