@@ -13,7 +13,7 @@ part lists, proofs/rangeswap
 
 import sorted
 import ./core/backlog { Backlog }
-import ./core/cut { Cut, cut, lines_up }
+import ./core/division { Division, divide, lines_up }
 import ./core/error
 import ./core/extent { Link, Span, maps }
 import ./core/header { HeaderHome }
@@ -425,8 +425,8 @@ fn Volume.begin_one_range(edit self, request: Exchange, header_home: HeaderHome)
       and Device.write never called
   }
 
-  plan = @check(request)
-  edges = @edge_patches(request, plan)
+  division = @check(request)
+  edges = @edge_patches(request, division)
   if not @store.has_room_for(edges) { fail VolumeError.no_space }
 
   // This waits until now, since a refusal changes nothing.
@@ -440,16 +440,16 @@ fn Volume.begin_one_range(edit self, request: Exchange, header_home: HeaderHome)
   Stamp { ..request.target, version }
 }
 
-// Returns how to cut the ranges, or fails with the reason that they can't be exchanged.
-fn Volume.check(self, request: Exchange) -> Cut fails VolumeError {
+// Returns how to divide the ranges, or fails with the reason that they can't be exchanged.
+fn Volume.check(self, request: Exchange) -> Division fails VolumeError {
   claim succeeds == @allows(request)
-  claim if succeeds { request.is_cut_by(result, @store.layout.block_size) }
+  claim if succeeds { request.is_divided_as(result, @store.layout.block_size) }
 
   bounds = @check_files(request.target, request.source)
   if request.target_at + request.size > bounds.target_size { fail :out_of_range }
   if request.source_at + request.size > bounds.source_size { fail :out_of_range }
 
-  cut(request.target_at, request.source_at, request.size, @store.layout.block_size)
+  divide(request.target_at, request.source_at, request.size, @store.layout.block_size)
     else fail :misaligned
 }
 
@@ -463,8 +463,8 @@ fn Volume.check_files(self, target: Stamp, source: FileId) -> Bounds fails Volum
 }
 
 // Returns each file's partial blocks, with the other file's bytes copied in.
-fn Volume.edge_patches(self, request: Exchange, plan: Cut) -> List<Patch> {
-  proved require request.is_cut_by(plan, @store.layout.block_size)
+fn Volume.edge_patches(self, request: Exchange, division: Division) -> List<Patch> {
+  proved require request.is_divided_as(division, @store.layout.block_size)
   claim if succeeds { result.sum(patch => patch.blocks()) <= 4 }
   claim if succeeds {
     result.size <= 4 and every patch in result {
@@ -477,12 +477,12 @@ fn Volume.edge_patches(self, request: Exchange, plan: Cut) -> List<Patch> {
     if succeeds and is_patched(result, link) { request.is_edge(link, @store.layout.block_size) }
   }
 
-  claim if succeeds and plan.head == 0 and plan.tail == 0 { result.is_empty() }
+  claim if succeeds and division.head == 0 and division.tail == 0 { result.is_empty() }
 
-  proof edges_are_partial(request.target_at, request.size, plan, @store.layout.block_size)
-  proof edges_are_partial(request.source_at, request.size, plan, @store.layout.block_size)
+  proof edges_are_partial(request.target_at, request.size, division, @store.layout.block_size)
+  proof edges_are_partial(request.source_at, request.size, division, @store.layout.block_size)
   var patches = List<Patch>()
-  for (offset, size) in [(0, plan.head), (request.size - plan.tail, plan.tail)] {
+  for (offset, size) in [(0, division.head), (request.size - division.tail, division.tail)] {
     if size == 0 { continue }
     (target, target_at) = (request.target.file, request.target_at + offset)
     (source, source_at) = (request.source, request.source_at + offset)

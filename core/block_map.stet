@@ -1,7 +1,8 @@
 // The block maps of all the files: one list of extents, in order of file and start.
 //
-// The list is cut into leaves of one page each. Pages are in no order on the device, and the index
-// that orders them is only in memory. So a change rewrites a few leaves, and nothing above them.
+// The list is split into leaves of one page each. Pages are in no order on the device, and the
+// index that orders them is only in memory. So a change rewrites a few leaves, and nothing above
+// them.
 part proofs/counts, proofs/leaves, proofs/replace
 
 import sorted { SortedMap }

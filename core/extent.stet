@@ -1,4 +1,4 @@
-// Extents, and how to cut and join them. Everything here is counted in blocks.
+// Extents, and how to split and join them. Everything here is counted in blocks.
 part proofs/extent
 
 pub type FileId = u32
@@ -237,7 +237,7 @@ pub spec fn is_ordered(extents: [Extent]) -> Bool {
 }
 
 // `now` is `before` with `inside` in place of what it had in the span. At most one extent has been
-// cut in two, and no other file has gained any.
+// split in two, and no other file has gained any.
 pub spec fn is_splice(now: [Extent], before: [Extent], span: Span, inside: [Extent]) -> Bool {
   is_ordered(now)
     and (every link: Link {

@@ -112,8 +112,8 @@ pub fn Plan.rebuild_edges(self, edit blocks: [u8]) {
 }
 
 fn Plan.swap_ends(self, range: Range, edit blocks: [u8]) {
-  cut = range.cut(@block_size) else panic("the ranges have been checked")
-  for (offset, size) in [(0, cut.head), (range.size - cut.tail, cut.tail)] {
+  division = range.divide(@block_size) else panic("the ranges have been checked")
+  for (offset, size) in [(0, division.head), (range.size - division.tail, division.tail)] {
     if size == 0 { continue }
 
     // An end may run on into the file's next block, which is then the next edge.

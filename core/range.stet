@@ -2,7 +2,7 @@
 part proofs/range
 
 import ../device { BlockSize }
-import ./cut { Cut, cut, lines_up }
+import ./division { Division, divide, lines_up }
 import ./error { VolumeError }
 import ./extent { FileId, Link, Span }
 import ./trade { Trade, origin }
@@ -19,8 +19,8 @@ internal fn Range.at(self, role: Role) -> Size {
   }
 }
 
-internal fn Range.cut(self, block_size: BlockSize) -> Cut? {
-  cut(@target_at, @source_at, @size, block_size)
+internal fn Range.divide(self, block_size: BlockSize) -> Division? {
+  divide(@target_at, @source_at, @size, block_size)
 }
 
 // Returns the trade of the range's whole blocks, if it has any. `files` is the target and the
@@ -29,19 +29,19 @@ pub fn whole_blocks(range: Range, files: [FileId; 2], block_size: BlockSize) -> 
   proved require files[0] != files[1], range.lines_up(block_size)
   claim range.is_moved_by(result, files, block_size)
 
-  plan = range.cut(block_size) else panic("the range lines up")
+  division = range.divide(block_size) else panic("the range lines up")
   (first, second) =
-    ((range.target_at + plan.head) / block_size, (range.source_at + plan.head) / block_size)
-  trade: Trade? = if plan.blocks == 0 {
+    ((range.target_at + division.head) / block_size, (range.source_at + division.head) / block_size)
+  trade: Trade? = if division.blocks == 0 {
     none
   } else {
     Trade {
-      first: Span { file: files[0], start: first, end: first + plan.blocks },
-      second: Span { file: files[1], start: second, end: second + plan.blocks },
+      first: Span { file: files[0], start: first, end: first + division.blocks },
+      second: Span { file: files[1], start: second, end: second + division.blocks },
     }
   }
 
-  proof plan_moves_whole_blocks(range, files, plan, trade, block_size)
+  proof division_moves_whole_blocks(range, files, division, trade, block_size)
   trade
 }
 
@@ -56,7 +56,7 @@ pub fn Bounds.check(self, ranges: [Range]) fails VolumeError {
   for place, range in ranges {
     if range.target_at + range.size > @target_size { fail :out_of_range_at(place) }
     if range.source_at + range.size > @source_size { fail :out_of_range_at(place) }
-    if range.cut(@block_size) is none { fail :misaligned_at(place) }
+    if range.divide(@block_size) is none { fail :misaligned_at(place) }
   }
 
   if (find_overlap(ranges, :target) else find_overlap(ranges, :source)) is some((lower, higher)) {

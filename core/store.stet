@@ -7,7 +7,7 @@ part proofs/store
 import ../device { Device }
 import ./backlog { Backlog }
 import ./block_map { BlockMap }
-import ./cut { blocks_touched }
+import ./division { blocks_touched }
 import ./error { VolumeError }
 import ./extent { Extent, FileId, Link, Span, all_end_by, count_in, is_splice, maps }
 import ./free_space { FreeSpace, Run }

@@ -1,18 +1,18 @@
-// Why a plan's edges and its trade add up to an exchange.
+// Why a division's edges and its trade add up to an exchange.
 part of rangeswap
 
-spec fn Exchange.is_cut_by(self, plan: Cut, block_size: BlockSize) -> Bool {
-  @target.file != @source and plan.fits(@target_at, @source_at, @size, block_size)
+spec fn Exchange.is_divided_as(self, division: Division, block_size: BlockSize) -> Bool {
+  @target.file != @source and division.fits(@target_at, @source_at, @size, block_size)
 }
 
-proof fn edges_are_partial(at: Size, size: Size, plan: Cut, block_size: BlockSize) {
-  require plan.fits(at, at, size, block_size)
-  claim every index in at / block_size..(at + plan.head).ceil_div(block_size) {
-    plan.head == 0 or is_partial(index, at, size, block_size)
+proof fn edges_are_partial(at: Size, size: Size, division: Division, block_size: BlockSize) {
+  require division.fits(at, at, size, block_size)
+  claim every index in at / block_size..(at + division.head).ceil_div(block_size) {
+    division.head == 0 or is_partial(index, at, size, block_size)
   }
 
-  claim every index in (at + size - plan.tail) / block_size..(at + size).ceil_div(block_size) {
-    plan.tail == 0 or is_partial(index, at, size, block_size)
+  claim every index in (at + size - division.tail) / block_size..(at + size).ceil_div(block_size) {
+    division.tail == 0 or is_partial(index, at, size, block_size)
   }
 }
 

@@ -149,10 +149,10 @@ test "wherever the power fails in an exchange, either copy of the header gives t
   scene = new_scene()
   for calls in 0..1000 {
     (stopped, is_done) = scene.stop_after(calls, ~seed +% u64(calls))
-    var cut = copy stopped
-    cut.power_cycle(seed +% u64(calls))
+    var crashed = copy stopped
+    crashed.power_cycle(seed +% u64(calls))
     for lost in 0..header_count {
-      var disk = copy cut, intact = copy cut
+      var disk = copy crashed, intact = copy crashed
       with Device = edit disk {
         Device.write(lost, List.filled(block, u8(0)))
 

@@ -3,7 +3,8 @@ import rangeswap { Exchange, Options, Stamp, Volume, VolumeError }
 import ../device { Device, DeviceError }
 import ../simulated { SimulatedDisk }
 import ./helpers {
-  block, caption, contents, correction, example, fragmented, pattern, program, refusal, scratch,
+  block, caption, contents, correction, corrections, example, fragmented, pattern, program, refusal,
+  scratch,
 }
 
 with Device = SimulatedDisk.new(1000)
@@ -22,7 +23,7 @@ test "after a viewer has mounted the device, only its Volume can make the exchan
   expect caption(Volume.mount()) == "The weather is fine."
 }
 
-test "an older Volume is refused in all eight calls, whatever else is wrong with them" {
+test "an older Volume is refused in all eleven calls, whatever else is wrong with them" {
   (first, request) = example()
   var older = first, newer = Volume.mount()
   newer.write(program, 4, "outlook")
@@ -34,6 +35,7 @@ test "an older Volume is refused in all eight calls, whatever else is wrong with
     expect older.create(file) fails VolumeError.superseded
     expect older.write(file, 0, "x") fails VolumeError.superseded
     expect older.write(file, 0, "") fails VolumeError.superseded
+    expect older.truncate(file, 1) fails VolumeError.superseded
     expect older.remove(file) fails VolumeError.superseded
     expect older.read(file, 0, 100) fails VolumeError.superseded
     expect older.read(file, 0, 0) fails VolumeError.superseded
@@ -43,6 +45,9 @@ test "an older Volume is refused in all eight calls, whatever else is wrong with
   for size in [7, 0, 9999] {
     expect older.exchange(Exchange { ..request, size }) fails VolumeError.superseded
     expect older.begin_exchange(Exchange { ..request, size }) fails VolumeError.superseded
+    list = corrections(older, [(0, 0, 1), (4, 4, size)])
+    expect older.exchange_list(list) fails VolumeError.superseded
+    expect older.begin_exchange_list(list) fails VolumeError.superseded
   }
 
   expect older.advance() fails VolumeError.superseded

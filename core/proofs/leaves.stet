@@ -1,4 +1,4 @@
-// Lemmas about a list of extents that's cut into leaves, and about finding a span in it.
+// Lemmas about a list of extents that's split into leaves, and about finding a span in it.
 part of block_map
 
 // The leaves' extents, as one list.

@@ -5,42 +5,48 @@ spec fn Range.is_traded_by(
   self,
   trade: Trade?,
   files: [FileId; 2],
-  plan: Cut,
+  division: Division,
   block_size: BlockSize,
 ) -> Bool {
-  whole = trade else return plan.blocks == 0
-  whole.blocks() == plan.blocks
+  whole = trade else return division.blocks == 0
+  whole.blocks() == division.blocks
     and whole.first.file == files[0]
-    and whole.first.start * block_size == @target_at + plan.head
+    and whole.first.start * block_size == @target_at + division.head
     and whole.second.file == files[1]
-    and whole.second.start * block_size == @source_at + plan.head
+    and whole.second.start * block_size == @source_at + division.head
 }
 
 proof fn whole_blocks_are_traded(
   at: Size,
   size: Size,
-  plan: Cut,
+  division: Division,
   start: Int,
   block_size: BlockSize,
 ) {
-  require plan.fits(at, at, size, block_size),
-    plan.blocks == 0 or start * block_size == at + plan.head
+  require division.fits(at, at, size, block_size),
+    division.blocks == 0 or start * block_size == at + division.head
   claim every link: Link {
     (at <= link.at * block_size <= at + size - block_size)
-      == (start <= link.at < start + plan.blocks)
+      == (start <= link.at < start + division.blocks)
   }
 }
 
-proof fn plan_moves_whole_blocks(
+proof fn division_moves_whole_blocks(
   range: Range,
   files: [FileId; 2],
-  plan: Cut,
+  division: Division,
   trade: Trade?,
   block_size: BlockSize,
 ) {
-  require plan.fits(range.target_at, range.source_at, range.size, block_size)
-  require files[0] != files[1], range.is_traded_by(trade, files, plan, block_size)
+  require division.fits(range.target_at, range.source_at, range.size, block_size)
+  require files[0] != files[1], range.is_traded_by(trade, files, division, block_size)
   claim range.is_moved_by(trade, files, block_size)
 
-  whole_blocks_are_traded(range.target_at, range.size, plan, trade?.first.start else 0, block_size)
+  whole_blocks_are_traded(
+    range.target_at,
+    range.size,
+    division,
+    trade?.first.start else 0,
+    block_size,
+  )
 }

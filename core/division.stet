@@ -3,28 +3,28 @@ import ../device { BlockSize }
 
 // Each range is `head` bytes that are copied, then `blocks` whole blocks that are traded, and then
 // `tail` bytes that are copied.
-pub data Cut { head: Size, blocks: Size, tail: Size }
+pub data Division { head: Size, blocks: Size, tail: Size }
 
-// Cuts two ranges of `size` bytes. It returns none if a whole block would have to be copied.
-pub fn cut(first_at: Size, second_at: Size, size: Size, block_size: BlockSize) -> Cut? {
+// Divides two ranges of `size` bytes. It returns none if a whole block would have to be copied.
+pub fn divide(first_at: Size, second_at: Size, size: Size, block_size: BlockSize) -> Division? {
   spec needs_trade =
     has_whole_block(first_at, size, block_size) or has_whole_block(second_at, size, block_size)
 
   claim (result is none) == (needs_trade and first_at % block_size != second_at % block_size)
-  claim if result is some(plan) { plan.fits(first_at, second_at, size, block_size) }
+  claim if result is some(division) { division.fits(first_at, second_at, size, block_size) }
 
   first_head = bytes_to_boundary(first_at, block_size)
   second_head = bytes_to_boundary(second_at, block_size)
 
   // With no whole block in either range, it's all edge, so they needn't line up.
   if size < min(first_head, second_head) + block_size {
-    return Cut { head: size, blocks: 0, tail: 0 }
+    return Division { head: size, blocks: 0, tail: 0 }
   }
 
   if first_head != second_head { return none }
 
   rest = size - first_head
-  Cut { head: first_head, blocks: rest / block_size, tail: rest % block_size }
+  Division { head: first_head, blocks: rest / block_size, tail: rest % block_size }
 }
 
 fn bytes_to_boundary(at: Size, block_size: BlockSize) -> Size {
@@ -43,8 +43,8 @@ pub spec fn has_whole_block(at: Int, size: Int, block_size: BlockSize) -> Bool {
   at.ceil_div(block_size) * block_size + block_size <= at + size
 }
 
-// The plan covers exactly the ranges' bytes, and has a tail only if it trades a block.
-pub spec fn Cut.fits(
+// The division covers exactly the ranges' bytes, and has a tail only if it trades a block.
+pub spec fn Division.fits(
   self,
   first_at: Int,
   second_at: Int,
@@ -65,11 +65,11 @@ pub spec fn blocks_touched(at: Int, size: Int, block_size: BlockSize) -> Int {
 }
 
 // What's traded starts on a block's boundary, and what's copied is only parts of two blocks.
-spec fn suits(plan: Cut, at: Int, size: Int, block_size: BlockSize) -> Bool {
-  (plan.blocks == 0 or (at + plan.head) % block_size == 0)
-    and not has_whole_block(at, plan.head, block_size)
-    and not has_whole_block(at + size - plan.tail, plan.tail, block_size)
-    and blocks_touched(at, plan.head, block_size)
-        + blocks_touched(at + size - plan.tail, plan.tail, block_size)
+spec fn suits(division: Division, at: Int, size: Int, block_size: BlockSize) -> Bool {
+  (division.blocks == 0 or (at + division.head) % block_size == 0)
+    and not has_whole_block(at, division.head, block_size)
+    and not has_whole_block(at + size - division.tail, division.tail, block_size)
+    and blocks_touched(at, division.head, block_size)
+        + blocks_touched(at + size - division.tail, division.tail, block_size)
       <= 2
 }

@@ -1,10 +1,0 @@
-test cut {
-  0, 512, 1024, 256  => Cut { head: 0, blocks: 4, tail: 0 }
-  10, 266, 1024, 256 => Cut { head: 246, blocks: 3, tail: 10 }
-  10, 10, 502, 256   => Cut { head: 246, blocks: 1, tail: 0 }
-  10, 10, 501, 256   => Cut { head: 501, blocks: 0, tail: 0 }
-  3, 200, 311, 256   => Cut { head: 311, blocks: 0, tail: 0 }
-  3, 200, 312, 256   => none
-  0, 1, 256, 256     => none
-  0, 1, 0, 256       => Cut { head: 0, blocks: 0, tail: 0 }
-}
