@@ -153,17 +153,14 @@ pub proof fn list_twice_restores(
   require after.has_exchanged_list(request, between)
 
   claim every link: Link {
-    request.is_edge(link, block_size) or after.store.shows(link) == before.store.shows(link)
+    is_edge(link.file, link.at, request.files(), request.ranges, block_size)
+      or after.store.shows(link) == before.store.shows(link)
   } by {
     if request.ranges.first_where(range => touches(range, request.files(), link, block_size))
         is some(range) {
       whole_block_has_a_pair(request.of(range), link, block_size)
     }
   }
-}
-
-spec fn ExchangeList.is_edge(self, link: Link, block_size: Int) -> Bool {
-  any range in @ranges { @of(range).is_edge(link, block_size) }
 }
 
 spec fn ExchangeList.has_bytes(self) -> Bool {

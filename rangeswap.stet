@@ -13,7 +13,7 @@ part lists, proofs/rangeswap
 
 import sorted
 import ./core/backlog { Backlog }
-import ./core/division { Division, divide, lines_up }
+import ./core/division { lines_up }
 import ./core/error
 import ./core/extent { Link, Span, maps }
 import ./core/header { HeaderHome }
@@ -22,7 +22,7 @@ import ./core/journal { out_of_numbers }
 import ./core/layout { Layout, header_count }
 import ./core/patch { Patch, is_patched }
 import ./core/plan { Plan, any_touches, is_enough }
-import ./core/range { Bounds, is_partial, pairs, touches, whole_blocks }
+import ./core/range { Bounds, is_edge, is_whole_blocks, pairs, ragged_ends, touches, whole_blocks }
 import ./core/store { Store, is_all_flushed }
 import ./device { BlockSize, Device, DeviceError }
 
@@ -425,32 +425,19 @@ fn Volume.begin_one_range(edit self, request: Exchange, header_home: HeaderHome)
       and Device.write never called
   }
 
-  division = @check(request)
-  edges = @edge_patches(request, division)
+  (files, range) = (request.files(), request.range())
+  @check_files(request.target, request.source).check_one(range)
+  edges = @edge_patches(files, range)
   if not @store.has_room_for(edges) { fail VolumeError.no_space }
 
   // This waits until now, since a refusal changes nothing.
   @store.rely_on(header_home)
   if request.size == 0 { return request.target }
 
-  files = request.files()
-  trade = whole_blocks(request.range(), files, @store.layout.block_size)
+  trade = whole_blocks(range, files, @store.layout.block_size)
   proof ranges_are_in_files(self, request)
   version = @change((edit store) => store.begin_exchange(files, edges, trade))
   Stamp { ..request.target, version }
-}
-
-// Returns how to divide the ranges, or fails with the reason that they can't be exchanged.
-fn Volume.check(self, request: Exchange) -> Division fails VolumeError {
-  claim succeeds == @allows(request)
-  claim if succeeds { request.is_divided_as(result, @store.layout.block_size) }
-
-  bounds = @check_files(request.target, request.source)
-  if request.target_at + request.size > bounds.target_size { fail :out_of_range }
-  if request.source_at + request.size > bounds.source_size { fail :out_of_range }
-
-  divide(request.target_at, request.source_at, request.size, @store.layout.block_size)
-    else fail :misaligned
 }
 
 // Fails unless the stamp is current, and the source is another file.
@@ -463,31 +450,28 @@ fn Volume.check_files(self, target: Stamp, source: FileId) -> Bounds fails Volum
 }
 
 // Returns each file's partial blocks, with the other file's bytes copied in.
-fn Volume.edge_patches(self, request: Exchange, division: Division) -> List<Patch> {
-  proved require request.is_divided_as(division, @store.layout.block_size)
+fn Volume.edge_patches(self, files: [FileId; 2], range: Range) -> List<Patch> {
+  spec block_size = @store.layout.block_size
+
   claim if succeeds { result.sum(patch => patch.blocks()) <= 4 }
   claim if succeeds {
-    result.size <= 4 and every patch in result {
-      patch.blocks() <= 2
-        and (patch.span.file == request.target.file or patch.span.file == request.source)
-    }
+    result.size <= 4
+      and every patch in result { patch.blocks() <= 2 and files.has(patch.span.file) }
   }
 
   claim every link: Link {
-    if succeeds and is_patched(result, link) { request.is_edge(link, @store.layout.block_size) }
+    if succeeds and is_patched(result, link) {
+      is_edge(link.file, link.at, files, [range], block_size)
+    }
   }
 
-  claim if succeeds and division.head == 0 and division.tail == 0 { result.is_empty() }
+  claim if succeeds and is_whole_blocks(range, block_size) { result.is_empty() }
 
-  proof edges_are_partial(request.target_at, request.size, division, @store.layout.block_size)
-  proof edges_are_partial(request.source_at, request.size, division, @store.layout.block_size)
   var patches = List<Patch>()
-  for (offset, size) in [(0, division.head), (request.size - division.tail, division.tail)] {
+  for Range { target_at, source_at, size } in ragged_ends(range, @store.layout.block_size) {
     if size == 0 { continue }
-    (target, target_at) = (request.target.file, request.target_at + offset)
-    (source, source_at) = (request.source, request.source_at + offset)
-    patches.push(@store.patch(target, target_at, @store.read(source, source_at, size)))
-    patches.push(@store.patch(source, source_at, @store.read(target, target_at, size)))
+    patches.push(@store.patch(files[0], target_at, @store.read(files[1], source_at, size)))
+    patches.push(@store.patch(files[1], source_at, @store.read(files[0], target_at, size)))
   }
 
   patches
@@ -535,7 +519,8 @@ pub proof fn twice_restores(request: Exchange, before: Volume, between: Volume, 
   require after.has_exchanged(request, between)
 
   claim every link: Link {
-    request.is_edge(link, block_size) or after.store.shows(link) == before.store.shows(link)
+    is_edge(link.file, link.at, request.files(), [request.range()], block_size)
+      or after.store.shows(link) == before.store.shows(link)
   } by {
     whole_block_has_a_pair(request, link, block_size)
   }
@@ -601,11 +586,7 @@ spec fn Volume.has_range(self, file: FileId, at: Int, size: Int) -> Bool {
 
 // Four free blocks are always enough, and ranges of whole blocks need none.
 spec fn Volume.has_room_for_any_edges(self, request: Exchange) -> Bool {
-  block_size = @store.layout.block_size
-  @store.free_blocks() >= 4
-    or (request.target_at % block_size == 0
-      and request.source_at % block_size == 0
-      and request.size % block_size == 0)
+  @store.free_blocks() >= 4 or is_whole_blocks(request.range(), @store.layout.block_size)
 }
 
 // The file has the inode that it had, and readers find the same blocks and holes in it.
@@ -642,9 +623,4 @@ spec fn Exchange.pairs(self, here: Link, there: Link, block_size: Int) -> Bool {
 
 spec fn Exchange.touches(self, link: Link, block_size: Int) -> Bool {
   touches(@range(), @files(), link, block_size)
-}
-
-spec fn Exchange.is_edge(self, link: Link, block_size: Int) -> Bool {
-  (link.file == @target.file and is_partial(link.at, @target_at, @size, block_size))
-    or (link.file == @source and is_partial(link.at, @source_at, @size, block_size))
 }

@@ -4,7 +4,7 @@
 import ../device { BlockSize }
 import ./extent { FileId, Link, Span }
 import ./layout { extents_in_half_a_page }
-import ./range { Range, is_partial, pairs, touches, whole_blocks }
+import ./range { Range, is_edge, is_partial, pairs, ragged_ends, touches, whole_blocks }
 import ./staging { is_staging_area, few_trade_pages, staging_area, trade_pages }
 import ./trade { Trade, origin }
 
@@ -72,12 +72,12 @@ pub fn Plan.new(files: [FileId; 2], ranges: [Range], block_size: BlockSize) -> P
 
 fn find_edges(files: [FileId; 2], ranges: [Range], block_size: BlockSize) -> List<(FileId, Size)> {
   claim result.all_distinct(edge => edge) and result.size <= 4 * ranges.size
-  claim every edge in result { is_edge(edge, files, ranges, block_size) }
+  claim every edge in result { is_edge(edge.0, edge.1, files, ranges, block_size) }
 
   var edges = List<(FileId, Size)>()
   for done, range in ranges {
     invariant edges.size <= 4 * done
-    invariant every edge in edges { is_edge(edge, files, ranges, block_size) }
+    invariant every edge in edges { is_edge(edge.0, edge.1, files, ranges, block_size) }
 
     add_edges(edit edges, files[0], range.target_at, range.size, block_size)
     add_edges(edit edges, files[1], range.source_at, range.size, block_size)
@@ -108,36 +108,22 @@ fn add_edges(
 
 // Exchanges the bytes that the ranges have in edges. `blocks` has each edge, in order.
 pub fn Plan.rebuild_edges(self, edit blocks: [u8]) {
-  for range in @ranges { @swap_ends(range, edit blocks) }
+  for range in @ranges {
+    for end in ragged_ends(range, @block_size) { @swap_end(end, edit blocks) }
+  }
 }
 
-fn Plan.swap_ends(self, range: Range, edit blocks: [u8]) {
-  division = range.divide(@block_size) else panic("the ranges have been checked")
-  for (offset, size) in [(0, division.head), (range.size - division.tail, division.tail)] {
-    if size == 0 { continue }
+fn Plan.swap_end(self, end: Range, edit blocks: [u8]) {
+  if end.size == 0 { return }
 
-    // An end may run on into the file's next block, which is then the next edge.
-    in_target = @offset_in_edges(@files[0], range.target_at + offset)
-    in_source = @offset_in_edges(@files[1], range.source_at + offset)
-    for i in 0..size { blocks.swap(in_target + i, in_source + i) }
-  }
+  // An end may run on into the file's next block, which is then the next edge.
+  in_target = @offset_in_edges(@files[0], end.target_at)
+  in_source = @offset_in_edges(@files[1], end.source_at)
+  for i in 0..end.size { blocks.swap(in_target + i, in_source + i) }
 }
 
 fn Plan.offset_in_edges(self, file: FileId, at: Size) -> Size {
   @edges.partition_point(edge => edge < (file, at / @block_size)) * @block_size + at % @block_size
-}
-
-// Some range covers that block of that file in part.
-pub spec fn is_edge(
-  block: (FileId, Size),
-  files: [FileId; 2],
-  ranges: [Range],
-  block_size: Int,
-) -> Bool {
-  any range in ranges {
-    (block.0 == files[0] and is_partial(block.1, range.target_at, range.size, block_size))
-      or (block.0 == files[1] and is_partial(block.1, range.source_at, range.size, block_size))
-  }
 }
 
 // That many free blocks are one for each edge, 256 bytes for each range, and four more.
@@ -160,7 +146,7 @@ spec fn has_every_edge(
   block_size: Int,
 ) -> Bool {
   every block: (FileId, Size) {
-    if is_edge(block, files, ranges, block_size) { blocks.has(block) }
+    if is_edge(block.0, block.1, files, ranges, block_size) { blocks.has(block) }
   }
 }
 
@@ -171,7 +157,7 @@ proof fn edges_are_counted(
   block_size: BlockSize,
 ) {
   require edges.all_distinct(edge => edge),
-    every edge in edges { is_edge(edge, files, ranges, block_size) }
+    every edge in edges { is_edge(edge.0, edge.1, files, ranges, block_size) }
   claim every blocks: List<(FileId, Size)> {
     if has_every_edge(blocks, files, ranges, block_size) { edges.size <= blocks.size }
   } by {

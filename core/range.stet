@@ -2,7 +2,7 @@
 part proofs/range
 
 import ../device { BlockSize }
-import ./division { Division, divide, lines_up }
+import ./division { Division, blocks_touched, divide, lines_up }
 import ./error { VolumeError }
 import ./extent { FileId, Link, Span }
 import ./trade { Trade, origin }
@@ -19,7 +19,7 @@ internal fn Range.at(self, role: Role) -> Size {
   }
 }
 
-internal fn Range.divide(self, block_size: BlockSize) -> Division? {
+fn Range.divide(self, block_size: BlockSize) -> Division? {
   divide(@target_at, @source_at, @size, block_size)
 }
 
@@ -45,8 +45,38 @@ pub fn whole_blocks(range: Range, files: [FileId; 2], block_size: BlockSize) -> 
   trade
 }
 
+// Returns the range's head and tail, which are the bytes that have to be copied. Either may be
+// empty.
+pub fn ragged_ends(range: Range, block_size: BlockSize) -> [Range; 2] {
+  claim every end in result { end.is_in_edges_of(range, block_size) }
+  claim are_in_two_blocks(result, :target, block_size)
+  claim are_in_two_blocks(result, :source, block_size)
+  claim if is_whole_blocks(range, block_size) { result[0].size == 0 and result[1].size == 0 }
+
+  division = range.divide(block_size) else panic("the range has been checked")
+  proof edges_are_partial(range.target_at, range.size, division, block_size)
+  proof edges_are_partial(range.source_at, range.size, division, block_size)
+  [range.part(0, division.head), range.part(range.size - division.tail, division.tail)]
+}
+
+fn Range.part(self, offset: Size, size: Size) -> Range {
+  Range { target_at: @target_at + offset, source_at: @source_at + offset, size }
+}
+
 // What the ranges have to fit.
 pub data Bounds { target_size: Size, source_size: Size, block_size: BlockSize }
+
+// Fails with the reason that this range can't be exchanged, if there is one.
+pub fn Bounds.check_one(self, range: Range) fails VolumeError {
+  claim succeeds == (@hold(range) and range.lines_up(@block_size))
+  claim if fails VolumeError(reason) {
+    if @hold(range) { reason is :misaligned } else { reason is :out_of_range }
+  }
+
+  if range.target_at + range.size > @target_size { fail :out_of_range }
+  if range.source_at + range.size > @source_size { fail :out_of_range }
+  if range.divide(@block_size) is none { fail :misaligned }
+}
 
 // Fails with the first range that can't be exchanged, or else with two that share a byte.
 pub fn Bounds.check(self, ranges: [Range]) fails VolumeError {
@@ -54,9 +84,10 @@ pub fn Bounds.check(self, ranges: [Range]) fails VolumeError {
   claim if fails VolumeError(reason) { @is_reason(reason, ranges) }
 
   for place, range in ranges {
-    if range.target_at + range.size > @target_size { fail :out_of_range_at(place) }
-    if range.source_at + range.size > @source_size { fail :out_of_range_at(place) }
-    if range.divide(@block_size) is none { fail :misaligned_at(place) }
+    @check_one(range) catch reason {
+      if reason is :misaligned { fail :misaligned_at(place) }
+      fail :out_of_range_at(place)
+    }
   }
 
   if (find_overlap(ranges, :target) else find_overlap(ranges, :source)) is some((lower, higher)) {
@@ -183,6 +214,44 @@ spec fn has_any_of(index: Int, at: Int, size: Int, block_size: Int) -> Bool {
 // The block with this index has some of the range's bytes, and some others.
 pub spec fn is_partial(index: Int, at: Int, size: Int, block_size: Int) -> Bool {
   has_any_of(index, at, size, block_size) and not at <= index * block_size <= at + size - block_size
+}
+
+// Some range covers that block of that file in part.
+pub spec fn is_edge(
+  file: FileId,
+  index: Int,
+  files: [FileId; 2],
+  ranges: [Range],
+  block_size: Int,
+) -> Bool {
+  any range in ranges {
+    (file == files[0] and is_partial(index, range.target_at, range.size, block_size))
+      or (file == files[1] and is_partial(index, range.source_at, range.size, block_size))
+  }
+}
+
+// In both files, the range starts and ends between blocks.
+pub spec fn is_whole_blocks(range: Range, block_size: BlockSize) -> Bool {
+  range.target_at % block_size == 0
+    and range.source_at % block_size == 0
+    and range.size % block_size == 0
+}
+
+// In both files, the whole range covers each of this one's blocks only in part.
+spec fn Range.is_in_edges_of(self, whole: Range, block_size: BlockSize) -> Bool {
+  @size == 0
+    or ((every index in @target_at / block_size..(@target_at + @size).ceil_div(block_size) {
+      is_partial(index, whole.target_at, whole.size, block_size)
+    })
+      and every index in @source_at / block_size..(@source_at + @size).ceil_div(block_size) {
+        is_partial(index, whole.source_at, whole.size, block_size)
+      })
+}
+
+spec fn are_in_two_blocks(ends: [Range; 2], role: Role, block_size: BlockSize) -> Bool {
+  blocks_touched(ends[0].at(role), ends[0].size, block_size)
+      + blocks_touched(ends[1].at(role), ends[1].size, block_size)
+    <= 2
 }
 
 // Some byte of that file is in both ranges.

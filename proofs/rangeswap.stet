@@ -1,27 +1,12 @@
 // Why a division's edges and its trade add up to an exchange.
 part of rangeswap
 
-spec fn Exchange.is_divided_as(self, division: Division, block_size: BlockSize) -> Bool {
-  @target.file != @source and division.fits(@target_at, @source_at, @size, block_size)
-}
-
-proof fn edges_are_partial(at: Size, size: Size, division: Division, block_size: BlockSize) {
-  require division.fits(at, at, size, block_size)
-  claim every index in at / block_size..(at + division.head).ceil_div(block_size) {
-    division.head == 0 or is_partial(index, at, size, block_size)
-  }
-
-  claim every index in (at + size - division.tail) / block_size..(at + size).ceil_div(block_size) {
-    division.tail == 0 or is_partial(index, at, size, block_size)
-  }
-}
-
 proof fn whole_block_has_a_pair(request: Exchange, link: Link, block_size: BlockSize) {
   require request.lines_up(block_size)
 
   spec shift = request.source_at / block_size - request.target_at / block_size
   claim not request.touches(link, block_size)
-    or request.is_edge(link, block_size)
+    or is_edge(link.file, link.at, request.files(), [request.range()], block_size)
     or request.pairs(link, Link { ..link, file: request.source, at: link.at + shift }, block_size)
     or request.pairs(
       Link { ..link, file: request.target.file, at: link.at - shift },

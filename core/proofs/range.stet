@@ -1,4 +1,4 @@
-// Why a range's trade moves its whole blocks, and no others.
+// Why a range's trade moves its whole blocks and no others, and its ends are in edges.
 part of range
 
 spec fn Range.is_traded_by(
@@ -14,6 +14,17 @@ spec fn Range.is_traded_by(
     and whole.first.start * block_size == @target_at + division.head
     and whole.second.file == files[1]
     and whole.second.start * block_size == @source_at + division.head
+}
+
+proof fn edges_are_partial(at: Size, size: Size, division: Division, block_size: BlockSize) {
+  require division.fits(at, at, size, block_size)
+  claim every index in at / block_size..(at + division.head).ceil_div(block_size) {
+    division.head == 0 or is_partial(index, at, size, block_size)
+  }
+
+  claim every index in (at + size - division.tail) / block_size..(at + size).ceil_div(block_size) {
+    division.tail == 0 or is_partial(index, at, size, block_size)
+  }
 }
 
 proof fn whole_blocks_are_traded(
