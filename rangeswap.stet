@@ -9,14 +9,14 @@
 
 pub module
 
-part lists, proofs/rangeswap
+part lists, promises, proofs/rangeswap
 
 import sorted
 import ./core/backlog { Backlog }
 import ./core/division { lines_up }
 import ./core/error
 import ./core/extent { Link, Span, maps }
-import ./core/header { HeaderHome }
+import ./core/header { Header, HeaderHome }
 import ./core/inodes { Inode }
 import ./core/journal { out_of_numbers }
 import ./core/layout { Layout, header_count }
@@ -247,38 +247,13 @@ pub fn Volume.read_unchanged(self, stamp: Stamp, at: Size, size: Size) -> List<u
 // as :changed.
 pub fn Volume.exchange(edit self, request: Exchange) -> Stamp fails DeviceError | VolumeError
     uses Device {
-  // If the header can be read, a stale stamp is refused, as is any request that isn't allowed.
-  claim if succeeds {
-    (old self).is_current(request.target) and (old self).allows(request)
-  }
-
-  claim if fails VolumeError.changed { not (old self).is_current(request.target) }
-  claim if fails DeviceError { (old self).allows(request) or could_not_read_header() }
-  claim if could_not_read_header() { fails DeviceError }
-
-  // One that's allowed is refused only on an older Volume, or for lack of room for its edges.
-  claim if (old self).allows(request) {
-    succeeds or fails DeviceError or fails VolumeError.superseded or fails VolumeError.no_space
-  }
-
-  claim if fails VolumeError.superseded { is_shut_out() }
-  claim if fails VolumeError.no_space { not (old self).has_room_for_any_edges(request) }
-
-  // A refusal changes nothing, and no exchange writes over what a file had.
-  claim if fails VolumeError or could_not_read_header() {
-    Device.write never called and identical(self, old self)
-  }
-
+  claim if succeeds { @has_accepted(request.as_list(), result, old self) }
+  claim if fails VolumeError(reason) { @has_refused(request.as_list(), reason, old self) }
+  claim if fails DeviceError { @has_failed(request.as_list(), old self) }
   claim before Device.write(block, bytes) { (old @store).spares_files(block, bytes.size) }
 
-  // Whole blocks change places, and both files get new stamps. The edges' bytes are only tested.
-  claim if succeeds { not @needs_mount and @has_exchanged(request, old self) }
-  claim if succeeds { @is_current(result) and result.file == request.target.file }
-  claim if succeeds and request.size > 0 {
-    @has_restamped(request.target.file, old self) and @has_restamped(request.source, old self)
-  }
-
-  // Nothing is left for `advance` to do.
+  // It needs room only for its edges, and leaves nothing for `advance` to do.
+  claim if fails VolumeError.no_space { not (old self).has_room_for_any_edges(request) }
   claim if succeeds { @store.is_finished() }
 
   stamp = @begin_exchange(request)
@@ -291,32 +266,13 @@ pub fn Volume.exchange(edit self, request: Exchange) -> Stamp fails DeviceError 
 // the next write, cut, removal, exchange or mount.
 pub fn Volume.begin_exchange(edit self, request: Exchange) -> Stamp fails DeviceError | VolumeError
     uses Device {
-  claim if succeeds {
-    (old self).is_current(request.target) and (old self).allows(request)
-  }
-
-  claim if fails VolumeError.changed { not (old self).is_current(request.target) }
-  claim if fails DeviceError { (old self).allows(request) or could_not_read_header() }
-  claim if could_not_read_header() { fails DeviceError }
-
-  claim if (old self).allows(request) {
-    succeeds or fails DeviceError or fails VolumeError.superseded or fails VolumeError.no_space
-  }
-
-  claim if fails VolumeError.superseded { is_shut_out() }
-  claim if fails VolumeError.no_space { not (old self).has_room_for_any_edges(request) }
-
-  claim if fails VolumeError or could_not_read_header() {
-    Device.write never called and identical(self, old self)
-  }
-
+  claim if succeeds { @has_accepted(request.as_list(), result, old self) }
+  claim if fails VolumeError(reason) { @has_refused(request.as_list(), reason, old self) }
+  claim if fails DeviceError { @has_failed(request.as_list(), old self) }
   claim before Device.write(block, bytes) { (old @store).spares_files(block, bytes.size) }
-  claim if succeeds { not @needs_mount and @has_exchanged(request, old self) }
-  claim if succeeds { @is_current(result) and result.file == request.target.file }
-  claim if succeeds and request.size > 0 {
-    @has_restamped(request.target.file, old self) and @has_restamped(request.source, old self)
-  }
 
+  // It needs room only for its edges.
+  claim if fails VolumeError.no_space { not (old self).has_room_for_any_edges(request) }
   claim if succeeds { is_all_flushed() and has_found_header() }
 
   header_home = @check_newest()
@@ -403,20 +359,20 @@ fn Volume.write_patch(edit self, patch: Patch, file_size: Size) {
 
 // Does the rest of `begin_exchange`, once the header has been found.
 fn Volume.begin_one_range(edit self, request: Exchange, header_home: HeaderHome) -> Stamp {
-  claim if succeeds or fails DeviceError { (old self).allows(request) }
+  claim if succeeds or fails DeviceError { (old self).allows(request.as_list()) }
   claim if fails VolumeError.changed { not (old self).is_current(request.target) }
-  claim if fails VolumeError(reason) and (old self).allows(request) {
-    reason is :no_space and not (old self).has_room_for_any_edges(request)
+  claim if fails VolumeError(reason) and (old self).allows(request.as_list()) {
+    reason is :no_space
   }
 
-  claim if fails VolumeError { Device.write never called and identical(self, old self) }
-  claim if fails {
-    @needs_mount or (identical(self, old self) and Device.write never called)
-  }
+  claim if fails VolumeError.no_space { not (old self).has_room_for_any_edges(request) }
+
+  claim if fails VolumeError { @has_done_nothing(old self) }
+  claim if fails { @needs_mount or @has_done_nothing(old self) }
 
   claim before Device.write(block, bytes) { (old @store).spares_files(block, bytes.size) }
   claim if succeeds { is_all_flushed() }
-  claim if succeeds { @has_exchanged(request, old self) }
+  claim if succeeds { @has_exchanged(request.as_list(), old self) }
   claim if succeeds and request.size > 0 { @has_begun(request.files(), result, old self) }
   claim if succeeds and request.size == 0 {
     result == request.target
@@ -435,8 +391,16 @@ fn Volume.begin_one_range(edit self, request: Exchange, header_home: HeaderHome)
   if request.size == 0 { return request.target }
 
   trade = whole_blocks(range, files, @store.layout.block_size)
-  proof ranges_are_in_files(self, request)
+  proof ranges_are_in_files(self, request.as_list())
   version = @change((edit store) => store.begin_exchange(files, edges, trade))
+
+  // The range's whole blocks have changed places, and only its edges have changed besides.
+  prove @has_traded(range, files, old self)
+  prove every link: Link {
+    touches(range, files, link, @store.layout.block_size)
+      or @store.shows(link) == (old @store).shows(link)
+  }
+
   Stamp { ..request.target, version }
 }
 
@@ -511,27 +475,12 @@ fn Volume.change<T: Owned, E>(edit self, action: fn(edit Store) -> T fails E) ->
   answer
 }
 
-// Exchanging the same ranges twice puts every block and hole back, apart from the edges.
-pub proof fn twice_restores(request: Exchange, before: Volume, between: Volume, after: Volume) {
-  spec block_size = before.store.layout.block_size
-
-  require before.allows(request), between.has_exchanged(request, before)
-  require after.has_exchanged(request, between)
-
-  claim every link: Link {
-    is_edge(link.file, link.at, request.files(), [request.range()], block_size)
-      or after.store.shows(link) == before.store.shows(link)
-  } by {
-    whole_block_has_a_pair(request, link, block_size)
-  }
-}
-
 // The call has looked at the device, and found that the header there isn't this Volume's.
-spec fn is_shut_out() -> Bool { header.Header.find_on_device failed VolumeError.superseded }
+spec fn is_shut_out() -> Bool { Header.find_on_device failed VolumeError.superseded }
 
-spec fn has_found_header() -> Bool { header.Header.find_on_device returned _ }
+spec fn has_found_header() -> Bool { Header.find_on_device returned _ }
 
-spec fn could_not_read_header() -> Bool { header.Header.find_on_device failed DeviceError }
+spec fn could_not_read_header() -> Bool { Header.find_on_device failed DeviceError }
 
 // A read of this many bytes, from that block on, is of the header's two copies.
 spec fn Volume.is_header(self, block: Int, bytes: Int) -> Bool {
@@ -542,20 +491,6 @@ spec fn Volume.is_current(self, stamp: Stamp) -> Bool {
   stamp.volume == @store.volume_id()
     and @store.inodes.get(stamp.file) is some(inode)
     and inode.version == stamp.version
-}
-
-// The request names two files, has the target's stamp, and stays inside both.
-spec fn Volume.allows(self, request: Exchange) -> Bool {
-  not @needs_mount
-    and @is_current(request.target)
-    and request.source != request.target.file
-    and @has_range(request.target.file, request.target_at, request.size)
-    and @has_range(request.source, request.source_at, request.size)
-    and request.lines_up(@store.layout.block_size)
-}
-
-spec fn Exchange.lines_up(self, block_size: BlockSize) -> Bool {
-  lines_up(@target_at, @source_at, @size, block_size)
 }
 
 // The stamp isn't its file's, and is too old for any later change to give it out.
@@ -572,55 +507,9 @@ spec fn Volume.has_restamped(self, file: FileId, before: Volume) -> Bool {
   }
 }
 
-// Just these files have changed since that earlier time, and the first one has this stamp.
-spec fn Volume.has_begun(self, files: [FileId; 2], stamp: Stamp, before: Volume) -> Bool {
-  not @needs_mount
-    and @store.has_changed_only(files, before.store)
-    and stamp.file == files[0]
-    and @is_current(stamp)
-}
-
-spec fn Volume.has_range(self, file: FileId, at: Int, size: Int) -> Bool {
-  @store.inodes.get(file) is some(inode) and at + size <= inode.size
-}
-
-// Four free blocks are always enough, and ranges of whole blocks need none.
-spec fn Volume.has_room_for_any_edges(self, request: Exchange) -> Bool {
-  @store.free_blocks() >= 4 or is_whole_blocks(request.range(), @store.layout.block_size)
-}
-
 // The file has the inode that it had, and readers find the same blocks and holes in it.
 spec fn Volume.has_left_alone(self, file: FileId, before: Volume) -> Bool {
   @store.inodes.get(file) == before.store.inodes.get(file) and every link: Link {
     link.file != file or @store.shows(link) == before.store.shows(link)
   }
-}
-
-// As readers see it, the ranges' whole blocks and holes have changed places, each block that has
-// none of their bytes is where it was, and every file has the size that it had.
-spec fn Volume.has_exchanged(self, request: Exchange, before: Volume) -> Bool {
-  block_size = before.store.layout.block_size
-  @store.layout == before.store.layout
-    and (every here: Link {
-      every there: Link {
-        if request.pairs(here, there, block_size) {
-          @store.shows(here) == before.store.shows(there)
-            and @store.shows(there) == before.store.shows(here)
-        }
-      }
-    })
-    and (every link: Link {
-      request.touches(link, block_size) or @store.shows(link) == before.store.shows(link)
-    })
-    and every file: FileId {
-      @store.inodes.get(file)?.size == before.store.inodes.get(file)?.size
-    }
-}
-
-spec fn Exchange.pairs(self, here: Link, there: Link, block_size: Int) -> Bool {
-  pairs(@range(), @files(), here, there, block_size)
-}
-
-spec fn Exchange.touches(self, link: Link, block_size: Int) -> Bool {
-  touches(@range(), @files(), link, block_size)
 }

@@ -1,31 +1,33 @@
-// Why a division's edges and its trade add up to an exchange.
+// Why a list's edges and its trades add up to an exchange.
 part of rangeswap
 
-proof fn whole_block_has_a_pair(request: Exchange, link: Link, block_size: BlockSize) {
-  require request.lines_up(block_size)
-
-  spec shift = request.source_at / block_size - request.target_at / block_size
-  claim not request.touches(link, block_size)
-    or is_edge(link.file, link.at, request.files(), [request.range()], block_size)
-    or request.pairs(link, Link { ..link, file: request.source, at: link.at + shift }, block_size)
-    or request.pairs(
-      Link { ..link, file: request.target.file, at: link.at - shift },
-      link,
-      block_size,
-    )
+// Just these files have changed since that earlier time, and the first one has this stamp.
+spec fn Volume.has_begun(self, files: [FileId; 2], stamp: Stamp, before: Volume) -> Bool {
+  not @needs_mount
+    and @store.has_changed_only(files, before.store)
+    and stamp.file == files[0]
+    and @is_current(stamp)
 }
 
-proof fn ranges_are_in_files(volume: Volume, request: Exchange) {
-  require volume.allows(request)
-  claim every link: Link {
-    if request.touches(link, volume.store.layout.block_size) { volume.store.is_in_a_file(link) }
-  }
+proof fn whole_block_has_a_pair(
+  range: Range,
+  files: [FileId; 2],
+  link: Link,
+  block_size: BlockSize,
+) {
+  require lines_up(range.target_at, range.source_at, range.size, block_size)
+
+  spec shift = range.source_at / block_size - range.target_at / block_size
+  claim not touches(range, files, link, block_size)
+    or is_edge(link.file, link.at, files, [range], block_size)
+    or pairs(range, files, link, Link { ..link, file: files[1], at: link.at + shift }, block_size)
+    or pairs(range, files, Link { ..link, file: files[0], at: link.at - shift }, link, block_size)
 }
 
-proof fn list_is_in_files(volume: Volume, request: ExchangeList) {
+proof fn ranges_are_in_files(volume: Volume, request: ExchangeList) {
   spec block_size = volume.store.layout.block_size
 
-  require volume.allows_list(request)
+  require volume.allows(request)
 
   claim every link: Link {
     if any_touches(request.ranges, request.files(), link, block_size) {
@@ -47,10 +49,10 @@ spec fn ExchangeList.is_just(self, only: Exchange) -> Bool {
 }
 
 proof fn one_range_is_the_list(volume: Volume, request: ExchangeList, only: Exchange) {
-  require volume.allows_list(request), request.is_just(only)
-  claim volume.allows(only) and request.has_bytes() == (only.size > 0)
+  require volume.allows(request), request.is_just(only)
+  claim volume.allows(only.as_list()) and request.has_bytes() == (only.size > 0)
   claim if volume.has_room_for_any_bytes(request) { volume.has_room_for_any_edges(only) }
   claim every after: Volume {
-    if after.has_exchanged(only, volume) { after.has_exchanged_list(request, volume) }
+    if after.has_exchanged(only.as_list(), volume) { after.has_exchanged(request, volume) }
   }
 }
