@@ -9,7 +9,7 @@
 
 pub module
 
-part lists, promises, proofs/rangeswap
+part exchanges, promises, proofs/rangeswap
 
 import sorted
 import ./core/backlog { Backlog }
@@ -42,10 +42,6 @@ pub data Options { journal_blocks: JournalBlocks = 64, max_files: FileCount = 10
 // Stands for one state of one file. Every change gives the file a stamp that it has never had, so a
 // stamp can be saved and used after a restart. Any other volume takes it as stale.
 pub data Stamp { volume: VolumeId, file: FileId, version: Int }
-
-// Two ranges of `size` bytes. The target is named by the stamp that it had when the correction was
-// prepared, and the source is the scratch file that holds the correction.
-pub data Exchange { target: Stamp, target_at: Size, source: FileId, source_at: Size, size: Size }
 
 // It's unique because a copy would go on using blocks that the original had given away.
 pub unique type Volume { store: Store, needs_mount: Bool = false }
@@ -239,75 +235,6 @@ pub fn Volume.read_unchanged(self, stamp: Stamp, at: Size, size: Size) -> List<u
   @read_within_file(stamp.file, at, size)
 }
 
-// Gives each range the other's bytes, all at once, and returns the target's new stamp. The same
-// exchange with that stamp undoes it.
-//
-// A VolumeError means that it was refused, and nothing has changed. After a DeviceError, it has
-// either happened or not. Mount the volume and try it again, and if it had happened, it's refused
-// as :changed.
-pub fn Volume.exchange(edit self, request: Exchange) -> Stamp fails DeviceError | VolumeError
-    uses Device {
-  claim if succeeds { @has_accepted(request.as_list(), result, old self) }
-  claim if fails VolumeError(reason) { @has_refused(request.as_list(), reason, old self) }
-  claim if fails DeviceError { @has_failed(request.as_list(), old self) }
-  claim before Device.write(block, bytes) { (old @store).spares_files(block, bytes.size) }
-
-  // It needs room only for its edges, and leaves nothing for `advance` to do.
-  claim if fails VolumeError.no_space { not (old self).has_room_for_any_edges(request) }
-  claim if succeeds { @store.is_finished() }
-
-  stamp = @begin_exchange(request)
-  @change((edit store) => store.finish_exchange())
-  stamp
-}
-
-// Does what `exchange` does, as far as anyone can see, but returns after the first transaction.
-// Call `advance` to do the rest a little at a time, with reads in between. Otherwise it's done by
-// the next write, cut, removal, exchange or mount.
-pub fn Volume.begin_exchange(edit self, request: Exchange) -> Stamp fails DeviceError | VolumeError
-    uses Device {
-  claim if succeeds { @has_accepted(request.as_list(), result, old self) }
-  claim if fails VolumeError(reason) { @has_refused(request.as_list(), reason, old self) }
-  claim if fails DeviceError { @has_failed(request.as_list(), old self) }
-  claim before Device.write(block, bytes) { (old @store).spares_files(block, bytes.size) }
-
-  // It needs room only for its edges.
-  claim if fails VolumeError.no_space { not (old self).has_room_for_any_edges(request) }
-  claim if succeeds { is_all_flushed() and has_found_header() }
-
-  header_home = @check_newest()
-  @begin_one_range(request, header_home)
-}
-
-// Does one more transaction of the exchange that has begun. Returns true if there's more to do.
-pub fn Volume.advance(edit self) -> Bool fails DeviceError | VolumeError uses Device {
-  // Only the device or a newer Volume can stop it, however small the journal or full the disk. The
-  // exceptions take 2^63 transactions, and 2^48 leaves.
-  claim never panics except [out_of_numbers, sorted.SortedMap.count_one_more]
-  claim terminates
-  claim old @needs_mount or succeeds or fails DeviceError or fails VolumeError.superseded
-  claim if fails VolumeError.superseded { is_shut_out() }
-  claim if succeeds {
-    not @needs_mount and result == (@store.blocks_to_finish() > 0)
-  }
-
-  claim if succeeds {
-    @store.blocks_to_finish() <= max((old @store).blocks_to_finish() - 1, 0)
-  }
-
-  // It reads only the header and copies no data, and readers can't tell that it has happened.
-  claim Device.read.calls.size <= 1
-  claim before Device.read(block, into) { (old self).is_header(block, into.size) }
-  claim before Device.write(block, bytes) { (old @store).spares_files(block, bytes.size) }
-  claim every file: FileId {
-    if succeeds { @has_left_alone(file, old self) }
-  }
-
-  @prepare_to_change()
-  @change((edit store) => store.advance_exchange())
-  not @store.is_finished()
-}
-
 // Returns the file's block map, in order. The gaps between extents are holes.
 pub fn Volume.extents(self, file: FileId) -> List<Extent> fails VolumeError {
   claim every link: Link {
@@ -355,96 +282,6 @@ fn Volume.write_patch(edit self, patch: Patch, file_size: Size) {
   claim if succeeds { @store.inodes.get(patch.span.file)?.size == file_size }
 
   @change((edit store) => store.write(patch, file_size))
-}
-
-// Does the rest of `begin_exchange`, once the header has been found.
-fn Volume.begin_one_range(edit self, request: Exchange, header_home: HeaderHome) -> Stamp {
-  claim if succeeds or fails DeviceError { (old self).allows(request.as_list()) }
-  claim if fails VolumeError.changed { not (old self).is_current(request.target) }
-  claim if fails VolumeError(reason) and (old self).allows(request.as_list()) {
-    reason is :no_space
-  }
-
-  claim if fails VolumeError.no_space { not (old self).has_room_for_any_edges(request) }
-
-  claim if fails VolumeError { @has_done_nothing(old self) }
-  claim if fails { @needs_mount or @has_done_nothing(old self) }
-
-  claim before Device.write(block, bytes) { (old @store).spares_files(block, bytes.size) }
-  claim if succeeds { is_all_flushed() }
-  claim if succeeds { @has_exchanged(request.as_list(), old self) }
-  claim if succeeds and request.size > 0 { @has_begun(request.files(), result, old self) }
-  claim if succeeds and request.size == 0 {
-    result == request.target
-      and not @needs_mount
-      and @store.has_changed_only([], old @store)
-      and Device.write never called
-  }
-
-  (files, range) = (request.files(), request.range())
-  @check_files(request.target, request.source).check_one(range)
-  edges = @edge_patches(files, range)
-  if not @store.has_room_for(edges) { fail VolumeError.no_space }
-
-  // This waits until now, since a refusal changes nothing.
-  @store.rely_on(header_home)
-  if request.size == 0 { return request.target }
-
-  trade = whole_blocks(range, files, @store.layout.block_size)
-  proof ranges_are_in_files(self, request.as_list())
-  version = @change((edit store) => store.begin_exchange(files, edges, trade))
-
-  // The range's whole blocks have changed places, and only its edges have changed besides.
-  prove @has_traded(range, files, old self)
-  prove every link: Link {
-    touches(range, files, link, @store.layout.block_size)
-      or @store.shows(link) == (old @store).shows(link)
-  }
-
-  Stamp { ..request.target, version }
-}
-
-// Fails unless the stamp is current, and the source is another file.
-fn Volume.check_files(self, target: Stamp, source: FileId) -> Bounds fails VolumeError {
-  target_size = @size(target.file)
-  if @stamp(target.file) != target { fail :changed }
-  source_size = @size(source)
-  if source == target.file { fail :same_file }
-  Bounds { target_size, source_size, block_size: @store.layout.block_size }
-}
-
-// Returns each file's partial blocks, with the other file's bytes copied in.
-fn Volume.edge_patches(self, files: [FileId; 2], range: Range) -> List<Patch> {
-  spec block_size = @store.layout.block_size
-
-  claim if succeeds { result.sum(patch => patch.blocks()) <= 4 }
-  claim if succeeds {
-    result.size <= 4
-      and every patch in result { patch.blocks() <= 2 and files.has(patch.span.file) }
-  }
-
-  claim every link: Link {
-    if succeeds and is_patched(result, link) {
-      is_edge(link.file, link.at, files, [range], block_size)
-    }
-  }
-
-  claim if succeeds and is_whole_blocks(range, block_size) { result.is_empty() }
-
-  var patches = List<Patch>()
-  for Range { target_at, source_at, size } in ragged_ends(range, @store.layout.block_size) {
-    if size == 0 { continue }
-    patches.push(@store.patch(files[0], target_at, @store.read(files[1], source_at, size)))
-    patches.push(@store.patch(files[1], source_at, @store.read(files[0], target_at, size)))
-  }
-
-  patches
-}
-
-fn Exchange.files(self) -> [FileId; 2] { [@target.file, @source] }
-
-fn Exchange.range(self) -> Range {
-  Range { target_at: @target_at, source_at: @source_at, size: @size }
 }
 
 fn Volume.check_mounted(self) fails VolumeError {
