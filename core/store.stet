@@ -35,9 +35,7 @@ pub type Store {
   pub readonly inodes: Inodes,
   pub readonly free: FreeSpace,
   backlog: Backlog = Backlog(),
-  // What an unfinished list has yet to release, and how many blocks will then be free.
-  staging: Span? = none,
-  free_when_finished: Size = 0,
+  staging: Staging? = none,
   map: BlockMap,
   journal: Journal,
   logged_root: Root,
@@ -45,7 +43,11 @@ pub type Store {
   claim @map.is_valid() and @map.has_page_for_each_leaf()
   claim @map.layout == @layout and @inodes.layout == @layout and @journal.layout() == @layout
   claim @layout.has_data_blocks()
-  claim @staging is not some(area) or is_staging_area(area)
+  claim @staging is not some(staging) or is_staging_area(staging.area)
+
+// What an unfinished list has yet to release, and how many blocks will then be free. Those are
+// counted as the list is committed. A mount has no need to count them, since it finishes the list.
+data Staging { area: Span, free_when_finished: Size? = none }
 
 pub fn Store.format(layout: Layout) -> Store {
   proved require layout.has_data_blocks()
@@ -76,6 +78,4 @@ pub fn Store.create(edit self, file: FileId, size: Size) {
 
 // What an unfinished list holds counts as free, since a change finishes the list before it takes
 // any block.
-pub fn Store.free_blocks(self) -> Size {
-  if @staging is none { @free.blocks } else { @free_when_finished }
-}
+pub fn Store.free_blocks(self) -> Size { @staging?.free_when_finished else @free.blocks }

@@ -48,7 +48,7 @@ spec fn Store.has_same_inodes(self, before: Store) -> Bool {
 
 // The store has this staging area, and its files are as they were at that earlier time.
 spec fn Store.is_staging(self, area: Span, before: Store) -> Bool {
-  @is_sound() and @staging == area and @backlog.is_empty() and @has_changed_only([], before)
+  @is_sound() and @staging?.area == area and @backlog.is_empty() and @has_changed_only([], before)
 }
 
 // What may be written over.

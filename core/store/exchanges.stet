@@ -46,7 +46,7 @@ pub fn Store.begin_exchange(edit self, files: [FileId; 2], edges: [Patch], trade
 fn Store.commit_exchange(edit self, files: [FileId; 2], take backlog: Backlog) -> Int {
   proved require @unlogged_pages() <= 12, @backlog.is_empty()
   proved require @inodes.are_older_than(@next_version()), @has_every_block_once()
-  proved require @will_release_all_staged(), stays_within(backlog, files, @staging)
+  proved require @will_release_all_staged(), stays_within(backlog, files, @staging?.area)
   claim before Device.write(block, bytes) { (old @layout).is_metadata(block, bytes.size) }
   claim if succeeds { @is_sound() and @has_changed_only(files, old self) }
   claim if succeeds {
@@ -132,7 +132,7 @@ fn Store.log_next_step(edit self) {
   if not @backlog.is_empty() {
     @backlog.advance(edit @map, room: @journal.pages_that_fit() - 1)
     @log()
-  } else if @staging is some(area) {
-    @release_staged(area)
+  } else if @staging is some(staging) {
+    @release_staged(staging)
   }
 }

@@ -54,7 +54,7 @@ pub fn Store.begin_list(
 
   // The area ends up with the pages of trades, and the blocks that the edges have now.
   held = backlog.extents_when_done(@map, staged.span).sum(extent => extent.count)
-  @free_when_finished = @free.blocks + held
+  @staging = Staging { area: staged.span, free_when_finished: @free.blocks + held }
   @commit_exchange(files, backlog)
 }
 
@@ -64,7 +64,7 @@ fn Store.stage(edit self, staged: Patch) {
   claim before Device.write(block, bytes) { (old self).spares_files(block, bytes.size) }
   claim if succeeds { @is_staging(staged.span, old self) }
 
-  @staging = staged.span
+  @staging = Staging { area: staged.span }
   var start = staged.span.start
   while start < staged.span.end {
     invariant staged.span.start <= start and @is_staging(staged.span, old self)
@@ -78,13 +78,13 @@ fn Store.stage(edit self, staged: Patch) {
 }
 
 // Does one transaction of releasing the staging area.
-fn Store.release_staged(edit self, area: Span) {
-  proved require @is_sound(), @backlog.is_empty(), @staging == area
+fn Store.release_staged(edit self, staging: Staging) {
+  proved require @is_sound(), @backlog.is_empty(), @staging == staging
   claim before Device.write(block, bytes) { (old @layout).is_metadata(block, bytes.size) }
   claim if succeeds { @is_sound() and @has_changed_only([], old self) }
   claim if succeeds { @blocks_to_finish() < (old self).blocks_to_finish() }
 
-  start = @release_front(area)
-  @staging = if start == area.end { none } else { Span { ..area, start } }
+  rest = Span { ..staging.area, start: @release_front(staging.area) }
+  @staging = if rest.start == rest.end { none } else { Staging { ..staging, area: rest } }
   @log()
 }

@@ -47,7 +47,7 @@ fn Store.take_changes(edit self, truncated: FileId?) -> List<Page> {
     leaf_count: @map.leaf_count(),
     trade: @backlog.trades.last(),
     waiting: max(@backlog.trades.size - 1, 0),
-    staging: @staging,
+    staging: @staging?.area,
     truncated,
   }
 

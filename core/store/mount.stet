@@ -13,14 +13,14 @@ pub fn Store.mount() -> Store {
   map = BlockMap.load(layout, root.leaf_count)
   if not inodes.are_older_than(journal.sequence) { fail VolumeError.damaged("the inodes") }
   extents = map.all_extents()
-  staging = root.staging
-  if staging is some(area) and not is_staging_area(area) {
+  if root.staging is some(area) and not is_staging_area(area) {
     fail VolumeError.damaged("the root page")
   }
 
   untrimmed = find_untrimmed(extents, root, inodes, layout)
   free = FreeSpace.around(extents, layout.first_data_block(), layout.blocks)
   backlog = load_backlog(root, map, inodes, layout)
+  staging = root.staging.map(area => Staging { area })
 
   var store = Store { layout, inodes, free, backlog, staging, map, journal, logged_root: root }
   store.finish_exchange()

@@ -22,7 +22,7 @@ pub spec fn Store.is_sound(self) -> Bool {
 // release.
 spec fn Store.will_release_all_staged(self) -> Bool {
   every link: Link {
-    if @will_map(link) and is_staged(link) { is_in(link, @staging) }
+    if @will_map(link) and is_staged(link) { is_in(link, @staging?.area) }
   }
 }
 
@@ -81,7 +81,7 @@ pub spec fn Store.will_map(self, link: Link) -> Bool { maps(@map.all(), @backlog
 
 // The blocks that are still to be traded, or released from the staging area.
 pub spec fn Store.blocks_to_finish(self) -> Int {
-  @backlog.blocks() + if @staging is some(area) { area.end - area.start } else { 0 }
+  @backlog.blocks() + if @staging?.area is some(area) { area.end - area.start } else { 0 }
 }
 
 // The version that the next change will give its files.
