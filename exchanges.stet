@@ -224,8 +224,9 @@ fn Volume.edge_patches(self, files: [FileId; 2], range: Range) -> List<Patch> {
 
   claim if succeeds { result.sum(patch => patch.blocks()) <= 4 }
   claim if succeeds {
-    result.size <= 4
-      and every patch in result { patch.blocks() <= 2 and files.has(patch.span.file) }
+    result.size <= max_edge_patches and every patch in result {
+      patch.blocks() <= max_edge_patch_blocks and files.has(patch.span.file)
+    }
   }
 
   claim every link: Link {

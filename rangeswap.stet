@@ -13,6 +13,7 @@ part exchanges, promises, proofs/rangeswap
 
 import sorted
 import ./core/backlog { Backlog }
+import ./core/budget { max_edge_patch_blocks, max_edge_patches }
 import ./core/division { lines_up }
 import ./core/error
 import ./core/extent { Link, Span, maps }

@@ -1,12 +1,12 @@
 // The trades that an exchange has yet to do, and the block map as readers see it through them.
 import ./block_map { BlockMap }
+import ./budget { max_changed_pages }
 import ./extent { Extent, FileId, Link, Span, all_end_by, is_ordered, maps, push_joined }
-import ./layout { max_transaction_pages }
 import ./ownership { fits_device, has_same_blocks }
 import ./trade { Trade, origin, shows }
 
-// The root is a transaction's other page.
-const most_leaf_pages = max_transaction_pages - 1
+// A step usually changes one leaf of each file.
+const usual_step_pages = 2
 
 // One of the two spans that a trade had at first, and that trade's place in the backlog.
 data Side { span: Span, trade: Size }
@@ -54,10 +54,10 @@ pub fn Backlog.is_empty(self) -> Bool { @trades.is_empty() }
 
 // Does as much as one transaction can hold, which is a long trade's next step, or up to a leaf's
 // worth of short trades. `room` is how many leaf pages fit in what's left of the journal.
-pub fn Backlog.advance(edit self, edit map: BlockMap, room: Int = most_leaf_pages) {
+pub fn Backlog.advance(edit self, edit map: BlockMap, room: Int = max_changed_pages) {
   proved require map.is_valid(), map.has_page_for_each_leaf(), fits_device(map.all(), map.layout)
   proved require not @is_empty(), map.changed_pages() == 0
-  claim map.changed_pages() <= most_leaf_pages
+  claim map.changed_pages() <= max_changed_pages
   claim @blocks() < (old self).blocks()
   claim @has_kept(map, old self, old map)
 
@@ -69,15 +69,15 @@ pub fn Backlog.advance(edit self, edit map: BlockMap, room: Int = most_leaf_page
     has_finished_one = @step(edit map)
     if not has_finished_one or not @has_room_for_step(map) { return }
 
-    // A step usually changes two pages. If those wouldn't fit, the journal's end would go unused.
-    if map.changed_pages() <= room < map.changed_pages() + 2 { return }
+    // If the next step is unlikely to fit, going on would leave the journal's end unused.
+    if map.changed_pages() <= room < map.changed_pages() + usual_step_pages { return }
   }
 }
 
 // Whether there's another step, and the transaction has room for it.
 fn Backlog.has_room_for_step(self, map: BlockMap) -> Bool {
   @trades.last() is some(next)
-    and map.changed_pages() + next.most_pages(map.layout) <= most_leaf_pages
+    and map.changed_pages() + next.most_pages(map.layout) <= max_changed_pages
 }
 
 // Does one step of the last trade, and returns whether that has finished it.

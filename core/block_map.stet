@@ -6,6 +6,7 @@
 part proofs/counts, proofs/leaves, proofs/replace
 
 import sorted { SortedMap }
+import ./budget { is_short, long_replace_pages, replace_pages, short_replace_pages }
 import ./error { VolumeError }
 import ./extent {
   Extent, FileId, Link, Span, all_end_by, all_start_from, count_in, count_is_at_most_blocks,
@@ -74,13 +75,9 @@ pub fn BlockMap.replace(edit self, span: Span, inside: [Extent]) {
     or max(count_in(@all(), span), inside.size) <= @layout.max_leaf_extents()
   claim @is_valid() and is_splice(@all(), (old self).all(), span, inside)
 
-  spec pages = (old self).changed_pages()
   spec most = (old @layout).max_leaf_extents()
-  spec is_short = span.end - span.start < (old @layout).min_leaf_extents()
-
-  // The old extents are in at most four leaves, or in two if the span is too short to have a whole
-  // one.
-  claim @changed_pages() <= pages + if is_short { 3 } else { 6 }
+  spec pages = replace_pages(span, old @layout)
+  claim @changed_pages() <= (old self).changed_pages() + pages
 
   // The layout's pages are enough for an extent on every block, and a leaf's worth more.
   claim if (old self).has_page_for_each_leaf() and @all().size <= @layout.blocks + most {
@@ -125,8 +122,11 @@ pub fn BlockMap.replace(edit self, span: Span, inside: [Extent]) {
 
   prove @are_leaves_from(first, leaves)
   prove all == with_middle(used, first, first + leaves.size, extents)
-  prove leaves.size <= 6 and extents.size <= 6 * most
-  prove if is_short { leaves.size <= 3 and extents.size <= 3 * most }
+  prove leaves.size <= long_replace_pages and extents.size <= long_replace_pages * most
+  prove if is_short(span, @layout) {
+    leaves.size <= short_replace_pages and extents.size <= short_replace_pages * most
+  }
+
   proof few_new_leaves(extents.size, most)
   @refill(leaves, extents, proof_only(first))
 }
@@ -190,7 +190,7 @@ fn touching(extents: [Extent], span: Span) -> (Size, Size) {
 // evenly among as few new ones as possible.
 fn BlockMap.refill(edit self, leaves: [Size], extents: [Extent], first: ProofOnly<Int>) {
   proved require @is_valid(), @are_leaves_from(first, leaves)
-  proved require extents.size <= 6 * @layout.max_leaf_extents()
+  proved require extents.size <= long_replace_pages * @layout.max_leaf_extents()
   spec used = (old self).used()
   spec end = first + leaves.size
   proved require is_ordered(with_middle(@used(), first, first + leaves.size, extents))

@@ -10,6 +10,10 @@ part store/logging, store/terms, proofs/store
 import ../device { Device }
 import ./backlog { Backlog }
 import ./block_map { BlockMap }
+import ./budget {
+  is_short, long_replace_pages, max_changed_pages, max_edge_patch_blocks, max_edge_patches,
+  pages_per_inode, replace_pages, root_pages, short_replace_pages,
+}
 import ./division { blocks_touched }
 import ./error { VolumeError }
 import ./extent { Extent, FileId, Link, Span, all_end_by, count_in, is_splice, maps }
@@ -17,7 +21,7 @@ import ./free_space { FreeSpace, Run }
 import ./header { HeaderHome, VolumeId }
 import ./inodes { Inode, Inodes }
 import ./journal { Journal }
-import ./layout { Layout, max_transaction_pages }
+import ./layout { Layout }
 import ./ownership {
   dropped_links_free_blocks, extents_are_apart, fewer_extents_than_blocks, is_exclusive,
   links_use_blocks, new_blocks_stay_exclusive, parts_use_same_blocks, splice_trades_blocks,

@@ -3,6 +3,7 @@
 // The root page holds this from an exchange's first transaction to its last. Each one trades the
 // front of both spans and saves what's left, so after a crash no block is missed or traded twice.
 import ./block_map { BlockMap }
+import ./budget { replace_pages }
 import ./extent { Extent, Link, Span, maps, moved, narrower_has_fewer, spliced }
 import ./layout { Layout }
 import ./ownership { fewer_extents_than_blocks, fits_device, has_same_blocks, swap_keeps_blocks }
@@ -63,10 +64,9 @@ pub fn Trade.advance(self, edit map: BlockMap) -> Trade? {
   }
 }
 
-// Returns how many pages one step can change. A short trade is in at most two leaves of each file.
-pub fn Trade.most_pages(self, layout: Layout) -> Size {
-  if @first.end - @first.start < layout.min_leaf_extents() { 6 } else { 12 }
-}
+// Returns how many pages one step can change. It replaces some of both spans, which are as long as
+// each other.
+pub fn Trade.most_pages(self, layout: Layout) -> Size { 2 * replace_pages(@first, layout) }
 
 // Returns the extents that the span will have when the trade is done. Readers go by these, so to
 // them the exchange is whole from its first transaction.

@@ -45,8 +45,8 @@ proof fn few_leaves_around(
 
 proof fn few_new_leaves(size: Int, most: Int) {
   require size >= 0, most > 0
-  claim if size <= 3 * most { size.ceil_div(most) <= 3 }
-  claim if size <= 6 * most { size.ceil_div(most) <= 6 }
+  claim if size <= short_replace_pages * most { size.ceil_div(most) <= short_replace_pages }
+  claim if size <= long_replace_pages * most { size.ceil_div(most) <= long_replace_pages }
 }
 
 // The last `count` leaves to be vacated are among the pages that have changed.

@@ -51,7 +51,7 @@ pub fn Store.truncate(edit self, file: FileId, size: Size, kept: [u8]) {
 // file, and there may be no free block, so this fills the rest of its last block with zeros where
 // it is.
 fn Store.log_with_last_block(edit self, file: FileId, start: Size, kept: [u8]) {
-  proved require @unlogged_pages() <= 1, kept.size < @layout.block_size
+  proved require @unlogged_pages() <= pages_per_inode, kept.size < @layout.block_size
   claim @unlogged_pages() == 0 and @map.all() == (old @map).all()
   claim if succeeds {
     @has_same_inodes(old self) and @next_version() > (old self).next_version()
@@ -75,7 +75,7 @@ fn Store.log_with_last_block(edit self, file: FileId, start: Size, kept: [u8]) {
 // left.
 fn Store.release_blocks(edit self, file: FileId, first: Size) {
   proved require @inodes.are_no_newer_than(@next_version()),
-    @unlogged_pages() <= 1,
+    @unlogged_pages() <= pages_per_inode,
     @has_every_block_once()
   proved require first < most_blocks(@layout) or @is_sound()
   proved require @is_finished(), @will_release_all_staged()
@@ -124,7 +124,7 @@ fn Store.release_blocks(edit self, file: FileId, first: Size) {
 fn Store.release_front(edit self, span: Span) -> Size {
   proved require span.start < span.end, @has_every_block_once()
   claim span.start < result <= span.end and @has_every_block_once()
-  claim @unlogged_pages() <= (old self).unlogged_pages() + 6
+  claim @unlogged_pages() <= (old self).unlogged_pages() + long_replace_pages
   claim every link: Link {
     maps(@map.all(), link)
       == (maps((old @map).all(), link) and not Span { ..span, end: result }.has(link))

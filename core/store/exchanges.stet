@@ -5,8 +5,11 @@ part of store
 // trade that's still to be done. Until that's saved, nothing has happened, and after it, the rest
 // needs no free block. It returns the files' new version.
 pub fn Store.begin_exchange(edit self, files: [FileId; 2], edges: [Patch], trade: Trade?) -> Int {
-  proved require edges.size <= 4,
-    every edge in edges { edge.blocks() <= 2 and files.has(edge.span.file) }
+  proved require edges.size <= max_edge_patches,
+    every edge in edges {
+      edge.blocks() <= max_edge_patch_blocks and files.has(edge.span.file)
+    }
+
   proved require trade is not some(whole)
     or (whole.first.file == files[0] and whole.second.file == files[1])
   proved require every link: Link {
@@ -38,13 +41,13 @@ pub fn Store.begin_exchange(edit self, files: [FileId; 2], edges: [Patch], trade
   proof free_blocks_are_in_no_file(self)
   @apply(edges)
 
-  // There are at most four edges, of three pages each. Each file's inode adds one.
-  prove @unlogged_pages() <= 12
+  // Every edge is short, which leaves room for the two inodes.
+  prove @unlogged_pages() <= max_edge_patches * short_replace_pages
   @commit_exchange(files, Backlog(trade))
 }
 
 fn Store.commit_exchange(edit self, files: [FileId; 2], take backlog: Backlog) -> Int {
-  proved require @unlogged_pages() <= 12, @backlog.is_empty()
+  proved require @unlogged_pages() + 2 * pages_per_inode <= max_changed_pages, @backlog.is_empty()
   proved require @inodes.are_older_than(@next_version()), @has_every_block_once()
   proved require @will_release_all_staged(), stays_within(backlog, files, @staging?.area)
   claim before Device.write(block, bytes) { (old @layout).is_metadata(block, bytes.size) }
@@ -69,8 +72,8 @@ fn Store.commit_exchange(edit self, files: [FileId; 2], take backlog: Backlog) -
     @mark_changed(file, @inodes.get(file)?.size else panic("the caller has found both files"))
   }
 
-  // The root makes one more.
-  prove @unlogged_pages() <= 14
+  // This leaves room for the root.
+  prove @unlogged_pages() <= max_changed_pages
   version = @journal.sequence
   @backlog = backlog
   @commit()
@@ -130,7 +133,7 @@ fn Store.log_next_step(edit self) {
   }
 
   if not @backlog.is_empty() {
-    @backlog.advance(edit @map, room: @journal.pages_that_fit() - 1)
+    @backlog.advance(edit @map, room: @journal.pages_that_fit() - root_pages)
     @log()
   } else if @staging is some(staging) {
     @release_staged(staging)

@@ -3,7 +3,7 @@ part of store
 
 // Gives the file a new version, as part of the next transaction.
 fn Store.mark_changed(edit self, file: FileId, size: Size) {
-  claim @unlogged_pages() <= (old self).unlogged_pages() + 1
+  claim @unlogged_pages() <= (old self).unlogged_pages() + pages_per_inode
   claim @inodes.get(file) is some(inode) and inode.size == size and inode.version == @next_version()
   claim every other: FileId {
     other == file or @inodes.get(other) == (old @inodes).get(other)
@@ -18,7 +18,7 @@ fn Store.mark_changed(edit self, file: FileId, size: Size) {
 
 // Logs every change since the last call as one transaction, which a power cut may still lose.
 fn Store.log(edit self, truncated: FileId? = none) {
-  proved require @unlogged_pages() < max_transaction_pages
+  proved require @unlogged_pages() <= max_changed_pages
   claim before Device.write(block, bytes) { (old @layout).is_metadata(block, bytes.size) }
   claim @unlogged_pages() == 0 and @map.all() == (old @map).all()
   claim if succeeds { @next_version() == (old self).next_version() + 1 }
@@ -29,7 +29,7 @@ fn Store.log(edit self, truncated: FileId? = none) {
 }
 
 fn Store.commit(edit self) {
-  proved require @unlogged_pages() < max_transaction_pages
+  proved require @unlogged_pages() <= max_changed_pages
   claim before Device.write(block, bytes) { (old @layout).is_metadata(block, bytes.size) }
   claim if succeeds { is_all_flushed() }
 
@@ -40,7 +40,7 @@ fn Store.commit(edit self) {
 // Returns the next transaction's pages. `truncated` is a file that it leaves with blocks past its
 // end.
 fn Store.take_changes(edit self, truncated: FileId?) -> List<Page> {
-  claim are_pages_of(result, @layout) and result.size <= (old self).unlogged_pages() + 1
+  claim are_pages_of(result, @layout) and result.size <= (old self).unlogged_pages() + root_pages
 
   var pages = @map.take_changes() + @inodes.take_changes()
   root = Root {

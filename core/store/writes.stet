@@ -75,7 +75,8 @@ fn Store.apply(edit self, patches: [Patch]) {
     is_patched(patches, link) or maps(@map.all(), link) == maps((old @map).all(), link)
   }
 
-  spec pages_each = if patches.all(patch => patch.blocks() <= 2) { 3 } else { 6 }
+  spec are_short = patches.all(patch => is_short(patch.span, old @layout))
+  spec pages_each = if are_short { short_replace_pages } else { long_replace_pages }
   claim @unlogged_pages() <= (old self).unlogged_pages() + pages_each * patches.size
 
   var saved = List<List<Extent>>()
@@ -141,8 +142,7 @@ fn Store.replace_and_release(edit self, span: Span, inside: [Extent]) {
 
   proved require span.end - span.start <= @layout.max_leaf_extents()
     or (count_in(@map.all(), span) <= @layout.max_leaf_extents() and inside.size == 0)
-  claim @unlogged_pages()
-    <= (old self).unlogged_pages() + if span.end - span.start <= 2 { 3 } else { 6 }
+  claim @unlogged_pages() <= (old self).unlogged_pages() + replace_pages(span, old @layout)
   claim is_exclusive(@map.all()) and is_splice(@map.all(), (old @map).all(), span, inside)
   claim every block: Int {
     @owners(block) == (old self).owners(block) + Int(uses_block(inside, block))
