@@ -391,16 +391,17 @@ fn BlockMap.add_leaf(edit self, extents: [Extent], at: ProofOnly<Int>) {
     @changed == old @changed
   }
 
-  proof counts_divide(@index.entries(), (extents[0].file, extents[0].start))
-  prove sorted.count_below(@index.entries(), (extents[0].file, extents[0].start)) == at
-  prove sorted.count_up_to(@index.entries(), (extents[0].file, extents[0].start)) == at
+  proof key_goes_at(@index.entries(), (extents[0].file, extents[0].start), at)
   leaf = @vacant.pop() else @new_leaf()
   @leaves[leaf].extend(extents)
-  _ = @index.put(@key(leaf), leaf)
-  _ = @changed.push_unique(leaf)
+  @put_in_index(leaf)
 }
 
 // Puts `middle` in place of the leaf's extents from `first` to `end`.
+//
+// It edits the list where it is. Going through `vacate` and `add_leaf` would either copy the whole
+// leaf, or move its list out and back. Vacant leaves would then give up their memory, which made an
+// exchange of a million extents about 15% slower.
 fn BlockMap.edit_leaf(
   edit self,
   leaf: Size,
@@ -420,11 +421,16 @@ fn BlockMap.edit_leaf(
   _ = @index.remove(@key(leaf))
   prove @index.entries() == (old @index).entries().without(at)
   prove @used() == used.without(at)
-  proof counts_divide(@index.entries(), (now[0].file, now[0].start))
-  prove sorted.count_below(@index.entries(), (now[0].file, now[0].start)) == at
-  prove sorted.count_up_to(@index.entries(), (now[0].file, now[0].start)) == at
+  proof key_goes_at(@index.entries(), (now[0].file, now[0].start), at)
   @leaves[leaf].replace_range(first, end, middle)
   prove @leaves[leaf] == now
+  @put_in_index(leaf)
+}
+
+// Indexes a leaf that has new extents, and has the next transaction log its page.
+fn BlockMap.put_in_index(edit self, leaf: Size) {
+  proved require @extents_of(leaf).size > 0
+
   _ = @index.put(@key(leaf), leaf)
   _ = @changed.push_unique(leaf)
 }

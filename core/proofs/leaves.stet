@@ -107,6 +107,15 @@ proof fn counts_divide(entries: [sorted.Entry<Position, Size>], key: Position) {
   if entries.size > 0 { counts_divide(entries[1..], key) }
 }
 
+// A new key that comes between two neighbors takes its place between them.
+proof fn key_goes_at(entries: [sorted.Entry<Position, Size>], key: Position, at: Int) {
+  require sorted.is_ascending(entries), 0 <= at <= entries.size
+  require at == 0 or entries[at - 1].key < key, at == entries.size or key < entries[at].key
+  claim sorted.count_below(entries, key) == at and sorted.count_up_to(entries, key) == at
+
+  counts_divide(entries, key)
+}
+
 proof fn keys_are_around(map: BlockMap, span: Span) {
   require map.is_indexed(), span.start <= span.end
   claim are_around(map.used(), map.first_around(span), map.end_around(span), span)
