@@ -4,12 +4,12 @@
 // A transaction is a descriptor, followed by its pages. When the journal is full, a checkpoint
 // writes the newest copy of each page to its home, and the journal starts again from its front.
 //
-// A transaction's last page may be a data block, which can then be written over where it is. It's
-// scrambled in the journal, so that whoever chose its bytes can't make a torn write pass for whole.
+// A transaction's last page may be a data block, which can then be written over where it is.
 import ../device { Device }
 import ./error { VolumeError }
 import ./header { Header, HeaderHome, VolumeId, new_volume_id, no_id }
 import ./layout { Layout, header_count, max_transaction_pages }
+import ./logged_block { LoggedBlock }
 import ./page { Page, are_blocks_of, are_pages_of, is_sealed, stored_checksum }
 import ./scramble { Secret, scramble }
 
@@ -20,8 +20,7 @@ const flushed_before_at = 16
 const entries_at = 24
 const entry_size = 12
 
-// A data block is sealed like any page. It has no room for the checksum, so the descriptor keeps
-// its first four bytes here, and then the seed that it's scrambled with.
+// After those come the other two fields of a LoggedBlock, or zeros if the transaction has none.
 const displaced_at = entries_at + max_transaction_pages * entry_size
 const seed_at = displaced_at + 4
 
@@ -92,8 +91,8 @@ pub fn Journal.recover() -> Journal {
   while journal.next_transaction(blocks) is some(found) {
     journal.remember(found)
     if found.data_block(header.layout) is some(block) {
-      journal.overwrite(block)
-      if found.seed() is none { has_replayed_plain_block = true }
+      journal.overwrite(block.restored())
+      if block.seed is none { has_replayed_plain_block = true }
     }
   }
 
@@ -151,7 +150,7 @@ pub fn Journal.append(edit self, take pages: List<Page>) {
   claim @layout() == (old self).layout()
   claim if succeeds { @sequence == old @sequence + 1 }
 
-  @write_transaction(pages, displaced: 0)
+  @write_transaction(pages)
 }
 
 // Logs the pages and a data block's new bytes as one transaction, and writes over that block. If a
@@ -166,12 +165,7 @@ pub fn Journal.append_and_overwrite(edit self, take pages: List<Page>, block: Pa
   claim @layout() == (old self).layout()
   claim if succeeds { @sequence == old @sequence + 1 }
 
-  seed = @secret.seed_for(@sequence)
-  var scrambled = copy block
-  scramble(edit scrambled.bytes, seed)
-  displaced = stored_checksum(scrambled.bytes)
-  pages.push(scrambled)
-  @write_transaction(pages, displaced, seed)
+  @write_transaction(pages, LoggedBlock.of(block, @secret.seed_for(@sequence)))
   @overwrite(block)
 
   // The block may be freed and used again, so no later mount may replay this.
@@ -188,29 +182,27 @@ pub fn Journal.flush(edit self) {
 
 type Transaction { descriptor: Page, pages: List<Page> }
 
-// Returns the transaction's data block, if it has one, as it was before it was logged.
-fn Transaction.data_block(self, layout: Layout) -> Page? {
-  var block = copy try @pages.last()
-  if block.home < layout.first_data_block() { return none }
-  block.bytes.store_le32(0, @descriptor.bytes.load_le32(displaced_at))
-  if @seed() is some(seed) { scramble(edit block.bytes, seed) }
-  block
-}
-
-fn Transaction.seed(self) -> u64? {
+fn Transaction.data_block(self, layout: Layout) -> LoggedBlock? {
+  page = try @pages.last()
+  if page.home < layout.first_data_block() { return none }
   bytes = @descriptor.bytes
-  if (bytes.load_le32(count_at) & has_seed) == 0 { none } else { bytes.load_le64(seed_at) }
+  is_plain = (bytes.load_le32(count_at) & has_seed) == 0
+  seed: u64? = if is_plain { none } else { bytes.load_le64(seed_at) }
+  LoggedBlock { page, displaced: bytes.load_le32(displaced_at), seed }
 }
 
-fn Journal.write_transaction(edit self, take pages: List<Page>, displaced: u32, seed: u64? = none) {
-  proved require pages.size <= max_transaction_pages, are_blocks_of(pages, @layout())
-  claim before Device.write(block, bytes) { (old self).layout().is_metadata(block, bytes.size) }
+fn Journal.write_transaction(edit self, take pages: List<Page>, block: LoggedBlock? = none) {
+  proved require pages.size + Int(block is not none) <= max_transaction_pages
+  proved require are_blocks_of(pages, @layout())
+  proved require block is not some(last) or last.page.bytes.size == @layout().block_size
+  claim before Device.write(home, bytes) { (old self).layout().is_metadata(home, bytes.size) }
   claim @layout() == (old self).layout()
   claim if succeeds { @sequence == old @sequence + 1 }
 
+  if block is some(last) { pages.push(last.page) }
   if pages.size > @pages_that_fit() { @checkpoint() }
   for edit page in pages { page.seal() }
-  descriptor = @describe(pages, displaced, seed)
+  descriptor = @describe(pages, block)
   start = @logged.size
   @remember(Transaction { descriptor, pages })
   Device.write(descriptor.home, @logged[start..])
@@ -224,11 +216,12 @@ fn Journal.overwrite(edit self, block: Page) {
 
 fn Journal.used_blocks(self) -> Size { @logged.size / @header.layout.block_size }
 
-fn Journal.describe(self, pages: [Page], displaced: u32, seed: u64?) -> Page {
+fn Journal.describe(self, pages: [Page], block: LoggedBlock?) -> Page {
   proved require pages.size <= max_transaction_pages, are_blocks_of(pages, @layout())
 
   var descriptor = Page.blank(header_count + @used_blocks(), @header.layout.block_size)
-  descriptor.bytes.store_le32(count_at, u32(pages.size) | if seed is none { 0 } else { has_seed })
+  flag = if block?.seed is none { 0 } else { has_seed }
+  descriptor.bytes.store_le32(count_at, u32(pages.size) | flag)
   descriptor.put(sequence_at, @sequence)
   descriptor.put(flushed_before_at, @flushed_before)
   for i, page in pages {
@@ -236,8 +229,11 @@ fn Journal.describe(self, pages: [Page], displaced: u32, seed: u64?) -> Page {
     descriptor.bytes.store_le32(entries_at + i * entry_size + 8, stored_checksum(page.bytes))
   }
 
-  descriptor.bytes.store_le32(displaced_at, displaced)
-  if seed is some(number) { descriptor.bytes.store_le64(seed_at, number) }
+  if block is some(last) {
+    descriptor.bytes.store_le32(displaced_at, last.displaced)
+    if last.seed is some(seed) { descriptor.bytes.store_le64(seed_at, seed) }
+  }
+
   descriptor.seal()
   descriptor
 }

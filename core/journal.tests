@@ -165,6 +165,6 @@ test "a data block that's left in the journal doesn't pass for a descriptor" {
 
 test "a data block that's past the end of the device is damage" {
   var journal = Journal.format(small, pages_of(0))
-  journal.write_transaction([Page { ..data_of(1), home: small.blocks }], displaced: 0)
+  journal.write_transaction([], LoggedBlock.of(Page { ..data_of(1), home: small.blocks }, seed: 1))
   expect Journal.recover() fails VolumeError.damaged("the journal")
 }
