@@ -5,6 +5,8 @@
 // writes the newest copy of each page to its home, and the journal starts again from its front.
 //
 // A transaction's last page may be a data block, which can then be written over where it is.
+part upgrade
+
 import ../device { Device }
 import ./error { VolumeError }
 import ./header { Header, HeaderHome, VolumeId, new_volume_id, no_id }
@@ -82,54 +84,32 @@ fn Journal.after(header: Header) -> Journal {
 
 // Replays the journal, so that every page is up to date at its home.
 pub fn Journal.recover() -> Journal {
-  header = Header.load()
-  size = header.layout.block_size
-  var blocks = List.filled(header.layout.journal_blocks * size, u8(0))
-  Device.read(header_count, edit blocks)
-
-  var journal = Journal.after(header), has_replayed_plain_block = false
-  while journal.next_transaction(blocks) is some(found) {
-    journal.remember(found)
-    if found.data_block(header.layout) is some(block) {
-      journal.overwrite(block.restored())
-      if block.seed is none { has_replayed_plain_block = true }
-    }
-  }
-
-  if journal.has_lost_a_transaction(blocks) { fail VolumeError.damaged("the journal") }
-
-  // Transactions after a torn one may still be whole. Skipping their numbers keeps a later replay
-  // from taking them for new ones.
-  journal.sequence += header.layout.journal_blocks
-  if header.id == no_id { journal.header.id = new_volume_id() }
-
-  // A block that was replayed is needed until the checkpoint is done. That's too late to say in the
-  // header that the journal is clean, so it's left for the next mount to say.
-  if has_replayed_plain_block {
-    journal.checkpoint()
-    journal.wipe_unused_blocks()
-    journal.flush()
-    return journal
-  }
-
-  if not header.is_journal_clean {
-    // After a crash, the header that says which blocks are unused may not be safe yet.
-    journal.flush()
-    journal.wipe_unused_blocks()
-    journal.header.is_journal_clean = true
-  }
-
-  journal.checkpoint()
+  var journal = Journal.after(Header.load())
+  replayed = journal.replay()
+  journal.checkpoint_and_upgrade(replayed)
   journal
 }
 
-// Gets rid of any file's bytes that an older package's cuts left in the journal. It writes noise,
-// since those bytes may have been chosen to make a descriptor when they're torn with zeros.
-fn Journal.wipe_unused_blocks(self) {
+// Takes up every whole transaction, and returns the data blocks that it has written again.
+fn Journal.replay(edit self) -> List<LoggedBlock> {
   layout = @header.layout
-  var noise = List.filled(layout.journal_blocks * layout.block_size - @logged.size, u8(0))
-  scramble(edit noise, Random.bytes(8).load_le64(0))
-  if not noise.is_empty() { Device.write(header_count + @used_blocks(), noise) }
+  var blocks = List.filled(layout.journal_blocks * layout.block_size, u8(0))
+  Device.read(header_count, edit blocks)
+
+  var replayed = List<LoggedBlock>()
+  while @next_transaction(blocks) is some(found) {
+    @remember(found)
+    block = found.data_block(layout) else continue
+    @overwrite(block.restored())
+    replayed.push(block)
+  }
+
+  if @has_lost_a_transaction(blocks) { fail VolumeError.damaged("the journal") }
+
+  // Transactions after a torn one may still be whole. Skipping their numbers keeps a later replay
+  // from taking them for new ones.
+  @sequence += layout.journal_blocks
+  replayed
 }
 
 pub fn Journal.layout(self) -> Layout { @header.layout }
