@@ -1,12 +1,12 @@
 // Compares random lists with the plain version, on a disk that's as full as it can be.
 import random { Rng }
-import rangeswap { ExchangeList, FileId, Options, Range, Volume, VolumeError }
+import rangeswap { ExchangeList, Options, Range, Volume, VolumeError }
 import ../device { Device }
 import ../simulated { SimulatedDisk }
-import ./helpers { contents, corrections, device_blocks, pattern, program, refusal, scratch }
+import ./helpers {
+  contents, corrections, device_blocks, fill_disk, pattern, program, refusal, scratch,
+}
 import ./random_ranges { Sizes }
-
-const filler: FileId = 0
 
 // Formats the device, and creates two files with holes, and with stretches of zeros in their
 // blocks.
@@ -22,13 +22,7 @@ fn random_files(edit rng: Rng) -> (Volume, Sizes) {
     }
   }
 
-  volume.create(filler)
   (volume, Sizes { target: volume.size(program), source: volume.size(scratch), block })
-}
-
-fn leave_free(edit volume: Volume, free: Size) {
-  size = (volume.free_blocks() - free) * volume.block_size()
-  volume.write(filler, volume.size(filler), pattern(size))
 }
 
 fn places(volume: Volume) -> [List<Int?>; 2] {
@@ -66,7 +60,7 @@ test "a list that has just enough room exchanges its ranges, and there's room to
   for free in 0..=sizes.enough_for(request.ranges) {
     with Device = copy disk {
       var volume = Volume.mount()
-      leave_free(edit volume, free)
+      fill_disk(edit volume, free)
       (before, places_before) = (contents(volume), places(volume))
       target = volume.begin_exchange_list(request) catch :no_space { continue }
 

@@ -1,7 +1,7 @@
 // Random calls of every kind, and what each does to plain lists of bytes.
 import random { Rng }
 import rangeswap { Exchange, ExchangeList, FileId, Volume }
-import ./helpers { Contents, pattern }
+import ./helpers { Contents, expect_each_block_once, pattern }
 import ./random_ranges { Sizes }
 
 const file_ids: [FileId; 3] = [0, 1, 39]
@@ -114,14 +114,6 @@ pub fn Call.may_leave(self, before: Files, found: Files, block: Size) -> Bool {
 
 // Reads every file, and expects each data block to be free or in one place.
 pub fn read_all(volume: Volume, data_blocks: Size) -> Files {
-  var files = Files(), owned = Set<Int>()
-  for file in volume.files() {
-    files[file] = volume.read(file, 0, volume.size(file))
-    for extent in volume.extents(file) {
-      for i in 0..extent.count { expect owned.add(extent.block + i) }
-    }
-  }
-
-  expect owned.size + volume.free_blocks() == data_blocks
-  files
+  expect_each_block_once(volume, data_blocks)
+  Map.of(volume.files(), file => (file, volume.read(file, 0, volume.size(file))))
 }

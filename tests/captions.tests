@@ -3,7 +3,8 @@ import rangeswap { ExchangeList, Options, Volume, VolumeError }
 import ../device { Device }
 import ../simulated { SimulatedDisk }
 import ./helpers {
-  Contents, contents, corrections, create_files, device_blocks, pattern, program, scratch,
+  Contents, contents, corrections, create_files, device_blocks, fill_disk, pattern, program,
+  scratch,
 }
 
 const block = 4096
@@ -26,8 +27,7 @@ fn uncorrected() -> Contents {
 fn prepare(free: Size) -> (Volume, ExchangeList) {
   var volume = Volume.format(Options { journal_blocks: 16 })
   create_files(edit volume, uncorrected())
-  volume.create(0)
-  volume.write(0, 0, List.filled((volume.free_blocks() - free) * block, u8(1)))
+  fill_disk(edit volume, free)
   request = corrections(volume, List.filled_by(minutes, m => (minute_size * m + 100, 20 * m, 20)))
   (volume, request)
 }

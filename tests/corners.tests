@@ -2,7 +2,7 @@
 import rangeswap { Exchange, ExchangeList, Options, Range, Volume, VolumeError }
 import ../device { Device }
 import ../simulated { SimulatedDisk }
-import ./helpers { refusal }
+import ./helpers { disk_of, refusal }
 
 const block = 4096
 
@@ -95,14 +95,9 @@ test "of the calls with no bytes, only a whole exchange finishes the one that ha
 
 // Returns a disk of that size, with as many of the device's blocks as fit at its front.
 fn copy_of_device(blocks: Size) -> SimulatedDisk {
-  var image = List.filled(min(blocks, 1000) * block, u8(0)), disk = SimulatedDisk.new(blocks)
-  Device.read(0, edit image)
-  with Device = edit disk {
-    Device.write(0, image)
-    Device.flush()
-  }
-
-  disk
+  var image = List.filled(blocks * block, u8(0))
+  Device.read(0, edit image[..min(blocks, 1000) * block])
+  disk_of(image, block)
 }
 
 test "a copy on a larger disk is the same volume, and one on a smaller disk is damaged" {

@@ -3,12 +3,15 @@ import random { Rng }
 import rangeswap { Exchange, FileId, Options, Volume, VolumeError }
 import ../device { Device, DeviceError }
 import ../simulated { SimulatedDisk }
-import ./helpers { Contents, block, contents, correction, device_blocks, pattern, program, scratch }
+import ./helpers {
+  Contents, block, contents, correction, expect_each_block_once, fill_disk, pattern, program,
+  scratch,
+}
 
 const file_blocks = 30
 
-// This file has all the blocks that the exchange doesn't need.
-const filler: FileId = 39
+// `fill_disk` gives this file all the blocks that the exchange doesn't need.
+const filler: FileId = 0
 
 // Which of the ranges' ends are inside a block. The last two have no whole block.
 type Shape = aligned | ragged_head | ragged_tail | ragged_ends | one_block | skewed
@@ -96,8 +99,7 @@ fn new_scene(shape: Shape, seed: u64, shortfall: Size = 0) -> Scene? {
     needed = stored_edges(after.program, request.target_at, request.size)
       + stored_edges(after.scratch, request.source_at, request.size)
     spare = try Size.of(needed - shortfall)
-    volume.create(filler)
-    volume.write(filler, 0, pattern((volume.free_blocks() - spare) * block))
+    fill_disk(edit volume, spare)
     (request, before, volume.size(filler), data_blocks)
   }
 
@@ -124,15 +126,7 @@ fn Scene.has_happened(self, request: Exchange) -> Bool {
   happened = volume.stamp(program) != request.target
   expect contents(volume) == if happened { @before.exchanged(request) } else { @before }
   expect volume.read(filler, 0, @filler_size) == pattern(@filler_size)
-
-  var owned = Set<Int>()
-  for file in volume.files() {
-    for place in device_blocks(volume, file) {
-      if place is some(number) { expect owned.add(number) }
-    }
-  }
-
-  expect owned.size + volume.free_blocks() == @data_blocks
+  expect_each_block_once(volume, @data_blocks)
   happened
 }
 

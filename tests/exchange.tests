@@ -4,8 +4,8 @@ import ../core/layout { header_count }
 import ../device { Device, DeviceError }
 import ../simulated { SimulatedDisk, Traffic }
 import ./helpers {
-  block, contents, correction, corrections, device_blocks, fragmented, pattern, program, scratch,
-  small,
+  block, contents, correction, corrections, device_blocks, fill_disk, fragmented, pattern, program,
+  scratch, small,
 }
 
 with Device = SimulatedDisk.new(400, block)
@@ -149,8 +149,7 @@ test "ranges that can't be exchanged are refused" {
 
 test "a full volume can trade whole blocks, but has no room to copy edges" {
   var volume = fragmented(40)
-  volume.create(0)
-  volume.write(0, 0, pattern(volume.free_blocks() * block))
+  fill_disk(edit volume, free: 0)
   expect volume.free_blocks() == 0
   expect_refusal(edit volume, correction(volume, 1, 1, 30 * block), :no_space)
 
@@ -162,8 +161,7 @@ test "a full volume can trade whole blocks, but has no room to copy edges" {
 
 test "there's room to undo an exchange that has filled the volume" {
   var volume = fragmented(40)
-  volume.create(0)
-  volume.write(0, 0, pattern((volume.free_blocks() - 4) * block))
+  fill_disk(edit volume, free: 4)
   before = contents(volume)
 
   // Both of the scratch file's edges are holes, so this keeps two of the four free blocks.

@@ -1,6 +1,7 @@
 // A pair of files for the tests to exchange.
 import rangeswap { Exchange, ExchangeList, FileId, Options, Range, Volume, VolumeError }
-import ../device { DeviceError }
+import ../device { BlockSize, Device, DeviceError }
+import ../simulated { SimulatedDisk }
 
 pub const block = 256
 pub const program: FileId = 1
@@ -53,6 +54,17 @@ pub fn fill_disk(edit volume: Volume, free: Size) {
   volume.write(0, 0, pattern((volume.free_blocks() - free) * volume.block_size()))
 }
 
+// Returns a disk that holds just this image.
+pub fn disk_of(image: [u8], block_size: BlockSize = block) -> SimulatedDisk {
+  var disk = SimulatedDisk.new(image.size / block_size, block_size)
+  with Device = edit disk {
+    Device.write(0, image)
+    Device.flush()
+  }
+
+  disk
+}
+
 // Formats the device and follows README.md's example, up to just before its exchange.
 pub fn example(text: Str = "The whether is fine.") -> (Volume, Exchange) {
   var volume = Volume.format()
@@ -103,6 +115,18 @@ pub fn Contents.with_ranges_exchanged(self, ranges: [Range]) -> Contents {
   }
 
   after
+}
+
+// Expects each data block to be free, or at one place in one file.
+pub fn expect_each_block_once(volume: Volume, data_blocks: Size) {
+  var owned = Set<Int>()
+  for file in volume.files() {
+    for extent in volume.extents(file) {
+      for i in 0..extent.count { expect owned.add(extent.block + i) }
+    }
+  }
+
+  expect owned.size + volume.free_blocks() == data_blocks
 }
 
 // Returns the device block behind each of the file's blocks, with none for a hole.

@@ -4,7 +4,8 @@ import ../core/layout { header_count }
 import ../device { Device, DeviceError }
 import ../simulated { SimulatedDisk, Traffic }
 import ./helpers {
-  Contents, contents, corrections, create_files, device_blocks, pattern, program, refusal, scratch,
+  Contents, contents, corrections, create_files, device_blocks, fill_disk, program, refusal,
+  scratch,
 }
 
 const block = 4096
@@ -107,14 +108,9 @@ test "a list is refused for its stamp, then for its files, and then for its rang
   }
 }
 
-fn fill(edit volume: Volume, free: Size) {
-  volume.create(0)
-  volume.write(0, 0, pattern((volume.free_blocks() - free) * block))
-}
-
 test "a list is refused for space last, and a refusal doesn't finish an earlier list" {
   var volume = five_blocks()
-  fill(edit volume, free: 3)
+  fill_disk(edit volume, free: 3)
   _ = volume.begin_exchange_list(corrections(volume, [(0, 0, 1), (1, 1, 1)]))
   for (ranges, reason) in bad_lists {
     expect_refusal(edit volume, corrections(volume, ranges), reason)
@@ -125,7 +121,7 @@ test "a list is refused for space last, and a refusal doesn't finish an earlier 
 
 test "a list with no bytes changes nothing" {
   var volume = five_blocks()
-  fill(edit volume, free: 0)
+  fill_disk(edit volume, free: 0)
   request = corrections(volume, each([], [(20480, 20480, 0)], [(3, 3, 0), (3, 3, 0)]))
   scratch_stamp = volume.stamp(scratch)
   traffic = Traffic { ..Device.traffic, reads: Device.traffic.reads + header_count }
@@ -145,7 +141,7 @@ test "ranges may touch, and one of no bytes overlaps nothing" {
 test "a list of one range needs only the room that the range does" {
   (range, needed) = each(((4096, 0, 8192), 0), ((1, 1, 9), 2), ((1, 1, 8192), 4))
   var volume = five_blocks()
-  fill(edit volume, free: needed)
+  fill_disk(edit volume, free: needed)
   request = corrections(volume, each([range], [(5, 5, 0), range]))
   expected = contents(volume).with_ranges_exchanged(request.ranges)
   _ = volume.exchange_list(request)

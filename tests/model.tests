@@ -3,7 +3,7 @@ import random { Rng }
 import rangeswap { Exchange, FileId, Stamp, Volume, VolumeError }
 import ../device { Device, DeviceError }
 import ../simulated { SimulatedDisk }
-import ./helpers { block, device_blocks, pattern, small }
+import ./helpers { block, device_blocks, expect_each_block_once, pattern, small }
 
 const file_ids: [FileId; 3] = [0, 1, 20]
 const file_size = 50 * block + 99
@@ -100,18 +100,16 @@ fn exchange(edit target: ModelFile, edit source: ModelFile, request: Exchange) {
   }
 }
 
-fn expect_agreement(volume: Volume, model: [ModelFile], data_blocks: Int) {
-  var owned = Set<Int>()
+fn expect_agreement(volume: Volume, model: [ModelFile], data_blocks: Size) {
   for i, file in model {
     expect volume.read(file_ids[i], 0, 2 * file_size) == file.bytes
     expect volume.stamp(file_ids[i]) == file.stamps.last()
     for at, place in device_blocks(volume, file_ids[i]) {
       expect (place is none) == file.bytes[at * block..].first_items(block).all(byte => byte == 0)
-      if place is some(number) { expect owned.add(number) }
     }
   }
 
-  expect owned.size + volume.free_blocks() == data_blocks
+  expect_each_block_once(volume, data_blocks)
 }
 
 test "a volume agrees with plain lists of bytes" (seed: u64) {

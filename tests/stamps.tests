@@ -6,7 +6,7 @@ import rangeswap { Exchange, Stamp, Volume, VolumeError }
 import ../device { Device }
 import ../simulated { SimulatedDisk }
 import ./calls { Files, random_call }
-import ./helpers { block, caption, correction, example, refusal, scratch, small }
+import ./helpers { block, caption, correction, disk_of, example, refusal, scratch, small }
 
 const other_caption = "Ten o clock news now"
 
@@ -74,18 +74,8 @@ test "however alike two volumes are, each call takes the other's stamps as stale
   }
 }
 
-fn disk_without_id() -> SimulatedDisk {
-  var disk = SimulatedDisk.new(without_id.size / block, block)
-  with Device = edit disk {
-    Device.write(0, without_id)
-    Device.flush()
-  }
-
-  disk
-}
-
 test "volumes from before there were ids keep their files, and are told apart once they're mounted" {
-  var first = disk_without_id(), second = disk_without_id()
+  var first = disk_of(without_id), second = disk_of(without_id)
   request = with Device = edit first {
     volume = Volume.mount()
     expect caption(volume) == "The whether is fine."
@@ -108,7 +98,7 @@ test "volumes from before there were ids keep their files, and are told apart on
 }
 
 test "a volume from before there were ids shuts out its older Volume too" {
-  with Device = disk_without_id() {
+  with Device = disk_of(without_id) {
     older = Volume.mount()
     expect caption(Volume.mount()) == "The whether is fine."
     expect caption(older) fails VolumeError.superseded

@@ -4,10 +4,9 @@ import gzip
 import random
 import rangeswap { Stamp, Volume }
 import ../device { Device, DeviceError }
-import ../simulated { SimulatedDisk }
 import ./calls { read_all }
-import ./helpers { Contents, block, contents, pattern, program, scratch }
-import ./hostile_bytes { tear_later_calls }
+import ./crc_random_attacks { tear_later_calls }
+import ./helpers { Contents, block, contents, disk_of, pattern, program, scratch }
 
 // The program and the scratch file were written a block at a time, in turn. File 2, of strips that
 // a checksum can't see, was then cut seven times, which left its block all through the journal.
@@ -20,7 +19,7 @@ const halfway_list: [u8] = embed "halfway_list.img.gz"
 // bytes was logged, and a power cut left noise in that block.
 const halfway_cut: [u8] = embed "halfway_cut.img.gz"
 
-// This is what a power cut left in a cut of chosen_bytes.tests' caption. That package couldn't
+// This is what a power cut left in a cut of crc_known_cases.tests' caption. That package couldn't
 // mount it.
 const locked: [u8] = embed "locked.img.gz"
 
@@ -28,31 +27,23 @@ const data_blocks = 66
 const volume_id = 5968802639390239649
 const first_contents = Contents { program: pattern(20 * block), scratch: pattern(20 * block, 7) }
 
-fn disk_of(compressed: [u8], block_size: Size = block) -> SimulatedDisk {
-  image = gzip.decompress(compressed)
-  var disk = SimulatedDisk.new(image.size / block_size, block_size)
-  with Device = edit disk {
-    Device.write(0, image)
-    Device.flush()
-  }
-
-  disk
-}
-
-test "a volume with cuts in its journal mounts, with its stamps" with Device = disk_of(after_cuts) {
+test "a volume with cuts in its journal mounts, with its stamps"
+    with Device = disk_of(gzip.decompress(after_cuts)) {
   volume = Volume.mount()
   expect contents(volume) == first_contents
   expect volume.stamp(program) == Stamp { volume: volume_id, file: program, version: 41 }
 }
 
-test "a volume that was left halfway through a list mounts" with Device = disk_of(halfway_list) {
+test "a volume that was left halfway through a list mounts"
+    with Device = disk_of(gzip.decompress(halfway_list)) {
   volume = Volume.mount()
   files = read_all(volume, data_blocks)
   expect files[program] == first_contents.scratch and files[scratch] == first_contents.program
   expect volume.stamp(program) == Stamp { volume: volume_id, file: program, version: 91 }
 }
 
-test "a volume that was left halfway through a cut mounts" with Device = disk_of(halfway_cut) {
+test "a volume that was left halfway through a cut mounts"
+    with Device = disk_of(gzip.decompress(halfway_cut)) {
   volume = Volume.mount()
   bytes = read_all(volume, data_blocks)[program]
   expect bytes.size == 500 and bytes[..block] == pattern(block)
@@ -60,7 +51,8 @@ test "a volume that was left halfway through a cut mounts" with Device = disk_of
   expect volume.stamp(program) == Stamp { volume: volume_id, file: program, version: 91 }
 }
 
-test "a volume that a torn data block had locked away mounts" with Device = disk_of(locked, 4096) {
+test "a volume that a torn data block had locked away mounts"
+    with Device = disk_of(gzip.decompress(locked), 4096) {
   bytes = Volume.mount().read(1, 0, 100)
   expect bytes
     == concat(["The weather is fine. Tonight: ra", [0x7e, 0xe6, 0xb8, 0xad], " and more"])
@@ -68,7 +60,7 @@ test "a volume that a torn data block had locked away mounts" with Device = disk
 
 test "the bytes that older cuts logged do no harm, even if the first mount is cut off" {
   set_time_limit(120s)
-  var disk = disk_of([after_cuts, halfway_list, halfway_cut][each(0..3)])
+  var disk = disk_of(gzip.decompress([after_cuts, halfway_list, halfway_cut][each(0..3)]))
   files = with Device = copy disk { read_all(Volume.mount(), data_blocks) }
   calls = each(0..30)
   var rng = random.new(calls)
@@ -82,7 +74,8 @@ test "the bytes that older cuts logged do no harm, even if the first mount is cu
   tear_later_calls(disk, 20, edit rng)
 }
 
-test "only the first mount writes over the journal" with Device = disk_of(after_cuts) {
+test "only the first mount writes over the journal"
+    with Device = disk_of(gzip.decompress(after_cuts)) {
   _ = Volume.mount()
   writes = Device.traffic.writes
   _ = Volume.mount()

@@ -1,6 +1,6 @@
 // Whatever a file holds, a power cut leaves a volume that mounts, with each call whole or absent.
-// The files here are made by someone who knows the journal's format, and wants a torn write to pass
-// for a whole one.
+// The files here are random ones from someone who knows the journal's format, and wants a torn
+// write to pass for a whole one.
 import crc
 import random { Rng }
 import rangeswap { Volume }

@@ -1,4 +1,5 @@
-// Cuts files whose bytes could fool a checksum, with the power failing at every write and flush.
+// Cuts the very files that once fooled the journal's checksums, with the power failing at every
+// write and flush.
 import crc
 import rangeswap { FileId, Volume }
 import ../device { Device, DeviceError }

@@ -4,8 +4,7 @@ import rangeswap { ExchangeList, FileId, Range, Stamp, Volume }
 import ../core/journal { Journal }
 import ../core/root { Root }
 import ../device { Device }
-import ../simulated { SimulatedDisk }
-import ./helpers { caption, program, scratch }
+import ./helpers { caption, disk_of, program, scratch }
 
 const block = 4096
 const scattered_blocks = 2000
@@ -16,17 +15,6 @@ const halfway: [u8] = embed "halfway.img.gz"
 
 const saved_stamp = Stamp { volume: 8501798929542503930, file: program, version: 2 }
 
-fn halfway_disk() -> SimulatedDisk {
-  image = gzip.decompress(halfway)
-  var disk = SimulatedDisk.new(image.size / block, block)
-  with Device = edit disk {
-    Device.write(0, image)
-    Device.flush()
-  }
-
-  disk
-}
-
 fn has_blocks_of(volume: Volume, file: FileId, owner: FileId) -> Bool {
   List.filled_by(scattered_blocks, at => at).all(at => {
     volume.read(file, at * block, block) == List.filled(block, u8(1 + (2 * at + owner) % 251))
@@ -35,12 +23,12 @@ fn has_blocks_of(volume: Volume, file: FileId, owner: FileId) -> Bool {
 
 test "a volume that was left halfway through an exchange mounts, and takes a list with an old stamp" {
   set_time_limit(120s)
-  with Device = halfway_disk() {
+  with Device = disk_of(gzip.decompress(halfway), block) {
     root = Root.load(Journal.recover().layout())
     expect root.trade is some(trade) and 0 < trade.first.start < scattered_blocks
   }
 
-  with Device = halfway_disk() {
+  with Device = disk_of(gzip.decompress(halfway), block) {
     var volume = Volume.mount()
     expect has_blocks_of(volume, 2, 3) and has_blocks_of(volume, 3, 2)
     expect volume.stamp(program) == saved_stamp
@@ -59,7 +47,7 @@ test "a volume that was left halfway through an exchange mounts, and takes a lis
 
 test "a volume from before there were cuts takes one" {
   set_time_limit(120s)
-  with Device = halfway_disk() {
+  with Device = disk_of(gzip.decompress(halfway), block) {
     var volume = Volume.mount()
     free = volume.free_blocks()
     volume.truncate(program, 20)
