@@ -2,7 +2,8 @@
 // the mounts that follow. Blocks and journals come in odd sizes.
 import random
 import rangeswap { Options, Volume, VolumeError }
-import ../device { Device, DeviceError, Geometry }
+import ../device { Device, DeviceError }
+import ../simulated { SimulatedDisk }
 import ./calls { Files, random_call, read_all }
 import ./flaky { FlakyDisk }
 
@@ -12,14 +13,14 @@ test "whichever call the device fails in, earlier calls are kept, and no other b
   set_time_limit(120s)
   var rng = random.new(seed), files = Files()
   block = [256, 257, 343, 344, 520][rng.below(5)]
-  var flaky = FlakyDisk.new(Geometry { block_size: block, blocks: 100 + rng.below(200) })
+  var flaky = FlakyDisk(SimulatedDisk.new(100 + rng.below(200), block), :loose_cable)
   options = Options { journal_blocks: 16 + rng.below(20), max_files: 40 }
   var volume = with Device = edit flaky { Volume.format(options) }
   data_blocks = volume.free_blocks()
 
   for _ in 0..150 {
     call = random_call(volume, files, edit rng)
-    if rng.below(3) == 0 { flaky.plan_failure(edit rng) }
+    if rng.below(3) == 0 { flaky.loosen_cable(edit rng) }
     var has_device_failed = false
     is_done = with Device = edit flaky {
       {
@@ -33,7 +34,7 @@ test "whichever call the device fails in, earlier calls are kept, and no other b
     }
 
     expect has_device_failed == flaky.has_failed
-    flaky.repair()
+    flaky.reconnect()
     if has_device_failed or rng.below(10) == 0 { volume = flaky.restart(edit rng) }
     found = with Device = edit flaky { read_all(volume, data_blocks) }
     expect if is_done { found == call.applied(files) } else { call.may_leave(files, found, block) }

@@ -1,4 +1,5 @@
 // A pair of files for the tests to exchange.
+import random { Rng }
 import rangeswap { Exchange, ExchangeList, FileId, Options, Range, Volume, VolumeError }
 import ../device { BlockSize, Device, DeviceError }
 import ../simulated { SimulatedDisk }
@@ -10,6 +11,8 @@ pub const scratch: FileId = 20
 // This is the smallest journal there is. With these blocks, a transaction trades eight extents of
 // each file, and the two files' inodes are on different pages.
 pub const small = Options { journal_blocks: 16, max_files: 40 }
+
+pub fn any_seed(edit rng: Rng) -> u64 { u64(rng.below(1 << 32)) }
 
 // Returns bytes that are never zero, and that don't repeat from one block to the next.
 pub fn pattern(size: Size, salt: Size = 0) -> List<u8> {

@@ -4,9 +4,10 @@ import rangeswap { ExchangeList, Stamp, Volume, VolumeError }
 import ../device { Device, DeviceError }
 import ../simulated { SimulatedDisk }
 import ./calls { read_all }
+import ./flaky { FlakyDisk }
 import ./helpers {
-  Contents, block, contents, corrections, create_files, fill_disk, fragmented, pattern, program,
-  scratch, small,
+  Contents, any_seed, block, contents, corrections, create_files, fill_disk, fragmented, pattern,
+  program, scratch, small,
 }
 import ./random_ranges { Sizes }
 
@@ -35,24 +36,6 @@ fn new_scene(
   Scene { disk, request, scratch_stamp, before, free, data_blocks }
 }
 
-fn any_seed(edit rng: Rng) -> u64 { u64(rng.below(1 << 32)) }
-
-// Cuts the power, and then stops mounts at random points until one succeeds.
-fn restart(edit disk: SimulatedDisk, edit rng: Rng) -> Volume {
-  for attempt in 0..1000 {
-    disk.power_cycle(any_seed(edit rng))
-    disk.fail_after(rng.below(16 << rng.below(min(5 + attempt, 10))), any_seed(edit rng))
-    volume = with Device = edit disk {
-      Volume.mount() catch DeviceError(_) { continue }
-    }
-
-    disk.reconnect()
-    return volume
-  }
-
-  panic("the mount never finished")
-}
-
 // Expects all of the list or none, with every block accounted for, and returns which.
 fn Scene.has_happened(self, edit volume: Volume) -> Bool {
   after = @before.with_ranges_exchanged(@request.ranges)
@@ -79,7 +62,7 @@ fn Scene.has_happened(self, edit volume: Volume) -> Bool {
 fn Scene.stop_at_every_call(self, edit rng: Rng) -> (Int, Int) {
   var absent = 0
   for calls in 0..2000 {
-    var disk = copy @disk, has_begun = false
+    var disk = FlakyDisk(@disk), has_begun = false
     var volume = with Device = edit disk { Volume.mount() }
     disk.fail_after(calls, any_seed(edit rng))
     is_done = with Device = edit disk {
@@ -93,7 +76,7 @@ fn Scene.stop_at_every_call(self, edit rng: Rng) -> (Int, Int) {
       }
     }
 
-    volume = restart(edit disk, edit rng)
+    volume = disk.restart(edit rng)
     happened = with Device = edit disk { @has_happened(edit volume) }
     expect happened or not has_begun
     if not happened { absent += 1 }
@@ -142,7 +125,7 @@ test "a write that takes the blocks which a list held can't bring the list back"
   }
 
   for calls in 0..60 {
-    var disk = copy prepared
+    var disk = FlakyDisk(prepared)
     with Device = edit disk {
       var volume = Volume.mount()
       volume.create(0)
@@ -151,7 +134,7 @@ test "a write that takes the blocks which a list held can't bring the list back"
       volume.write(0, 0, pattern(8 * block)) catch DeviceError(_) {}
     }
 
-    volume = restart(edit disk, edit rng)
+    volume = disk.restart(edit rng)
     with Device = edit disk { expect contents(volume) == after }
   }
 }

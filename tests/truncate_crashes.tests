@@ -1,82 +1,29 @@
 // Stops a cut at every write and flush that it makes, and the mount that follows too.
 import random { Rng }
 import rangeswap { Volume }
-import ../device { Device, DeviceError, Geometry }
+import ../device { Device, DeviceError }
 import ../simulated { SimulatedDisk }
 import ./calls { Call, read_all }
+import ./flaky { FlakyDisk }
 import ./helpers {
-  block, correction, corrections, device_blocks, fill_disk, fragmented, pattern, program, scratch,
-  small,
+  any_seed, block, correction, corrections, device_blocks, fill_disk, fragmented, pattern, program,
+  scratch, small,
 }
 
-// The simulated disk tears a write into old and new bytes, which can't harm a byte that's written
-// over with itself. This one may leave noise in any block that hasn't been flushed.
-type NoisyDisk { shape: Geometry, disk: SimulatedDisk, unflushed: List<Size> = [] }
-
-fn NoisyDisk.new(blocks: Size) -> NoisyDisk {
-  NoisyDisk { shape: Geometry { block_size: block, blocks }, disk: SimulatedDisk(blocks, block) }
-}
-
-NoisyDisk is Device {
-  fn geometry(self) -> Geometry { @shape }
-
-  fn read(edit self, first: Size, edit into: [u8]) fails DeviceError {
-    with Device = edit @disk { Device.read(first, edit into) }
-  }
-
-  fn write(edit self, first: Size, bytes: [u8]) fails DeviceError {
-    for i in 0..bytes.size / block { @unflushed.push(first + i) }
-    with Device = edit @disk { Device.write(first, bytes) }
-  }
-
-  fn flush(edit self) fails DeviceError {
-    with Device = edit @disk { Device.flush() }
-    @unflushed.clear()
-  }
-}
-
-fn NoisyDisk.fail_after(edit self, calls: Size, edit rng: Rng) {
-  @disk.fail_after(calls, u64(rng.below(1 << 32)))
-}
-
-fn NoisyDisk.cut_power(edit self, edit rng: Rng) {
-  @disk.power_cycle(u64(rng.below(1 << 32)))
-  odds = 1 << rng.below(5)
-  for at in copy @unflushed {
-    if rng.below(odds) == 0 {
-      with Device = edit self { Device.write(at, noise(edit rng)) }
-    }
-  }
-
-  with Device = edit self { Device.flush() }
-}
-
-fn noise(edit rng: Rng) -> List<u8> { List.filled_by(block, _ => u8(rng.below(256))) }
-
-// Cuts the power, and then stops mounts at random points until one succeeds.
-fn NoisyDisk.restart(edit self, edit rng: Rng) -> Volume {
-  loop {
-    @cut_power(edit rng)
-    @fail_after(rng.below(1 << rng.below(14)), edit rng)
-    volume = with Device = edit self {
-      Volume.mount() catch DeviceError(_) { continue }
-    }
-
-    @disk.reconnect()
-    return volume
-  }
+fn noisy_disk(blocks: Size) -> FlakyDisk {
+  FlakyDisk(SimulatedDisk.new(blocks, block), :noisy_power_cuts)
 }
 
 // Returns whether the cut succeeded, with the device failing after that many writes and flushes.
-fn NoisyDisk.try_cut(
-  edit self,
+fn try_cut(
+  edit disk: FlakyDisk,
   edit volume: Volume,
   size: Size,
   calls: Size,
   edit rng: Rng,
 ) -> Bool {
-  @fail_after(calls, edit rng)
-  with Device = edit self {
+  disk.fail_after(calls, any_seed(edit rng))
+  with Device = edit disk {
     volume.truncate(program, size) catch DeviceError(_) { return false }
   }
 
@@ -85,7 +32,7 @@ fn NoisyDisk.try_cut(
 
 test "a file of 2,000 extents is cut or as it was, wherever the power fails" {
   set_time_limit(120s)
-  var rng = random.new(1), prepared = NoisyDisk.new(2800)
+  var rng = random.new(1), prepared = noisy_disk(2800)
   bytes = pattern(2000 * block)
   free = with Device = edit prepared {
     var volume = Volume.format(small)
@@ -102,7 +49,7 @@ test "a file of 2,000 extents is cut or as it was, wherever the power fails" {
   for calls in 0..5000 {
     var disk = copy prepared
     var volume = with Device = edit disk { Volume.mount() }
-    is_done = disk.try_cut(edit volume, 25_600, calls, edit rng)
+    is_done = try_cut(edit disk, edit volume, 25_600, calls, edit rng)
     volume = disk.restart(edit rng)
     with Device = edit disk {
       found = volume.read(program, 0, bytes.size + 1)
@@ -146,14 +93,14 @@ fn start(lead_up: LeadUp) -> Volume {
 
 test "any cut is whole or absent, wherever the power fails" (end: End, lead_up: LeadUp, seed: u64) {
   set_time_limit(120s)
-  var rng = random.new(seed), prepared = NoisyDisk.new(300)
+  var rng = random.new(seed), prepared = noisy_disk(300)
   data_blocks = with Device = copy prepared { Volume.format(small).free_blocks() }
   last = rng.below(40)
   size = last * block + if end is :whole_block { 0 } else { 1 + rng.below(block - 1) }
   with Device = edit prepared {
     var volume = fragmented(40)
     for file in [program, scratch] {
-      var bytes = noise(edit rng)
+      var bytes = rng.bytes(block)
       if end is :only_zeros { bytes[..size % block].fill(0) }
       volume.write(file, last * block, bytes)
     }
@@ -166,7 +113,7 @@ test "any cut is whole or absent, wherever the power fails" (end: End, lead_up: 
     var volume = with Device = edit disk { start(lead_up) }
     before = with Device = edit disk { read_all(volume, data_blocks) }
     stamp = volume.stamp(program)
-    is_done = disk.try_cut(edit volume, size, calls, edit rng)
+    is_done = try_cut(edit disk, edit volume, size, calls, edit rng)
     volume = disk.restart(edit rng)
     with Device = edit disk {
       after = Call.truncate(program, size).applied(before)
