@@ -14,6 +14,7 @@ pub type Call =
   | remove(FileId)
   | write(FileId, Size, List<u8>)
   | truncate(FileId, Size)
+  | exchange(Exchange)
   | begin_exchange(Exchange)
   | begin_exchange_list(ExchangeList)
   | advance
@@ -64,6 +65,7 @@ pub fn Call.make(self, edit volume: Volume) {
     :remove(file) => volume.remove(file)
     :write(file, at, bytes) => volume.write(file, at, bytes)
     :truncate(file, size) => volume.truncate(file, size)
+    :exchange(request) => _ = volume.exchange(request)
     :begin_exchange(request) => _ = volume.begin_exchange(request)
     :begin_exchange_list(request) => _ = volume.begin_exchange_list(request)
     :advance => _ = volume.advance()
@@ -82,7 +84,7 @@ pub fn Call.applied(self, before: Files) -> Files {
       held[at..at + bytes.size].copy_from(bytes)
     }
     :truncate(file, size) => files[file] = copy before[file][..size]
-    :begin_exchange(request) => {
+    :exchange(request) | :begin_exchange(request) => {
       target = before.get(request.target.file) else panic("the file exists")
       var bytes = copy target[request.target_at..][..request.size]
       edit source = files.get(request.source) else panic("the file exists")

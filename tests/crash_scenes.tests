@@ -1,12 +1,13 @@
 // Stops exchanges of every shape, between random files on a full disk, at every write and flush.
 import random { Rng }
 import rangeswap { Exchange, FileId, Options, Volume, VolumeError }
-import ../device { Device, DeviceError }
+import ../device { Device }
 import ../simulated { SimulatedDisk }
+import ./flaky { FlakyDisk }
 import ./helpers {
-  Contents, block, contents, correction, expect_each_block_once, fill_disk, pattern, program,
-  scratch,
+  Contents, any_seed, block, contents, correction, fill_disk, pattern, program, scratch,
 }
+import ./scene { Scene, interrupt, stop_everywhere }
 
 const file_blocks = 30
 
@@ -19,18 +20,17 @@ type Shape = aligned | ragged_head | ragged_tail | ragged_ends | one_block | ske
 // What's going on when the exchange is asked for.
 type LeadUp = nothing | unfinished_exchange | finished_exchange
 
-data Scene {
-  disk: SimulatedDisk,
+data Setup {
+  disk: FlakyDisk,
   lead_up: LeadUp,
   // This many transactions come first, so that the journal fills at a different point.
   padding: Size,
   request: Exchange,
   before: Contents,
   filler_size: Size,
-  data_blocks: Size,
 }
 
-// Writes the files in turn, with runs and holes of lengths that differ from scene to scene.
+// Writes the files in turn, with runs and holes of lengths that differ from one setup to the next.
 fn write_files(edit volume: Volume, edit rng: Rng) {
   var runs = List<(FileId, Size, Size)>()
   for file in [program, scratch] {
@@ -82,14 +82,13 @@ fn earlier_request(volume: Volume) -> Exchange {
   correction(volume, block, 0, (file_blocks - 1) * block)
 }
 
-// Returns a scene with exactly as many free blocks as its exchange needs, less `shortfall`, or none
+// Returns a setup with exactly as many free blocks as its exchange needs, less `shortfall`, or none
 // if it needs too few for that.
-fn new_scene(shape: Shape, seed: u64, shortfall: Size = 0) -> Scene? {
-  var rng = random.new(seed), disk = SimulatedDisk.new(140, block)
+fn new_setup(shape: Shape, seed: u64, shortfall: Size = 0) -> Setup? {
+  var rng = random.new(seed), disk = FlakyDisk(SimulatedDisk.new(140, block))
   lead_up = LeadUp.all[rng.below(LeadUp.all.size)]
-  (request, before, filler_size, data_blocks) = with Device = edit disk {
+  (request, before, filler_size) = with Device = edit disk {
     var volume = Volume.format(Options { journal_blocks: 16 + rng.below(8), max_files: 40 })
-    data_blocks = volume.free_blocks()
     write_files(edit volume, edit rng)
     request = random_request(volume, shape, edit rng)
     var before = contents(volume)
@@ -100,14 +99,14 @@ fn new_scene(shape: Shape, seed: u64, shortfall: Size = 0) -> Scene? {
       + stored_edges(after.scratch, request.source_at, request.size)
     spare = try Size.of(needed - shortfall)
     fill_disk(edit volume, spare)
-    (request, before, volume.size(filler), data_blocks)
+    (request, before, volume.size(filler))
   }
 
-  Scene { disk, lead_up, padding: rng.below(8), request, before, filler_size, data_blocks }
+  Setup { disk, lead_up, padding: rng.below(8), request, before, filler_size }
 }
 
 // Mounts the volume and goes through the lead-up. Returns the request with its stamp up to date.
-fn Scene.start(self) -> (Volume, Exchange) {
+fn Setup.start(self) -> (Volume, Exchange) {
   var volume = Volume.mount()
   for file in 0..@padding { volume.create(FileId(2 + file)) }
   match @lead_up {
@@ -116,79 +115,50 @@ fn Scene.start(self) -> (Volume, Exchange) {
     :finished_exchange => _ = volume.exchange(earlier_request(volume))
   }
 
+  expect contents(volume) == @before
+  expect volume.read(filler, 0, @filler_size) == pattern(@filler_size)
   request = Exchange { ..@request, target: volume.stamp(program) }
   (volume, request)
 }
 
-// Mounts the volume, expects all of the exchange or none, and returns which.
-fn Scene.has_happened(self, request: Exchange) -> Bool {
-  volume = Volume.mount()
-  happened = volume.stamp(program) != request.target
-  expect contents(volume) == if happened { @before.exchanged(request) } else { @before }
-  expect volume.read(filler, 0, @filler_size) == pattern(@filler_size)
-  expect_each_block_once(volume, @data_blocks)
-  happened
-}
-
 // Checks a disk on which the exchange was stopped, through a restart with or without a power cut,
 // another power cut, a retry and an undo.
-fn Scene.check(self, take disk: SimulatedDisk, request: Exchange, is_done: Bool, edit rng: Rng) {
-  if rng.below(4) == 0 { disk.reconnect() } else { disk.power_cycle(u64(rng.below(1 << 32))) }
-  happened = with Device = edit disk { @has_happened(request) }
-  expect happened or not is_done
+fn check(scene: Scene, edit disk: FlakyDisk, edit rng: Rng) {
+  if rng.below(4) == 0 { disk.reconnect() } else { disk.power_cycle(any_seed(edit rng)) }
+  happened = scene.has_happened_on(edit disk)
+  disk.power_cycle(any_seed(edit rng))
+  expect scene.has_happened_on(edit disk) == happened
 
-  disk.power_cycle(u64(rng.below(1 << 32)))
+  var volume = disk.mount()
   with Device = edit disk {
-    expect @has_happened(request) == happened
-    var volume = Volume.mount()
-    if happened {
-      expect volume.exchange(request) fails VolumeError.changed
-    } else {
-      _ = volume.exchange(request)
-    }
-
-    expect contents(volume) == @before.exchanged(request)
-    _ = volume.exchange(Exchange { ..request, target: volume.stamp(program) })
-    expect contents(volume) == @before
+    scene.retry(edit volume, happened)
+    scene.undo(edit volume)
   }
-}
-
-fn stop_at_every_call(shape: Shape, seed: u64) {
-  scene = new_scene(shape, seed) else panic("there's no shortfall")
-  var rng = random.new(~seed)
-  for calls in 0..1000 {
-    var disk = copy scene.disk
-    (started, request) = with Device = edit disk { scene.start() }
-    var volume = started
-    disk.fail_after(calls, u64(rng.below(1 << 32)))
-    is_done = with Device = edit disk {
-      {
-        _ = volume.exchange(request)
-        true
-      } catch DeviceError(_) {
-        false
-      }
-    }
-
-    scene.check(disk, request, is_done, edit rng)
-    if is_done { return }
-  }
-
-  panic("the exchange never finished")
 }
 
 test "on a full disk, any exchange is whole or absent, wherever the device fails" (seed: u64) {
   set_time_limit(120s)
-  for shape in Shape.all { stop_at_every_call(shape, seed +% u64(Int(shape))) }
+  var rng = random.new(~seed)
+  for shape in Shape.all {
+    setup = new_setup(shape, seed +% u64(Int(shape))) else panic("there's no shortfall")
+    stop_everywhere(setup.disk, (edit disk, calls) => {
+      (started, request) = with Device = edit disk { setup.start() }
+      var volume = started
+      scene = interrupt(edit disk, edit volume, :exchange(request), calls, any_seed(edit rng))
+      check(scene, edit disk, edit rng)
+      scene.is_done
+    })
+  }
 }
 
 test "an exchange that's one block short of room is refused" (shape: Shape, seed: u64) {
-  scene = new_scene(shape, seed, shortfall: 1) else return
-  var disk = copy scene.disk
-  with Device = edit disk {
-    (started, request) = scene.start()
+  setup = new_setup(shape, seed, shortfall: 1) else return
+  with Device = copy setup.disk {
+    (started, request) = setup.start()
     var volume = started
+    scene = Scene(volume, :exchange(request))
     expect volume.exchange(request) fails VolumeError.no_space
-    expect not scene.has_happened(request)
+    volume = Volume.mount()
+    expect not scene.has_happened(edit volume)
   }
 }

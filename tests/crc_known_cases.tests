@@ -1,9 +1,11 @@
 // Cuts the very files that once fooled the journal's checksums, with the power failing at every
 // write and flush.
 import crc
-import rangeswap { FileId, Volume }
+import rangeswap { FileId, Volume, VolumeError }
 import ../device { Device, DeviceError }
 import ../simulated { SimulatedDisk }
+import ./flaky { FlakyDisk }
+import ./scene { interrupt, stop_everywhere }
 
 // Each record is 16 bytes: 12 of text, and then that text's CRC-32C.
 fn records(name: Str, count: Size) -> List<u8> {
@@ -26,45 +28,31 @@ fn all_files(volume: Volume) -> List<List<u8>> {
   volume.files().map(file => volume.read(file, 0, volume.size(file)))
 }
 
-// Stops the cut at each of its writes and flushes, with each seed. After a power cut and a mount,
-// the file has to be cut or as it was, and every other file as it was.
-fn stop_everywhere(
-  blank: SimulatedDisk,
+// Stops the cut at each of its writes and flushes, with each of 1,000 seeds. `open` returns the
+// Volume that makes it.
+fn stop_cut(
+  prepared: FlakyDisk,
   file: FileId,
   size: Size,
-  seeds: Size,
-  prepare: fn(edit SimulatedDisk) -> Volume fails DeviceError | rangeswap.VolumeError,
+  open: fn(edit FlakyDisk) -> Volume fails DeviceError | VolumeError,
 ) {
-  for seed in 0..seeds {
-    for calls in 0..100 {
-      var disk = copy blank
-      var volume = prepare(edit disk)
-      before = with Device = edit disk { all_files(volume) }
-      var after = copy before
-      after[volume.files().find(file) else panic("the file exists")].truncate(size)
-
-      disk.fail_after(calls, u64(seed))
-      is_done = with Device = edit disk {
-        {
-          volume.truncate(file, size)
-          true
-        } catch DeviceError(_) {
-          false
-        }
-      }
-
+  for seed in 0..1000 {
+    stop_everywhere(prepared, (edit disk, calls) => {
+      var volume = open(edit disk)
+      scene = interrupt(edit disk, edit volume, :truncate(file, size), calls, u64(seed))
       disk.power_cycle(u64(seed))
-      found = with Device = edit disk { all_files(Volume.mount()) }
-      expect found == after or (found == before and not is_done)
-      if is_done { break }
-      expect calls < 99
-    }
+      _ = scene.has_happened_on(edit disk)
+      expect calls < 100
+      scene.is_done
+    })
   }
 }
 
+fn blank_disk() -> FlakyDisk { FlakyDisk(SimulatedDisk.new(1000)) }
+
 test "a file of records that end in their own CRC doesn't get another file's" {
   set_time_limit(120s)
-  var prepared = SimulatedDisk.new(1000)
+  var prepared = blank_disk()
   with Device = edit prepared {
     var volume = Volume.format()
     add_file(edit volume, 1, records("news", 256))
@@ -74,12 +62,12 @@ test "a file of records that end in their own CRC doesn't get another file's" {
     expect all_files(volume) == [records("news", 4), records("film", 256)]
   }
 
-  stop_everywhere(prepared, 2, 64, 1000, (edit disk) => with Device = edit disk { Volume.mount() })
+  stop_cut(prepared, 2, 64, (edit disk) => disk.mount())
 }
 
 test "records that were cut off don't come back" {
   set_time_limit(120s)
-  stop_everywhere(SimulatedDisk.new(1000), 1, 64, 1000, (edit disk) => {
+  stop_cut(blank_disk(), 1, 64, (edit disk) => {
     with Device = edit disk {
       var volume = Volume.format()
       add_file(edit volume, 1, records("news", 1024))
@@ -92,7 +80,7 @@ test "records that were cut off don't come back" {
 
 test "bytes that were chosen to pass for a descriptor don't lock away the volume" {
   set_time_limit(120s)
-  stop_everywhere(SimulatedDisk.new(1000), 1, 36, 1000, (edit disk) => {
+  stop_cut(blank_disk(), 1, 36, (edit disk) => {
     with Device = edit disk {
       var volume = Volume.format()
       add_file(edit volume, 1, chosen_caption())

@@ -6,10 +6,12 @@ import random { Rng }
 import rangeswap { Volume }
 import ../core/layout { header_count }
 import ../core/page { Page, stored_checksum }
-import ../device { Device, DeviceError }
+import ../device { Device }
 import ../simulated { SimulatedDisk }
-import ./calls { Call, Files, read_all }
+import ./calls { Call, read_all }
+import ./flaky { FlakyDisk }
 import ./helpers { block, small }
+import ./scene { Scene, interrupt }
 
 // The simulated disk keeps or loses this many bytes at a time.
 const strip = 16
@@ -65,20 +67,8 @@ fn reduced(basis: [(u32, u32)], change: u32, flips: u32) -> (u32, u32) {
 }
 
 // Makes the call with the device failing at that write or flush, cuts the power, and mounts.
-fn interrupt(edit disk: SimulatedDisk, take volume: Volume, call: Call, calls: Size, seed: u64) {
-  data_blocks = volume.free_blocks()
-    + volume.files().sum(file => volume.extents(file).sum(extent => extent.count))
-  before = with Device = edit disk { read_all(volume, data_blocks) }
-  disk.fail_after(calls, seed)
-  is_done = with Device = edit disk {
-    {
-      call.make(edit volume)
-      true
-    } catch DeviceError(_) {
-      false
-    }
-  }
-
+fn tear(edit disk: FlakyDisk, take volume: Volume, call: Call, calls: Size, seed: u64) {
+  Scene { before, data_blocks, is_done, .. } = interrupt(edit disk, edit volume, call, calls, seed)
   disk.power_cycle(~seed)
   found = with Device = edit disk { read_all(Volume.mount(), data_blocks) }
   expect if is_done { found == call.applied(before) } else { call.may_leave(before, found, block) }
@@ -100,18 +90,18 @@ fn hostile_volume(edit rng: Rng) -> Volume {
 }
 
 // Tears a transaction over whatever is left in the journal, at one place after another.
-pub fn tear_later_calls(prepared: SimulatedDisk, tries: Size, edit rng: Rng) {
+pub fn tear_later_calls(prepared: FlakyDisk, tries: Size, edit rng: Rng) {
   for earlier in 0..small.journal_blocks / 2 {
     for _ in 0..tries {
       var disk = copy prepared
-      var volume = with Device = edit disk { Volume.mount() }
+      var volume = disk.mount()
       with Device = edit disk {
         for i in 0..earlier {
           if i % 2 == 0 { volume.create(39) } else { volume.remove(39) }
         }
       }
 
-      interrupt(edit disk, volume, :create(0, 1), 0, rng.next())
+      tear(edit disk, volume, :create(0, 1), 0, rng.next())
     }
   }
 }
@@ -120,16 +110,16 @@ test "bytes that a checksum can't see do no harm in a cut or a write" (seed: u64
   set_time_limit(120s)
   var rng = random.new(seed)
   for _ in 0..100 {
-    var disk = SimulatedDisk.new(100, block)
+    var disk = FlakyDisk(SimulatedDisk.new(100, block))
     volume = with Device = edit disk { hostile_volume(edit rng) }
     call = hostile_call(volume, edit rng)
-    interrupt(edit disk, volume, call, rng.below(1 << rng.below(5)), rng.next())
+    tear(edit disk, volume, call, rng.below(1 << rng.below(5)), rng.next())
   }
 }
 
 test "bytes that a cut has logged do no harm in a later call" (seed: u64) {
   set_time_limit(120s)
-  var rng = random.new(seed), disk = SimulatedDisk.new(100, block)
+  var rng = random.new(seed), disk = FlakyDisk(SimulatedDisk.new(100, block))
   _ = with Device = edit disk { hostile_volume(edit rng) }
   tear_later_calls(disk, 10, edit rng)
 }
@@ -140,14 +130,14 @@ test "a file's block doesn't pass for a descriptor, wherever in the journal it's
   for home in header_count..header_count + small.journal_blocks {
     bytes = forged_descriptor(home, edit rng)
     for _ in 0..20 {
-      var disk = SimulatedDisk.new(100, block)
+      var disk = FlakyDisk(SimulatedDisk.new(100, block))
       var volume = with Device = edit disk { Volume.format(small) }
       with Device = edit disk {
         volume.create(1)
         volume.write(1, 0, bytes)
       }
 
-      interrupt(edit disk, volume, :truncate(1, 4 * strip), rng.below(2), rng.next())
+      tear(edit disk, volume, :truncate(1, 4 * strip), rng.below(2), rng.next())
     }
   }
 }

@@ -2,7 +2,7 @@
 import rangeswap { FileId, Options, Stamp, Volume, VolumeError }
 import ../device { Device, DeviceError }
 import ../simulated { SimulatedDisk }
-import ./helpers { pattern, small }
+import ./helpers { gets_through, pattern, small }
 
 with Device = SimulatedDisk.new(400, 256)
 
@@ -119,13 +119,7 @@ test "a power cut leaves a removed file whole, or gone with all its blocks free"
   bytes = volume.read(1, 0, 99_999)
 
   Device.fail_after(calls, ~u64(calls))
-  is_done = {
-    volume.remove(1)
-    true
-  } catch DeviceError(_) {
-    false
-  }
-
+  is_done = gets_through(() => volume.remove(1))
   Device.power_cycle(u64(calls))
   volume = Volume.mount()
   if volume.files() == [1] {

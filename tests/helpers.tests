@@ -87,6 +87,12 @@ pub fn refusal<T>(call: fn() -> T fails DeviceError | VolumeError) -> VolumeErro
   none
 }
 
+// Returns whether the call succeeds, or false if the device fails in it.
+pub fn gets_through<T>(call: fn() -> T fails DeviceError | VolumeError) -> Bool {
+  _ = call() catch DeviceError(_) { return false }
+  true
+}
+
 pub data Contents { program: List<u8>, scratch: List<u8> }
 
 pub fn contents(volume: Volume) -> Contents {

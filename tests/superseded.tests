@@ -2,10 +2,12 @@
 import rangeswap { Exchange, Options, Stamp, Volume, VolumeError }
 import ../device { Device, DeviceError }
 import ../simulated { SimulatedDisk }
+import ./flaky { FlakyDisk }
 import ./helpers {
-  block, caption, contents, correction, corrections, example, fragmented, pattern, program, refusal,
-  scratch,
+  block, caption, contents, correction, corrections, example, fragmented, gets_through, pattern,
+  program, refusal, scratch,
 }
+import ./scene { stop_everywhere }
 
 with Device = SimulatedDisk.new(1000)
 
@@ -94,30 +96,22 @@ test "a format shuts out an older Volume, even if the same steps follow it" {
 
 test "wherever a mount is stopped, the older Volume's exchange is refused or kept" (seed: u64) {
   var outcomes = Set<VolumeError?>()
-  for calls in 0..100 {
-    (first, request) = example()
+  stop_everywhere(FlakyDisk(SimulatedDisk.new(1000)), (edit disk, calls) => {
+    (first, request) = with Device = edit disk { example() }
     var older = first
-    Device.fail_after(calls, seed +% u64(calls))
-    is_mounted = {
-      _ = Volume.mount()
-      true
-    } catch DeviceError(_) {
-      false
-    }
-
-    Device.reconnect()
-    outcome = refusal(() => older.exchange(request))
+    disk.fail_after(calls, seed +% u64(calls))
+    is_mounted = gets_through(() => disk.mount())
+    disk.reconnect()
+    outcome = with Device = edit disk { refusal(() => older.exchange(request)) }
     outcomes.add(outcome)
-    Device.power_cycle(~seed +% u64(calls))
+    disk.power_cycle(~seed +% u64(calls))
     expected = if outcome is none { "The weather is fine." } else { "The whether is fine." }
-    expect caption(Volume.mount()) == expected
-    if is_mounted {
-      expect outcome == :superseded and outcomes == Set.of([none, outcome])
-      return
-    }
-  }
+    with Device = edit disk { expect caption(Volume.mount()) == expected }
+    expect outcome == :superseded or not is_mounted
+    is_mounted
+  })
 
-  panic("the mount never finished")
+  expect outcomes == Set<VolumeError?>.of([none, :superseded])
 }
 
 test "a Volume that needs a mount says so first" {

@@ -1,7 +1,7 @@
 // Stops a cut at every write and flush that it makes, and the mount that follows too.
-import random { Rng }
+import random
 import rangeswap { Volume }
-import ../device { Device, DeviceError }
+import ../device { Device }
 import ../simulated { SimulatedDisk }
 import ./calls { Call, read_all }
 import ./flaky { FlakyDisk }
@@ -9,25 +9,10 @@ import ./helpers {
   any_seed, block, correction, corrections, device_blocks, fill_disk, fragmented, pattern, program,
   scratch, small,
 }
+import ./scene { interrupt, stop_everywhere }
 
 fn noisy_disk(blocks: Size) -> FlakyDisk {
   FlakyDisk(SimulatedDisk.new(blocks, block), :noisy_power_cuts)
-}
-
-// Returns whether the cut succeeded, with the device failing after that many writes and flushes.
-fn try_cut(
-  edit disk: FlakyDisk,
-  edit volume: Volume,
-  size: Size,
-  calls: Size,
-  edit rng: Rng,
-) -> Bool {
-  disk.fail_after(calls, any_seed(edit rng))
-  with Device = edit disk {
-    volume.truncate(program, size) catch DeviceError(_) { return false }
-  }
-
-  true
 }
 
 test "a file of 2,000 extents is cut or as it was, wherever the power fails" {
@@ -45,30 +30,26 @@ test "a file of 2,000 extents is cut or as it was, wherever the power fails" {
     volume.free_blocks()
   }
 
-  var sizes = Set<Int>()
-  for calls in 0..5000 {
-    var disk = copy prepared
-    var volume = with Device = edit disk { Volume.mount() }
-    is_done = try_cut(edit disk, edit volume, 25_600, calls, edit rng)
+  var outcomes = Set<Bool>()
+  stop_everywhere(prepared, (edit disk, calls) => {
+    var volume = disk.mount()
+    scene = interrupt(edit disk, edit volume, :truncate(program, 25_600), calls, any_seed(edit rng))
+    expect scene.before[program] == bytes and scene.free == free
     volume = disk.restart(edit rng)
     with Device = edit disk {
-      found = volume.read(program, 0, bytes.size + 1)
-      expect found == bytes[..25_600] or (found == bytes and not is_done)
-      expect volume.free_blocks() == free + 2000 - found.size / block
-      sizes.add(found.size)
+      happened = scene.has_happened(edit volume)
+      outcomes.add(happened)
+      expect volume.free_blocks() == if happened { free + 1900 } else { free }
 
       volume.truncate(program, 25_600)
       expect volume.read(program, 0, bytes.size) == bytes[..25_600]
       expect volume.free_blocks() == free + 1900
     }
 
-    if is_done {
-      expect sizes.size == 2
-      return
-    }
-  }
+    scene.is_done
+  })
 
-  panic("the cut never finished")
+  expect outcomes.size == 2
 }
 
 // What the cut leaves in the file's last block.
@@ -94,7 +75,6 @@ fn start(lead_up: LeadUp) -> Volume {
 test "any cut is whole or absent, wherever the power fails" (end: End, lead_up: LeadUp, seed: u64) {
   set_time_limit(120s)
   var rng = random.new(seed), prepared = noisy_disk(300)
-  data_blocks = with Device = copy prepared { Volume.format(small).free_blocks() }
   last = rng.below(40)
   size = last * block + if end is :whole_block { 0 } else { 1 + rng.below(block - 1) }
   with Device = edit prepared {
@@ -108,30 +88,22 @@ test "any cut is whole or absent, wherever the power fails" (end: End, lead_up: 
     fill_disk(edit volume, if lead_up is :unfinished_list { 10 } else { 0 })
   }
 
-  for calls in 0..1000 {
-    var disk = copy prepared
+  stop_everywhere(prepared, (edit disk, calls) => {
     var volume = with Device = edit disk { start(lead_up) }
-    before = with Device = edit disk { read_all(volume, data_blocks) }
-    stamp = volume.stamp(program)
-    is_done = try_cut(edit disk, edit volume, size, calls, edit rng)
+    scene = interrupt(edit disk, edit volume, :truncate(program, size), calls, any_seed(edit rng))
     volume = disk.restart(edit rng)
     with Device = edit disk {
-      after = Call.truncate(program, size).applied(before)
-      happened = volume.stamp(program) != stamp
-      expect happened or not is_done
-      expect read_all(volume, data_blocks) == if happened { after } else { before }
+      _ = scene.has_happened(edit volume)
 
       // Growing the file shows what's past the cut in its last block.
       volume.truncate(program, size)
-      grow = Call.write(program, 50 * block, [0])
+      (grow, after) = (Call.write(program, 50 * block, [0]), scene.after())
       grow.make(edit volume)
-      expect read_all(volume, data_blocks) == grow.applied(after)
+      expect read_all(volume, scene.data_blocks) == grow.applied(after)
       has_bytes = after[program][last * block..].any(byte => byte != 0)
       expect (device_blocks(volume, program)[last] is not none) == has_bytes
     }
 
-    if is_done { return }
-  }
-
-  panic("the cut never finished")
+    scene.is_done
+  })
 }

@@ -6,6 +6,7 @@ import rangeswap { Stamp, Volume }
 import ../device { Device, DeviceError }
 import ./calls { read_all }
 import ./crc_random_attacks { tear_later_calls }
+import ./flaky { FlakyDisk }
 import ./helpers { Contents, block, contents, disk_of, pattern, program, scratch }
 
 // The program and the scratch file were written a block at a time, in turn. File 2, of strips that
@@ -71,7 +72,7 @@ test "the bytes that older cuts logged do no harm, even if the first mount is cu
 
   disk.power_cycle(rng.next())
   with Device = copy disk { expect read_all(Volume.mount(), data_blocks) == files }
-  tear_later_calls(disk, 20, edit rng)
+  tear_later_calls(FlakyDisk(disk), 20, edit rng)
 }
 
 test "only the first mount writes over the journal"
