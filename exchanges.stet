@@ -197,6 +197,7 @@ fn Volume.begin_ranges(edit self, request: ExchangeList, header_home: HeaderHome
 
   @store.rely_on(header_home)
   proof ranges_are_in_files(self, request)
+  proof backlog_has_the_pairs(backlog, files, request.ranges, @store.layout.block_size)
   version = @change((edit store) => store.begin_list(files, staged, backlog))
 
   // Each range's whole blocks have changed places, and only edges have changed besides.

@@ -22,7 +22,7 @@ import ./core/inodes { Inode }
 import ./core/journal { out_of_numbers }
 import ./core/layout { Layout, header_count }
 import ./core/patch { Patch, is_patched }
-import ./core/plan { Plan, any_touches, is_enough }
+import ./core/plan { Plan, any_touches, is_enough, moves_whole_blocks }
 import ./core/range { Bounds, is_edge, is_whole_blocks, pairs, ragged_ends, touches, whole_blocks }
 import ./core/store { Store, is_all_flushed }
 import ./device { BlockSize, Device, DeviceError }

@@ -425,6 +425,12 @@ fn BlockMap.edit_leaf(
   @leaves[leaf].replace_range(first, end, middle)
   prove @leaves[leaf] == now
   @put_in_index(leaf)
+
+  // Only the leaf's own entry has changed.
+  spec entries = (old @index).entries()
+  spec entry = sorted.Entry { key: (now[0].file, now[0].start), value: leaf }
+  prove @index.entries() == entries[..at] + [entry] + entries[at + 1..]
+  prove every i in 0..entries.size { i == at or entries[i].value != leaf }
 }
 
 // Indexes a leaf that has new extents, and has the next transaction log its page.

@@ -24,6 +24,28 @@ proof fn whole_block_has_a_pair(
     or pairs(range, files, Link { ..link, file: files[0], at: link.at - shift }, link, block_size)
 }
 
+// No two of a backlog's trades share a block, so it moves each pair as that pair's own trade does.
+proof fn backlog_has_the_pairs(
+  backlog: Backlog,
+  files: [FileId; 2],
+  ranges: [Range],
+  block_size: BlockSize,
+) {
+  require moves_whole_blocks(backlog.trades, files, ranges, block_size), files[0] != files[1]
+  claim every range in ranges {
+    every here: Link {
+      every there: Link {
+        if pairs(range, files, here, there, block_size) {
+          backlog.origin(here) == there
+            and backlog.origin(there) == here
+            and any_touches(ranges, files, here, block_size)
+            and any_touches(ranges, files, there, block_size)
+        }
+      }
+    }
+  }
+}
+
 proof fn ranges_are_in_files(volume: Volume, request: ExchangeList) {
   spec block_size = volume.store.layout.block_size
 
