@@ -76,6 +76,7 @@ fn find_edges(files: [FileId; 2], ranges: [Range], block_size: BlockSize) -> Lis
 
   var edges = List<(FileId, Size)>()
   for done, range in ranges {
+    // A range adds at most two edges in each file.
     invariant edges.size <= 4 * done
     invariant every edge in edges { is_edge(edge.0, edge.1, files, ranges, block_size) }
 

@@ -112,8 +112,6 @@ proof fn key_goes_at(entries: [sorted.Entry<Position, Size>], key: Position, at:
   require sorted.is_ascending(entries), 0 <= at <= entries.size
   require at == 0 or entries[at - 1].key < key, at == entries.size or key < entries[at].key
   claim sorted.count_below(entries, key) == at and sorted.count_up_to(entries, key) == at
-
-  counts_divide(entries, key)
 }
 
 proof fn keys_are_around(map: BlockMap, span: Span) {

@@ -48,6 +48,7 @@ pub fn Store.begin_list(
 
   claim if succeeds { is_all_flushed() }
 
+  // Finishing writes only metadata, which is in no file.
   proof free_blocks_are_in_no_file(self)
   @finish_exchange()
   @stage(staged)
