@@ -59,6 +59,8 @@ pub fn fill_disk(edit volume: Volume, free: Size) {
 
 // Returns a disk that holds just this image.
 pub fn disk_of(image: [u8], block_size: BlockSize = block) -> SimulatedDisk {
+  require image.size % block_size == 0
+
   var disk = SimulatedDisk.new(image.size / block_size, block_size)
   with Device = edit disk {
     Device.write(0, image)
